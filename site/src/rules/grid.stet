@@ -11,6 +11,8 @@ pub const cell_count = columns * (neck_rows + flank_rows)
 // Cells are numbered in reading order, from the top left.
 pub type Cell = Int where 0 <= it < cell_count
 
+pub const cells: List<Cell> = List.filled_by(cell_count, number => Cell(number))
+
 pub fn column(cell: Cell) -> Int { cell % columns }
 
 pub fn row(cell: Cell) -> Int { cell / columns - neck_rows }

@@ -1,0 +1,137 @@
+// How a coat grows. Nothing here knows about signs, so the tubes can't affect the growth.
+import ./grid { Cell, cell_count, neighbors }
+
+// What's in a cell. A patch is named after the cell of the dot that it grew from.
+pub type Mark = outside | bare | drip | patch(dot: Cell) | seam
+
+pub type Move = wait | plant(cell: Cell)
+
+pub fn Mark.is_patch(self) -> Bool { self is :patch(_) }
+
+// Whether the cell is still waiting to be covered.
+pub fn Mark.is_open(self) -> Bool { self is :bare | :drip }
+
+fn are_rivals(a: Mark, b: Mark) -> Bool { a.is_patch() and b.is_patch() and a != b }
+
+pub type Coat { pub readonly marks: List<Mark> }
+  claim @marks.size == cell_count
+  // Two patches never touch.
+  claim every cell: Cell {
+    every other in neighbors(cell) { not are_rivals(@marks[cell], @marks[other]) }
+  }
+  // Every patch has its dot, so a new dot can't be mistaken for a part of an old patch.
+  claim every cell: Cell {
+    if @marks[cell] is :patch(dot) { @marks[dot] == :patch(dot) }
+  }
+
+// Makes a coat on which nothing has grown yet.
+pub fn Coat.new(hide: [Cell], drips: [Cell]) -> Coat {
+  marks = List.filled_by(cell_count, cell => {
+    if not hide.has(cell) { Mark.outside } else if drips.has(cell) { Mark.drip } else { Mark.bare }
+  })
+
+  Coat { marks }
+}
+
+// Whether a patch will spread to this cell on the next turn, or soak up its drip.
+pub fn Coat.is_reached(self, cell: Cell) -> Bool {
+  @marks[cell].is_open() and neighbors(cell).any(other => @marks[other].is_patch())
+}
+
+pub fn Coat.is_growing(self) -> Bool { grid.cells.any(cell => @is_reached(cell)) }
+
+pub fn Coat.is_finished(self) -> Bool { @marks.all(mark => not mark.is_open()) }
+
+// A dot needs a dry, bare cell that no patch is about to take.
+pub fn Coat.allows(self, move: Move) -> Bool {
+  match move {
+    :wait => not @is_finished()
+    :plant(cell) => @marks[cell] == :bare and not @is_reached(cell)
+  }
+}
+
+// Whether two different patches are next to this cell.
+spec fn Coat.is_between_patches(self, cell: Cell) -> Bool {
+  any a in neighbors(cell) {
+    any b in neighbors(cell) { are_rivals(@marks[a], @marks[b]) }
+  }
+}
+
+// Whether a patch that's next to this cell would meet a new dot, or another patch, just beyond it.
+spec fn Coat.is_head_on(self, cell: Cell, move: Move) -> Bool {
+  any beyond in neighbors(cell) {
+    move == :plant(beyond)
+      or (@marks[beyond] == :bare and any a in neighbors(cell) {
+        any b in neighbors(beyond) { are_rivals(@marks[a], @marks[b]) }
+      })
+  }
+}
+
+// Plays one turn: the dot is planted, if there is one, and every older patch spreads a step.
+pub fn Coat.after(self, move: Move) -> Coat {
+  require move == :wait or @allows(move)
+
+  // A dot starts as a patch of one cell.
+  claim if move is :plant(dot) {
+    every cell: Cell { (result.marks[cell] == :patch(dot)) == (cell == dot) }
+  }
+
+  // Only the dot and the cells that a patch reaches can change.
+  claim every cell: Cell {
+    if move != :plant(cell) and not @is_reached(cell) { result.marks[cell] == @marks[cell] }
+  }
+
+  // Whatever has grown stays as it is.
+  claim every cell: Cell {
+    if @marks[cell] is :patch(_) | :seam | :outside { result.marks[cell] == @marks[cell] }
+  }
+
+  // Next to a patch, a bare cell is covered at once, and a drip holds out for just this turn.
+  claim every cell: Cell {
+    if any other in neighbors(cell) { @marks[other] is :patch(_) } {
+      (if @marks[cell] == :bare { result.marks[cell] is :patch(_) | :seam })
+        and (if @marks[cell] == :drip { result.marks[cell] == :bare })
+    }
+  }
+
+  // A patch spreads no more than one step.
+  claim every cell: Cell {
+    if move != :plant(cell) and result.marks[cell].is_patch() and not @marks[cell].is_patch() {
+      any other in neighbors(cell) { @marks[other] == result.marks[cell] }
+    }
+  }
+
+  // A tie always becomes seam.
+  claim every cell: Cell {
+    if @marks[cell] == :bare and @is_between_patches(cell) { result.marks[cell] == :seam }
+  }
+
+  // Seam forms only where two patches meet.
+  claim every cell: Cell {
+    if result.marks[cell] == :seam {
+      @marks[cell] == :seam or @is_between_patches(cell) or @is_head_on(cell, move)
+    }
+  }
+
+  spread = List.filled_by(cell_count, cell => @spread_to(cell, move))
+  marks = List.filled_by(cell_count, cell => {
+    // Patches that meet head on have no cell to tie in, so each leaves seam where they'd touch.
+    would_touch = neighbors(cell).any(other => are_rivals(spread[cell], spread[other]))
+    if would_touch and @is_reached(cell) { Mark.seam } else { spread[cell] }
+  })
+
+  Coat { marks }
+}
+
+// What a cell would hold after this turn, if patches were allowed to touch.
+fn Coat.spread_to(self, cell: Cell, move: Move) -> Mark {
+  if move == :plant(cell) { return :patch(cell) }
+  if not @marks[cell].is_open() { return @marks[cell] }
+
+  around = neighbors(cell)
+  source = around.first_where(other => @marks[other].is_patch()) else return @marks[cell]
+  if @marks[cell] == :drip { return :bare }
+
+  is_tie = around.any(other => are_rivals(@marks[source], @marks[other]))
+  if is_tie { :seam } else { @marks[source] }
+}
