@@ -1,0 +1,94 @@
+// A puzzle is a bare coat, and the tubes that its seams have to match.
+import ./coat { Coat, Mark, Move }
+import ./grid { Cell }
+
+pub data Puzzle { start: Coat, tubes: List<Cell>, solution: List<Move> }
+
+// A flaw can't be grown out, since neither a patch nor a seam ever changes.
+pub type Flaw = buried_tube | stray_seam
+
+pub type Verdict = unfinished | hidden | spotted
+
+table flaw_of(mark: Mark, is_tube: Bool) -> Flaw? {
+  :patch(_) | true  => :buried_tube
+  :seam     | false => :stray_seam
+  _         | _     => none
+}
+
+pub fn Puzzle.flaw_at(self, coat: Coat, cell: Cell) -> Flaw? {
+  flaw_of(coat.marks[cell], @tubes.has(cell))
+}
+
+pub fn Puzzle.flaws(self, coat: Coat) -> List<Cell> {
+  grid.cells.filter(cell => @flaw_at(coat, cell) is not none)
+}
+
+// Any finished coat wins if its seams are exactly the tubes, however it was grown.
+pub fn Puzzle.judge(self, coat: Coat) -> Verdict {
+  claim (result == :hidden) == every cell: Cell {
+    mark = coat.marks[cell]
+    mark == :outside or if @tubes.has(cell) { mark == :seam } else { mark is :patch(_) }
+  }
+
+  claim (result == :unfinished) == any cell: Cell { coat.marks[cell] is :bare | :drip }
+
+  if not coat.is_finished() { return :unfinished }
+  for cell in 0..grid.cell_count {
+    if @flaw_at(coat, cell) is not none { return :spotted }
+  }
+
+  :hidden
+}
+
+// The page tells a player to undo as soon as there's a flaw. That never costs them a win.
+pub proof fn flaws_are_final(puzzle: Puzzle, coat: Coat, move: Move, cell: Cell) {
+  require coat.allows(move) and puzzle.flaw_at(coat, cell) is not none
+  claim puzzle.flaw_at(coat.after(move), cell) is not none
+  claim puzzle.judge(coat.after(move)) != :hidden
+}
+
+pub fn Puzzle.uses_neck(self) -> Bool {
+  grid.cells.any(cell => grid.is_on_neck(cell) and @start.marks[cell] != :outside)
+}
+
+// Reads a plan, which has a character and a space for each cell, and ends with the flank's last
+// row. "." is bare hide, "#" is a tube, "~" is a drip, and "%" is a tube with a drip on it. A digit
+// is bare hide where the solution plants a dot on that turn. On the turns between those, it waits.
+pub fn from_plan(plan: Str) -> Puzzle {
+  glyphs = read_glyphs(plan)
+  Puzzle {
+    start: Coat(glyphs.keys(), cells_showing(glyphs, "~%")),
+    tubes: cells_showing(glyphs, "#%"),
+    solution: read_solution(glyphs),
+  }
+}
+
+fn read_glyphs(plan: Str) -> Map<Cell, u8> {
+  lines = plan.lines()
+  var glyphs = Map<Cell, u8>()
+  for index, line in lines {
+    y = grid.flank_rows - lines.size + index
+    for at, glyph in line.bytes {
+      if glyph == ' ' { continue }
+      cell = grid.cell_at(at / 2, y) else panic("a plan is larger than the grid")
+      glyphs[cell] = glyph
+    }
+  }
+
+  glyphs
+}
+
+fn cells_showing(glyphs: Map<Cell, u8>, wanted: Str) -> List<Cell> {
+  glyphs.keys().filter(cell => glyphs.get(cell) is some(glyph) and wanted.bytes.has(glyph))
+}
+
+fn read_solution(glyphs: Map<Cell, u8>) -> List<Move> {
+  var moves = List<Move>()
+  for turn in 1..=9 {
+    cell = cells_showing(glyphs, "{turn}").first() else continue
+    moves.grow_by(turn - 1 - moves.size, :wait)
+    moves.push(:plant(cell))
+  }
+
+  moves
+}

@@ -1,0 +1,41 @@
+import ./pictures { at, picture, plant }
+
+const strip = from_plan("1 . . . # . . 2 .")
+
+fn finished(moves: [Move]) -> Coat {
+  var coat = strip.start
+  for move in moves { coat = coat.after(move) }
+  while coat.is_growing() { coat = coat.after(:wait) }
+  coat
+}
+
+test "a plan gives the hide, the drips, the tubes and a solution" {
+  puzzle = from_plan("  1 # ~\n. . % 3")
+  expect picture(puzzle.start) == ["..~", "..~."]
+  expect puzzle.tubes == [at(2, 7), at(2, 8)]
+  expect puzzle.solution == [plant(1, 7), :wait, plant(3, 8)]
+  expect not puzzle.uses_neck()
+}
+
+test "any matching coat wins, and not only the planned one" {
+  expect strip.judge(finished(strip.solution)) == :hidden
+  expect strip.judge(finished([plant(8, 8), :wait, plant(2, 8)])) == :hidden
+}
+
+test "a seam beside the tube is two flaws" {
+  coat = finished([plant(0, 8), plant(5, 8)])
+  expect strip.judge(coat) == :spotted
+  expect strip.flaws(coat) == [at(3, 8), at(4, 8)]
+  expect strip.flaw_at(coat, at(3, 8)) == :stray_seam
+  expect strip.flaw_at(coat, at(4, 8)) == :buried_tube
+}
+
+test "lighting every tube isn't enough, if there's a seam to spare" {
+  coat = finished([plant(2, 8), plant(5, 8), plant(8, 8)])
+  expect picture(coat) == ["aaaa#bb#c"]
+  expect strip.judge(coat) == :spotted
+}
+
+test "a coat isn't judged until it's finished" {
+  expect strip.judge(strip.start.after(plant(4, 8))) == :unfinished
+}
