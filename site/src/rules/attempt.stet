@@ -1,0 +1,43 @@
+// One go at a puzzle, with every turn kept so that undo can go all the way back.
+import ./coat { Coat, Move }
+
+pub data Turn { move: Move, before: Coat }
+
+pub type Attempt { pub readonly coat: Coat, pub readonly turns: List<Turn> }
+
+pub fn Attempt.new(start: Coat) -> Attempt { Attempt { coat: start, turns: [] } }
+
+// Returns false if the coat doesn't allow the move.
+pub fn Attempt.play(edit self, move: Move) -> Bool {
+  claim result == (old @coat).allows(move)
+  claim if result { @coat == (old @coat).after(move) } else { identical(self, old self) }
+
+  if not @coat.allows(move) { return false }
+  @turns.push(Turn { move, before: @coat })
+  @coat = @coat.after(move)
+  true
+}
+
+// Goes back to how things stood after this many turns.
+pub fn Attempt.rewind(edit self, turn_count: Size) {
+  first_undone = @turns.get(turn_count) else return
+  @coat = first_undone.before
+  @turns.truncate(turn_count)
+}
+
+// A move leaves no trace once it's undone, however far back the rewind goes.
+pub proof fn undo_is_exact(attempt: Attempt, move: Move, turn_count: Size) {
+  require turn_count <= attempt.turns.size
+  claim rewound(played(attempt, move), attempt.turns.size) == attempt
+  claim rewound(played(attempt, move), turn_count) == rewound(attempt, turn_count)
+}
+
+fn played(take attempt: Attempt, move: Move) -> Attempt {
+  _ = attempt.play(move)
+  attempt
+}
+
+fn rewound(take attempt: Attempt, turn_count: Size) -> Attempt {
+  attempt.rewind(turn_count)
+  attempt
+}
