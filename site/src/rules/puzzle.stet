@@ -52,8 +52,9 @@ pub fn Puzzle.uses_neck(self) -> Bool {
 }
 
 // Reads a plan, which has a character and a space for each cell, and ends with the flank's last
-// row. "." is bare hide, "#" is a tube, "~" is a drip, and "%" is a tube with a drip on it. A digit
-// is bare hide where the solution plants a dot on that turn. On the turns between those, it waits.
+// row. "." is bare hide, "#" is a tube, "~" is a drip, and "%" is a tube with a drip on it. A hex
+// digit is bare hide where the solution plants a dot on that turn. On the turns between those, it
+// waits.
 pub fn from_plan(plan: Str) -> Puzzle {
   glyphs = read_glyphs(plan)
   Puzzle {
@@ -84,8 +85,8 @@ fn cells_showing(glyphs: Map<Cell, u8>, wanted: Str) -> List<Cell> {
 
 fn read_solution(glyphs: Map<Cell, u8>) -> List<Move> {
   var moves = List<Move>()
-  for turn in 1..=9 {
-    cell = cells_showing(glyphs, "{turn}").first() else continue
+  for turn in 1..16 {
+    cell = cells_showing(glyphs, turn.hex(1)).first() else continue
     moves.grow_by(turn - 1 - moves.size, :wait)
     moves.push(:plant(cell))
   }

@@ -1,0 +1,31 @@
+import ../rules/attempt { Attempt }
+import ../rules/coat { Coat, Move }
+import ../rules/grid
+
+fn finished(start: Coat, moves: [Move]) -> Coat {
+  var attempt = Attempt(start)
+  for move in moves { _ = attempt.play(move) }
+  while attempt.coat.is_growing() { _ = attempt.play(:wait) }
+  attempt.coat
+}
+
+test "every sign's solution is legal, and wins" {
+  puzzle = puzzle_of(Sign.all[each(0..Sign.all.size)])
+  var attempt = Attempt(puzzle.start)
+  for move in puzzle.solution { expect attempt.play(move) }
+  expect puzzle.judge(finished(attempt.coat, [])) == :hidden
+}
+
+test "the drips in Drip Alley matter, since each solution fails without them" {
+  for sign in Sign.all.filter(sign => sign.street == :wet) {
+    puzzle = puzzle_of(sign)
+    dry = Coat(grid.cells.filter(cell => puzzle.start.marks[cell] != :outside), [])
+    expect puzzle.judge(finished(dry, puzzle.solution)) != :hidden
+  }
+}
+
+test "drips and necks don't come before their streets" {
+  sign = Sign.all[each(0..Sign.all.size)]
+  expect puzzle_of(sign).uses_neck() == (sign.street == :tall)
+  expect sign.street != :dry or not puzzle_of(sign).start.marks.has(:drip)
+}
