@@ -1,0 +1,121 @@
+// Works out when patches will reach the tubes, without growing them.
+//
+// The tubes cut her hide into spaces, and a matching coat has one patch in each. So the turn on
+// which a patch reaches a tube depends only on its dot, and on the way there through its own space.
+import ./attempt { Attempt }
+import ./grid { Cell, neighbors }
+import ./puzzle { Puzzle }
+
+// A dot, and the turn on which it's planted, counting from 1.
+pub data Planting { cell: Cell, turn: Int }
+
+pub fn plantings_of(attempt: Attempt) -> List<Planting> {
+  var plantings = List<Planting>()
+  for index, turn in attempt.turns {
+    if turn.move is :plant(cell) { plantings.push(Planting { cell, turn: index + 1 }) }
+  }
+
+  plantings
+}
+
+// A patch still makes a seam if it's no more than `grace` turns behind its rival. It gets one turn
+// if the tube has a drip on it, and one if its dot is right beside the tube.
+pub data Arrival { turn: Int, grace: Int }
+
+// How many turns late this is for meeting a rival on the tube. It's negative if it's early.
+pub fn Arrival.lateness(self, rival: Arrival) -> Int {
+  gap = @turn - rival.turn
+  if gap > 0 { max(gap - @grace, 0) } else { min(gap + rival.grace, 0) }
+}
+
+pub type Survey {
+  pub readonly puzzle: Puzzle,
+  pub readonly spaces: List<List<Cell>>,
+  // The tubes that lie between just two spaces. Where three meet, one patch is free to be late.
+  borders: Set<Cell>,
+}
+
+pub fn Survey.new(puzzle: Puzzle) -> Survey {
+  var spaces = List<List<Cell>>()
+  for cell in grid.cells {
+    if is_in_a_space(puzzle, cell) and not spaces.any(space => space.has(cell)) {
+      spaces.push(space_around(puzzle, cell))
+    }
+  }
+
+  borders = puzzle.tubes.filter(tube => {
+    spaces.count(space => neighbors(tube).any(cell => space.has(cell))) == 2
+  })
+
+  Survey { puzzle, spaces, borders: Set.of(borders) }
+}
+
+fn is_in_a_space(puzzle: Puzzle, cell: Cell) -> Bool {
+  puzzle.start.marks[cell] != :outside and not puzzle.tubes.has(cell)
+}
+
+fn space_around(puzzle: Puzzle, start: Cell) -> List<Cell> {
+  var space: List<Cell> = [start], explored = 0
+  while explored < space.size {
+    for cell in neighbors(space[explored]) {
+      if not space.has(cell) and is_in_a_space(puzzle, cell) { space.push(cell) }
+    }
+
+    explored += 1
+  }
+
+  space
+}
+
+// When the patch from this dot reaches each border of its space.
+pub fn Survey.arrivals(self, dot: Planting) -> Map<Cell, Arrival> {
+  var arrivals = Map<Cell, Arrival>()
+  for cell, turn in @turns_reached(dot) {
+    if not @borders.has(cell) { continue }
+    head_start = if neighbors(dot.cell).has(cell) { 1 } else { 0 }
+    arrivals[cell] = Arrival { turn, grace: @delay_at(cell) + head_start }
+  }
+
+  arrivals
+}
+
+// The first of these dots' patches to reach each border.
+pub fn Survey.first_arrivals(self, dots: [Planting]) -> Map<Cell, Arrival> {
+  var firsts = Map<Cell, Arrival>()
+  for dot in dots {
+    for tube, arrival in @arrivals(dot) {
+      edit first = firsts.get_or_insert(tube, arrival)
+      if arrival.turn < first.turn { first = arrival }
+    }
+  }
+
+  firsts
+}
+
+pub fn Survey.empty_spaces(self, dots: [Planting]) -> List<List<Cell>> {
+  @spaces.filter(space => not dots.any(dot => space.has(dot.cell)))
+}
+
+// The turn on which the patch first reaches each cell of its space, and each tube around it.
+fn Survey.turns_reached(self, dot: Planting) -> Map<Cell, Int> {
+  var reached = Map<Cell, Int>(), covered = Heap<(Int, Cell)>()
+  reached[dot.cell] = dot.turn
+  covered.push((dot.turn, dot.cell), is_sooner)
+  while covered.pop(is_sooner) is some((turn, source)) {
+    for cell in neighbors(source) {
+      if reached.has(cell) { continue }
+      reached[cell] = turn + 1
+      if is_in_a_space(@puzzle, cell) {
+        covered.push((turn + 1 + @delay_at(cell), cell), is_sooner)
+      }
+    }
+  }
+
+  reached
+}
+
+fn is_sooner(a: (Int, Cell), b: (Int, Cell)) -> Bool { a.0 < b.0 }
+
+fn Survey.delay_at(self, cell: Cell) -> Int {
+  if @puzzle.start.marks[cell] == :drip { 1 } else { 0 }
+}

@@ -1,0 +1,48 @@
+import ../signs/plans { puzzle_of }
+import ../signs/sign { Sign }
+import ./coat { Coat }
+import ./pictures { at }
+
+test "each sign has a space for every dot of its solution" {
+  counts = Sign.all.map(sign => Survey(puzzle_of(sign)).spaces.size)
+  expect counts == [2, 3, 4, 5, 2, 4, 5, 5, 4, 3, 6, 5]
+}
+
+test "a drip on the way costs a turn" {
+  survey = Survey(puzzle.from_plan(". ~ . # . . ."))
+  expect survey.arrivals(Planting { cell: at(0, 8), turn: 1 }).get(at(3, 8))?.turn == 5
+  expect survey.arrivals(Planting { cell: at(6, 8), turn: 1 }).get(at(3, 8))?.turn == 4
+}
+
+test "an arrival is the turn on which the real patch reaches the tube" (sign: Sign, pick: u8) {
+  survey = Survey(puzzle_of(sign))
+  drips = grid.cells.filter(cell => survey.puzzle.start.marks[cell] == :drip)
+  for space in survey.spaces {
+    dry = space.filter(cell => not drips.has(cell))
+    dot = dry[Int(pick) % dry.size]
+    var coats: List<Coat> = [Coat(space, drips).after(:plant(dot))]
+    while coats.last() is some(last) and last.is_growing() { coats.push(last.after(:wait)) }
+
+    for tube, arrival in survey.arrivals(Planting { cell: dot, turn: 0 }) {
+      alongside = coats.find_where(coat => neighbors(tube).any(cell => coat.marks[cell].is_patch()))
+      expect alongside == arrival.turn - 1
+    }
+  }
+}
+
+test "two dots are on time exactly when their real seam lands on the tube" {
+  strip = puzzle.from_plan(
+    each(". . . . . # . . . . .", ". . . . . % . . . . .", ". . . . ~ # ~ . ~ . .")
+  )
+  first = Planting { cell: at(each(0..4), 8), turn: 1 }
+  second = Planting { cell: at(each(6..11), 8), turn: each(2..9) }
+  var attempt = Attempt(strip.start)
+  expect attempt.play(:plant(first.cell))
+  for _ in 2..second.turn { expect attempt.play(:wait) }
+  if not attempt.play(:plant(second.cell)) { return }
+  while attempt.coat.is_growing() { expect attempt.play(:wait) }
+
+  [mine] = Survey(strip).arrivals(second).values() else panic("there's one tube")
+  [theirs] = Survey(strip).arrivals(first).values() else panic("there's one tube")
+  expect (mine.lateness(theirs) == 0) == (strip.judge(attempt.coat) == :hidden)
+}
