@@ -1,0 +1,18 @@
+import ../rules/pictures { at }
+import ../signs/plans { puzzle_of }
+
+const hide = puzzle_of(:lighthouse).start
+
+test "a lone seam is a spot" { expect line_through([at(3, 3)], hide) == "M3 3h0" }
+
+test "a line goes round a corner without also cutting it" {
+  expect line_through([at(3, 3), at(4, 3), at(4, 4)], hide) == "M3 3l1 0M4 3l0 1"
+}
+
+test "a line runs off the edge the way that it was going" {
+  expect line_through([at(3, 0), at(4, 1)], hide) == "M3 0l1 1M3 0l-1 -1"
+}
+
+test "a line round the back of the neck isn't drawn across the front" {
+  expect line_through([at(12, -3), at(9, -2)], hide) == "M12 -3l0.5 0.5M9 -2l-0.5 -0.5"
+}

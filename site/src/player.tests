@@ -1,0 +1,22 @@
+// What the page tests do to the board, and read back from it.
+import test_tabs { BrowserTab, css }
+
+// Whatever has this class, at a column and a row.
+pub fn drawn_at(class: Str, x: Int, y: Int) -> Text {
+  css(".board .{class}[transform='translate({x} {y})']")
+}
+
+pub fn plant(tab: BrowserTab, x: Int, y: Int) { tab.click(drawn_at("square", x, y)) }
+
+// The columns and rows where something with this class is drawn, in reading order.
+pub fn places(tab: BrowserTab, class: Str) -> List<(Int, Int)> {
+  var found = List<(Int, Int)>()
+  for y in -6..9 {
+    if tab.count(css(".board .{class}[transform$=' {y})']")) == 0 { continue }
+    for x in 0..13 {
+      if tab.count(drawn_at(class, x, y)) > 0 { found.push((x, y)) }
+    }
+  }
+
+  found
+}

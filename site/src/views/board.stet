@@ -1,0 +1,114 @@
+// Her flank: the grid that's played on, and the coat that has grown there.
+import ../art/shapes { centered_on }
+import ../game
+import ../rules/coat { Mark }
+import ../rules/grid { Cell }
+import ../rules/survey { plantings_of }
+import ./neon { Neon }
+
+const shade_count = 4
+
+live marks = game.history.coat.marks
+live hide = grid.cells.filter(cell => game.puzzle.start.marks[cell] != :outside)
+
+fn cells_marked(mark: Mark) -> List<Cell> { @hide.filter(cell => @marks[cell] == mark) }
+
+pub view Board() {
+  live outline = shapes.hide_outline(game.puzzle.uses_neck())
+  live seams = shapes.line_through(cells_marked(:seam), game.puzzle.start)
+
+  <svg class="board" viewBox="-0.5 -6.5 13 15" role="application" aria-label="Her coat">
+    <clipPath id="hide"><path d={@outline}/></clipPath>
+    <g clip-path="url(#hide)">
+      <path class="hide" d={@outline}/>
+      for cell in @hide { <Square cell={cell}/> }
+      for index, dot in plantings_of(game.history) key dot.cell {
+        <Patch dot={dot.cell} turn={dot.turn} shade={index % shade_count}/>
+      }
+      <path class="seam-bed" d={@seams}/>
+    </g>
+    <path class="tubes" d={shapes.line_through(game.puzzle.tubes, game.puzzle.start)}/>
+    <Neon class="seams" path={@seams}/>
+    for cell in cells_marked(:drip) {
+      <path
+        class="drip"
+        transform={centered_on(cell)}
+        d="M0 -.38Q.26 0 .26 .1A.26 .26 0 0 1 -.26 .1Q-.26 0 0 -.38Z"
+      />
+    }
+    <Preview/>
+    for cell in game.flaws {
+      <g class="flaw" transform={centered_on(cell)}>
+        <circle r=".34"/>
+        <path d="M-.14 -.14L.14 .14M.14 -.14L-.14 .14"/>
+      </g>
+    }
+    if game.aim is some(cell) and game.verdict == :unfinished {
+      <rect
+        class="aim"
+        class.refused={game.aimed_move == :wait}
+        transform={centered_on(cell)}
+        x="-.5"
+        y="-.5"
+        width="1"
+        height="1"
+        rx=".2"
+      />
+    }
+  </svg>
+}
+
+view Square(cell: Cell) {
+  // A finger can't hover, so its first tap shows the preview and its second plants the dot.
+  fn press(event: PointerEvent) {
+    is_aiming = event.touch and game.aim != cell
+    game.aim_at(cell)
+    if not is_aiming { game.play(:plant(cell)) }
+  }
+
+  <rect
+    class="square"
+    class.tube={game.puzzle.tubes.has(cell)}
+    transform={centered_on(cell)}
+    x="-.5"
+    y="-.5"
+    width="1"
+    height="1"
+    on.pointerenter={if not event.touch { game.aim_at(cell) }}
+    on.pointerleave={if not event.touch { game.aim_at(none) }}
+    on.click={press(event)}
+  />
+}
+
+view Patch(dot: Cell, turn: Int, shade: Int) {
+  <g class="patch shade-{shade}">
+    <path d={shapes.patch_filling(game.history.coat, dot)}/>
+    for cell in cells_marked(:patch(dot)) {
+      <g class="fur" transform={centered_on(cell)}>
+        <rect x="-.54" y="-.54" width="1.08" height="1.08" rx=".3"/>
+      </g>
+    }
+    <g class="dot" transform={centered_on(dot)}><circle r=".33"/><text>"{turn}"</text></g>
+  </g>
+}
+
+view Preview() {
+  for cell in @hide if game.preview.marks[cell] != @marks[cell] {
+    is_flaw = game.puzzle.flaw_at(game.preview, cell) is not none
+    match game.preview.marks[cell] {
+      :patch(dot) => <circle
+        class="next-patch"
+        class.wrong={is_flaw}
+        transform={centered_on(cell)}
+        r={if dot == cell { 0.33 } else { 0.2 }}
+      />
+      :seam => <path
+        class="next-seam"
+        class.wrong={is_flaw}
+        transform={centered_on(cell)}
+        d="M0 -.44Q.07 -.07 .44 0Q.07 .07 0 .44Q-.07 .07 -.44 0Q-.07 -.07 0 -.44Z"
+      />
+      else => <circle class="next-soaked" transform={centered_on(cell)} r=".42"/>
+    }
+  }
+}
