@@ -6,6 +6,12 @@
   --night: #120c22;
   --wrong: #e5202e;
   --radius: 12px;
+  --font-size: 15px;
 }
 
 body { background: var(--night); }
+dialog { background: #1d1533; }
+
+@media (prefers-reduced-motion: reduce) {
+  * { animation: none !important; transition: none !important; }
+}

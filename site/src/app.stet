@@ -1,13 +1,32 @@
 import ./game
-import ./views/board { Board }
+import ./views/neon { NeonWord }
+import ./views/picker { SignPicker }
+import ./views/stage { Stage }
 
 view Page() {
-  <main class="flow narrow dark">
-    <h1>"Nothing Here but Signs"</h1>
-    <Board/>
-    <div class="row">
+  var is_picking = false
+
+  <main class="game dark">
+    <Stage/>
+    <header class="masthead">
+      <Title/>
+      <nav class="row"><button on.click={@is_picking = true}>"Signs"</button></nav>
+    </header>
+    <section class="panel">
+      <h2>{game.current_sign.title}</h2>
       <button disabled={game.verdict != :unfinished} on.click={game.play(:wait)}>"Wait"</button>
       <button disabled={game.history.turns.is_empty()} on.click={game.undo()}>"Undo"</button>
-    </div>
+    </section>
+    if @is_picking { <SignPicker on.close={@is_picking = false}/> }
   </main>
+}
+
+view Title() {
+  <h1>
+    <svg viewBox="-1.5 -1.5 76 25" role="img" aria-label="Nothing Here but Signs">
+      <NeonWord class="blue" word="NOTHING HERE" across={6.2}/>
+      <NeonWord class="blue" word="BUT" across={6.2} transform="translate(0 13)"/>
+      <NeonWord class="pink" word="SIGNS" across={6.0} transform="translate(22 10.5) scale(1.8)"/>
+    </svg>
+  </h1>
 }

@@ -1,5 +1,5 @@
 import test_tabs { css, open_tab }
-import ./player { drawn_at, places, plant }
+import ./player { choose, drawn_at, places, plant }
 
 with test_tabs
 
@@ -50,4 +50,29 @@ test "undo goes back a turn at a time, to the bare hide" {
   }
 
   expect tab.is_disabled("Undo")
+}
+
+test "another sign starts from a bare hide, with its own tubes and drips" {
+  tab = open_tab("/")
+  plant(tab, 2, 4)
+  choose(tab, "Palm Tree")
+  expect places(tab, "fur").is_empty() and tab.is_disabled("Undo")
+  expect places(tab, "tube")
+    == [(5, 0), (5, 1), (5, 2), (5, 3), (6, 4), (7, 5), (7, 6), (7, 7), (7, 8)]
+  expect places(tab, "drip")
+    == [(9, 0), (9, 1), (9, 2), (9, 3), (9, 4), (10, 5), (10, 6), (10, 7), (10, 8)]
+}
+
+test "choosing the sign that she's already at keeps her coat" {
+  tab = open_tab("/")
+  plant(tab, 2, 4)
+  choose(tab, "Lollipop")
+  expect places(tab, "fur") == [(2, 4)]
+}
+
+test "the preview wraps round the neck" {
+  tab = open_tab("/")
+  choose(tab, "Lighthouse")
+  plant(tab, 9, -6)
+  expect places(tab, "next-patch") == [(10, -6), (12, -6), (9, -5)]
 }

@@ -30,3 +30,9 @@ pub fn play(move: Move) { _ = @history.play(move) }
 pub fn rewind(turn_count: Size) { @history.rewind(turn_count) }
 
 pub fn undo() { rewind(max(@history.turns.size - 1, 0)) }
+
+pub fn open(sign: Sign) {
+  @current_sign = sign
+  @history = Attempt(@puzzle.start)
+  @aim = none
+}

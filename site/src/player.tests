@@ -20,3 +20,8 @@ pub fn places(tab: BrowserTab, class: Str) -> List<(Int, Int)> {
 
   found
 }
+
+pub fn choose(tab: BrowserTab, title: Str) {
+  tab.click("Signs")
+  tab.click(css(".tile", showing: title))
+}

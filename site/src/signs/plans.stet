@@ -8,9 +8,9 @@ table plan_of(sign: Sign) -> Str {
   :lollipop   => lollipop
   :cocktail   => cocktail
   :ice_cream  => ice_cream
-  :butterfly  => butterfly
+  :bow_tie    => bow_tie
   :palm       => palm
-  :heart      => heart
+  :tulip      => tulip
   :rocket     => rocket
   :fish       => fish
   :lighthouse => lighthouse
@@ -55,7 +55,7 @@ const ice_cream = """
     . . . . . # . . . . 1
   """
 
-const butterfly = """
+const bow_tie = """
     # . . . . . . . 2 . #
   . . # . . . . . . . # . .
   . . . # . . . . . # . . 1
@@ -79,7 +79,7 @@ const palm = """
     . . . . . . # . . ~ .
   """
 
-const heart = """
+const tulip = """
     . # . . # 7 # . . # .
   . . # . . . # . . . # . .
   . . # . . . ~ . . . # . .

@@ -11,9 +11,9 @@ pub table Sign | title: Str   | word: Str | street: Street {
   lollipop     | "Lollipop"   | "SWEETS"  | :dry
   cocktail     | "Cocktail"   | "BAR"     | :dry
   ice_cream    | "Ice Cream"  | "GELATO"  | :dry
-  butterfly    | "Butterfly"  | "SALON"   | :dry
+  bow_tie      | "Bow Tie"    | "TAILOR"  | :dry
   palm         | "Palm Tree"  | "MOTEL"   | :wet
-  heart        | "Heart"      | "TATTOO"  | :wet
+  tulip        | "Tulip"      | "BLOOMS"  | :wet
   rocket       | "Rocket"     | "ARCADE"  | :wet
   fish         | "Fish"       | "CHIPS"   | :wet
   lighthouse   | "Lighthouse" | "INN"     | :tall

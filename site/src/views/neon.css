@@ -5,7 +5,10 @@
   stroke-linejoin: round;
 }
 
-.haze { stroke-width: 0.8; opacity: 0.12; }
-.glow { stroke-width: 0.48; opacity: 0.28; }
-.glass { stroke-width: 0.26; }
-.core { stroke-width: 0.1; stroke: #fff; opacity: 0.9; }
+.haze { stroke-width: calc(0.8px * var(--bore, 1)); opacity: 0.12; }
+.glow { stroke-width: calc(0.48px * var(--bore, 1)); opacity: 0.28; }
+.glass { stroke-width: calc(0.26px * var(--bore, 1)); }
+.core { stroke-width: calc(0.1px * var(--bore, 1)); stroke: #fff; opacity: 0.9; }
+
+/* Letters are drawn large and scaled down, so their tubes start out thicker. */
+.word { --bore: 3; }

@@ -1,3 +1,5 @@
+import ../art/alphabet { letter }
+
 // A glass tube, which glows in the current CSS color. The glow is layers of strokes, since a blur
 // would be slow to repaint.
 pub view Neon(path: Str, ...g) {
@@ -6,5 +8,17 @@ pub view Neon(path: Str, ...g) {
     <path class="glow" d={path}/>
     <path class="glass" d={path}/>
     <path class="core" d={path}/>
+  </g>
+}
+
+// A word in neon, with this step across and down from each letter to the next.
+pub view NeonWord(word: Str, across: F64 = 0.0, down: F64 = 0.0, ...g) {
+  <g class="word" ...>
+    for index, name in word.bytes key index {
+      <Neon
+        path={letter(Char(name))}
+        transform="translate({F64(index) * across} {F64(index) * down})"
+      />
+    }
   </g>
 }

@@ -1,0 +1,25 @@
+.town { width: min(42rem, 100vw - 1.5rem); max-width: none; }
+
+h3 {
+  margin: 0.9rem 0 0.4rem;
+  color: var(--muted-foreground);
+  font-size: 0.75rem;
+  letter-spacing: 0.12em;
+  text-transform: uppercase;
+}
+
+.street { display: grid; grid-template-columns: repeat(4, minmax(0, 1fr)); gap: 0.5rem; margin: 0; }
+
+.tile {
+  position: relative;
+  display: grid;
+  justify-items: center;
+  padding: 0.4rem 0.2rem;
+  border: 1px solid var(--border);
+  border-radius: var(--radius);
+  background: var(--night);
+  font-size: clamp(0.7rem, 2.6vw, 0.9rem);
+}
+
+.tile:hover, .tile[aria-current] { border-color: var(--primary); }
+.thumbnail { --bore: 1.9; width: 100%; max-width: 7.5rem; height: auto; }
