@@ -5,6 +5,7 @@
 :root {
   --night: #120c22;
   --wrong: #e5202e;
+  --right: #5cf28c;
   --radius: 12px;
   --font-size: 15px;
 }

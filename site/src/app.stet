@@ -1,5 +1,5 @@
-import ./game
 import ./views/neon { NeonWord }
+import ./views/panel { Panel }
 import ./views/picker { SignPicker }
 import ./views/stage { Stage }
 
@@ -12,11 +12,7 @@ view Page() {
       <Title/>
       <nav class="row"><button on.click={@is_picking = true}>"Signs"</button></nav>
     </header>
-    <section class="panel">
-      <h2>{game.current_sign.title}</h2>
-      <button disabled={game.verdict != :unfinished} on.click={game.play(:wait)}>"Wait"</button>
-      <button disabled={game.history.turns.is_empty()} on.click={game.undo()}>"Undo"</button>
-    </section>
+    <Panel/>
     if @is_picking { <SignPicker on.close={@is_picking = false}/> }
   </main>
 }

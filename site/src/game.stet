@@ -1,9 +1,13 @@
 // The state of the game, and the only ways to change it.
+import ./commentary
 import ./rules/attempt { Attempt }
 import ./rules/coat { Move }
 import ./rules/grid { Cell }
+import ./rules/survey { Survey, plantings_of }
 import ./signs/plans { puzzle_of }
 import ./signs/sign { Sign }
+
+const growth_interval = 260ms
 
 pub var current_sign = Sign.lollipop
 pub var history = Attempt(puzzle_of(@current_sign).start)
@@ -11,7 +15,13 @@ pub var history = Attempt(puzzle_of(@current_sign).start)
 // The cell that the player is pointing at.
 pub var aim: Cell? = none
 
+// The cell where a dot was refused on this turn.
+var refused: Cell? = none
+
 pub live puzzle = puzzle_of(@current_sign)
+pub live layout = Survey(@puzzle)
+pub live dots = plantings_of(@history)
+pub live empty_spaces = @layout.empty_spaces(@dots)
 pub live flaws = @puzzle.flaws(@history.coat)
 pub live verdict = @puzzle.judge(@history.coat)
 
@@ -23,16 +33,49 @@ pub live aimed_move: Move = match @aim {
 
 pub live preview = @history.coat.after(@aimed_move)
 
+pub live status = match @refused {
+  some(cell) => commentary.why_refused(@history.coat, cell)
+  none => commentary.situation(@puzzle, @history.coat, @empty_spaces.size)
+}
+
 pub fn aim_at(cell: Cell?) { @aim = cell }
 
-pub fn play(move: Move) { _ = @history.play(move) }
+pub fn play(move: Move) {
+  let_it_grow.stop()
+  take_turn(move)
+}
 
-pub fn rewind(turn_count: Size) { @history.rewind(turn_count) }
+// Waits turn after turn, but stops at the first flaw so that the player can see what went wrong.
+pub action let_it_grow() {
+  skip if running
+
+  was_flawless = @flaws.is_empty()
+  while @history.coat.is_growing() {
+    take_turn(:wait)
+    if was_flawless and not @flaws.is_empty() { return }
+    await sleep(growth_interval)
+  }
+}
+
+fn take_turn(move: Move) {
+  if @verdict != :unfinished { return }
+  if @history.play(move) { clear_notices() } else if move is :plant(cell) { @refused = cell }
+}
+
+pub fn rewind(turn_count: Size) {
+  let_it_grow.stop()
+  @history.rewind(turn_count)
+  clear_notices()
+}
 
 pub fn undo() { rewind(max(@history.turns.size - 1, 0)) }
 
 pub fn open(sign: Sign) {
+  let_it_grow.stop()
   @current_sign = sign
   @history = Attempt(@puzzle.start)
   @aim = none
+  clear_notices()
 }
+
+fn clear_notices() { @refused = none }

@@ -1,5 +1,5 @@
 // What the page tests do to the board, and read back from it.
-import test_tabs { BrowserTab, css }
+import test_tabs { BrowserTab, css, wait }
 
 // Whatever has this class, at a column and a row.
 pub fn drawn_at(class: Str, x: Int, y: Int) -> Text {
@@ -24,4 +24,17 @@ pub fn places(tab: BrowserTab, class: Str) -> List<(Int, Int)> {
 pub fn choose(tab: BrowserTab, title: Str) {
   tab.click("Signs")
   tab.click(css(".tile", showing: title))
+}
+
+pub fn status(tab: BrowserTab) -> Text { tab.texts(css(".report [role=status]")).join("") }
+
+pub fn grow(tab: BrowserTab) {
+  tab.click("Let it grow")
+  wait(6s)
+}
+
+pub fn hide_at_lollipop(tab: BrowserTab) {
+  plant(tab, 2, 4)
+  plant(tab, 9, 4)
+  for _ in 0..7 { tab.click("Wait") }
 }

@@ -3,7 +3,6 @@ import ../art/shapes { centered_on }
 import ../game
 import ../rules/coat { Mark }
 import ../rules/grid { Cell }
-import ../rules/survey { plantings_of }
 import ./neon { Neon }
 
 const shade_count = 4
@@ -22,7 +21,7 @@ pub view Board() {
     <g clip-path="url(#hide)">
       <path class="hide" d={@outline}/>
       for cell in @hide { <Square cell={cell}/> }
-      for index, dot in plantings_of(game.history) key dot.cell {
+      for index, dot in game.dots key dot.cell {
         <Patch dot={dot.cell} turn={dot.turn} shade={index % shade_count}/>
       }
       <path class="seam-bed" d={@seams}/>

@@ -1,0 +1,57 @@
+.panel {
+  display: flex;
+  flex-direction: column;
+  gap: 0.9rem;
+  padding: 1.2rem 1.4rem;
+  overflow-y: auto;
+}
+
+p, h2 { margin: 0; }
+h2 { margin-block: 0.1rem 0.4rem; font-size: 1.6rem; }
+
+.address { color: #f0b868; font-size: 0.75rem; letter-spacing: 0.12em; text-transform: uppercase; }
+.tip { color: #d3c9ea; line-height: 1.5; }
+
+.buttons { display: grid; grid-template-columns: repeat(6, minmax(0, 1fr)); gap: 0.45rem; }
+.buttons button { grid-column: span 2; width: 100%; min-height: 2.5rem; padding-inline: 0.3rem; }
+.buttons .large { grid-column: span 3; min-height: 3rem; font-size: 1.05rem; }
+.buttons button:not(.primary) { background: #2c2149; }
+.buttons button:not(.primary):enabled:hover { background: #3b2d61; }
+
+.report {
+  display: grid;
+  gap: 0.5rem;
+  padding: 0.8rem 1rem;
+  border: 1px solid #382b55;
+  border-radius: var(--radius);
+  background: #1b1331;
+}
+
+.report.flawed { border-color: var(--wrong); }
+.report.won { border-color: var(--right); }
+.tally, small { color: #a99dc7; font-size: 0.85rem; }
+
+ol { display: flex; flex-wrap: wrap; gap: 0.3rem; margin: 0.4rem 0 0; padding: 0; list-style: none; }
+li { margin: 0; }
+
+.turn {
+  display: grid;
+  place-content: center;
+  width: 2rem;
+  height: 2rem;
+  min-height: 0;
+  border: 1px dashed #65568d;
+  border-radius: 50%;
+  color: #b9aed6;
+  font-size: 0.85rem;
+}
+
+.turn.planted { border-color: transparent; background: #e09a45; color: #2d1406; font-weight: 700; }
+
+/* Pointing at a turn fades all that pressing it would undo. */
+li:hover, li:hover ~ li { opacity: 0.45; }
+
+@media (orientation: portrait) {
+  .panel { gap: 0.6rem; padding: 0.6rem 0.8rem 1.5rem; }
+  .buttons, .report { order: -1; }
+}

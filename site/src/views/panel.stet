@@ -1,0 +1,82 @@
+// The controls, and how things stand.
+import icons { Icon }
+import ../game
+import ../signs/sign { Sign }
+import ../signs/words
+
+pub view Panel() {
+  <section class="panel" aria-label="Controls">
+    <div class="brief">
+      <p class="address">
+        "{game.current_sign.street.title} · {game.current_sign.number()} of {Sign.all.size}"
+      </p>
+      <h2>{game.current_sign.title}</h2>
+      <p class="tip">{words.tip(game.current_sign)}</p>
+    </div>
+    <Buttons/>
+    <Report/>
+    <Timeline/>
+  </section>
+}
+
+view Buttons() {
+  live can_grow = game.history.coat.is_growing()
+  live is_untouched = game.history.turns.is_empty()
+
+  <div class="buttons">
+    <button class="large" disabled={game.verdict != :unfinished} on.click={game.play(:wait)}>
+      <Icon name={icons.hourglass}/>"Wait"
+    </button>
+    <button
+      class="large"
+      class.primary={@can_grow and game.empty_spaces.is_empty() and game.flaws.is_empty()}
+      disabled={not @can_grow}
+      on.click={game.let_it_grow()}
+    >
+      <Icon name={icons.fast_forward}/>"Let it grow"
+    </button>
+    <button disabled={@is_untouched} on.click={game.undo()}>
+      <Icon name={icons.undo_2}/>"Undo"
+    </button>
+    <button disabled={@is_untouched} on.click={game.rewind(0)}>"Start over"</button>
+  </div>
+}
+
+view Report() {
+  live lit = game.puzzle.tubes.count(cell => game.history.coat.marks[cell] == :seam)
+
+  <div class="report" class.flawed={not game.flaws.is_empty()} class.won={game.verdict == :hidden}>
+    <p role="status">{game.status}</p>
+    if game.verdict == :hidden {
+      if game.current_sign.next() is some(next) {
+        <button class="primary" on.click={game.open(next)}>
+          "Next sign"<Icon name={icons.arrow_right}/>
+        </button>
+      }
+    } else {
+      <p class="tally">"{@lit} of {game.puzzle.tubes.size} tubes lit"</p>
+    }
+  </div>
+}
+
+view Timeline() {
+  if game.history.turns.is_empty() { return }
+  <div class="timeline">
+    <small>"Press a turn to go back to just before it."</small>
+    <ol aria-label="Turns" tabindex="-1">
+      for index, turn in game.history.turns key index {
+        is_dot = turn.move != :wait
+        <li>
+          <button
+            class="plain turn"
+            class.planted={is_dot}
+            aria-label="Undo from turn {index + 1}, {if is_dot { "a dot" } else { "a wait" }}"
+            on.click={game.rewind(index)}
+          >
+            "{index + 1}"
+          </button>
+        </li>
+      }
+    </ol>
+  </div>
+}

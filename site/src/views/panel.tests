@@ -1,0 +1,89 @@
+import test_tabs { css, open_tab, wait }
+import ../player { choose, grow, hide_at_lollipop, places, plant, status }
+
+with test_tabs
+
+test "the report counts the empty spaces and the lit tubes" {
+  tab = open_tab("/")
+  expect status(tab) == "2 spaces need a dot. Plant one, or wait."
+  plant(tab, 2, 4)
+  expect status(tab) == "1 space needs a dot. Plant one, or wait."
+  plant(tab, 9, 4)
+  expect status(tab) == "Every space has its dot. Let it grow!"
+  for lit in [0, 0, 1, 3, 5, 7] {
+    tab.click("Wait")
+    expect tab.texts(css(".tally")) == ["{lit} of 9 tubes lit"]
+  }
+}
+
+test "a coat that isn't the planned one wins too" {
+  tab = open_tab("/")
+  plant(tab, 12, 1)
+  tab.click("Wait")
+  plant(tab, 2, 1)
+  grow(tab)
+  expect status(tab) == "A perfect match. Nothing here but signs!"
+  expect tab.is_disabled("Wait") and tab.is_disabled("Let it grow")
+}
+
+test "a win leads on to the next sign" {
+  tab = open_tab("/")
+  hide_at_lollipop(tab)
+  tab.click("Next sign")
+  expect tab.texts(css(".address, .brief h2")) == ["Sundae Street · 2 of 12", "Cocktail"]
+}
+
+test "growth stops at the first flaw, and if it goes on she's spotted" {
+  tab = open_tab("/")
+  plant(tab, 2, 4)
+  grow(tab)
+  expect places(tab, "flaw") == [(6, 4)]
+  expect status(tab).starts_with("A patch has buried a tube.")
+  grow(tab)
+  expect status(tab).starts_with("Spotted!") and not tab.is_visible("Next sign")
+  tab.click("Start over")
+  expect places(tab, "flaw").is_empty() and places(tab, "fur").is_empty()
+}
+
+test "a stray seam is named as one" {
+  tab = open_tab("/")
+  plant(tab, 0, 4)
+  plant(tab, 2, 4)
+  expect status(tab).starts_with("A seam has missed the tubes.")
+}
+
+test "a refused dot is explained, and costs no turn" {
+  tab = open_tab("/")
+  choose(tab, "Palm Tree")
+  plant(tab, 9, 1)
+  expect status(tab) == "That's too wet to plant on."
+  plant(tab, 2, 4)
+  expect status(tab) == "1 space needs a dot. Plant one, or wait."
+  plant(tab, 3, 4)
+  expect status(tab) == "A patch is about to cover that cell."
+  plant(tab, 2, 4)
+  expect status(tab) == "Something has already grown there."
+  expect tab.texts(css(".turn")) == ["1"]
+}
+
+test "undoing, or taking a turn, stops the coat from growing by itself" {
+  (button, turn_count) = each(("Undo", 2), ("Wait", 4))
+  tab = open_tab("/")
+  plant(tab, 0, 4)
+  tab.click("Let it grow")
+  wait(300ms)
+  tab.click(button)
+  wait(5s)
+  expect tab.count(css(".turn")) == turn_count
+}
+
+test "the timeline goes back to just before a turn" {
+  tab = open_tab("/")
+  plant(tab, 0, 4)
+  tab.click("Wait")
+  plant(tab, 9, 4)
+  tab.click("Wait")
+  expect tab.texts(css(".turn.planted")) == ["1", "3"]
+  tab.click("Undo from turn 3, a dot")
+  expect places(tab, "fur") == [(0, 3), (0, 4), (1, 4), (0, 5)]
+}
