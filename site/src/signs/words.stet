@@ -2,7 +2,7 @@
 import ./sign { Sign }
 
 pub table tip(sign: Sign) -> Str {
-  :lollipop   => "The keeper is coming! Plant a dot on each side of the pink tube, so that their patches meet right on it. The later dot has less time to grow, so it goes one cell closer."
+  :lollipop   => "The keeper is coming! Plant a dot on each side of the pink tube, so that their patches meet right on it. The later dot has less time to grow, so it goes one cell closer, in the same row."
   :cocktail   => "Three spaces, three dots. Start at the far left or right, and save the drink for last."
   :ice_cream  => "Start low in a corner. The scoop is small, so you may have to wait before you plant it."
   :bow_tie    => "Begin at the very edge of a wing, just off its middle row. Tie the knot last."

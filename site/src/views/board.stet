@@ -35,6 +35,7 @@ pub view Board() {
         d="M0 -.38Q.26 0 .26 .1A.26 .26 0 0 1 -.26 .1Q-.26 0 0 -.38Z"
       />
     }
+    if game.puzzle.uses_neck() and game.verdict == :unfinished { <WrapArrows/> }
     <Preview/>
     for cell in game.flaws {
       <g class="flaw" transform={centered_on(cell)}>
@@ -89,6 +90,13 @@ view Patch(dot: Cell, turn: Int, shade: Int) {
     }
     <g class="dot" transform={centered_on(dot)}><circle r=".33"/><text>"{turn}"</text></g>
   </g>
+}
+
+// These show that the two sides of her neck are joined.
+view WrapArrows() {
+  for y in -grid.neck_rows..0 {
+    <path class="wrap" d="M8.42 {y}m0 -.16l-.14 .16l.14 .16M12.58 {y}m0 -.16l.14 .16l-.14 .16"/>
+  }
 }
 
 view Preview() {

@@ -1,0 +1,16 @@
+// How she holds her head.
+
+pub data Point { x: F64, y: F64 }
+
+// `facing` runs from -1, where she looks left, to 1. `nod` is in degrees, downward.
+pub data Pose { is_upright: Bool, facing: F64 = -1.0, nod: F64 = 0.0 }
+
+// She leans her neck out of the way, unless the sign runs up it.
+fn Pose.top_of_neck(self) -> Point {
+  if @is_upright { Point { x: 10.5, y: -8.2 } } else { Point { x: 13.9, y: -7.2 } }
+}
+
+pub fn Pose.head_transform(self) -> Text {
+  neck = @top_of_neck()
+  "translate({neck.x} {neck.y}) scale({@facing} 1) rotate({@nod})"
+}
