@@ -3,7 +3,7 @@ import ../signs/sign { Sign }
 
 // A hat is a shape with a trim, and its brim is centered on the origin.
 pub table Hat | title: Str     | color: Literal | trim_color: Literal {
-  cap         | "keeper's cap" | "#4f9a62"      | "#24563a"
+  cap         | "best cap"     | "#4f9a62"      | "#24563a"
   bowler      | "bowler"       | "#8a6a55"      | "#3c2a22"
   toque       | "chef's hat"   | "#f4f0fa"      | "#bdb4d4"
   top_hat     | "top hat"      | "#686288"      | "#e5485a"

@@ -15,3 +15,35 @@ pub table tip(sign: Sign) -> Str {
   :boot       => "Start with the sky above the toe. The top of the boot can wait."
   :flamingo   => "The first dot goes in front of her chest, and has a long way to climb. The last goes between the legs."
 }
+
+// What the keeper says when he's fooled.
+pub table remark(sign: Sign) -> Str {
+  :lollipop   => "Hmph. Nothing here but signs."
+  :cocktail   => "Now that's what I call a tall drink."
+  :ice_cream  => "Funny. That gelato smells of hay."
+  :bow_tie    => "Who'd have the neck for that?"
+  :palm       => "She'd love that tree. Pity she's missing it."
+  :tulip      => "They do grow them long-stemmed these days."
+  :rocket     => "Four landing legs. Very sensible."
+  :fish       => "Something's fishy. Ah. It's the fish."
+  :lighthouse => "I bet I could spot her from up there."
+  :note       => "That's the highest note I ever saw."
+  :boot       => "Not my first rodeo. Nothing gets past me."
+  :flamingo   => "Long neck, knobbly knees… Yep. Flamingo."
+}
+
+// What he says when he isn't.
+pub table outcry(sign: Sign) -> Str {
+  :lollipop   => "Hang on. Lollipops don't have knees!"
+  :cocktail   => "Waiter! There's a giraffe in my drink!"
+  :ice_cream  => "Freeze! That's no gelato!"
+  :bow_tie    => "A clip-on! I knew it!"
+  :palm       => "That tree just blinked!"
+  :tulip      => "Nice try, petal."
+  :rocket     => "You're grounded, young lady."
+  :fish       => "Aha! Catch of the day!"
+  :lighthouse => "We're forty miles from the sea!"
+  :note       => "That note's a bit flat."
+  :boot       => "Whoa there, partner!"
+  :flamingo   => "That's three legs too many!"
+}

@@ -16,6 +16,8 @@ text {
   dominant-baseline: central;
 }
 
+.coat { transition: opacity 0.5s; }
+.coat.disguised { opacity: 0.16; }
 .hide { fill: #2e1f3a; }
 
 .square {

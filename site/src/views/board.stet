@@ -12,13 +12,13 @@ live hide = grid.cells.filter(cell => game.puzzle.start.marks[cell] != :outside)
 
 fn cells_marked(mark: Mark) -> List<Cell> { @hide.filter(cell => @marks[cell] == mark) }
 
-pub view Board() {
+pub view Board(is_disguised: Bool) {
   live outline = shapes.hide_outline(game.puzzle.uses_neck())
   live seams = shapes.line_through(cells_marked(:seam), game.puzzle.start)
 
   <svg class="board" viewBox="-0.5 -6.5 13 15" role="application" aria-label="Her coat">
     <clipPath id="hide"><path d={@outline}/></clipPath>
-    <g clip-path="url(#hide)">
+    <g class="coat" class.disguised={is_disguised} clip-path="url(#hide)">
       <path class="hide" d={@outline}/>
       for cell in @hide { <Square cell={cell}/> }
       for index, dot in game.dots key dot.cell {

@@ -2,8 +2,8 @@
 import ../art/pose { Pose }
 import ../art/shapes { hide_outline }
 
-pub view Giraffe(pose: Pose) {
-  <g class="giraffe">
+pub view Body(is_upright: Bool, is_disguised: Bool) {
+  <g class="giraffe" class.disguised={is_disguised}>
     <g class="body">
       <g class="tail">
         <path class="rope" d="M-.6 1.4Q-2 2 -1.8 5.4"/>
@@ -13,11 +13,22 @@ pub view Giraffe(pose: Pose) {
       <Leg class="far" transform="translate(9.5 8) skewX(1)"/>
       <Leg transform="translate(1 8.2) skewX(-6)"/>
       <Leg transform="translate(11 8.2) skewX(7)"/>
-      if pose.is_upright { <UprightNeck/> } else { <LeaningNeck/> }
-      <path class="rim" d={hide_outline(pose.is_upright)}/>
-      <g transform={pose.head_transform()}><Head/></g>
+      if is_upright { <UprightNeck/> } else { <LeaningNeck/> }
+      <path class="rim" d={hide_outline(is_upright)}/>
     </g>
-    <g transform={pose.head_transform()}><Eye x={-0.1} y={-0.75}/><Eye x={0.95} y={-0.95}/></g>
+  </g>
+}
+
+pub view Head(pose: Pose, is_disguised: Bool, is_chewing: Bool) {
+  <g
+    class="giraffe"
+    class.disguised={is_disguised}
+    class.chewing={is_chewing}
+    transform={pose.head_transform()}
+  >
+    <g class="body"><Face/></g>
+    <Eye x={-0.1} y={-0.75}/>
+    <Eye x={0.95} y={-0.95}/>
   </g>
 }
 
@@ -45,8 +56,8 @@ view UprightNeck() {
   <path class="skin" d="M8.2 -6.5Q9.4 -7.2 9.5 -8.6H11.5Q11.6 -7.2 12.8 -6.5Z"/>
 }
 
-// The head is drawn facing right, with the top of the neck at the origin.
-view Head() {
+// Her face is drawn looking right, with the top of the neck at the origin.
+view Face() {
   <path class="rope" d="M-.45 -1.6L-.7 -2.8M.5 -1.7L.6 -2.9"/>
   <circle class="tuft" cx="-.72" cy="-2.9" r=".36"/>
   <circle class="tuft" cx=".62" cy="-3" r=".36"/>

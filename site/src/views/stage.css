@@ -33,7 +33,41 @@
 }
 
 .tubing { animation: strike 0.7s steps(1); }
+.disguised .tubing { z-index: 1; }
+.runaway, .flank { will-change: transform; }
 .foreground { z-index: 2; will-change: transform; }
+
+.tongue { fill: none; stroke: #9a6fe0; stroke-width: 0.5; stroke-linecap: round; }
+
+.speech {
+  position: absolute;
+  z-index: 3;
+  bottom: calc(12.8 * var(--cell));
+  left: calc(0.8 * var(--cell));
+  max-width: 10.5em;
+  padding: 0.6em 0.85em;
+  border-radius: 1em;
+  background: #fff6e6;
+  color: #241226;
+  font-size: max(1.15rem, 0.62 * var(--cell));
+  font-weight: 700;
+  line-height: 1.25;
+  quotes: none;
+  animation: pipe-up 0.2s ease-out;
+}
+
+.speech::after {
+  content: "";
+  position: absolute;
+  top: calc(100% - 1px);
+  left: 2em;
+  width: 1em;
+  height: 1em;
+  background: inherit;
+  clip-path: polygon(0 0, 100% 0, 90% 100%);
+}
+
+.speech.afterward { left: auto; right: calc(0.8 * var(--cell)); width: 9em; }
 
 .rain {
   position: absolute;
@@ -50,8 +84,13 @@
   .world {
     --cell: min(100cqw / 18.5, 100cqh / 28);
     left: calc(50% - 17 * var(--cell));
+    transform-origin: 57% 100%;
+    transition: scale 0.6s;
   }
+
+  .world.ended { scale: 0.6; }
 }
 
+@keyframes pipe-up { from { scale: 0.6; opacity: 0; } }
 @keyframes fall { to { transform: skewX(-8deg) translateY(240px); } }
 @keyframes strike { 0%, 45% { opacity: 0.3; } 30%, 65% { opacity: 1; } }

@@ -1,32 +1,100 @@
 // The scene, as a stack of layers, so that what moves doesn't make the rest repaint.
 import ../art/hats { hat_at }
-import ../art/scene { approach, keeper_height, pavement }
+import ../art/scene { Scene, approach, getaway, getaway_seconds, pavement }
 import ../art/tubing { main_gas }
 import ../game
+import ../signs/words
 import ./board { Board }
-import ./giraffe { Giraffe }
+import ./giraffe { Body, Head }
 import ./keeper { Headgear, Keeper }
 import ./street { Corner, Tubing, Wall }
 
-pub view Stage() {
-  live now = approach(game.puzzle, game.history.coat)
+const longest_frame_ms = 250.0
 
-  <div class="stage" style.color={main_gas(game.current_sign).color}>
-    <div class="world" key={game.current_sign}>
+var seconds_hidden = 0.0
+
+live is_hidden = game.verdict == :hidden
+live is_upright = game.puzzle.uses_neck()
+
+live now = if @is_hidden {
+  getaway(@is_upright, @seconds_hidden)
+} else {
+  approach(game.puzzle, game.history.coat)
+}
+
+task play_getaway {
+  restart on @is_hidden
+
+  @seconds_hidden = 0.0
+  if not @is_hidden { return }
+
+  // Without motion, the scene cuts from the keeper's remark to the end.
+  if Window.matches_media("(prefers-reduced-motion: reduce)") {
+    @seconds_hidden = 1.0
+    await sleep(4s)
+    @seconds_hidden = getaway_seconds
+  }
+
+  var last_frame = await Window.next_frame()
+  while @seconds_hidden < getaway_seconds {
+    frame = await Window.next_frame()
+    @seconds_hidden += min(frame - last_frame, longest_frame_ms) / 1000.0
+    last_frame = frame
+  }
+}
+
+pub view Stage() {
+  live sign = game.current_sign
+
+  <div class="stage" style.color={main_gas(@sign).color}>
+    <div
+      class="world"
+      class.ended={game.verdict != :unfinished}
+      class.disguised={@now.is_disguised}
+      key={@sign}
+    >
       <Layer><Wall/></Layer>
-      <Layer class="tubing"><Tubing sign={game.current_sign}/></Layer>
-      <Layer><Giraffe pose={@now.pose}/></Layer>
-      <div class="flank"><Board/></div>
+      <Layer class="tubing"><Tubing sign={@sign}/></Layer>
+      <Layer class="runaway">
+        <Body is_upright={@is_upright} is_disguised={@now.is_disguised}/>
+      </Layer>
+      <div class="flank"><Board is_disguised={@now.is_disguised}/></div>
       <Layer class="foreground">
-        <g class="patrol" transform="translate({@now.keeper_x.to_fixed(2)} {pavement})">
-          <Keeper is_walking={false} is_startled={@now.is_startled}/>
-          <Headgear hat={hat_at(game.current_sign)} transform="translate(0 {-keeper_height})"/>
-        </g>
+        <Head pose={@now.pose} is_disguised={@now.is_disguised} is_chewing={@now.is_chewing}/>
+        <Patrol now={@now}/>
         <Corner/>
       </Layer>
+      <div aria-live="polite">
+        if @now.is_speaking {
+          <q class="speech">
+            {if @is_hidden { words.remark(@sign) } else { words.outcry(@sign) }}
+          </q>
+        } else if @now.is_chewing {
+          <q class="speech afterward">"Hey! My {hat_at(@sign).title}!"</q>
+        }
+      </div>
     </div>
     <div class="rain"></div>
   </div>
+}
+
+view Patrol(now: Scene) {
+  <g class="patrol" transform="translate({now.keeper_x.to_fixed(2)} {pavement})">
+    <Keeper is_walking={now.is_walking} is_startled={now.is_startled}/>
+  </g>
+  if now.tongue_tip is some(tip) {
+    mouth = now.pose.mouth()
+    <path
+      class="tongue"
+      d="M{mouth.x} {mouth.y}Q{mouth.x - (tip.y - mouth.y) / 20.0} {(mouth.y + tip.y) / 2.0} {tip.x} {tip.y - 0.4}"
+    />
+  }
+  if now.hat_size > 0.0 {
+    <Headgear
+      hat={hat_at(game.current_sign)}
+      transform="translate({now.hat.x} {now.hat.y}) scale({now.hat_size})"
+    />
+  }
 }
 
 view Layer(children: view(), ...svg) {

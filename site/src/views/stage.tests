@@ -1,5 +1,5 @@
-import test_tabs { css, open_tab }
-import ../player { plant }
+import test_tabs { css, open_tab, wait }
+import ../player { hide_at_lollipop, plant }
 
 with test_tabs
 
@@ -10,4 +10,52 @@ test "the keeper comes round the corner as the coat fills in, and backs off with
   expect tab.attribute(css(".patrol"), "transform") == "translate(-5.80 15.3)"
   tab.click("Start over")
   expect tab.attribute(css(".patrol"), "transform") == "translate(-9.60 15.3)"
+}
+
+test "she becomes the sign, he splashes past, and she eats his hat" {
+  tab = open_tab("/")
+  tab.set_frame_rate(10)
+  hide_at_lollipop(tab)
+  wait(2s)
+  expect tab.count(css(".giraffe.disguised")) == 2 and tab.count(css(".coat.disguised")) == 1
+  expect tab.texts(css(".speech")) == ["Hmph. Nothing here but signs."]
+  wait(2s)
+  expect tab.count(css(".splash")) == 1
+  wait(2.3s)
+  expect tab.count(css(".tongue")) == 1 and tab.count(css(".stage .hat")) == 1
+  wait(3s)
+  expect tab.count(css(".tongue")) == 0 and tab.count(css(".stage .hat")) == 0
+  expect tab.texts(css(".speech")) == ["Hey! My best cap!"]
+}
+
+test "undoing during the getaway calls it off, and it starts afresh at the next win" {
+  tab = open_tab("/")
+  tab.set_frame_rate(10)
+  hide_at_lollipop(tab)
+  wait(6.3s)
+  tab.click("Undo")
+  wait(5s)
+  expect tab.count(css(".tongue, .speech, .disguised")) == 0 and tab.count(css(".stage .hat")) == 1
+  tab.click("Wait")
+  wait(2s)
+  expect tab.texts(css(".speech")) == ["Hmph. Nothing here but signs."]
+}
+
+test "a coat that doesn't match fools nobody, and he keeps his hat" {
+  tab = open_tab("/")
+  plant(tab, 6, 4)
+  for _ in 0..9 { tab.click("Wait") }
+  wait(10s)
+  expect tab.texts(css(".speech")) == ["Hang on. Lollipops don't have knees!"]
+  expect tab.count(css(".stage .hat")) == 1
+}
+
+test "with reduced motion, the getaway is two still pictures" {
+  tab = open_tab("/")
+  tab.set_reduced_motion(true)
+  hide_at_lollipop(tab)
+  wait(3.8s)
+  expect tab.attribute(css(".patrol"), "transform") == "translate(-5.80 15.3)"
+  wait(0.4s)
+  expect tab.texts(css(".speech")) == ["Hey! My best cap!"]
 }
