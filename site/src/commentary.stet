@@ -1,7 +1,9 @@
 // Puts the state of play into words.
+import ./rules/chalk { Chalk }
 import ./rules/coat { Coat }
 import ./rules/grid { Cell }
 import ./rules/puzzle { Puzzle }
+import ./rules/solver { Advice }
 
 pub fn why_refused(coat: Coat, cell: Cell) -> Text {
   match coat.marks[cell] {
@@ -23,5 +25,31 @@ pub fn situation(puzzle: Puzzle, coat: Coat, empty_spaces: Int) -> Text {
     some(:stray_seam) => "A seam has missed the tubes. Undo, and try another place or time."
     none if empty_spaces == 0 => "Every space has its dot. Let it grow!"
     none => "{empty_spaces.with_noun("space needs", "spaces need")} a dot. Plant one, or wait."
+  }
+}
+
+pub fn advice_text(advice: Advice) -> Text {
+  match advice {
+    :play(:wait) => "So far, so good. Wait a turn."
+    :play(:plant(cell)) => "Plant a dot in the green ring, at {place_name(cell)}."
+    :rewind(turn_count) => "She can't see a way from here. Go back to before turn {turn_count + 1}."
+  }
+}
+
+// The flank's rows are counted down from her back, and the neck's up from her shoulders.
+pub fn place_name(cell: Cell) -> Text {
+  row = grid.row(cell)
+  "column {grid.column(cell) + 1}, {if row < 0 { "neck row {-row}" } else { "row {row + 1}" }}"
+}
+
+// Sums up how the aimed dot's patch would meet the others, if it would meet any.
+pub fn timing_text(marks: [Chalk]) -> Text? {
+  meetings = marks.filter(mark => mark is not :turns_left(_))
+  first = try meetings.first()
+  if meetings.any(mark => mark != first) { return "A dot here would be out of line." }
+  match first {
+    :early(turns) => "A dot here would be {turns.with_noun("turn", "turns")} early."
+    :late(turns) => "A dot here would be {turns.with_noun("turn", "turns")} late."
+    else => "A dot here would be right on time."
   }
 }

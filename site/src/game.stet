@@ -1,8 +1,10 @@
 // The state of the game, and the only ways to change it.
 import ./commentary
 import ./rules/attempt { Attempt }
+import ./rules/chalk { chalk_marks }
 import ./rules/coat { Move }
 import ./rules/grid { Cell }
+import ./rules/solver { Advice, advise }
 import ./rules/survey { Survey, plantings_of }
 import ./signs/plans { puzzle_of }
 import ./signs/sign { Sign }
@@ -15,7 +17,8 @@ pub var history = Attempt(puzzle_of(@current_sign).start)
 // The cell that the player is pointing at.
 pub var aim: Cell? = none
 
-// The cell where a dot was refused on this turn.
+// These two last only for the present turn.
+pub var hint: Advice? = none
 var refused: Cell? = none
 
 pub live puzzle = puzzle_of(@current_sign)
@@ -33,8 +36,16 @@ pub live aimed_move: Move = match @aim {
 
 pub live preview = @history.coat.after(@aimed_move)
 
+// The counting takes each patch to stay in its own space, so it stops once there's a flaw.
+pub live chalked = if @flaws.is_empty() {
+  chalk_marks(@layout, @history, @aimed_move)
+} else {
+  Map()
+}
+
 pub live status = match @refused {
   some(cell) => commentary.why_refused(@history.coat, cell)
+  none if @hint is some(advice) => commentary.advice_text(advice)
   none => commentary.situation(@puzzle, @history.coat, @empty_spaces.size)
 }
 
@@ -70,6 +81,12 @@ pub fn rewind(turn_count: Size) {
 
 pub fn undo() { rewind(max(@history.turns.size - 1, 0)) }
 
+pub fn ask_for_hint() {
+  clear_notices()
+  let_it_grow.stop()
+  if @verdict != :hidden { @hint = advise(@layout, @history) }
+}
+
 pub fn open(sign: Sign) {
   let_it_grow.stop()
   @current_sign = sign
@@ -78,4 +95,7 @@ pub fn open(sign: Sign) {
   clear_notices()
 }
 
-fn clear_notices() { @refused = none }
+fn clear_notices() {
+  @hint = none
+  @refused = none
+}

@@ -3,6 +3,7 @@ import ../art/shapes { centered_on }
 import ../game
 import ../rules/coat { Mark }
 import ../rules/grid { Cell }
+import ./guides { ChalkMarks, HintRing }
 import ./neon { Neon }
 
 const shade_count = 4
@@ -37,6 +38,8 @@ pub view Board(is_disguised: Bool) {
     }
     if game.puzzle.uses_neck() and game.verdict == :unfinished { <WrapArrows/> }
     <Preview/>
+    <ChalkMarks/>
+    <HintRing/>
     for cell in game.flaws {
       <g class="flaw" transform={centered_on(cell)}>
         <circle r=".34"/>

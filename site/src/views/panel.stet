@@ -1,5 +1,6 @@
 // The controls, and how things stand.
 import icons { Icon }
+import ../commentary
 import ../game
 import ../signs/sign { Sign }
 import ../signs/words
@@ -39,6 +40,9 @@ view Buttons() {
       <Icon name={icons.undo_2}/>"Undo"
     </button>
     <button disabled={@is_untouched} on.click={game.rewind(0)}>"Start over"</button>
+    <button disabled={game.verdict == :hidden} on.click={game.ask_for_hint()}>
+      <Icon name={icons.lightbulb}/>"Hint"
+    </button>
   </div>
 }
 
@@ -53,6 +57,10 @@ view Report() {
           "Next sign"<Icon name={icons.arrow_right}/>
         </button>
       }
+    } else if game.hint is some(:rewind(turn_count)) {
+      <button class="primary" on.click={game.rewind(turn_count)}>"Go back"</button>
+    } else if commentary.timing_text(game.chalked.values()) is some(timing) {
+      <p class="timing">{timing}</p>
     } else {
       <p class="tally">"{@lit} of {game.puzzle.tubes.size} tubes lit"</p>
     }

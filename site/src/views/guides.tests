@@ -1,0 +1,79 @@
+import test_tabs { css, open_tab }
+import ../player { choose, drawn_at, places, plant, status }
+import ../signs/sign { Sign }
+
+with test_tabs
+
+test "chalk counts down the turns until a patch reaches each tube" {
+  tab = open_tab("/")
+  tab.hover(drawn_at("square", 2, 1))
+  expect tab.texts(css(".chalk")) == ["6", "5", "6", "7", "8", "9", "10", "11", "12"]
+  plant(tab, 2, 1)
+  expect tab.texts(css(".chalk")) == ["5", "4", "5", "6", "7", "8", "9", "10", "11"]
+}
+
+test "chalk says whether the aimed dot is early, late or on time" {
+  tab = open_tab("/")
+  plant(tab, 2, 1)
+
+  tab.hover(drawn_at("square", 11, 1))
+  expect tab.texts(css(".chalk")) == List.filled(9, Text("+2"))
+  expect tab.texts(css(".timing")) == ["A dot here would be 2 turns late."]
+
+  tab.hover(drawn_at("square", 9, 2))
+  expect tab.texts(css(".chalk")) == ["+1", "+1", "−1", "−1", "−1", "−1", "−1", "−1", "−1"]
+  expect tab.texts(css(".timing")) == ["A dot here would be out of line."]
+
+  tab.hover(drawn_at("square", 8, 1))
+  expect tab.texts(css(".timing")) == ["A dot here would be 1 turn early."]
+  tab.click("Wait")
+  tab.hover(drawn_at("square", 8, 1))
+  expect tab.count(css(".chalk.on-time")) == 9
+  expect tab.texts(css(".timing")) == ["A dot here would be right on time."]
+}
+
+test "a second dot in the same space is never called on time" {
+  tab = open_tab("/")
+  plant(tab, 2, 1)
+  tab.hover(drawn_at("square", 4, 0))
+  expect tab.count(css(".chalk.on-time, .timing")) == 0
+}
+
+test "a hint builds on the player's dot, and lasts for one turn" {
+  tab = open_tab("/")
+  plant(tab, 12, 1)
+  tab.click("Hint")
+  expect places(tab, "hint") == [(1, 1)]
+  expect status(tab) == "Plant a dot in the green ring, at column 2, row 2."
+  tab.click("Wait")
+  expect places(tab, "hint").is_empty()
+}
+
+test "after a mistake, the hint offers to go back to just before it" {
+  tab = open_tab("/")
+  plant(tab, 2, 4)
+  plant(tab, 12, 4)
+  tab.click("Wait")
+  tab.click("Hint")
+  expect status(tab) == "She can't see a way from here. Go back to before turn 2."
+  tab.click("Go back")
+  expect places(tab, "fur") == [(2, 4)]
+}
+
+test "every sign can be won on the page, by doing as the hints say" {
+  set_time_limit(180s)
+  tab = open_tab("/")
+  choose(tab, Sign.all[each(0..Sign.all.size)].title)
+  while tab.is_enabled("Wait") {
+    tab.click("Hint")
+    if status(tab) == "So far, so good. Wait a turn." {
+      tab.click("Wait")
+    } else {
+      place = tab.attribute(css(".hint"), "transform") else panic("the ring has no place")
+      tab.click(css(".square[transform='{place}']"))
+    }
+  }
+
+  expect status(tab) == "A perfect match. Nothing here but signs!"
+  expect tab.attribute(css(".seams .glass"), "d") == tab.attribute(css(".tubes"), "d")
+}
