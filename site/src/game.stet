@@ -1,5 +1,6 @@
 // The state of the game, and the only ways to change it.
 import ./commentary
+import ./progress
 import ./rules/attempt { Attempt }
 import ./rules/chalk { chalk_marks }
 import ./rules/coat { Move }
@@ -11,7 +12,7 @@ import ./signs/sign { Sign }
 
 const growth_interval = 260ms
 
-pub var current_sign = Sign.lollipop
+pub var current_sign = progress.first_unpassed() else Sign.lollipop
 pub var history = Attempt(puzzle_of(@current_sign).start)
 
 // The cell that the player is pointing at.
@@ -71,6 +72,7 @@ pub action let_it_grow() {
 fn take_turn(move: Move) {
   if @verdict != :unfinished { return }
   if @history.play(move) { clear_notices() } else if move is :plant(cell) { @refused = cell }
+  if @verdict == :hidden { progress.record_pass(@current_sign) }
 }
 
 pub fn rewind(turn_count: Size) {

@@ -47,3 +47,5 @@ pub table outcry(sign: Sign) -> Str {
   :boot       => "Whoa there, partner!"
   :flamingo   => "That's three legs too many!"
 }
+
+pub const finale = "That was his last hat. Full at last, she strolls home, and is fast asleep when he squelches in at dawn."

@@ -29,6 +29,7 @@ h2 { margin-block: 0.1rem 0.4rem; font-size: 1.6rem; }
 
 .report.flawed { border-color: var(--wrong); }
 .report.won { border-color: var(--right); }
+.finale { color: #f0b868; }
 .timing { color: #f0b868; font-size: 0.85rem; }
 .tally, small { color: #a99dc7; font-size: 0.85rem; }
 

@@ -2,8 +2,10 @@
 import icons { Icon }
 import ../commentary
 import ../game
+import ../progress
 import ../signs/sign { Sign }
 import ../signs/words
+import ./hat_rack { HatRack }
 
 pub view Panel() {
   <section class="panel" aria-label="Controls">
@@ -17,6 +19,7 @@ pub view Panel() {
     <Buttons/>
     <Report/>
     <Timeline/>
+    <HatRack/>
   </section>
 }
 
@@ -52,7 +55,8 @@ view Report() {
   <div class="report" class.flawed={not game.flaws.is_empty()} class.won={game.verdict == :hidden}>
     <p role="status">{game.status}</p>
     if game.verdict == :hidden {
-      if game.current_sign.next() is some(next) {
+      if progress.hats_eaten == Sign.all.size { <p class="finale">{words.finale}</p> }
+      if (game.current_sign.next() else progress.first_unpassed()) is some(next) {
         <button class="primary" on.click={game.open(next)}>
           "Next sign"<Icon name={icons.arrow_right}/>
         </button>

@@ -5,6 +5,7 @@ import ../art/tubing { main_gas, tubes_around }
 import ../game
 import ../signs/plans { puzzle_of }
 import ../signs/sign { Sign, Street }
+import ./hat_rack { Trophy }
 import ./neon { Neon }
 
 pub view SignPicker(on.close) {
@@ -29,6 +30,7 @@ pub view SignPicker(on.close) {
           >
             <Thumbnail sign={sign}/>
             {sign.title}
+            <Trophy class="prize" sign={sign}/>
           </button>
         }
       </div>

@@ -1,0 +1,63 @@
+import json
+import test_tabs { BrowserTab, css, open_blank_tab, open_tab }
+import ./player { choose, grow, hide_at_lollipop, plant, status }
+
+with test_tabs
+
+fn tab_that_saved(text: Str) -> BrowserTab {
+  tab = open_blank_tab()
+  tab.store(:local, "passed", text)
+  tab.visit("/")
+  tab
+}
+
+test "a hat is eaten once, and a new visit picks up at the next sign" {
+  tab = open_tab("/")
+  hide_at_lollipop(tab)
+  tab.click("Undo")
+  tab.click("Wait")
+  expect tab.count(css(".finale")) == 0
+  tab.reload()
+  expect tab.texts(css(".rack small")) == ["1 of 12 hats eaten"]
+  expect tab.name_of(css(".trophy.eaten")) == "The best cap, eaten"
+  expect tab.texts(css(".brief h2")) == ["Cocktail"]
+}
+
+test "being spotted earns no hat" {
+  tab = open_tab("/")
+  plant(tab, 6, 4)
+  grow(tab)
+  expect status(tab).starts_with("Spotted!")
+  expect tab.texts(css(".rack small")) == ["0 of 12 hats eaten"]
+}
+
+test "two tabs that play at once keep each other's hats" {
+  (first, second) = (open_tab("/"), open_tab("/"))
+  choose(second, "Palm Tree")
+  plant(first, 2, 4)
+  plant(second, 11, 3)
+  plant(first, 9, 4)
+  plant(second, 1, 5)
+  first.click("Let it grow")
+  grow(second)
+  expect first.texts(css(".rack small")) == ["2 of 12 hats eaten"]
+  expect second.texts(css(".brief h2")) == ["Palm Tree"]
+}
+
+test "the twelfth hat ends the night, whichever sign it's at" {
+  tab = tab_that_saved(json.encode(Sign.all[1..].map(sign => Text(sign.name))))
+  hide_at_lollipop(tab)
+  expect tab.has_text(css(".finale"), "That was his last hat.")
+}
+
+test "a save that makes no sense is ignored" {
+  tab = tab_that_saved(each("not json", `["zebra"]`))
+  expect tab.texts(css(".brief h2, .rack small")) == ["Lollipop", "0 of 12 hats eaten"]
+}
+
+test "a win still counts when the browser can't save it" {
+  tab = open_tab("/")
+  tab.set_storage_full(true)
+  hide_at_lollipop(tab)
+  expect tab.is_visible("Next sign")
+}
