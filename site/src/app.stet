@@ -1,19 +1,30 @@
+import icons { Icon }
+import ./keys
+import ./views/help { Help }
 import ./views/neon { NeonWord }
 import ./views/panel { Panel }
 import ./views/picker { SignPicker }
 import ./views/stage { Stage }
 
-view Page() {
-  var is_picking = false
+type Overlay = signs | help
 
-  <main class="game dark">
+view Page() {
+  var overlay: Overlay? = none
+
+  <main class="game dark" on.keydown={keys.press(event)}>
     <Stage/>
     <header class="masthead">
       <Title/>
-      <nav class="row"><button on.click={@is_picking = true}>"Signs"</button></nav>
+      <nav class="row">
+        <button class="ghost" on.click={@overlay = :signs}><Icon name={icons.map}/>"Signs"</button>
+        <button class="ghost" on.click={@overlay = :help}>
+          <Icon name={icons.book_open}/>"Rules"
+        </button>
+      </nav>
     </header>
     <Panel/>
-    if @is_picking { <SignPicker on.close={@is_picking = false}/> }
+    if @overlay == :signs { <SignPicker on.close={@overlay = none}/> }
+    if @overlay == :help { <Help on.close={@overlay = none}/> }
   </main>
 }
 

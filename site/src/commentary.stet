@@ -53,3 +53,15 @@ pub fn timing_text(marks: [Chalk]) -> Text? {
     else => "A dot here would be right on time."
   }
 }
+
+// Describes a cell to someone who can't see it.
+pub fn cell_text(puzzle: Puzzle, coat: Coat, cell: Cell) -> Text {
+  contents = match coat.marks[cell] {
+    :patch(_) => "patch"
+    :seam => "seam"
+    :drip => "drip"
+    else => if coat.is_reached(cell) { "about to be covered" } else { "bare" }
+  }
+
+  "{place_name(cell)}: {contents}{if puzzle.tubes.has(cell) { ", on a tube" } else { "" }}"
+}

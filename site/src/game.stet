@@ -4,13 +4,14 @@ import ./progress
 import ./rules/attempt { Attempt }
 import ./rules/chalk { chalk_marks }
 import ./rules/coat { Move }
-import ./rules/grid { Cell }
+import ./rules/grid { Cell, Direction }
 import ./rules/solver { Advice, advise }
 import ./rules/survey { Survey, plantings_of }
 import ./signs/plans { puzzle_of }
 import ./signs/sign { Sign }
 
 const growth_interval = 260ms
+const first_aim = grid.cell_at(3, 4)
 
 pub var current_sign = progress.first_unpassed() else Sign.lollipop
 pub var history = Attempt(puzzle_of(@current_sign).start)
@@ -38,7 +39,7 @@ pub live aimed_move: Move = match @aim {
 pub live preview = @history.coat.after(@aimed_move)
 
 // The counting takes each patch to stay in its own space, so it stops once there's a flaw.
-pub live chalked = if @flaws.is_empty() {
+pub live chalked = if progress.shows_chalk and @flaws.is_empty() {
   chalk_marks(@layout, @history, @aimed_move)
 } else {
   Map()
@@ -51,6 +52,16 @@ pub live status = match @refused {
 }
 
 pub fn aim_at(cell: Cell?) { @aim = cell }
+
+pub fn nudge_aim(direction: Direction) {
+  from = @aim else return aim_at(first_aim)
+  to = grid.step(from, direction)
+  if @history.coat.marks[to] != :outside { @aim = to }
+}
+
+pub fn plant_at_aim() {
+  if @aim is some(cell) { play(:plant(cell)) } else { @aim = first_aim }
+}
 
 pub fn play(move: Move) {
   let_it_grow.stop()

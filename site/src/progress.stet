@@ -3,7 +3,9 @@ import storage
 import ./signs/sign { Sign }
 
 live passed = storage.slot("passed", List<Text>())
+live chalk = storage.slot("chalk", true)
 
+pub live shows_chalk = @chalk.value
 pub live hats_eaten = Sign.all.count(sign => has_passed(sign))
 
 pub fn has_passed(sign: Sign) -> Bool { @passed.value.has(sign.name) }
@@ -13,3 +15,5 @@ pub fn record_pass(sign: Sign) {
 }
 
 pub fn first_unpassed() -> Sign? { Sign.all.first_where(sign => not has_passed(sign)) }
+
+pub fn set_chalk(is_on: Bool) { @chalk.set(is_on) }

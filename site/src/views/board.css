@@ -20,6 +20,8 @@ text {
 .coat.disguised { opacity: 0.16; }
 .hide { fill: #2e1f3a; }
 
+.board:focus-visible .hide { stroke: #fff; stroke-width: 0.2; }
+
 .square {
   fill: #f2c071;
   fill-opacity: 0.11;

@@ -1,5 +1,6 @@
 // Her flank: the grid that's played on, and the coat that has grown there.
 import ../art/shapes { centered_on }
+import ../commentary
 import ../game
 import ../rules/coat { Mark }
 import ../rules/grid { Cell }
@@ -17,7 +18,16 @@ pub view Board(is_disguised: Bool) {
   live outline = shapes.hide_outline(game.puzzle.uses_neck())
   live seams = shapes.line_through(cells_marked(:seam), game.puzzle.start)
 
-  <svg class="board" viewBox="-0.5 -6.5 13 15" role="application" aria-label="Her coat">
+  <svg
+    class="board"
+    viewBox="-0.5 -6.5 13 15"
+    role="application"
+    aria-label="Her coat"
+    id="board"
+    tabindex="0"
+    on.keydown.enter={game.plant_at_aim()}
+    on.keydown.space.prevent={game.plant_at_aim()}
+  >
     <clipPath id="hide"><path d={@outline}/></clipPath>
     <g class="coat" class.disguised={is_disguised} clip-path="url(#hide)">
       <path class="hide" d={@outline}/>
@@ -59,6 +69,11 @@ pub view Board(is_disguised: Bool) {
       />
     }
   </svg>
+  <p class="sr-only" aria-live="polite">
+    if game.aim is some(cell) {
+      {commentary.cell_text(game.puzzle, game.history.coat, cell)}
+    }
+  </p>
 }
 
 view Square(cell: Cell) {

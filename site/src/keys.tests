@@ -1,0 +1,59 @@
+import test_tabs { css, open_tab, wait }
+import ./player { choose, drawn_at, places, plant, status }
+
+with test_tabs
+
+test "a sign can be won with the keyboard alone" {
+  tab = open_tab("/")
+  for key in "left left enter right right right right right right right space g".split(' ') {
+    tab.press(key)
+  }
+
+  wait(3s)
+  expect places(tab, "dot") == [(2, 4), (9, 4)]
+  expect status(tab) == "A perfect match. Nothing here but signs!"
+
+  // Keys have no disabled look, so they have to be harmless once the coat is finished.
+  for key in ["w", "g", "h", "enter"] { tab.press(key) }
+  expect tab.count(css(".turn")) == 9 and tab.is_visible("Next sign")
+}
+
+test "keys wait, undo and start over" {
+  tab = open_tab("/")
+  for (key, turns) in [
+    ("z", 0), ("w", 1), ("w", 2), ("w", 3), ("w", 4), ("z", 3), ("ctrl+z", 2), ("r", 0),
+  ] {
+    tab.press(key)
+    expect tab.count(css(".turn")) == turns
+  }
+}
+
+test "Enter on a button doesn't also plant a dot" {
+  tab = open_tab("/")
+  tab.press("left")
+  tab.press_in("Wait", "enter")
+  expect places(tab, "dot").is_empty() and tab.count(css(".turn")) == 1
+}
+
+test "the aim stays on her, goes round her neck, and is read out" {
+  tab = open_tab("/")
+  choose(tab, "Flamingo")
+  tab.hover(drawn_at("square", 8, 0))
+  tab.press("up")
+  expect places(tab, "aim") == [(8, 0)]
+  for key in ["right", "up", "left", "left"] { tab.press(key) }
+  expect places(tab, "aim") == [(11, -1)]
+  expect tab.has_text(css(".flank .sr-only"), "column 12, neck row 1: bare, on a tube")
+}
+
+test "keys don't play while the rules are open, where the chalk can be turned off for good" {
+  tab = open_tab("/")
+  plant(tab, 2, 4)
+  tab.click("Rules")
+  tab.press("w")
+  expect tab.count(css(".turn")) == 1 and tab.count(css(".chalk")) == 9
+  tab.click("Show chalk marks")
+  tab.reload()
+  plant(tab, 2, 4)
+  expect tab.count(css(".chalk")) == 0
+}

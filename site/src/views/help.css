@@ -1,0 +1,7 @@
+.help { width: min(38rem, 100vw - 1.5rem); max-width: none; }
+
+p, li { color: #d3c9ea; line-height: 1.45; }
+p, ul { margin-block: 0.7rem; }
+ul { padding-left: 1.1rem; }
+li { margin-block: 0.35rem; }
+strong { color: #f0b868; }

@@ -1,0 +1,51 @@
+import widgets/dialog
+import widgets/shortcuts
+import ../keys
+import ../progress
+
+pub view Help(on.close) {
+  <dialog.Dialog class="help" aria-label="How to play" on.close={on.close()}>
+    <header class="row">
+      <h2>"How to hide a giraffe"</h2>
+      <button class="ghost end" on.click={on.close()}>"Close"</button>
+    </header>
+    <p>
+      "Cover her in patches, with a seam on every tube and nowhere else. Any coat that does it wins, and the keeper won't arrive until it's finished."
+    </p>
+    <ul>
+      <Rule title="Each turn, plant a dot or wait.">
+        "Every older patch spreads one cell up, down, left and right. Small spots show where, and a star shows a seam that's about to light."
+      </Rule>
+      <Rule title="Ties become seam.">
+        "So does any cell where two patches would touch. Patches that are a turn out of step leave a seam two cells thick."
+      </Rule>
+      <Rule title="Think of each tube as a mirror.">
+        "Dots face each other across it, and each turn later means one cell closer."
+      </Rule>
+      <Rule title="Drips hold growth back a turn.">"You can't plant on one."</Rule>
+      <Rule title="Her neck is round.">
+        "A patch that leaves one side comes back on the other."
+      </Rule>
+      <Rule title="Chalk counts for you.">
+        "A number on a tube is the turns until a patch gets there. As you aim, ✓ is on time, +1 is a turn late, and −1 is a turn early."
+      </Rule>
+    </ul>
+    <label>
+      <input
+        type="checkbox"
+        role="switch"
+        checked={progress.shows_chalk}
+        on.change={progress.set_chalk(checked)}
+      />
+      "Show chalk marks"
+    </label>
+    <p>
+      "On a touch screen, tap to aim and tap again to plant. On a keyboard, aim with the arrows and plant with Enter."
+    </p>
+    <shortcuts.Sheet commands={keys.turn_keys}/>
+  </dialog.Dialog>
+}
+
+view Rule(title: Str, children: view()) {
+  <li><strong>"{title} "</strong>children()</li>
+}
