@@ -1,5 +1,6 @@
 import icons { Icon }
 import ./keys
+import ./progress
 import ./views/help { Help }
 import ./views/neon { NeonWord }
 import ./views/panel { Panel }
@@ -19,6 +20,13 @@ view Page() {
         <button class="ghost" on.click={@overlay = :signs}><Icon name={icons.map}/>"Signs"</button>
         <button class="ghost" on.click={@overlay = :help}>
           <Icon name={icons.book_open}/>"Rules"
+        </button>
+        <button
+          class="ghost icon"
+          aria-label={if progress.has_sound { "Mute" } else { "Unmute" }}
+          on.click={progress.set_sound(not progress.has_sound)}
+        >
+          <Icon name={if progress.has_sound { icons.volume_2 } else { icons.volume_x }}/>
         </button>
       </nav>
     </header>

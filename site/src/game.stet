@@ -5,10 +5,12 @@ import ./rules/attempt { Attempt }
 import ./rules/chalk { chalk_marks }
 import ./rules/coat { Move }
 import ./rules/grid { Cell, Direction }
+import ./rules/puzzle { Verdict }
 import ./rules/solver { Advice, advise }
 import ./rules/survey { Survey, plantings_of }
 import ./signs/plans { puzzle_of }
 import ./signs/sign { Sign }
+import ./sound { Cue }
 
 const growth_interval = 260ms
 const first_aim = grid.cell_at(3, 4)
@@ -28,6 +30,7 @@ pub live layout = Survey(@puzzle)
 pub live dots = plantings_of(@history)
 pub live empty_spaces = @layout.empty_spaces(@dots)
 pub live flaws = @puzzle.flaws(@history.coat)
+pub live tubes_lit = @puzzle.tubes.count(cell => @history.coat.marks[cell] == :seam)
 pub live verdict = @puzzle.judge(@history.coat)
 
 // The preview is of planting at the aim, if a dot can go there, and otherwise of waiting.
@@ -82,8 +85,24 @@ pub action let_it_grow() {
 
 fn take_turn(move: Move) {
   if @verdict != :unfinished { return }
-  if @history.play(move) { clear_notices() } else if move is :plant(cell) { @refused = cell }
+  (flaws_before, lit_before) = (@flaws.size, @tubes_lit)
+  if not @history.play(move) {
+    if move is :plant(cell) { @refused = cell }
+    return
+  }
+
+  clear_notices()
   if @verdict == :hidden { progress.record_pass(@current_sign) }
+  sound.play(cue_for(@verdict, @flaws.size > flaws_before, move, @tubes_lit > lit_before))
+}
+
+table cue_for(outcome: Verdict, made_flaw: Bool, move: Move, lit_tube: Bool) -> Cue {
+  :hidden  | _    | _         | _    => :hidden
+  :spotted | _    | _         | _    => :spotted
+  _        | true | _         | _    => :flawed
+  _        | _    | :plant(_) | _    => :planted
+  _        | _    | _         | true => :lit
+  _        | _    | _         | _    => :grew
 }
 
 pub fn rewind(turn_count: Size) {

@@ -4,7 +4,9 @@ import ./signs/sign { Sign }
 
 live passed = storage.slot("passed", List<Text>())
 live chalk = storage.slot("chalk", true)
+live sound = storage.slot("sound", true)
 
+pub live has_sound = @sound.value
 pub live shows_chalk = @chalk.value
 pub live hats_eaten = Sign.all.count(sign => has_passed(sign))
 
@@ -17,3 +19,5 @@ pub fn record_pass(sign: Sign) {
 pub fn first_unpassed() -> Sign? { Sign.all.first_where(sign => not has_passed(sign)) }
 
 pub fn set_chalk(is_on: Bool) { @chalk.set(is_on) }
+
+pub fn set_sound(is_on: Bool) { @sound.set(is_on) }

@@ -61,3 +61,10 @@ test "a win still counts when the browser can't save it" {
   hide_at_lollipop(tab)
   expect tab.is_visible("Next sign")
 }
+
+test "muting is remembered" {
+  tab = open_tab("/")
+  tab.click("Mute")
+  tab.reload()
+  expect tab.is_visible("Unmute")
+}

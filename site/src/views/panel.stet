@@ -50,8 +50,6 @@ view Buttons() {
 }
 
 view Report() {
-  live lit = game.puzzle.tubes.count(cell => game.history.coat.marks[cell] == :seam)
-
   <div class="report" class.flawed={not game.flaws.is_empty()} class.won={game.verdict == :hidden}>
     <p role="status">{game.status}</p>
     if game.verdict == :hidden {
@@ -66,7 +64,7 @@ view Report() {
     } else if commentary.timing_text(game.chalked.values()) is some(timing) {
       <p class="timing">{timing}</p>
     } else {
-      <p class="tally">"{@lit} of {game.puzzle.tubes.size} tubes lit"</p>
+      <p class="tally">"{game.tubes_lit} of {game.puzzle.tubes.size} tubes lit"</p>
     }
   </div>
 }

@@ -4,6 +4,7 @@ import ../art/scene { Scene, approach, getaway, getaway_seconds, pavement }
 import ../art/tubing { main_gas }
 import ../game
 import ../signs/words
+import ../sound
 import ./board { Board }
 import ./giraffe { Body, Head }
 import ./keeper { Headgear, Keeper }
@@ -41,6 +42,12 @@ task play_getaway {
     @seconds_hidden += min(frame - last_frame, longest_frame_ms) / 1000.0
     last_frame = frame
   }
+}
+
+task gulp {
+  run while @now.is_chewing
+
+  sound.play(:gulp)
 }
 
 pub view Stage() {
