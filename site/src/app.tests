@@ -1,10 +1,10 @@
-import test_tabs { css, open_tab }
-import ./player { choose, drawn_at, places, plant }
+import test_tabs { css }
+import ./player { choose, drawn_at, open_game, places, plant }
 
 with test_tabs
 
 test "the next step is previewed, and then happens" {
-  tab = open_tab("/")
+  tab = open_game()
   plant(tab, 2, 4)
   expect places(tab, "fur") == [(2, 4)]
   expect places(tab, "next-patch") == [(2, 3), (1, 4), (3, 4), (2, 5)]
@@ -13,7 +13,7 @@ test "the next step is previewed, and then happens" {
 }
 
 test "the preview includes the seam that the aimed dot would make" {
-  tab = open_tab("/")
+  tab = open_game()
   plant(tab, 0, 4)
   tab.hover(drawn_at("square", 2, 4))
   expect places(tab, "next-patch") == [(0, 3), (2, 4), (0, 5)]
@@ -24,13 +24,13 @@ test "the preview includes the seam that the aimed dot would make" {
 }
 
 test "a double click plants one dot, and takes one turn" {
-  tab = open_tab("/")
+  tab = open_game()
   tab.double_click(drawn_at("square", 2, 4))
   expect places(tab, "fur") == [(2, 4)]
 }
 
 test "a finger aims with one tap and plants with the next" {
-  tab = open_tab("/")
+  tab = open_game()
   tab.tap(drawn_at("square", 3, 3))
   tab.tap(drawn_at("square", 2, 4))
   expect places(tab, "next-patch") == [(2, 4)] and places(tab, "fur").is_empty()
@@ -39,7 +39,7 @@ test "a finger aims with one tap and plants with the next" {
 }
 
 test "undo goes back a turn at a time, to the bare hide" {
-  tab = open_tab("/")
+  tab = open_game()
   plant(tab, 0, 4)
   tab.click("Wait")
   plant(tab, 9, 4)
@@ -53,7 +53,7 @@ test "undo goes back a turn at a time, to the bare hide" {
 }
 
 test "another sign starts from a bare hide, with its own tubes and drips" {
-  tab = open_tab("/")
+  tab = open_game()
   plant(tab, 2, 4)
   choose(tab, "Palm Tree")
   expect places(tab, "fur").is_empty() and tab.is_disabled("Undo")
@@ -64,14 +64,14 @@ test "another sign starts from a bare hide, with its own tubes and drips" {
 }
 
 test "choosing the sign that she's already at keeps her coat" {
-  tab = open_tab("/")
+  tab = open_game()
   plant(tab, 2, 4)
   choose(tab, "Lollipop")
   expect places(tab, "fur") == [(2, 4)]
 }
 
 test "the preview wraps round the neck" {
-  tab = open_tab("/")
+  tab = open_game()
   choose(tab, "Lighthouse")
   plant(tab, 9, -6)
   expect places(tab, "next-patch") == [(10, -6), (12, -6), (9, -5)]

@@ -1,10 +1,10 @@
-import test_tabs { css, open_tab, wait }
-import ./player { choose, drawn_at, places, plant, status }
+import test_tabs { css, wait }
+import ./player { choose, drawn_at, open_game, places, plant, status }
 
 with test_tabs
 
 test "a sign can be won with the keyboard alone" {
-  tab = open_tab("/")
+  tab = open_game()
   for key in "left left enter right right right right right right right space g".split(' ') {
     tab.press(key)
   }
@@ -19,7 +19,7 @@ test "a sign can be won with the keyboard alone" {
 }
 
 test "keys wait, undo and start over" {
-  tab = open_tab("/")
+  tab = open_game()
   for (key, turns) in [
     ("z", 0), ("w", 1), ("w", 2), ("w", 3), ("w", 4), ("z", 3), ("ctrl+z", 2), ("r", 0),
   ] {
@@ -29,14 +29,14 @@ test "keys wait, undo and start over" {
 }
 
 test "Enter on a button doesn't also plant a dot" {
-  tab = open_tab("/")
+  tab = open_game()
   tab.press("left")
   tab.press_in("Wait", "enter")
   expect places(tab, "dot").is_empty() and tab.count(css(".turn")) == 1
 }
 
 test "the aim stays on her, goes round her neck, and is read out" {
-  tab = open_tab("/")
+  tab = open_game()
   choose(tab, "Flamingo")
   tab.hover(drawn_at("square", 8, 0))
   tab.press("up")
@@ -47,7 +47,7 @@ test "the aim stays on her, goes round her neck, and is read out" {
 }
 
 test "keys don't play while the rules are open, where the chalk can be turned off for good" {
-  tab = open_tab("/")
+  tab = open_game()
   plant(tab, 2, 4)
   tab.click("Rules")
   tab.press("w")

@@ -1,5 +1,13 @@
 // What the page tests do to the board, and read back from it.
-import test_tabs { BrowserTab, css, wait }
+import test_tabs { BrowserTab, css, open_blank_tab, wait }
+
+// The game is muted, since sound would move every test from the simulated browser to Chromium.
+pub fn open_game() -> BrowserTab {
+  tab = open_blank_tab()
+  tab.store(:local, "sound", "false")
+  tab.visit("/")
+  tab
+}
 
 // Whatever has this class, at a column and a row.
 pub fn drawn_at(class: Str, x: Int, y: Int) -> Text {

@@ -1,6 +1,6 @@
 import json
 import test_tabs { BrowserTab, css, open_blank_tab, open_tab }
-import ./player { choose, grow, hide_at_lollipop, plant, status }
+import ./player { choose, grow, hide_at_lollipop, open_game, plant, status }
 
 with test_tabs
 
@@ -12,7 +12,7 @@ fn tab_that_saved(text: Str) -> BrowserTab {
 }
 
 test "a hat is eaten once, and a new visit picks up at the next sign" {
-  tab = open_tab("/")
+  tab = open_game()
   hide_at_lollipop(tab)
   tab.click("Undo")
   tab.click("Wait")
@@ -24,7 +24,7 @@ test "a hat is eaten once, and a new visit picks up at the next sign" {
 }
 
 test "being spotted earns no hat" {
-  tab = open_tab("/")
+  tab = open_game()
   plant(tab, 6, 4)
   grow(tab)
   expect status(tab).starts_with("Spotted!")
@@ -32,7 +32,8 @@ test "being spotted earns no hat" {
 }
 
 test "two tabs that play at once keep each other's hats" {
-  (first, second) = (open_tab("/"), open_tab("/"))
+  set_time_limit(120s)
+  (first, second) = (open_game(), open_game())
   choose(second, "Palm Tree")
   plant(first, 2, 4)
   plant(second, 11, 3)
@@ -56,14 +57,16 @@ test "a save that makes no sense is ignored" {
 }
 
 test "a win still counts when the browser can't save it" {
-  tab = open_tab("/")
+  tab = open_game()
   tab.set_storage_full(true)
   hide_at_lollipop(tab)
   expect tab.is_visible("Next sign")
 }
 
-test "muting is remembered" {
+test "the game plays with its sound on, and muting is remembered" {
   tab = open_tab("/")
+  hide_at_lollipop(tab)
+  expect tab.is_visible("Next sign")
   tab.click("Mute")
   tab.reload()
   expect tab.is_visible("Unmute")

@@ -1,11 +1,11 @@
-import test_tabs { css, open_tab }
-import ../player { choose, drawn_at, places, plant, status }
+import test_tabs { css }
+import ../player { choose, drawn_at, open_game, places, plant, status }
 import ../signs/sign { Sign }
 
 with test_tabs
 
 test "chalk counts down the turns until a patch reaches each tube" {
-  tab = open_tab("/")
+  tab = open_game()
   tab.hover(drawn_at("square", 2, 1))
   expect tab.texts(css(".chalk")) == ["6", "5", "6", "7", "8", "9", "10", "11", "12"]
   plant(tab, 2, 1)
@@ -13,7 +13,7 @@ test "chalk counts down the turns until a patch reaches each tube" {
 }
 
 test "chalk says whether the aimed dot is early, late or on time" {
-  tab = open_tab("/")
+  tab = open_game()
   plant(tab, 2, 1)
 
   tab.hover(drawn_at("square", 11, 1))
@@ -33,14 +33,14 @@ test "chalk says whether the aimed dot is early, late or on time" {
 }
 
 test "a second dot in the same space is never called on time" {
-  tab = open_tab("/")
+  tab = open_game()
   plant(tab, 2, 1)
   tab.hover(drawn_at("square", 4, 0))
   expect tab.count(css(".chalk.on-time, .timing")) == 0
 }
 
 test "a hint builds on the player's dot, and lasts for one turn" {
-  tab = open_tab("/")
+  tab = open_game()
   plant(tab, 12, 1)
   tab.click("Hint")
   expect places(tab, "hint") == [(1, 1)]
@@ -50,7 +50,7 @@ test "a hint builds on the player's dot, and lasts for one turn" {
 }
 
 test "after a mistake, the hint offers to go back to just before it" {
-  tab = open_tab("/")
+  tab = open_game()
   plant(tab, 2, 4)
   plant(tab, 12, 4)
   tab.click("Wait")
@@ -62,7 +62,7 @@ test "after a mistake, the hint offers to go back to just before it" {
 
 test "every sign can be won on the page, by doing as the hints say" {
   set_time_limit(180s)
-  tab = open_tab("/")
+  tab = open_game()
   choose(tab, Sign.all[each(0..Sign.all.size)].title)
   while tab.is_enabled("Wait") {
     tab.click("Hint")

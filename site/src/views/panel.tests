@@ -1,10 +1,10 @@
-import test_tabs { css, open_tab, wait }
-import ../player { choose, grow, hide_at_lollipop, places, plant, status }
+import test_tabs { css, wait }
+import ../player { choose, grow, hide_at_lollipop, open_game, places, plant, status }
 
 with test_tabs
 
 test "the report counts the empty spaces and the lit tubes" {
-  tab = open_tab("/")
+  tab = open_game()
   expect status(tab) == "2 spaces need a dot. Plant one, or wait."
   plant(tab, 2, 4)
   expect status(tab) == "1 space needs a dot. Plant one, or wait."
@@ -17,7 +17,7 @@ test "the report counts the empty spaces and the lit tubes" {
 }
 
 test "a coat that isn't the planned one wins too" {
-  tab = open_tab("/")
+  tab = open_game()
   plant(tab, 12, 1)
   tab.click("Wait")
   plant(tab, 2, 1)
@@ -27,14 +27,14 @@ test "a coat that isn't the planned one wins too" {
 }
 
 test "a win leads on to the next sign" {
-  tab = open_tab("/")
+  tab = open_game()
   hide_at_lollipop(tab)
   tab.click("Next sign")
   expect tab.texts(css(".address, .brief h2")) == ["Sundae Street · 2 of 12", "Cocktail"]
 }
 
 test "growth stops at the first flaw, and if it goes on she's spotted" {
-  tab = open_tab("/")
+  tab = open_game()
   plant(tab, 2, 4)
   grow(tab)
   expect places(tab, "flaw") == [(6, 4)]
@@ -46,14 +46,14 @@ test "growth stops at the first flaw, and if it goes on she's spotted" {
 }
 
 test "a stray seam is named as one" {
-  tab = open_tab("/")
+  tab = open_game()
   plant(tab, 0, 4)
   plant(tab, 2, 4)
   expect status(tab).starts_with("A seam has missed the tubes.")
 }
 
 test "a refused dot is explained, and costs no turn" {
-  tab = open_tab("/")
+  tab = open_game()
   choose(tab, "Palm Tree")
   plant(tab, 9, 1)
   expect status(tab) == "That's too wet to plant on."
@@ -68,7 +68,7 @@ test "a refused dot is explained, and costs no turn" {
 
 test "undoing, or taking a turn, stops the coat from growing by itself" {
   (button, turn_count) = each(("Undo", 2), ("Wait", 4))
-  tab = open_tab("/")
+  tab = open_game()
   plant(tab, 0, 4)
   tab.click("Let it grow")
   wait(300ms)
@@ -78,7 +78,7 @@ test "undoing, or taking a turn, stops the coat from growing by itself" {
 }
 
 test "the timeline goes back to just before a turn" {
-  tab = open_tab("/")
+  tab = open_game()
   plant(tab, 0, 4)
   tab.click("Wait")
   plant(tab, 9, 4)

@@ -1,10 +1,10 @@
-import test_tabs { css, open_tab, wait }
-import ../player { hide_at_lollipop, plant }
+import test_tabs { css, wait }
+import ../player { hide_at_lollipop, open_game, plant }
 
 with test_tabs
 
 test "the keeper comes round the corner as the coat fills in, and backs off with an undo" {
-  tab = open_tab("/")
+  tab = open_game()
   plant(tab, 6, 4)
   for _ in 0..9 { tab.click("Wait") }
   expect tab.attribute(css(".patrol"), "transform") == "translate(-5.80 15.3)"
@@ -13,7 +13,7 @@ test "the keeper comes round the corner as the coat fills in, and backs off with
 }
 
 test "she becomes the sign, he splashes past, and she eats his hat" {
-  tab = open_tab("/")
+  tab = open_game()
   tab.set_frame_rate(10)
   hide_at_lollipop(tab)
   wait(2s)
@@ -29,7 +29,7 @@ test "she becomes the sign, he splashes past, and she eats his hat" {
 }
 
 test "undoing during the getaway calls it off, and it starts afresh at the next win" {
-  tab = open_tab("/")
+  tab = open_game()
   tab.set_frame_rate(10)
   hide_at_lollipop(tab)
   wait(6.3s)
@@ -42,7 +42,7 @@ test "undoing during the getaway calls it off, and it starts afresh at the next 
 }
 
 test "a coat that doesn't match fools nobody, and he keeps his hat" {
-  tab = open_tab("/")
+  tab = open_game()
   plant(tab, 6, 4)
   for _ in 0..9 { tab.click("Wait") }
   wait(10s)
@@ -51,7 +51,7 @@ test "a coat that doesn't match fools nobody, and he keeps his hat" {
 }
 
 test "with reduced motion, the getaway is two still pictures" {
-  tab = open_tab("/")
+  tab = open_game()
   tab.set_reduced_motion(true)
   hide_at_lollipop(tab)
   wait(3.8s)
