@@ -18,9 +18,11 @@ h1 svg { display: block; width: 100%; max-width: 15rem; overflow: visible; }
 
 @media (orientation: portrait) {
   .game {
-    grid-template: "masthead" auto "stage" min(151vw, 64svh) "panel" auto / minmax(0, 1fr);
+    grid-template: "masthead" auto "stage" min(124vw, 64svh) "panel" auto / minmax(0, 1fr);
     height: auto;
   }
+}
 
+@media (orientation: portrait), (max-height: 560px) {
   .masthead { grid-template-columns: 6.5rem auto; justify-content: space-between; align-items: center; padding: 0.4rem 0.8rem; }
 }

@@ -1,4 +1,4 @@
-import test_tabs { css }
+import test_tabs { css, open_blank_tab }
 import ./player { choose, drawn_at, open_game, places, plant }
 
 with test_tabs
@@ -75,4 +75,18 @@ test "the preview wraps round the neck" {
   choose(tab, "Lighthouse")
   plant(tab, 9, -6)
   expect places(tab, "next-patch") == [(10, -6), (12, -6), (9, -5)]
+}
+
+test "on a phone, the whole board and its buttons are on the first screen" {
+  tab = open_blank_tab()
+  tab.add_touch_screen()
+  tab.resize(390, 760)
+  tab.visit("/")
+  (board, button) = (tab.bounding_box(css(".board")), tab.bounding_box("Hint"))
+  expect board.x >= 0.0 and board.x + board.width <= 390.0 and board.width / 13.0 > 22.0
+  expect button.y + button.height < 760.0
+  expect not tab.overflows_horizontally(css("html"))
+
+  tab.tap(drawn_at("square", 2, 4))
+  expect tab.is_visible("Tap the cell again to plant.")
 }

@@ -11,9 +11,9 @@ pub table tip(sign: Sign) -> Str {
   :rocket     => "The hull has drips to cross, so start there, high up on the right. The fins come later."
   :fish       => "Start near the top of the head, and work back to the tail."
   :lighthouse => "Her neck is round: a patch that leaves one side comes back on the other. Start in the cliff, below the tower."
-  :note       => "Two patches have to race up her neck side by side, and one of them round the back. But first, the far top corner."
+  :note       => "Two patches have to race up her neck side by side, and one of them round the back. But first, the top left corner."
   :boot       => "Start with the sky above the toe. The top of the boot can wait."
-  :flamingo   => "The first dot goes in front of her chest, and has a long way to climb. The last goes between the legs."
+  :flamingo   => "The first dot goes in front of the bird's chest, and has a long way to climb. The last goes between the legs."
 }
 
 // What the keeper says when he's fooled.

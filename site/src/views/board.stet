@@ -93,7 +93,7 @@ view Square(cell: Cell) {
     width="1"
     height="1"
     on.pointerenter={if not event.touch { game.aim_at(cell) }}
-    on.pointerleave={if not event.touch { game.aim_at(none) }}
+    on.pointerleave={if not event.touch and game.aim == cell { game.aim_at(none) }}
     on.click={press(event)}
   />
 }

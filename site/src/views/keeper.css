@@ -14,7 +14,7 @@
 .shaft { fill: none; stroke: #cfc6e4; stroke-width: 0.14; }
 .canopy { fill: #d8394b; }
 .stripe { fill: #f7e6df; }
-.startled .umbrella { rotate: 16deg; }
+.startled .umbrella { rotate: 5deg; }
 
 .walking .boot { animation: stride 0.24s ease-in-out infinite alternate; }
 .walking .boot.behind { animation-direction: alternate-reverse; }

@@ -13,7 +13,7 @@ h2 { margin-block: 0.1rem 0.4rem; font-size: 1.6rem; }
 .tip { color: #d3c9ea; line-height: 1.5; }
 
 .buttons { display: grid; grid-template-columns: repeat(6, minmax(0, 1fr)); gap: 0.45rem; }
-.buttons button { grid-column: span 2; width: 100%; min-height: 2.5rem; padding-inline: 0.3rem; }
+.buttons button { grid-column: span 2; width: 100%; min-height: 2.5rem; padding-inline: 0.3rem; font-size: 0.85rem; }
 .buttons .large { grid-column: span 3; min-height: 3rem; font-size: 1.05rem; }
 .buttons button:not(.primary) { background: #2c2149; }
 .buttons button:not(.primary):enabled:hover { background: #3b2d61; }
@@ -29,6 +29,7 @@ h2 { margin-block: 0.1rem 0.4rem; font-size: 1.6rem; }
 
 .report.flawed { border-color: var(--wrong); }
 .report.won { border-color: var(--right); }
+.tap-again { display: none; font-size: 0.85rem; }
 .finale { color: #f0b868; }
 .timing { color: #f0b868; font-size: 0.85rem; }
 .tally, small { color: #a99dc7; font-size: 0.85rem; }
@@ -51,9 +52,27 @@ li { margin: 0; }
 .turn.planted { border-color: transparent; background: #e09a45; color: #2d1406; font-weight: 700; }
 
 /* Pointing at a turn fades all that pressing it would undo. */
-li:hover, li:hover ~ li { opacity: 0.45; }
+@media (hover: hover) {
+  li:hover, li:hover ~ li { opacity: 0.45; }
+}
 
-@media (orientation: portrait) {
+@media (hover: none) {
+  .tap-again { display: block; }
+}
+
+@media (orientation: portrait), (max-height: 560px) {
   .panel { gap: 0.6rem; padding: 0.6rem 0.8rem 1.5rem; }
-  .buttons, .report { order: -1; }
+  .buttons { order: -1; grid-template-columns: repeat(5, minmax(0, 1fr)); gap: 0.3rem; }
+
+  .buttons button, .buttons .large {
+    grid-column: auto;
+    flex-direction: column;
+    gap: 0.15rem;
+    height: auto;
+    padding: 0.45rem 0;
+    font-size: 0.8rem;
+  }
+
+  /* The tip comes first until play begins, and then the report does. */
+  .panel:has(.timeline, .tap-again) .report { order: -1; }
 }

@@ -42,7 +42,9 @@ view Buttons() {
     <button disabled={@is_untouched} on.click={game.undo()}>
       <Icon name={icons.undo_2}/>"Undo"
     </button>
-    <button disabled={@is_untouched} on.click={game.rewind(0)}>"Start over"</button>
+    <button disabled={@is_untouched} on.click={game.rewind(0)}>
+      <Icon name={icons.rotate_ccw}/>"Start over"
+    </button>
     <button disabled={game.verdict == :hidden} on.click={game.ask_for_hint()}>
       <Icon name={icons.lightbulb}/>"Hint"
     </button>
@@ -66,6 +68,7 @@ view Report() {
     } else {
       <p class="tally">"{game.tubes_lit} of {game.puzzle.tubes.size} tubes lit"</p>
     }
+    if game.aimed_move != :wait { <p class="tap-again">"Tap the cell again to plant."</p> }
   </div>
 }
 

@@ -27,9 +27,9 @@
 .flank {
   position: absolute;
   display: grid;
-  top: calc(5.5 * var(--cell));
-  left: calc(9.5 * var(--cell));
-  width: calc(13 * var(--cell));
+  top: calc(100% * 5.5 / 28);
+  left: calc(100% * 9.5 / 32);
+  width: calc(100% * 13 / 32);
 }
 
 .tubing { animation: strike 0.7s steps(1); }
@@ -49,7 +49,7 @@
   border-radius: 1em;
   background: #fff6e6;
   color: #241226;
-  font-size: max(1.15rem, 0.62 * var(--cell));
+  font-size: max(0.75rem, 0.62 * var(--cell));
   font-weight: 700;
   line-height: 1.25;
   quotes: none;
@@ -67,7 +67,7 @@
   clip-path: polygon(0 0, 100% 0, 90% 100%);
 }
 
-.speech.afterward { left: auto; right: calc(0.8 * var(--cell)); width: 9em; }
+.speech.afterward { left: auto; right: calc(0.6 * var(--cell)); width: 8em; }
 
 .rain {
   position: absolute;
@@ -79,16 +79,15 @@
   animation: fall 0.7s linear infinite;
 }
 
-/* A narrow screen crops the street, to keep the cells large enough to tap. */
-@container (aspect-ratio < 0.95) {
-  .world {
-    --cell: min(100cqw / 18.5, 100cqh / 28);
-    left: calc(50% - 17 * var(--cell));
-    transform-origin: 57% 100%;
-    transition: scale 0.6s;
-  }
+/* A small screen closes in on her during play, to keep the cells large enough to tap. */
+@media (max-width: 700px), (max-height: 560px) {
+  .world { transition: inset 0.6s, width 0.6s, height 0.6s; }
 
-  .world.ended { scale: 0.6; }
+  .world:not(.ended) {
+    --cell: min(100cqw / 17.4, 100cqh / 21.5);
+    bottom: calc(-6 * var(--cell));
+    left: calc(50% - 17.4 * var(--cell));
+  }
 }
 
 @keyframes pipe-up { from { scale: 0.6; opacity: 0; } }
