@@ -90,3 +90,8 @@ test "on a phone, the whole board and its buttons are on the first screen" {
   tab.tap(drawn_at("square", 2, 4))
   expect tab.is_visible("Tap the cell again to plant.")
 }
+
+test "the page survives someone pressing things at random" {
+  set_time_limit(120s)
+  open_game().run_random_steps(60)
+}

@@ -16,3 +16,10 @@ test "a line runs off the edge the way that it was going" {
 test "a line round the back of the neck isn't drawn across the front" {
   expect line_through([at(12, -3), at(9, -2)], hide) == "M12 -3l0.5 0.5M9 -2l-0.5 -0.5"
 }
+
+test "a patch is filled between its own cells, and not toward bare ones" {
+  dot = hide.after(:plant(at(3, 3)))
+  expect patch_filling(dot, at(3, 3)) == ""
+  expect patch_filling(dot.after(:wait), at(3, 3))
+    == "M3 2L3 3L2 3ZM3 2L4 3L3 3ZM2 3L3 3L3 4ZM3 3L4 3L3 4Z"
+}

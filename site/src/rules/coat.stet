@@ -44,6 +44,12 @@ pub fn Coat.is_finished(self) -> Bool { @marks.all(mark => not mark.is_open()) }
 
 // A dot needs a dry, bare cell that no patch is about to take.
 pub fn Coat.allows(self, move: Move) -> Bool {
+  claim if move is :plant(cell) {
+    result
+      == (@marks[cell] == :bare
+        and every other in neighbors(cell) { @marks[other] is not :patch(_) })
+  }
+
   match move {
     :wait => not @is_finished()
     :plant(cell) => @marks[cell] == :bare and not @is_reached(cell)

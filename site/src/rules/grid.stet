@@ -40,6 +40,7 @@ pub fn step(cell: Cell, direction: Direction) -> Cell {
     :down => if cell < cell_count - columns { cell + columns } else { cell }
     :left if is_on_neck(cell) and x == first_neck_column => cell + (neck_columns - 1)
     :right if is_on_neck(cell) and x == columns - 1 => cell - (neck_columns - 1)
+    // Nothing steps onto her neck from the air beside it.
     :right if row(cell) < 0 and x == first_neck_column - 1 => cell
     :left => if x > 0 { cell - 1 } else { cell }
     :right => if x < columns - 1 { cell + 1 } else { cell }
@@ -53,4 +54,14 @@ pub fn neighbors(cell: Cell) -> [Cell; 4] {
 // Growth can cross between two cells in both directions, even round the back of her neck.
 pub proof fn neighbors_are_mutual(a: Cell, b: Cell) {
   claim neighbors(a).has(b) == neighbors(b).has(a)
+}
+
+// On her body, neighbors are the cells that share a side, counting the two edges of her neck as
+// one.
+pub proof fn neighbors_share_a_side(a: Cell, b: Cell) {
+  require a != b and (row(a) >= 0 or column(a) >= 9) and (row(b) >= 0 or column(b) >= 9)
+
+  spec across = (column(a) - column(b)).abs()
+  spec down = (row(a) - row(b)).abs()
+  claim neighbors(a).has(b) == (across + down == 1 or (row(a) < 0 and down == 0 and across == 3))
 }

@@ -1,5 +1,6 @@
 import ../signs/plans { puzzle_of }
 import ../signs/sign { Sign }
+import ./coat { Coat }
 import ./pictures { plant }
 
 const lollipop = Survey(puzzle_of(:lollipop))
@@ -39,4 +40,34 @@ test "following the advice wins, whatever came before" (sign: Sign, opening: [Mo
   }
 
   expect survey.puzzle.judge(attempt.coat) == :hidden
+}
+
+// Tries every cell on every turn for the last dot, using nothing but the rules of growth.
+fn has_winning_last_dot(survey: Survey, take coat: Coat) -> Bool {
+  while coat.is_growing() and survey.puzzle.flaws(coat).is_empty() {
+    for cell in grid.cells {
+      if coat.allows(:plant(cell)) and grows_to_match(survey, coat.after(:plant(cell))) {
+        return true
+      }
+    }
+
+    coat = coat.after(:wait)
+  }
+
+  false
+}
+
+fn grows_to_match(survey: Survey, take coat: Coat) -> Bool {
+  while coat.is_growing() and survey.puzzle.flaws(coat).is_empty() { coat = coat.after(:wait) }
+  survey.puzzle.judge(coat) == :hidden
+}
+
+test "at the signs with two dots, advice gives up on a first dot only if it can't win" {
+  set_time_limit(120s)
+  survey = Survey(puzzle_of(each(Sign.lollipop, Sign.palm)))
+  for cell in grid.cells {
+    if not survey.puzzle.start.allows(:plant(cell)) { continue }
+    attempt = attempt_at(survey, [:plant(cell)])
+    expect (advise(survey, attempt) is :play(_)) == has_winning_last_dot(survey, attempt.coat)
+  }
 }
