@@ -1,4 +1,3 @@
-import json
 import test_tabs { BrowserTab, css, open_blank_tab, open_tab }
 import ./player { choose, grow, hide_at_lollipop, open_game, plant, status }
 
@@ -46,13 +45,13 @@ test "two tabs that play at once keep each other's hats" {
 }
 
 test "the twelfth hat ends the night, whichever sign it's at" {
-  tab = tab_that_saved(json.encode(Sign.all[1..].map(sign => Text(sign.name))))
+  tab = tab_that_saved(json.encode(Passed { signs: Sign.all[1..].map(sign => Text(sign.name)) }))
   hide_at_lollipop(tab)
   expect tab.has_text(css(".finale"), "That was his last hat.")
 }
 
 test "a save that makes no sense is ignored" {
-  tab = tab_that_saved(each("not json", `["zebra"]`))
+  tab = tab_that_saved(each("not json", `{"signs": ["zebra"]}`))
   expect tab.texts(css(".brief h2, .rack small")) == ["Lollipop", "0 of 12 hats eaten"]
 }
 

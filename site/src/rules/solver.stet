@@ -38,7 +38,7 @@ fn complete(survey: Survey, attempt: Attempt, dots: List<Planting>) -> List<Plan
   }
 
   for dot in fewest {
-    if complete(survey, attempt, dots + [dot]) is some(all_dots) { return all_dots }
+    if complete(survey, attempt, copy dots + [dot]) is some(all_dots) { return all_dots }
   }
 
   none

@@ -76,6 +76,7 @@ pub view Board(is_disguised: Bool) {
   </p>
 }
 
+// The squares are for pointers. Keys and screen readers use the board as a whole.
 view Square(cell: Cell) {
   // A finger can't hover, so its first tap shows the preview and its second plants the dot.
   fn press(event: PointerEvent) {
@@ -86,6 +87,7 @@ view Square(cell: Cell) {
 
   <rect
     class="square"
+    role="presentation"
     class.tube={game.puzzle.tubes.has(cell)}
     transform={centered_on(cell)}
     x="-.5"
