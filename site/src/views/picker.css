@@ -23,4 +23,4 @@ h3 {
 
 .tile:hover, .tile[aria-current] { border-color: var(--primary); }
 .thumbnail { --bore: 1.9; width: 100%; max-width: 7.5rem; height: auto; }
-.prize { position: absolute; top: 0.3rem; right: 0.2rem; width: 26%; height: auto; }
+.prize { position: absolute; bottom: 1.7rem; right: 0.15rem; width: 23%; height: auto; }
