@@ -95,3 +95,13 @@ test "the page survives someone pressing things at random" {
   set_time_limit(120s)
   open_game().run_random_steps(60)
 }
+
+test "the preview shows a drip holding growth back" {
+  tab = open_game()
+  choose(tab, "Palm Tree")
+  plant(tab, 10, 2)
+  expect places(tab, "next-soaked") == [(9, 2)]
+  expect places(tab, "next-patch") == [(10, 1), (11, 2), (10, 3)]
+  tab.click("Wait")
+  expect places(tab, "next-patch").has((9, 2)) and not places(tab, "drip").has((9, 2))
+}

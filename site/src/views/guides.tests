@@ -77,3 +77,12 @@ test "every sign can be won on the page, by doing as the hints say" {
   expect status(tab) == "A perfect match. Nothing here but signs!"
   expect tab.attribute(css(".seams .glass"), "d") == tab.attribute(css(".tubes"), "d")
 }
+
+test "the chalk is wiped once there's a flaw, and comes back with an undo" {
+  tab = open_game()
+  plant(tab, 0, 4)
+  plant(tab, 2, 4)
+  expect tab.count(css(".chalk")) == 0
+  tab.click("Undo")
+  expect tab.count(css(".chalk")) == 9
+}

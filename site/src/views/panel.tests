@@ -87,3 +87,13 @@ test "the timeline goes back to just before a turn" {
   tab.click("Undo from turn 3, a dot")
   expect places(tab, "fur") == [(0, 3), (0, 4), (1, 4), (0, 5)]
 }
+
+test "a coat that's growing by itself doesn't go on at the next sign" {
+  tab = open_game()
+  plant(tab, 0, 4)
+  tab.click("Let it grow")
+  choose(tab, "Cocktail")
+  plant(tab, 0, 4)
+  wait(5s)
+  expect tab.count(css(".turn")) == 1
+}
