@@ -64,18 +64,36 @@ spec fn Coat.is_between_patches(self, cell: Cell) -> Bool {
 }
 
 // Whether a patch that's next to this cell would meet a new dot, or another patch, just beyond it.
+// A tie there keeps them apart.
 spec fn Coat.is_head_on(self, cell: Cell, move: Move) -> Bool {
   any beyond in neighbors(cell) {
     move == :plant(beyond)
-      or (@marks[beyond] == :bare and any a in neighbors(cell) {
+      or (@marks[beyond] == :bare and not @is_between_patches(beyond) and any a in neighbors(cell) {
         any b in neighbors(beyond) { are_rivals(@marks[a], @marks[b]) }
       })
   }
 }
 
+// The whole rule of growth: whether this is what the cell holds after the move.
+spec fn Coat.becomes(self, cell: Cell, move: Move, mark: Mark) -> Bool {
+  if move == :plant(cell) { return mark == :patch(cell) }
+  if not @is_reached(cell) { return mark == @marks[cell] }
+  if @marks[cell] == :drip { return mark == :bare }
+  if @is_between_patches(cell) or @is_head_on(cell, move) { return mark == :seam }
+  mark is :patch(_) and any other in neighbors(cell) { @marks[other] == mark }
+}
+
+// That rule leaves the code no choice.
+pub proof fn growth_is_predictable(coat: Coat, move: Move, cell: Cell, a: Mark, b: Mark) {
+  require coat.becomes(cell, move, a) and coat.becomes(cell, move, b)
+  claim a == b
+}
+
 // Plays one turn: the dot is planted, if there is one, and every older patch spreads a step.
 pub fn Coat.after(self, move: Move) -> Coat {
   require move == :wait or @allows(move)
+
+  claim every cell: Cell { @becomes(cell, move, result.marks[cell]) }
 
   // A dot starts as a patch of one cell.
   claim if move is :plant(dot) {
@@ -112,6 +130,13 @@ pub fn Coat.after(self, move: Move) -> Coat {
     if @marks[cell] == :bare and @is_between_patches(cell) { result.marks[cell] == :seam }
   }
 
+  // Patches that meet head on both give way, whichever is older and wherever it comes from.
+  claim every cell: Cell {
+    if @marks[cell] == :bare and @is_reached(cell) and @is_head_on(cell, move) {
+      result.marks[cell] == :seam
+    }
+  }
+
   // Seam forms only where two patches meet.
   claim every cell: Cell {
     if result.marks[cell] == :seam {
@@ -120,6 +145,24 @@ pub fn Coat.after(self, move: Move) -> Coat {
   }
 
   spread = List.filled_by(cell_count, cell => @spread_to(cell, move))
+  prove every cell: Cell {
+    if move != :plant(cell) and @marks[cell] == :bare {
+      (spread[cell] == :seam) == @is_between_patches(cell)
+    }
+  }
+
+  prove every cell: Cell {
+    if move != :plant(cell) and spread[cell].is_patch() and spread[cell] != @marks[cell] {
+      @marks[cell] == :bare and any other in neighbors(cell) { @marks[other] == spread[cell] }
+    }
+  }
+
+  prove every cell: Cell {
+    every other in neighbors(cell) {
+      if @is_reached(cell) and are_rivals(spread[cell], spread[other]) { @is_head_on(cell, move) }
+    }
+  }
+
   marks = List.filled_by(cell_count, cell => {
     // Patches that meet head on have no cell to tie in, so each leaves seam where they'd touch.
     would_touch = neighbors(cell).any(other => are_rivals(spread[cell], spread[other]))
