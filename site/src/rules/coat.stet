@@ -1,6 +1,8 @@
 // How a coat grows. Nothing here knows about signs, so the tubes can't affect the growth.
 import ./grid { Cell, cell_count, neighbors }
 
+part symmetry
+
 // What's in a cell. A patch is named after the cell of the dot that it grew from.
 pub type Mark = outside | bare | drip | patch(dot: Cell) | seam
 

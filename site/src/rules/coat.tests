@@ -1,3 +1,4 @@
+import random
 import ./pictures { at, picture, plant }
 
 // A rectangle of hide at the top left of the flank.
@@ -64,4 +65,39 @@ test "a lone patch covers everything, and leaves no seam where it meets itself" 
   coat = coat.after(:plant(dot))
   while coat.is_growing() { coat = coat.after(:wait) }
   expect hide.all(cell => coat.marks[cell] == :patch(dot))
+}
+
+type Symmetry = mirror | upside_down | quarter_turn | round_the_neck
+
+// Where a cell goes, if it's in a square of six on the flank, or for the last case, on the neck.
+fn image_of(cell: Cell, symmetry: Symmetry) -> Cell? {
+  (x, y) = (grid.column(cell), grid.row(cell))
+  match symmetry {
+    :round_the_neck => if grid.is_on_neck(cell) { at(9 + (x - 8) % 4, y) } else { none }
+    _ if x > 5 or y < 0 or y > 5 => none
+    :mirror => at(5 - x, y)
+    :upside_down => at(x, 5 - y)
+    :quarter_turn => at(5 - y, x)
+  }
+}
+
+// This also shows that real motions meet the conditions of `growth_is_fair`.
+test "a game that's mirrored or turned grows a coat that's mirrored or turned" (
+  symmetry: Symmetry,
+  seed: u32,
+) {
+  var rng = random.new(seed)
+  hide = grid.cells.filter(cell => image_of(cell, symmetry) is not none)
+  motion = grid.cells.map(cell => image_of(cell, symmetry) else cell)
+  back = grid.cells.sorted_by(cell => motion[cell])
+  drips = List.filled_by(3, _ => hide[rng.below(hide.size)])
+
+  var a = Coat(hide, drips), b = Coat(hide, drips.map(cell => motion[cell]))
+  while not a.is_finished() {
+    dot = hide[rng.below(hide.size)]
+    can_plant = a.allows(:plant(dot))
+    a = a.after(if can_plant { :plant(dot) } else { :wait })
+    b = b.after(if can_plant { :plant(motion[dot]) } else { :wait })
+    claim Twins { a, b, motion, back }.are_alike()
+  }
 }
