@@ -1,5 +1,7 @@
+import random
 import ../signs/plans { puzzle_of }
 import ../signs/sign { Sign }
+import ./all_wins { wins_of }
 import ./coat { Coat }
 import ./pictures { plant }
 
@@ -69,5 +71,66 @@ test "at the signs with two dots, advice gives up on a first dot only if it can'
     if not survey.puzzle.start.allows(:plant(cell)) { continue }
     attempt = attempt_at(survey, [:plant(cell)])
     expect (advise(survey, attempt) is :play(_)) == has_winning_last_dot(survey, attempt.coat)
+  }
+}
+
+// Waiting before the first dot, or after the last, makes no difference to a win.
+fn can_still_win(all_wins: [List<Move>], moves: [Move]) -> Bool {
+  played = moves[(moves.find_where(move => move != :wait) else moves.size)..]
+  all_wins.any(win => List.filled_by(played.size, turn => win.get(turn) else :wait) == played)
+}
+
+// The advice is a move toward a win if there is one, and otherwise the shortest way back to one.
+fn expect_best_advice(survey: Survey, all_wins: [List<Move>], attempt: Attempt) {
+  moves = attempt.turns.map(turn => turn.move)
+  match advise(survey, attempt) {
+    :play(move) => expect can_still_win(all_wins, moves + [move])
+    :rewind(turn_count) => {
+      expect can_still_win(all_wins, moves[..turn_count])
+      expect not can_still_win(all_wins, moves[..turn_count + 1])
+    }
+  }
+}
+
+test "at every turn of every win, the advice is a move that still wins" {
+  set_time_limit(120s)
+  survey = Survey(puzzle_of(Sign.all[each(0..Sign.all.size)]))
+  all_wins = wins_of(survey.puzzle)
+  for win in all_wins {
+    var attempt = Attempt(survey.puzzle.start)
+    while not attempt.coat.is_finished() {
+      expect_best_advice(survey, all_wins, attempt)
+      expect attempt.play(win.get(attempt.turns.size) else :wait)
+    }
+  }
+}
+
+test "the advice is right after any first dot, and any one move off the planned solution" {
+  set_time_limit(180s)
+  survey = Survey(puzzle_of(Sign.all[each(0..Sign.all.size)]))
+  all_wins = wins_of(survey.puzzle)
+  for played in 0..=survey.puzzle.solution.size {
+    var attempt = attempt_at(survey, survey.puzzle.solution[..played])
+    for move in grid.cells.map(cell => Move.plant(cell)) + [:wait] {
+      if attempt.play(move) { expect_best_advice(survey, all_wins, attempt) }
+      attempt.rewind(played)
+    }
+  }
+}
+
+test "the advice is right for someone who dawdles, sets out on any win, and then strays" {
+  set_time_limit(120s)
+  survey = Survey(puzzle_of(Sign.all[each(0..Sign.all.size)]))
+  all_wins = wins_of(survey.puzzle)
+  var rng = random.new(1)
+  for win in all_wins {
+    var attempt =
+      attempt_at(survey, List.filled(1 + rng.below(3), Move.wait) + win[..rng.below(win.size + 1)])
+    expect_best_advice(survey, all_wins, attempt)
+    for _ in 0..=rng.below(20) {
+      if not attempt.play(:plant(rng.below(grid.cell_count))) { _ = attempt.play(:wait) }
+    }
+
+    expect_best_advice(survey, all_wins, attempt)
   }
 }
