@@ -28,6 +28,15 @@ pub type Coat { pub readonly marks: List<Mark> }
 
 // Makes a coat on which nothing has grown yet.
 pub fn Coat.new(hide: [Cell], drips: [Cell]) -> Coat {
+  claim every cell: Cell {
+    mark = result.marks[cell]
+    if hide.has(cell) {
+      mark.is_open() and (mark == :drip) == drips.has(cell)
+    } else {
+      mark == :outside
+    }
+  }
+
   marks = List.filled_by(cell_count, cell => {
     if not hide.has(cell) { Mark.outside } else if drips.has(cell) { Mark.drip } else { Mark.bare }
   })
@@ -37,15 +46,28 @@ pub fn Coat.new(hide: [Cell], drips: [Cell]) -> Coat {
 
 // Whether a patch will spread to this cell on the next turn, or soak up its drip.
 pub fn Coat.is_reached(self, cell: Cell) -> Bool {
+  claim result
+    == (@marks[cell] is :bare | :drip
+      and any other in neighbors(cell) { @marks[other] is :patch(_) })
+
   @marks[cell].is_open() and neighbors(cell).any(other => @marks[other].is_patch())
 }
 
-pub fn Coat.is_growing(self) -> Bool { grid.cells.any(cell => @is_reached(cell)) }
+pub fn Coat.is_growing(self) -> Bool {
+  claim result == any cell: Cell { @is_reached(cell) }
+
+  grid.cells.any(cell => @is_reached(cell))
+}
 
 pub fn Coat.is_finished(self) -> Bool { @marks.all(mark => not mark.is_open()) }
 
-// A dot needs a dry, bare cell that no patch is about to take.
+// A dot needs a dry, bare cell that no patch is about to take. Waiting needs only an
+// unfinished coat.
 pub fn Coat.allows(self, move: Move) -> Bool {
+  claim if move == :wait {
+    result == any cell: Cell { @marks[cell] is :bare | :drip }
+  }
+
   claim if move is :plant(cell) {
     result
       == (@marks[cell] == :bare

@@ -16,10 +16,15 @@ table flaw_of(mark: Mark, is_tube: Bool) -> Flaw? {
 }
 
 pub fn Puzzle.flaw_at(self, coat: Coat, cell: Cell) -> Flaw? {
+  claim (result == :buried_tube) == (@tubes.has(cell) and coat.marks[cell] is :patch(_))
+  claim (result == :stray_seam) == (not @tubes.has(cell) and coat.marks[cell] == :seam)
+
   flaw_of(coat.marks[cell], @tubes.has(cell))
 }
 
 pub fn Puzzle.flaws(self, coat: Coat) -> List<Cell> {
+  claim every cell: Cell { result.has(cell) == (@flaw_at(coat, cell) is not none) }
+
   grid.cells.filter(cell => @flaw_at(coat, cell) is not none)
 }
 
