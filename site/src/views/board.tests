@@ -1,0 +1,117 @@
+import random
+import test_tabs { BrowserTab, css }
+import ../player { choose, drawn_at, grow, open_game, places, plant, status }
+import ../rules/coat { Coat, Move }
+import ../rules/puzzle { Puzzle }
+import ../signs/plans { puzzle_of }
+import ../signs/sign { Sign }
+
+with test_tabs
+
+test "the preview shows a tube that's about to light" {
+  tab = open_game()
+  plant(tab, 4, 4)
+  tab.hover(drawn_at("square", 7, 4))
+  expect places(tab, "next-seam").is_empty()
+  plant(tab, 7, 4)
+  expect places(tab, "next-seam") == [(6, 4)] and places(tab, "wrong").is_empty()
+}
+
+test "the preview warns of a tube that's about to be buried" {
+  tab = open_game()
+  plant(tab, 5, 4)
+  expect places(tab, "next-patch") == [(5, 3), (4, 4), (6, 4), (5, 5)]
+  expect places(tab, "wrong") == [(6, 4)]
+
+  // A dot just across the tube would save it.
+  tab.hover(drawn_at("square", 7, 4))
+  expect places(tab, "next-seam") == [(6, 4)] and places(tab, "wrong").is_empty()
+}
+
+test "a cell that's walled in by seam stays bare until it gets a dot of its own" {
+  tab = open_game()
+  for (x, y) in [(0, 3), (1, 2), (2, 1)] { plant(tab, x, y) }
+  grow(tab)
+  expect tab.is_disabled("Let it grow") and places(tab, "next-patch").is_empty()
+  expect status(tab).ends_with("Undo, and try another place or time.")
+  plant(tab, 0, 1)
+  expect status(tab).starts_with("Spotted!")
+}
+
+// Something with this class shows at each wanted cell, and nowhere else. `places` is slow, so it's
+// asked only to describe a failure.
+fn expect_shown(tab: BrowserTab, class: Str, is_wanted: fn(Cell) -> Bool) {
+  wanted =
+    grid.cells.filter(cell => is_wanted(cell)).map(cell => (grid.column(cell), grid.row(cell)))
+  spots = wanted.map(((x, y)) => ".board .{class}[transform='translate({x} {y})']")
+  is_exact = tab.count(css(".board .{class}")) == wanted.size
+    and (wanted.is_empty() or tab.texts(css(spots.join(", "))).size == wanted.size)
+  if not is_exact { expect (class, places(tab, class)) == (class, wanted) }
+  expect is_exact
+}
+
+fn is_mismatch(puzzle: Puzzle, coat: Coat, cell: Cell) -> Bool {
+  if puzzle.tubes.has(cell) { coat.marks[cell] is :patch(_) } else { coat.marks[cell] == :seam }
+}
+
+fn expect_preview(tab: BrowserTab, puzzle: Puzzle, now: Coat, next: Coat) {
+  covered = grid.cells.filter(cell => now.marks[cell] == :bare and next.marks[cell] != :bare)
+  expect_shown(tab, "next-patch", cell => covered.has(cell) and next.marks[cell] != :seam)
+  expect_shown(tab, "next-seam", cell => covered.has(cell) and next.marks[cell] == :seam)
+  expect_shown(tab, "wrong", cell => covered.has(cell) and is_mismatch(puzzle, next, cell))
+  expect_shown(tab, "next-soaked", cell => now.marks[cell] == :drip and next.marks[cell] == :bare)
+}
+
+fn expect_coat(tab: BrowserTab, puzzle: Puzzle, coat: Coat) {
+  expect_shown(tab, "fur", cell => coat.marks[cell] is :patch(_))
+  expect_shown(tab, "dot", cell => coat.marks[cell] == :patch(cell))
+  expect_shown(tab, "drip", cell => coat.marks[cell] == :drip)
+  expect_shown(tab, "flaw", cell => is_mismatch(puzzle, coat, cell))
+
+  seams = grid.cells.filter(cell => coat.marks[cell] == :seam)
+  expect tab.attribute(css(".seams .glass"), "d") == shapes.line_through(seams, coat)
+}
+
+// Plays the moves, and then waits until growth stops, reading the whole board back at each turn. A
+// move that the coat refuses is aimed at, and then replaced by a wait.
+fn expect_drawn_game(sign: Sign, moves: [Move]) {
+  puzzle = puzzle_of(sign)
+  tab = open_game()
+  choose(tab, sign.title)
+  expect_shown(tab, "square", cell => puzzle.start.marks[cell] != :outside)
+  expect_shown(tab, "tube", cell => puzzle.tubes.has(cell))
+
+  var coat = puzzle.start, turn = 0
+  while coat.is_growing() or (turn < moves.size and not coat.is_finished()) {
+    move = moves.get(turn) else :wait
+    target = if move is :plant(cell) {
+      drawn_at("square", grid.column(cell), grid.row(cell))
+    } else {
+      "Wait"
+    }
+
+    next = coat.after(if coat.allows(move) { move } else { :wait })
+    tab.hover(target)
+    expect_preview(tab, puzzle, coat, next)
+    if coat.allows(move) { tab.click(target) } else { tab.press("w") }
+    expect_coat(tab, puzzle, next)
+    coat = next
+    turn += 1
+  }
+
+  expect_preview(tab, puzzle, coat, coat)
+}
+
+test "each turn of each sign's solution is previewed, and then drawn" {
+  set_time_limit(180s)
+  sign = Sign.all[each(0..Sign.all.size)]
+  expect_drawn_game(sign, puzzle_of(sign).solution)
+}
+
+test "so is each turn of a game that's played at random" {
+  set_time_limit(180s)
+  sign = Sign.all[each(0..Sign.all.size)]
+  squares = grid.cells.filter(cell => puzzle_of(sign).start.marks[cell] != :outside)
+  var rng = random.new(sign.number())
+  expect_drawn_game(sign, List.filled_by(12, _ => Move.plant(squares[rng.below(squares.size)])))
+}
