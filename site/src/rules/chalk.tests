@@ -1,0 +1,63 @@
+import ../signs/plans { puzzle_of }
+import ../signs/sign { Sign }
+import ./all_wins { wins_of }
+import ./coat { Coat }
+import ./grid { neighbors }
+
+fn played_out(start: Coat, moves: [Move]) -> Attempt {
+  var attempt = Attempt(start)
+  for move in moves { expect attempt.play(move) }
+  while attempt.coat.is_growing() { expect attempt.play(:wait) }
+  attempt
+}
+
+// The turn on which a patch from one of these moves first reaches the tube, in a whole game.
+fn turn_reached(game: Attempt, moves: [Move], tube: Cell) -> Int? {
+  coats = game.turns.map(turn => turn.before) + [game.coat]
+  alongside = try coats.find_where(coat => {
+    neighbors(tube).any(cell => coat.marks[cell] is :patch(dot) and moves.has(:plant(dot)))
+  })
+
+  alongside + 1
+}
+
+test "in every win, the chalk's counts come true, and no dot is called early or late" {
+  set_time_limit(120s)
+  survey = Survey(puzzle_of(Sign.all[each(0..Sign.all.size)]))
+  for win in wins_of(survey.puzzle) {
+    game = played_out(survey.puzzle.start, win)
+    moves = game.turns.map(turn => turn.move)
+    var attempt = Attempt(survey.puzzle.start)
+    for played, move in moves {
+      for tube, mark in chalk_marks(survey, attempt, move) {
+        if mark is :turns_left(turns) {
+          expect turn_reached(game, moves[..played + 1], tube) == played + turns
+        } else {
+          expect mark == :on_time and move != :wait
+        }
+      }
+
+      expect attempt.play(move)
+    }
+  }
+}
+
+test "wherever and whenever a solution's last dot goes, it's called on time just when it wins" {
+  set_time_limit(120s)
+  survey = Survey(puzzle_of(Sign.all[each(0..Sign.all.size)]))
+  solution = survey.puzzle.solution
+  var attempt = Attempt(survey.puzzle.start)
+  while survey.puzzle.flaws(attempt.coat).is_empty() {
+    if survey.empty_spaces(plantings_of(attempt)) is [space] {
+      for cell in space {
+        if not attempt.coat.allows(:plant(cell)) { continue }
+        marks = chalk_marks(survey, attempt, :plant(cell)).values()
+        is_on_time = marks.has(:on_time) and not marks.any(mark => mark is :early(_) | :late(_))
+        verdict = survey.puzzle.judge(played_out(attempt.coat, [:plant(cell)]).coat)
+        expect is_on_time == (verdict == :hidden)
+      }
+    }
+
+    expect attempt.play(solution[..solution.size - 1].get(attempt.turns.size) else :wait)
+  }
+}
