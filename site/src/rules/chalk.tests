@@ -21,17 +21,34 @@ fn turn_reached(game: Attempt, moves: [Move], tube: Cell) -> Int? {
   alongside + 1
 }
 
-test "in every win, the chalk's counts come true, and no dot is called early or late" {
+// The tubes that end up between just two patches.
+fn borders_of(coat: Coat) -> List<Cell> {
+  grid.cells.filter(tube => {
+    patches = neighbors(tube).map(cell => coat.marks[cell]).filter(mark => mark.is_patch())
+    coat.marks[tube] == :seam and Set.of(patches).size == 2
+  })
+}
+
+test "in every win, the chalk counts down to each border, and calls no dot early or late" {
   set_time_limit(120s)
   survey = Survey(puzzle_of(Sign.all[each(0..Sign.all.size)]))
   for win in wins_of(survey.puzzle) {
     game = played_out(survey.puzzle.start, win)
     moves = game.turns.map(turn => turn.move)
+    borders = borders_of(game.coat)
     var attempt = Attempt(survey.puzzle.start)
     for played, move in moves {
-      for tube, mark in chalk_marks(survey, attempt, move) {
+      marks = chalk_marks(survey, attempt, move)
+      so_far = moves[..played + 1]
+      expect marks.keys().sorted() == borders.filter(tube => {
+        attempt.coat.marks[tube].is_open()
+          and turn_reached(game, so_far, tube) is some(turn)
+          and turn > played
+      })
+
+      for tube, mark in marks {
         if mark is :turns_left(turns) {
-          expect turn_reached(game, moves[..played + 1], tube) == played + turns
+          expect turn_reached(game, so_far, tube) == played + turns
         } else {
           expect mark == :on_time and move != :wait
         }

@@ -60,6 +60,11 @@ fn expect_preview(tab: BrowserTab, puzzle: Puzzle, now: Coat, next: Coat) {
   expect_shown(tab, "next-seam", cell => covered.has(cell) and next.marks[cell] == :seam)
   expect_shown(tab, "wrong", cell => covered.has(cell) and is_mismatch(puzzle, next, cell))
   expect_shown(tab, "next-soaked", cell => now.marks[cell] == :drip and next.marks[cell] == :bare)
+
+  // Chalk is drawn on top, so it would hide the preview.
+  for tube in covered.filter(cell => puzzle.tubes.has(cell)) {
+    expect tab.count(drawn_at("chalk", grid.column(tube), grid.row(tube))) == 0
+  }
 }
 
 fn expect_coat(tab: BrowserTab, puzzle: Puzzle, coat: Coat) {
