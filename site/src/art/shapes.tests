@@ -23,3 +23,29 @@ test "a patch is filled between its own cells, and not toward bare ones" {
   expect patch_filling(dot.after(:wait), at(3, 3))
     == "M3 2L3 3L2 3ZM3 2L4 3L3 3ZM2 3L3 3L3 4ZM3 3L4 3L3 4Z"
 }
+
+test "two seams that touch are joined once, in any direction" {
+  (dx, dy) = (each(-1, 0, 1), each(-1, 0, 1))
+  if (dx, dy) == (0, 0) { return }
+  path = line_through([at(3, 3), at(3 + dx, 3 + dy)], hide)
+  expect path == "M3 3l{dx} {dy}" or path == "M{3 + dx} {3 + dy}l{-dx} {-dy}"
+}
+
+test "a line leaves out no cell of any clump of three by three, even where her neck wraps" {
+  (xs, top) = each(([3, 4, 5], 3), ([11, 12, 9], -4), ([11, 12, 9], -2), ([8, 9, 10], -1))
+  block = List.filled_by(9, index => at(xs[index % 3], top + index / 3))
+  for choice in 0..512 {
+    var clump = List<Cell>()
+    for index, cell in block {
+      if ((choice >> index) & 1) == 1 and hide.marks[cell] != :outside { clump.push(cell) }
+    }
+
+    strokes = line_through(clump, hide).split('M').list()
+    for cell in clump {
+      (x, y) = (column(cell), row(cell))
+      starts_here = strokes.any(stroke => stroke == "{x} {y}h0" or stroke.starts_with("{x} {y}l"))
+      ends_here = directions.any(((dx, dy)) => strokes.has("{x - dx} {y - dy}l{dx} {dy}"))
+      expect starts_here or ends_here
+    }
+  }
+}
