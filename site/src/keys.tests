@@ -57,3 +57,13 @@ test "keys don't play while the rules are open, where the chalk can be turned of
   plant(tab, 2, 4)
   expect tab.count(css(".chalk")) == 0
 }
+
+test "the next step is read out as well as drawn" {
+  tab = open_game()
+  plant(tab, 0, 4)
+  plant(tab, 2, 4)
+  for (x, contents) in [(1, "seam"), (2, "patch"), (3, "about to be covered"), (4, "bare")] {
+    tab.hover(drawn_at("square", x, 4))
+    expect tab.texts(css(".flank .sr-only")) == ["column {x + 1}, row 5: {contents}"]
+  }
+}

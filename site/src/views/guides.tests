@@ -86,3 +86,13 @@ test "the chalk is wiped once there's a flaw, and comes back with an undo" {
   tab.click("Undo")
   expect tab.count(css(".chalk")) == 9
 }
+
+test "a hint goes once its coat has been undone, or left for another sign" {
+  tab = open_game()
+  plant(tab, 12, 1)
+  tab.click("Hint")
+  expect places(tab, "hint") == [(1, 1)]
+  if each(true, false) { tab.click("Undo") } else { choose(tab, "Palm Tree") }
+  expect places(tab, "hint").is_empty()
+  expect status(tab) == "2 spaces need a dot. Plant one, or wait."
+}

@@ -66,8 +66,8 @@ test "a refused dot is explained, and costs no turn" {
   expect tab.texts(css(".turn")) == ["1"]
 }
 
-test "undoing, or taking a turn, stops the coat from growing by itself" {
-  (button, turn_count) = each(("Undo", 2), ("Wait", 4))
+test "undoing, taking a turn or asking for a hint stops the coat from growing by itself" {
+  (button, turn_count) = each(("Undo", 2), ("Wait", 4), ("Hint", 3))
   tab = open_game()
   plant(tab, 0, 4)
   tab.click("Let it grow")
@@ -96,4 +96,16 @@ test "a coat that's growing by itself doesn't go on at the next sign" {
   plant(tab, 0, 4)
   wait(5s)
   expect tab.count(css(".turn")) == 1
+}
+
+test "a win at the last sign leads back to the first hat that she hasn't eaten" {
+  tab = open_game()
+  hide_at_lollipop(tab)
+  choose(tab, "Flamingo")
+  for (x, y) in [(12, 4), (10, 3)] { plant(tab, x, y) }
+  for _ in 0..2 { tab.click("Wait") }
+  for (x, y) in [(8, 0), (2, 7), (7, 7)] { plant(tab, x, y) }
+  grow(tab)
+  tab.click("Next sign")
+  expect tab.texts(css(".brief h2")) == ["Cocktail"]
 }
