@@ -169,6 +169,8 @@ pub fn Coat.after(self, move: Move) -> Coat {
   }
 
   spread = List.filled_by(cell_count, cell => @spread_to(cell, move))
+
+  // So far the only new seams are ties, so patches that now touch have met head on.
   prove every cell: Cell {
     if move != :plant(cell) and @marks[cell] == :bare {
       (spread[cell] == :seam) == @is_between_patches(cell)

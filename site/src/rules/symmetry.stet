@@ -45,6 +45,7 @@ pub proof fn growth_is_fair(twins: Twins, move: Move, cell: Cell) {
   claim twins.b.after(twin_move).marks[twins.motion[cell]]
     == moved_mark(twins.a.after(move).marks[cell], twins.motion)
 
+  // Each question that the rule asks has the same answer on both coats.
   reach_is_kept(twins, cell)
   reach_is_kept(twins.swapped(), twins.motion[cell])
   ties_are_kept(twins, cell)
@@ -56,6 +57,8 @@ pub proof fn growth_is_fair(twins: Twins, move: Move, cell: Cell) {
 
   spec mark = moved_mark(twins.a.after(move).marks[cell], twins.motion)
   prove twins.b.becomes(twins.motion[cell], twin_move, mark)
+
+  // The moved mark fits the rule, and only one mark does.
   growth_is_predictable(
     twins.b,
     twin_move,
