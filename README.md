@@ -30,27 +30,41 @@ settings, but not a half-grown coat.
 These are **proved**, for every coat and every move:
 
 - A dot can go on any bare, dry cell that isn't next to a patch, and nowhere else. It starts as a
-  patch of one cell.
+  patch of one cell. You can wait for as long as the coat is unfinished.
 - Each turn, every bare cell next to a patch is covered, and nothing spreads further than that.
   "Next to" means sharing a side, and the two edges of her neck are joined.
-- A tie always becomes seam. Two patches never touch, and seam forms only where two meet.
+- A tie always becomes seam. Patches that meet head on, with no cell to tie in, each leave a cell of
+  seam, and a patch leaves one in front of a new dot. Seam forms nowhere else, and two patches never
+  touch.
 - A drip holds growth back for exactly one turn.
-- Patches and seams never change once they've grown, so a flaw can't be grown out.
+- Growth is fully predictable: those rules allow just one next coat, and that's the one that grows.
+- Growth favors no direction and no patch. Mirror, turn or slide a coat and its move, in any way
+  that keeps the same cells next to each other, and the next coat moves with them.
+- Patches and seams never change once they've grown. The flaws are exactly the buried tubes and the
+  stray seams, and none can be grown out.
 - A coat wins exactly when it has seam on every tube and patch on the rest of her hide. How it was
   grown, and how long that took, play no part.
-- Rewinding past a move, however far back, leaves no trace of it. A refused move changes nothing.
+- The history holds every move, and rewinding to any turn, however far back, restores that turn's
+  coat and leaves no trace of the later ones. A refused move changes nothing.
+
+The proofs stop at the grid, the coat, the judge and the history. They don't cover the signs that go
+in, or what the page does with the answers, and they say nothing of a call that panics.
 
 These are **only tested**:
 
 - Every sign has a solution. The tests replay the one that's written in each sign's plan, and also
   win all twelve on the page by following the hints. Reading a plan is only tested too.
-- Patches that meet head on, with no cell to tie in, each leave a cell of seam.
-- The preview shows the next step. It comes from the same function that plays the turn.
-- The chalk's counts agree with real growth.
-- Following the hints wins. At the two signs with two dots, the search agrees with brute force about
-  every first dot. Elsewhere it might miss an unusual win, and advise going back when you needn't.
-  That coat would still win.
-- The page itself: the board's drawing, the controls, touch, the getaway and saving.
+- The preview shows the next step, and the board then shows that step. Both are read back, cell by
+  cell, at every turn of each sign's solution and of a random game at each sign. Their colors and
+  sizes aren't checked.
+- A hint is a move toward a win if there is one, and otherwise the shortest way back to one. A
+  search that shares no code with the hints' own lists all 382 wins that begin with a dot. The hints
+  are compared with it at every turn of every win, after every first dot, one move off each planned
+  solution, and after random strays. That search isn't proved. It takes a win to have one dot in
+  each space, and a second, separate search found the same number of wins at each sign.
+- In every win, the chalk's counts come true, and no dot is called early or late. Wherever and
+  whenever the last dot of a planned solution goes, it's called on time just when it wins.
+- The rest of the page: the controls, touch, the getaway and saving.
 
 The scenery has only been looked at, and nobody has listened to the sound.
 
