@@ -46,9 +46,10 @@ These are **proved**, for every coat and every move:
   grown, and how long that took, play no part.
 - The history holds every move, and rewinding to any turn, however far back, restores that turn's
   coat and leaves no trace of the later ones. A refused move changes nothing.
+- The chalk has no mark for a cell that's already covered.
 
-The proofs stop at the grid, the coat, the judge and the history. They don't cover the signs that go
-in, or what the page does with the answers, and they say nothing of a call that panics.
+The proofs stop there. They don't cover the signs that go in, the hints, what the chalk says, or
+what the page does with the answers, and they say nothing of a call that panics.
 
 These are **only tested**:
 
@@ -58,10 +59,10 @@ These are **only tested**:
   cell, at every turn of each sign's solution and of a random game at each sign. Their colors and
   sizes aren't checked.
 - A hint is a move toward a win if there is one, and otherwise the shortest way back to one. A
-  search that shares no code with the hints' own lists all 382 wins that begin with a dot. The hints
-  are compared with it at every turn of every win, after every first dot, one move off each planned
-  solution, and after random strays. That search isn't proved. It takes a win to have one dot in
-  each space, and a second, separate search found the same number of wins at each sign.
+  search that shares only the rules with the hints lists all 382 wins that begin with a dot. The
+  hints are compared with it at every turn of every win, after every first dot, one move off each
+  planned solution, and after random strays. That search isn't proved. It takes a win to have one
+  dot in each space, and a second, separate search found the same number of wins at each sign.
 - In every win, the chalk's counts come true, and no dot is called early or late. Wherever and
   whenever the last dot of a planned solution goes, it's called on time just when it wins.
 - The rest of the page: the controls, touch, the getaway and saving.

@@ -9,6 +9,9 @@ pub type Chalk = turns_left(turns: Int) | on_time | early(turns: Int) | late(tur
 // Each tube that a patch is heading for shows the turns until it gets there. If the move plants a
 // dot, the tubes where its patch would meet another show how its timing compares.
 pub fn chalk_marks(survey: Survey, attempt: Attempt, move: Move) -> Map<Cell, Chalk> {
+  // Nothing is chalked over a patch or a seam.
+  claim every tube, _ in result { attempt.coat.marks[tube] is :bare | :drip }
+
   played = attempt.turns.size
   dots = plantings_of(attempt)
   rivals = survey.first_arrivals(dots)
