@@ -1,5 +1,5 @@
 import test_tabs { css, wait }
-import ../player { hide_at_lollipop, open_game, plant }
+import ../player { choose, hide_at_lollipop, open_game, places, plant, status }
 
 with test_tabs
 
@@ -58,4 +58,14 @@ test "with reduced motion, the getaway is two still pictures" {
   expect tab.attribute(css(".patrol"), "transform") == "translate(-5.80 15.3)"
   wait(0.4s)
   expect tab.texts(css(".speech")) == ["Hey! My best cap!"]
+}
+
+test "the keeper still comes if seams wall in a drip, which can't take a dot" {
+  tab = open_game()
+  choose(tab, "Palm Tree")
+  for (x, y) in [(4, 5), (12, 6), (11, 2), (7, 3)] { plant(tab, x, y) }
+  for _ in 0..20 { tab.press("w") }
+  expect places(tab, "drip") == [(9, 4)]
+  expect status(tab).starts_with("Spotted!") and tab.is_disabled("Wait")
+  expect tab.attribute(css(".patrol"), "transform") == "translate(-5.80 15.3)"
 }
