@@ -52,6 +52,12 @@ pub proof fn flaws_are_final(puzzle: Puzzle, coat: Coat, move: Move, cell: Cell)
   claim puzzle.judge(coat.after(move)) != :hidden
 }
 
+// Nobody is left waiting in a lost game: either it's over, or a wait moves it on.
+pub proof fn a_lost_game_never_stalls(puzzle: Puzzle, coat: Coat, cell: Cell) {
+  require puzzle.flaw_at(coat, cell) is not none
+  claim puzzle.judge(coat) == :spotted or coat.after(:wait) != coat
+}
+
 pub fn Puzzle.uses_neck(self) -> Bool {
   grid.cells.any(cell => grid.is_on_neck(cell) and @start.marks[cell] != :outside)
 }

@@ -1,3 +1,4 @@
+import random
 import ../rules/attempt { Attempt }
 import ../rules/coat { Coat, Move }
 import ../rules/grid
@@ -14,6 +15,16 @@ test "every sign's solution is legal, and wins" {
   var attempt = Attempt(puzzle.start)
   for move in puzzle.solution { expect attempt.play(move) }
   expect puzzle.judge(finished(attempt.coat, [])) == :hidden
+}
+
+test "once there's a dot, waiting ends any game at any sign" {
+  puzzle = puzzle_of(Sign.all[each(0..Sign.all.size)])
+  dry = grid.cells.filter(cell => puzzle.start.marks[cell] == :bare)
+  var rng = random.new(1)
+  for _ in 0..40 {
+    dots = List.filled_by(1 + rng.below(8), _ => Move.plant(dry[rng.below(dry.size)]))
+    expect puzzle.judge(finished(puzzle.start, dots)) != :unfinished
+  }
 }
 
 test "the drips in Drip Alley matter, since each solution fails without them" {
