@@ -44,6 +44,8 @@ These are **proved**, for every coat and every move:
   stray seams, and none can be grown out.
 - A coat wins exactly when it has seam on every tube and patch on the rest of her hide. How it was
   grown, and how long that took, play no part.
+- She's spotted exactly when a flawed coat has stopped growing, even if its seams have walled in
+  cells that it never covered. Until then, each wait changes a flawed coat.
 - The history holds every move, and rewinding to any turn, however far back, restores that turn's
   coat and leaves no trace of the later ones. A refused move changes nothing.
 - The chalk has no mark for a cell that's already covered.
@@ -55,6 +57,8 @@ These are **only tested**:
 
 - Every sign has a solution. The tests replay the one that's written in each sign's plan, and also
   win all twelve on the page by following the hints. Reading a plan is only tested too.
+- Once there's a dot, waiting ends the game, in random games at every sign. The page then takes no
+  more turns.
 - The preview shows the next step, and the board then shows that step. Both are read back, cell by
   cell, at every turn of each sign's solution and of a random game at each sign. Their colors and
   sizes aren't checked.

@@ -35,7 +35,7 @@ pub live verdict = @puzzle.judge(@history.coat)
 
 // The preview is of planting at the aim, if a dot can go there, and otherwise of waiting.
 pub live aimed_move: Move = match @aim {
-  some(cell) if @history.coat.allows(:plant(cell)) => :plant(cell)
+  some(cell) if @verdict == :unfinished and @history.coat.allows(:plant(cell)) => :plant(cell)
   else => :wait
 }
 

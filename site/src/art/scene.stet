@@ -36,13 +36,14 @@ pub data Scene {
   is_startled: Bool = false,
 }
 
-// The keeper edges round the corner as the coat fills in. He never arrives before it's finished, so
+// The keeper edges round the corner as the coat fills in. He never arrives while it's growing, so
 // that a matching coat wins however long it took.
 pub fn approach(puzzle: Puzzle, coat: Coat) -> Scene {
   still_open = coat.marks.count(mark => mark.is_open())
   whole = coat.marks.count(mark => mark != :outside)
-  keeper_x = between(past_corner, behind_corner, F64(still_open) / F64(whole))
   is_spotted = puzzle.judge(coat) == :spotted
+  way_to_go = if is_spotted { 0.0 } else { F64(still_open) / F64(whole) }
+  keeper_x = between(past_corner, behind_corner, way_to_go)
   Scene {
     pose: Pose { is_upright: puzzle.uses_neck(), nod: if is_spotted { -12.0 } else { 0.0 } },
     keeper_x,

@@ -28,21 +28,23 @@ pub fn Puzzle.flaws(self, coat: Coat) -> List<Cell> {
   grid.cells.filter(cell => @flaw_at(coat, cell) is not none)
 }
 
-// Any finished coat wins if its seams are exactly the tubes, however it was grown.
+// Any finished coat wins if its seams are exactly the tubes, however it was grown. A flawed coat is
+// spotted once it stops growing, since its seams may have walled in cells that it can never cover.
 pub fn Puzzle.judge(self, coat: Coat) -> Verdict {
   claim (result == :hidden) == every cell: Cell {
     mark = coat.marks[cell]
     mark == :outside or if @tubes.has(cell) { mark == :seam } else { mark is :patch(_) }
   }
 
-  claim (result == :unfinished) == any cell: Cell { coat.marks[cell] is :bare | :drip }
+  claim (result == :spotted)
+    == (not coat.is_growing() and any cell: Cell { @flaw_at(coat, cell) is not none })
 
-  if not coat.is_finished() { return :unfinished }
+  if coat.is_growing() { return :unfinished }
   for cell in 0..grid.cell_count {
     if @flaw_at(coat, cell) is not none { return :spotted }
   }
 
-  :hidden
+  if coat.is_finished() { :hidden } else { :unfinished }
 }
 
 // The page tells a player to undo as soon as there's a flaw. That never costs them a win.

@@ -28,14 +28,14 @@ test "the preview warns of a tube that's about to be buried" {
   expect places(tab, "next-seam") == [(6, 4)] and places(tab, "wrong").is_empty()
 }
 
-test "a cell that's walled in by seam stays bare until it gets a dot of its own" {
+test "a cell that's walled in by seam stays bare, and doesn't hold up the end" {
   tab = open_game()
   for (x, y) in [(0, 3), (1, 2), (2, 1)] { plant(tab, x, y) }
   grow(tab)
   expect tab.is_disabled("Let it grow") and places(tab, "next-patch").is_empty()
-  expect status(tab).ends_with("Undo, and try another place or time.")
-  plant(tab, 0, 1)
   expect status(tab).starts_with("Spotted!")
+  plant(tab, 0, 1)
+  expect not places(tab, "fur").has((0, 1)) and places(tab, "next-patch").is_empty()
 }
 
 // Something with this class shows at each wanted cell, and nowhere else. `places` is slow, so it's
@@ -87,7 +87,7 @@ fn expect_drawn_game(sign: Sign, moves: [Move]) {
   expect_shown(tab, "tube", cell => puzzle.tubes.has(cell))
 
   var coat = puzzle.start, turn = 0
-  while coat.is_growing() or (turn < moves.size and not coat.is_finished()) {
+  while coat.is_growing() or (turn < moves.size and puzzle.judge(coat) == :unfinished) {
     move = moves.get(turn) else :wait
     target = if move is :plant(cell) {
       drawn_at("square", grid.column(cell), grid.row(cell))

@@ -10,7 +10,7 @@ pub view Help(on.close) {
       <button class="ghost end" on.click={on.close()}>"Close"</button>
     </header>
     <p>
-      "Cover her in patches, with a seam on every tube and nowhere else. Any coat that does it wins, and the keeper won't arrive until it's finished."
+      "Cover her in patches, with a seam on every tube and nowhere else. Any coat that does it wins, and the keeper won't arrive until it has finished growing."
     </p>
     <ul>
       <Rule title="Each turn, plant a dot or wait.">
