@@ -96,3 +96,13 @@ test "a hint goes once its coat has been undone, or left for another sign" {
   expect places(tab, "hint").is_empty()
   expect status(tab) == "2 spaces need a dot. Plant one, or wait."
 }
+
+test "a last dot isn't called on time if the tube where three spaces meet would be buried" {
+  tab = open_game()
+  choose(tab, "Cocktail")
+  plant(tab, 0, 3)
+  plant(tab, 6, 0)
+  tab.hover(drawn_at("square", 10, 3))
+  expect tab.texts(css(".timing")) == ["A dot here would be out of line."]
+  expect places(tab, "mistimed") == [(6, 4)] and tab.texts(css(".mistimed")) == ["+2"]
+}
