@@ -68,13 +68,42 @@ test "wherever and whenever a solution's last dot goes, it's called on time just
     if survey.empty_spaces(plantings_of(attempt)) is [space] {
       for cell in space {
         if not attempt.coat.allows(:plant(cell)) { continue }
-        marks = chalk_marks(survey, attempt, :plant(cell)).values()
-        is_on_time = marks.has(:on_time) and not marks.any(mark => mark is :early(_) | :late(_))
         verdict = survey.puzzle.judge(played_out(attempt.coat, [:plant(cell)]).coat)
-        expect is_on_time == (verdict == :hidden)
+        expect is_called_on_time(survey, attempt, cell) == (verdict == :hidden)
       }
     }
 
     expect attempt.play(solution[..solution.size - 1].get(attempt.turns.size) else :wait)
+  }
+}
+
+fn is_called_on_time(survey: Survey, attempt: Attempt, cell: Cell) -> Bool {
+  marks = chalk_marks(survey, attempt, :plant(cell)).values()
+  marks.has(:on_time) and not marks.any(mark => mark is :early(_) | :late(_))
+}
+
+// Makes the move, and goes on in every way that plants only dots that are called on time.
+fn expect_trust_repaid(survey: Survey, take attempt: Attempt, move: Move) {
+  if not attempt.play(move) { return }
+  empty_spaces = survey.empty_spaces(plantings_of(attempt))
+  if empty_spaces.is_empty() {
+    expect survey.puzzle.judge(played_out(attempt.coat, []).coat) == :hidden
+  } else if survey.puzzle.flaws(attempt.coat).is_empty() {
+    expect_trust_repaid(survey, attempt, :wait)
+    for space in empty_spaces {
+      for cell in space {
+        if is_called_on_time(survey, attempt, cell) {
+          expect_trust_repaid(survey, attempt, :plant(cell))
+        }
+      }
+    }
+  }
+}
+
+test "after any first dot, filling the other spaces with dots that are called on time wins" {
+  set_time_limit(180s)
+  survey = Survey(puzzle_of(Sign.all[each(0..Sign.all.size)]))
+  for cell in grid.cells {
+    expect_trust_repaid(survey, Attempt(survey.puzzle.start), :plant(cell))
   }
 }
