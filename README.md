@@ -16,8 +16,9 @@ been tried only in Chromium.
 
 Click a cell to plant a dot, or press **Wait**. Either way, every older patch spreads a step. Spots
 and stars preview the next step, and chalk marks on the tubes say whether the dot that you're aiming
-would be early, late or on time. You can turn the chalk off under **Rules**. Once each space has a
-dot, **Let it grow**. A **Hint** builds on the dots that you've already planted.
+would be early, late or on time for the patches that you've planted. They don't say whether the
+empty spaces can still be filled in time, but a **Hint** does, and it builds on your own dots. You
+can turn the chalk off under **Rules**. Once each space has a dot, **Let it grow**.
 
 On a touch screen, tap to aim and tap again to plant. On a keyboard, aim with the arrows and plant
 with Enter. W waits, G grows, Z undoes, R starts over and H hints.
@@ -68,7 +69,8 @@ These are **only tested**:
   planned solution, and after random strays. That search isn't proved. It takes a win to have one
   dot in each space, and a second, separate search found the same number of wins at each sign.
 - In every win, the chalk's counts come true, and no dot is called early or late. Wherever and
-  whenever the last dot of a planned solution goes, it's called on time just when it wins.
+  whenever the last dot of a planned solution goes, it's called on time just when it wins. After
+  any first dot, filling the other spaces with dots that are called on time always wins.
 - The rest of the page: the controls, touch, the getaway and saving.
 
 The scenery has only been looked at, and nobody has listened to the sound.

@@ -22,7 +22,9 @@ pub fn chalk_marks(survey: Survey, attempt: Attempt, move: Move) -> Map<Cell, Ch
   }
 
   if move is :plant(cell) and survey.empty_spaces(dots).any(space => space.has(cell)) {
-    for tube, arrival in survey.arrivals(Planting { cell, turn: played + 1 }) {
+    dot = Planting { cell, turn: played + 1 }
+    for tube, lateness in survey.missed_junctions(dots, dot) { marks[tube] = timing(lateness) }
+    for tube, arrival in survey.arrivals(dot) {
       marks[tube] = match rivals.get(tube) {
         some(rival) => timing(arrival.lateness(rival))
         none => :turns_left(arrival.turn - played)

@@ -31,7 +31,7 @@ pub fn Arrival.lateness(self, rival: Arrival) -> Int {
 pub type Survey {
   pub readonly puzzle: Puzzle,
   pub readonly spaces: List<List<Cell>>,
-  // The tubes that lie between just two spaces. Where three meet, one patch is free to be late.
+  // The tubes that lie between just two spaces. The rest are junctions, where more meet.
   borders: Set<Cell>,
 }
 
@@ -43,12 +43,11 @@ pub fn Survey.new(puzzle: Puzzle) -> Survey {
     }
   }
 
-  borders = puzzle.tubes.filter(tube => {
-    spaces.count(space => neighbors(tube).any(cell => space.has(cell))) == 2
-  })
-
+  borders = puzzle.tubes.filter(tube => spaces.count(space => is_beside(space, tube)) == 2)
   Survey { puzzle, spaces, borders: Set.of(borders) }
 }
+
+fn is_beside(space: [Cell], tube: Cell) -> Bool { neighbors(tube).any(cell => space.has(cell)) }
 
 fn is_in_a_space(puzzle: Puzzle, cell: Cell) -> Bool {
   puzzle.start.marks[cell] != :outside and not puzzle.tubes.has(cell)
@@ -71,12 +70,38 @@ fn space_around(puzzle: Puzzle, start: Cell) -> List<Cell> {
 pub fn Survey.arrivals(self, dot: Planting) -> Map<Cell, Arrival> {
   var arrivals = Map<Cell, Arrival>()
   for cell, turn in @turns_reached(dot) {
-    if not @borders.has(cell) { continue }
-    head_start = if neighbors(dot.cell).has(cell) { 1 } else { 0 }
-    arrivals[cell] = Arrival { turn, grace: @delay_at(cell) + head_start }
+    if @borders.has(cell) { arrivals[cell] = @arrival(dot, cell, turn) }
   }
 
   arrivals
+}
+
+fn Survey.arrival(self, dot: Planting, tube: Cell, turn: Int) -> Arrival {
+  head_start = if neighbors(dot.cell).has(tube) { 1 } else { 0 }
+  Arrival { turn, grace: @delay_at(tube) + head_start }
+}
+
+// A junction lights if any patch meets the first one there, and the others are free to be late.
+// This gives the dot's lateness at each junction that it's the last chance to light, but won't.
+pub fn Survey.missed_junctions(self, others: [Planting], dot: Planting) -> Map<Cell, Int> {
+  still_empty = @empty_spaces(others + [dot])
+  journeys = others.map(other => (other, @turns_reached(other)))
+
+  var missed = Map<Cell, Int>()
+  for tube, turn in @turns_reached(dot) {
+    if not @puzzle.tubes.has(tube) or @borders.has(tube) { continue }
+    if still_empty.any(space => is_beside(space, tube)) { continue }
+
+    rivals = journeys
+      .filter_map(((other, reached)) => @arrival(other, tube, try reached.get(tube)))
+      .sorted_by(rival => rival.turn)
+    arrival = @arrival(dot, tube, turn)
+    in_order = (rivals + [arrival]).sorted_by(it => it.turn)
+    is_lit = in_order[1..].any(later => later.lateness(in_order[0]) == 0)
+    if not is_lit { missed[tube] = arrival.lateness(rivals[0]) }
+  }
+
+  missed
 }
 
 // The first of these dots' patches to reach each border.

@@ -8,6 +8,13 @@ test "each sign has a space for every dot of its solution" {
   expect counts == [2, 3, 4, 5, 2, 4, 5, 5, 4, 3, 6, 5]
 }
 
+test "every tube has at least two spaces beside it, so a patch always has a rival there" {
+  survey = Survey(puzzle_of(Sign.all[each(0..Sign.all.size)]))
+  for tube in survey.puzzle.tubes {
+    expect survey.spaces.count(space => is_beside(space, tube)) >= 2
+  }
+}
+
 test "a drip on the way costs a turn" {
   survey = Survey(puzzle.from_plan(". ~ . # . . ."))
   expect survey.arrivals(Planting { cell: at(0, 8), turn: 1 }).get(at(3, 8))?.turn == 5
