@@ -106,3 +106,13 @@ test "a last dot isn't called on time if the tube where three spaces meet would 
   expect tab.texts(css(".timing")) == ["A dot here would be out of line."]
   expect places(tab, "mistimed") == [(6, 4)] and tab.texts(css(".mistimed")) == ["+2"]
 }
+
+test "chalk on a wet tube hides neither the drip nor the preview of its soaking" {
+  tab = open_game()
+  choose(tab, "Flamingo")
+  plant(tab, 0, 1)
+  here = "[transform='translate(0 2)']"
+  for class in ["drip", "next-soaked"] {
+    expect tab.count(css(".chalk{here} ~ .{class}{here}")) == 1
+  }
+}
