@@ -61,10 +61,23 @@ fn expect_preview(tab: BrowserTab, puzzle: Puzzle, now: Coat, next: Coat) {
   expect_shown(tab, "wrong", cell => covered.has(cell) and is_mismatch(puzzle, next, cell))
   expect_shown(tab, "next-soaked", cell => now.marks[cell] == :drip and next.marks[cell] == :bare)
 
-  // Chalk is drawn on top, so it would hide the preview.
+  // Chalk and a spot or a star would be in each other's way.
   for tube in covered.filter(cell => puzzle.tubes.has(cell)) {
     expect tab.count(drawn_at("chalk", grid.column(tube), grid.row(tube))) == 0
   }
+
+  expect_nothing_over(tab, "[class^='next-']", cell => now.marks[cell] != next.marks[cell])
+  expect_nothing_over(tab, ".drip", cell => now.marks[cell] == :drip)
+}
+
+// Only what's hollow may be drawn later in the same cell.
+fn expect_nothing_over(tab: BrowserTab, selector: Str, is_wanted: fn(Cell) -> Bool) {
+  covers = grid.cells.filter(cell => is_wanted(cell)).map(cell => {
+    here = "[transform='translate({grid.column(cell)} {grid.row(cell)})']"
+    ".board > {selector}{here} ~ {here}:not(.aim):not(.next-soaked)"
+  })
+
+  expect covers.is_empty() or tab.count(css(covers.join(", "))) == 0
 }
 
 fn expect_coat(tab: BrowserTab, puzzle: Puzzle, coat: Coat) {
