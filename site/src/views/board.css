@@ -45,6 +45,7 @@ text {
 .dot text { fill: #ffe3b0; }
 
 .drip { fill: #7fd4ff; stroke: #12304f; stroke-width: 0.05; }
+.drip.chalked path { transform: translate(0.38px, -0.32px) scale(0.7); }
 .wrap { fill: none; stroke: #4a2310; stroke-width: 0.07; }
 
 .next-patch { fill: #f0a850; opacity: 0.85; }

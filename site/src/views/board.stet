@@ -39,16 +39,14 @@ pub view Board(is_disguised: Bool) {
     </g>
     <path class="tubes" d={shapes.line_through(game.puzzle.tubes, game.puzzle.start)}/>
     <Neon class="seams" path={@seams}/>
+    <ChalkMarks/>
     for cell in cells_marked(:drip) {
-      <path
-        class="drip"
-        transform={centered_on(cell)}
-        d="M0 -.38Q.26 0 .26 .1A.26 .26 0 0 1 -.26 .1Q-.26 0 0 -.38Z"
-      />
+      <g class="drip" class.chalked={game.chalked.has(cell)} transform={centered_on(cell)}>
+        <path d="M0 -.38Q.26 0 .26 .1A.26 .26 0 0 1 -.26 .1Q-.26 0 0 -.38Z"/>
+      </g>
     }
     if game.puzzle.uses_neck() and game.verdict == :unfinished { <WrapArrows/> }
     <Preview/>
-    <ChalkMarks/>
     <HintRing/>
     for cell in game.flaws {
       <g class="flaw" transform={centered_on(cell)}>
