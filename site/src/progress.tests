@@ -1,5 +1,5 @@
 import test_tabs { BrowserTab, css, open_blank_tab, open_tab }
-import ./player { choose, grow, hide_at_lollipop, open_game, plant, status }
+import ./player { choose, grow, hide_at_lollipop, open_game, places, plant, status }
 
 with test_tabs
 
@@ -69,4 +69,23 @@ test "the game plays with its sound on, and muting is remembered" {
   tab.click("Mute")
   tab.reload()
   expect tab.is_visible("Unmute")
+}
+
+test "a half-grown coat outlasts a reload or a look at another sign, and can still be undone" {
+  tab = open_game()
+  choose(tab, "Cocktail")
+  plant(tab, 0, 5)
+  tab.click("Wait")
+  plant(tab, 10, 5)
+  if each(true, false) {
+    tab.reload()
+  } else {
+    choose(tab, "Fish")
+    choose(tab, "Cocktail")
+  }
+
+  expect tab.texts(css(".brief h2, .turn.planted")) == ["Cocktail", "1", "3"]
+  expect places(tab, "dot") == [(0, 5), (10, 5)]
+  tab.click("Undo")
+  expect places(tab, "fur") == [(0, 4), (0, 5), (1, 5), (0, 6)]
 }
