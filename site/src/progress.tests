@@ -1,5 +1,9 @@
+import random
 import test_tabs { BrowserTab, css, open_blank_tab, open_tab }
 import ./player { choose, grow, hide_at_lollipop, open_game, places, plant, status }
+import ./rules/attempt { Attempt }
+import ./rules/pictures
+import ./signs/plans { puzzle_of }
 
 with test_tabs
 
@@ -88,4 +92,46 @@ test "a half-grown coat outlasts a reload or a look at another sign, and can sti
   expect places(tab, "dot") == [(0, 5), (10, 5)]
   tab.click("Undo")
   expect places(tab, "fur") == [(0, 4), (0, 5), (1, 5), (0, 6)]
+}
+
+type Step = plant | wait | undo | start_over | change_sign | reload
+
+test "only a move, an undo or starting over changes the coat at a sign" {
+  set_time_limit(180s)
+  var rng = random.new(each(0..4)), sign = Sign.lollipop
+  var attempts = Sign.all.map(it => Attempt(puzzle_of(it).start))
+  tab = open_game()
+  for _ in 0..40 {
+    match Step.all[rng.below(Step.all.size)] {
+      :plant => {
+        (x, y) = (1 + rng.below(11), rng.below(9))
+        plant(tab, x, y)
+        _ = attempts[Int(sign)].play(pictures.plant(x, y))
+      }
+      :wait => {
+        tab.press("w")
+        _ = attempts[Int(sign)].play(:wait)
+      }
+      :undo => {
+        tab.press("z")
+        attempts[Int(sign)].rewind(max(attempts[Int(sign)].turns.size - 1, 0))
+      }
+      :start_over => {
+        tab.press("r")
+        attempts[Int(sign)].rewind(0)
+      }
+      :change_sign => {
+        sign = [Sign.lollipop, Sign.fish, Sign.boot][rng.below(3)]
+        choose(tab, sign.title)
+      }
+      :reload => {
+        tab.reload()
+        choose(tab, sign.title)
+      }
+    }
+
+    expected = attempts[Int(sign)]
+    expect tab.count(css(".turn")) == expected.turns.size
+    expect tab.count(css(".fur")) == expected.coat.marks.count(mark => mark.is_patch())
+  }
 }
