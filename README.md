@@ -23,8 +23,10 @@ can turn the chalk off under **Rules**. Once each space has a dot, **Let it grow
 On a touch screen, tap to aim and tap again to plant. On a keyboard, aim with the arrows and plant
 with Enter. W waits, G grows, Z undoes, R starts over and H hints.
 
-Any sign can be played at any time. The browser remembers the hats that she has eaten and your
-settings, but not a half-grown coat.
+Any sign can be played at any time. The browser remembers the hats that she has eaten, your
+settings, and each sign's coat with its undo history, until that coat wins. A visit picks up at the
+coat that you were growing, or else at the first hat that she hasn't eaten. If two tabs play the
+same sign, it's the one that moved last that's remembered.
 
 ## The rules, and how they're checked
 
@@ -61,8 +63,8 @@ These are **only tested**:
 - Once there's a dot, waiting ends the game, in random games at every sign. The page then takes no
   more turns.
 - The preview shows the next step, and the board then shows that step. Both are read back, cell by
-  cell, at every turn of each sign's solution and of a random game at each sign. Their colors and
-  sizes aren't checked.
+  cell, at every turn of each sign's solution and of a random game at each sign, and nothing solid
+  is drawn over the preview or a drip. Their colors and sizes aren't checked.
 - A hint is a move toward a win if there is one, and otherwise the shortest way back to one. A
   search that shares only the rules with the hints lists all 382 wins that begin with a dot. The
   hints are compared with it at every turn of every win, after every first dot, one move off each
@@ -71,6 +73,7 @@ These are **only tested**:
 - In every win, the chalk's counts come true, and no dot is called early or late. Wherever and
   whenever the last dot of a planned solution goes, it's called on time just when it wins. After
   any first dot, filling the other spaces with dots that are called on time always wins.
+- A reload or a change of sign loses no turn, in random sessions.
 - The rest of the page: the controls, touch, the getaway and saving.
 
 The scenery has only been looked at, and nobody has listened to the sound.

@@ -1,7 +1,7 @@
 // The state of the game, and the only ways to change it.
 import ./commentary
 import ./progress
-import ./rules/attempt { Attempt }
+import ./rules/attempt { Attempt, replay }
 import ./rules/chalk { chalk_marks }
 import ./rules/coat { Move }
 import ./rules/grid { Cell, Direction }
@@ -15,8 +15,8 @@ import ./sound { Cue }
 const growth_interval = 260ms
 const first_aim = grid.cell_at(3, 4)
 
-pub var current_sign = progress.first_unpassed() else Sign.lollipop
-pub var history = Attempt(puzzle_of(@current_sign).start)
+pub var current_sign = progress.sign_to_resume() else progress.first_unpassed() else Sign.lollipop
+pub var history = saved_history(@current_sign)
 
 // The cell that the player is pointing at.
 pub var aim: Cell? = none
@@ -93,6 +93,7 @@ fn take_turn(move: Move) {
 
   clear_notices()
   if @verdict == :hidden { progress.record_pass(@current_sign) }
+  save_history()
   sound.play(cue_for(@verdict, @flaws.size > flaws_before, move, @tubes_lit > lit_before))
 }
 
@@ -107,8 +108,12 @@ table cue_for(outcome: Verdict, made_flaw: Bool, move: Move, lit_tube: Bool) -> 
 
 pub fn rewind(turn_count: Size) {
   let_it_grow.stop()
-  @history.rewind(turn_count)
   clear_notices()
+
+  // With nothing to undo, a save could only erase what another tab has played.
+  if turn_count >= @history.turns.size { return }
+  @history.rewind(turn_count)
+  save_history()
 }
 
 pub fn undo() { rewind(max(@history.turns.size - 1, 0)) }
@@ -122,9 +127,19 @@ pub fn ask_for_hint() {
 pub fn open(sign: Sign) {
   let_it_grow.stop()
   @current_sign = sign
-  @history = Attempt(@puzzle.start)
+  @history = saved_history(sign)
   @aim = none
   clear_notices()
+}
+
+fn saved_history(sign: Sign) -> Attempt {
+  replay(puzzle_of(sign).start, progress.saved_moves(sign))
+}
+
+// A win is kept as a hat, and leaves its sign bare for another go.
+fn save_history() {
+  moves: List<Move> = if @verdict == :hidden { [] } else { @history.turns.map(turn => turn.move) }
+  progress.save_moves(@current_sign, moves)
 }
 
 fn clear_notices() {

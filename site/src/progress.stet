@@ -1,12 +1,18 @@
 // What the browser remembers between visits. Signs are saved by name, so that the list can change.
 import json { Json }
 import storage
+import ./rules/coat { Move }
 import ./signs/sign { Sign }
 
 data Passed { signs: List<Text> = [] }
 Passed is Json
 
+// The games that haven't been won yet, and the sign that was played last.
+data Games { moves: Map<Text, List<Move>> = Map(), latest: Text = "" }
+Games is Json
+
 live passed = storage.slot("passed", Passed {})
+live games = storage.slot("games", Games {})
 live chalk = storage.slot("chalk", true)
 live sound = storage.slot("sound", true)
 
@@ -21,6 +27,21 @@ pub fn record_pass(sign: Sign) {
 }
 
 pub fn first_unpassed() -> Sign? { Sign.all.first_where(sign => not has_passed(sign)) }
+
+pub fn saved_moves(sign: Sign) -> List<Move> { @games.value.moves.get(sign.name) else [] }
+
+pub fn save_moves(sign: Sign, moves: List<Move>) {
+  @games.change(it => {
+    it.moves[sign.name] = moves
+    it.latest = sign.name
+  })
+}
+
+// The sign that was played last, unless it was left bare or won.
+pub fn sign_to_resume() -> Sign? {
+  sign = try Sign.from_name(@games.value.latest)
+  if saved_moves(sign).is_empty() { none } else { sign }
+}
 
 pub fn set_chalk(is_on: Bool) { @chalk.set(is_on) }
 

@@ -135,3 +135,37 @@ test "only a move, an undo or starting over changes the coat at a sign" {
     expect tab.count(css(".fur")) == expected.coat.marks.count(mark => mark.is_patch())
   }
 }
+
+test "a sign that has been won starts bare again, unless the win is undone" {
+  (key, turn_count) = each(("h", 0), ("z", 8))
+  tab = open_game()
+  hide_at_lollipop(tab)
+  tab.press(key)
+  choose(tab, "Fish")
+  choose(tab, "Lollipop")
+  expect tab.count(css(".turn")) == turn_count
+}
+
+test "two tabs keep each other's coats, and neither's board changes under its player" {
+  (first, second) = (open_game(), open_game())
+  plant(first, 2, 4)
+  second.press("r")
+  choose(second, "Palm Tree")
+  plant(second, 11, 3)
+  expect places(first, "dot") == [(2, 4)]
+  first.reload()
+  expect places(first, "dot") == [(11, 3)]
+  choose(first, "Lollipop")
+  expect places(first, "dot") == [(2, 4)]
+}
+
+test "a saved game is played only as far as it makes sense" {
+  moves: List<Move> = [pictures.plant(2, 4), pictures.plant(0, 0), :wait]
+  stale = json.encode(Games { moves: Map.of([Sign.lollipop], sign => (Text(sign.name), moves)) })
+  off_the_grid = stale.replace("{pictures.at(0, 0)}", "999")
+  (text, turn_count) = each((stale, 1), (off_the_grid, 0), (Text("not json"), 0))
+  tab = open_game()
+  tab.store(:local, "games", text)
+  tab.reload()
+  expect tab.texts(css(".brief h2")) == ["Lollipop"] and tab.count(css(".turn")) == turn_count
+}

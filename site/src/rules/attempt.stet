@@ -28,6 +28,16 @@ pub fn Attempt.play(edit self, move: Move) -> Bool {
   true
 }
 
+// Plays saved moves again. If the plan has changed since, it stops at the first that's refused.
+pub fn replay(start: Coat, moves: [Move]) -> Attempt {
+  var attempt = Attempt(start)
+  for move in moves {
+    if not attempt.play(move) { break }
+  }
+
+  attempt
+}
+
 // Goes back to how things stood after this many turns.
 pub fn Attempt.rewind(edit self, turn_count: Size) {
   claim if turn_count < old @turns.size {

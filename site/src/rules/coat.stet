@@ -1,4 +1,5 @@
 // How a coat grows. Nothing here knows about signs, so the tubes can't affect the growth.
+import json { Json }
 import ./grid { Cell, cell_count, neighbors }
 
 part symmetry
@@ -7,6 +8,7 @@ part symmetry
 pub type Mark = outside | bare | drip | patch(dot: Cell) | seam
 
 pub type Move = wait | plant(cell: Cell)
+Move is Json
 
 pub fn Mark.is_patch(self) -> Bool { self is :patch(_) }
 
