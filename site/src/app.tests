@@ -1,5 +1,5 @@
 import test_tabs { css, open_blank_tab }
-import ./player { choose, drawn_at, open_game, places, plant }
+import ./player { choose, drawn_at, grow, open_game, places, plant }
 
 with test_tabs
 
@@ -104,4 +104,22 @@ test "the preview shows a drip holding growth back" {
   expect places(tab, "next-patch") == [(10, 1), (11, 2), (10, 3)]
   tab.click("Wait")
   expect places(tab, "next-patch").has((9, 2)) and not places(tab, "drip").has((9, 2))
+}
+
+test "on a narrow phone, the sound button is on the screen" {
+  tab = open_game()
+  tab.resize(320, 568)
+  button = tab.bounding_box("Unmute")
+  expect button.x + button.width <= 320.0
+}
+
+test "on a phone, the keeper's outcry doesn't cover a cross" {
+  tab = open_game()
+  tab.set_reduced_motion(true)
+  tab.resize(360, 740)
+  choose(tab, "Cocktail")
+  plant(tab, 6, 2)
+  grow(tab)
+  grow(tab)
+  expect not tab.bounding_box(css(".speech")).overlaps(tab.bounding_box(drawn_at("flaw", 2, 0)))
 }
