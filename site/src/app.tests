@@ -123,3 +123,25 @@ test "on a phone, the keeper's outcry doesn't cover a cross" {
   grow(tab)
   expect not tab.bounding_box(css(".speech")).overlaps(tab.bounding_box(drawn_at("flaw", 2, 0)))
 }
+
+test "on any screen, the buttons fit across it, and a spotted coat can be seen whole" {
+  set_time_limit(180s)
+  tab = open_game()
+  tab.set_reduced_motion(true)
+  choose(tab, each("Cocktail", "Lighthouse"))
+  plant(tab, 6, 2)
+  grow(tab)
+  grow(tab)
+  for width in [320, 360, 390, 568, 667, 720, 844, 1280] {
+    for height in [320, 390, 568, 760, 1024] {
+      // No phone that's on its side is narrower than this.
+      if width > height and width < 568 { continue }
+      tab.resize(width, height)
+      (speech, squares) = (tab.bounding_box(css(".speech")), tab.bounding_boxes(css(".square")))
+      expect not squares.any(square => square.overlaps(speech))
+      for box in tab.bounding_boxes(css("button, .speech, .board")) {
+        expect box.x >= 0.0 and box.y >= 0.0 and box.x + box.width <= F64(width)
+      }
+    }
+  }
+}
