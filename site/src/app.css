@@ -24,5 +24,5 @@ h1 svg { display: block; width: 100%; max-width: 15rem; overflow: visible; }
 }
 
 @media (orientation: portrait), (max-height: 560px) {
-  .masthead { grid-template-columns: 6.5rem auto; justify-content: space-between; align-items: center; padding: 0.4rem 0.8rem; }
+  .masthead { grid-template-columns: minmax(0, 6.5rem) auto; gap: 0.25rem; justify-content: space-between; align-items: center; padding: 0.4rem 0.8rem; }
 }

@@ -90,6 +90,16 @@
   }
 }
 
+/* Here the words have stopped shrinking with the scene, so they go over her back and not her coat. */
+@container (width < 480px) or (height < 420px) {
+  .speech.outcry {
+    bottom: calc(16.8 * var(--cell));
+    max-width: min(10.5em, 17.4 * var(--cell));
+  }
+
+  .speech.outcry::after { height: calc(4.6 * var(--cell)); }
+}
+
 @keyframes pipe-up { from { scale: 0.6; opacity: 0; } }
 @keyframes fall { to { transform: skewX(-8deg) translateY(240px); } }
 @keyframes strike { 0%, 45% { opacity: 0.3; } 30%, 65% { opacity: 1; } }

@@ -73,7 +73,7 @@ pub view Stage() {
       </Layer>
       <div aria-live="polite">
         if @now.is_speaking {
-          <q class="speech">
+          <q class="speech" class.outcry={not @is_hidden}>
             {if @is_hidden { words.remark(@sign) } else { words.outcry(@sign) }}
           </q>
         } else if @now.is_chewing {
