@@ -67,3 +67,9 @@ test "the next step is read out as well as drawn" {
     expect tab.texts(css(".flank .sr-only")) == ["column {x + 1}, row 5: {contents}"]
   }
 }
+
+test "a hat's name can be read without a mouse" {
+  tab = open_game()
+  tab.press_in("Signs", "enter")
+  expect tab.has_text(css(".tile", showing: "Cocktail"), "bowler")
+}
