@@ -1,5 +1,7 @@
 import test_tabs { css, wait }
+import ./art/hats { hat_at }
 import ./player { choose, drawn_at, open_game, places, plant, status }
+import ./signs/sign { Sign }
 
 with test_tabs
 
@@ -72,4 +74,12 @@ test "a hat's name can be read without a mouse" {
   tab = open_game()
   tab.press_in("Signs", "enter")
   expect tab.has_text(css(".tile", showing: "Cocktail"), "bowler")
+}
+
+test "only the hats have tooltips, and the list of signs names them all" {
+  tab = open_game()
+  plant(tab, 2, 4)
+  tab.press_in("Signs", "enter")
+  expect tab.count(css("main title, main [title]")) == tab.count(css(".trophy"))
+  expect tab.texts(css(".tile small")) == Sign.all.map(sign => Text(hat_at(sign).title))
 }
