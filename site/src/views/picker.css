@@ -11,16 +11,20 @@ h3 {
 .street { display: grid; grid-template-columns: repeat(4, minmax(0, 1fr)); gap: 0.5rem; margin: 0; }
 
 .tile {
-  position: relative;
   display: grid;
+  gap: 0.15rem;
+  align-content: start;
   justify-items: center;
   padding: 0.4rem 0.2rem;
   border: 1px solid var(--border);
   border-radius: var(--radius);
   background: var(--night);
   font-size: clamp(0.7rem, 2.6vw, 0.9rem);
+  text-align: center;
 }
 
 .tile:hover, .tile[aria-current] { border-color: var(--primary); }
 .thumbnail { --bore: 1.9; width: 100%; max-width: 7.5rem; height: auto; }
-.prize { position: absolute; bottom: 1.7rem; right: 0.15rem; width: 23%; height: auto; }
+small { color: var(--muted-foreground); font-size: 0.85em; }
+.thumbnail, .prize { grid-area: 1 / 1; }
+.prize { place-self: end; width: 23%; height: auto; }

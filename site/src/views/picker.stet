@@ -1,5 +1,6 @@
 // The map of the town, from which any sign can be played.
 import widgets/dialog
+import ../art/hats { hat_at }
 import ../art/shapes
 import ../art/tubing { main_gas, tubes_around }
 import ../game
@@ -30,6 +31,7 @@ pub view SignPicker(on.close) {
           >
             <Thumbnail sign={sign}/>
             {sign.title}
+            <small aria-hidden="true">{hat_at(sign).title}</small>
             <Trophy class="prize" sign={sign}/>
           </button>
         }
