@@ -46,7 +46,8 @@ These are **proved**, for every coat and every move:
 - Patches and seams never change once they've grown. The flaws are exactly the buried tubes and the
   stray seams, and none can be grown out.
 - A coat wins exactly when it has seam on every tube and patch on the rest of her hide. How it was
-  grown, and how long that took, play no part.
+  grown, and how long that took, play no part. In a winning coat, neighbors that aren't on a tube
+  are always of one patch.
 - She's spotted exactly when a flawed coat has stopped growing, even if its seams have walled in
   cells that it never covered. Until then, each wait changes a flawed coat.
 - The history holds every move, and rewinding to any turn, however far back, restores that turn's
@@ -68,8 +69,8 @@ These are **only tested**:
 - A hint is a move toward a win if there is one, and otherwise the shortest way back to one. A
   search that shares only the rules with the hints lists all 382 wins that begin with a dot. The
   hints are compared with it at every turn of every win, after every first dot, one move off each
-  planned solution, and after random strays. That search isn't proved. It takes a win to have one
-  dot in each space, and a second, separate search found the same number of wins at each sign.
+  planned solution, and after random strays. That search isn't proved. It looks for one dot in each
+  space, and a second, separate search found the same number of wins at each sign.
 - In every win, the chalk's counts come true, and no dot is called early or late. Wherever and
   whenever the last dot of a planned solution goes, it's called on time just when it wins. After
   any first dot, filling the other spaces with dots that are called on time always wins.

@@ -19,6 +19,9 @@ pub fn row(cell: Cell) -> Int { cell / columns - neck_rows }
 
 pub fn cell_at(x: Int, y: Int) -> Cell? {
   claim if result is some(cell) { column(cell) == x and row(cell) == y }
+  claim every cell: Cell {
+    if column(cell) == x and row(cell) == y { result == cell }
+  }
 
   if 0 <= x < columns and -neck_rows <= y < flank_rows {
     (y + neck_rows) * columns + x

@@ -54,6 +54,15 @@ pub proof fn flaws_are_final(puzzle: Puzzle, coat: Coat, move: Move, cell: Cell)
   claim puzzle.judge(coat.after(move)) != :hidden
 }
 
+// In a winning coat, only a tube parts two patches, so each space between the tubes has just one.
+// The hints, and the tests that check them, look for no other kind of win.
+pub proof fn a_space_has_one_patch(puzzle: Puzzle, coat: Coat, a: Cell, b: Cell) {
+  require puzzle.judge(coat) == :hidden and grid.neighbors(a).has(b)
+  require coat.marks[a] != :outside and not puzzle.tubes.has(a)
+  require coat.marks[b] != :outside and not puzzle.tubes.has(b)
+  claim coat.marks[a] is :patch(_) and coat.marks[a] == coat.marks[b]
+}
+
 // Nobody is left waiting in a lost game: either it's over, or a wait moves it on.
 pub proof fn a_lost_game_never_stalls(puzzle: Puzzle, coat: Coat, cell: Cell) {
   require puzzle.flaw_at(coat, cell) is not none
