@@ -12,6 +12,17 @@ been tried only in Chromium.
     stet prove          # proves the claims
     stet release        # writes the site to site/dist
 
+## Questions for the owner
+
+The spec doesn't settle these.
+
+- **Should there be a redo?** Start over, R and the timeline drop turns for good, without asking.
+- **Should "right on time" mean that a dot can still win?** It only compares the dot with those
+  already planted, so it's often said when an empty space can no longer be filled in time. The hints
+  could tell, but the chalk would then solve the puzzle.
+- **Should tabbing to Wait preview the wait?** The preview shows the aimed dot, whichever button has
+  the focus. With a keyboard or a finger, aim at a covered cell to preview a wait.
+
 ## Playing
 
 Click a cell to plant a dot, or press **Wait**. Either way, every older patch spreads a step. Spots
@@ -33,7 +44,7 @@ same sign, it's the one that moved last that's remembered.
 These are **proved**, for every coat and every move:
 
 - A dot can go on any bare, dry cell that isn't next to a patch, and nowhere else. It starts as a
-  patch of one cell. You can wait for as long as the coat is unfinished.
+  patch of one cell. A coat allows a wait for as long as any cell is uncovered.
 - Each turn, every bare cell next to a patch is covered, and nothing spreads further than that.
   "Next to" means sharing a side, and the two edges of her neck are joined.
 - A tie always becomes seam. Patches that meet head on, with no cell to tie in, each leave a cell of
@@ -75,6 +86,8 @@ These are **only tested**:
   whenever the last dot of a planned solution goes, it's called on time just when it wins. After
   any first dot, filling the other spaces with dots that are called on time always wins.
 - A reload or a change of sign loses no turn, in random sessions.
+- The buttons fit across screens from 320 to 1280 pixels wide, and the keeper's outcry covers no
+  cell, at two of the signs.
 - The rest of the page: the controls, touch, the getaway and saving.
 
 The scenery has only been looked at, and nobody has listened to the sound.
