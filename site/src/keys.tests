@@ -1,6 +1,6 @@
 import test_tabs { css, wait }
 import ./art/hats { hat_at }
-import ./player { choose, drawn_at, open_game, places, plant, status }
+import ./player { choose, drawn_at, open_game, places, plant, press_all, status, tab_to }
 import ./signs/sign { Sign }
 
 with test_tabs
@@ -82,4 +82,16 @@ test "only the hats have tooltips, and the list of signs names them all" {
   tab.press_in("Signs", "enter")
   expect tab.count(css("main title, main [title]")) == tab.count(css(".trophy"))
   expect tab.texts(css(".tile small")) == Sign.all.map(sign => Text(hat_at(sign).title))
+}
+
+test "tabbing to Wait previews the wait, and that's what grows" {
+  tab = open_game()
+  press_all(tab, "right right right enter right right")
+  expect places(tab, "next-patch").has((7, 4)) and places(tab, "next-seam") == [(6, 4)]
+  tab_to(tab, "Wait")
+  expect places(tab, "next-patch") == [(5, 3), (4, 4), (6, 4), (5, 5)]
+  expect places(tab, "next-seam").is_empty() and places(tab, "wrong") == [(6, 4)]
+  tab.press("enter")
+  expect places(tab, "fur") == [(5, 3), (4, 4), (5, 4), (6, 4), (5, 5)]
+  expect places(tab, "flaw") == [(6, 4)]
 }

@@ -46,3 +46,17 @@ pub fn hide_at_lollipop(tab: BrowserTab) {
   plant(tab, 9, 4)
   for _ in 0..7 { tab.click("Wait") }
 }
+
+pub fn press_all(tab: BrowserTab, keys: Str) {
+  for key in keys.split(' ') { tab.press(key) }
+}
+
+// Presses Tab, or another key, until the target has the focus.
+pub fn tab_to(tab: BrowserTab, target: Str, key: Str = "tab") {
+  for _ in 0..12 {
+    tab.press(key)
+    if tab.is_focused(target) { return }
+  }
+
+  panic("tabbing never reached its target")
+}
