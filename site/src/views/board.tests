@@ -1,7 +1,8 @@
 import random
 import test_tabs { BrowserTab, css }
-import ../player { choose, drawn_at, grow, open_game, places, plant, status }
+import ../player { choose, drawn_at, grow, open_game, places, plant, status, tab_to }
 import ../rules/coat { Coat, Move }
+import ../rules/pictures
 import ../rules/puzzle { Puzzle }
 import ../signs/plans { puzzle_of }
 import ../signs/sign { Sign }
@@ -132,4 +133,60 @@ test "so is each turn of a game that's played at random" {
   squares = grid.cells.filter(cell => puzzle_of(sign).start.marks[cell] != :outside)
   var rng = random.new(sign.number())
   expect_drawn_game(sign, List.filled_by(12, _ => Move.plant(squares[rng.below(squares.size)])))
+}
+
+// The ways of getting ready to take a turn.
+type Approach = tab_to_button | point_at_button | tab_to_board | arrow | point_at_cell | tap_cell
+
+test "however keys, mouse and finger are mixed, the preview is of the step that a press takes" {
+  set_time_limit(180s)
+  var rng = random.new(each(0..4))
+  puzzle = puzzle_of(:lollipop)
+  coat = puzzle.start.after(pictures.plant(5, 4))
+  tab = open_game()
+  plant(tab, 5, 4)
+  for _ in 0..25 {
+    approach = Approach.all[rng.below(Approach.all.size)]
+    button = ["Wait", "Let it grow"][rng.below(2)]
+
+    // A tap on the cell that's already aimed at would be a press.
+    others = [(7, 4), (8, 3), (9, 5)].filter(it => tab.count(drawn_at("aim", it.0, it.1)) == 0)
+    (x, y) = others[rng.below(others.size)]
+    square = drawn_at("square", x, y)
+    match approach {
+      :tab_to_button => tab_to(tab, button)
+      :point_at_button => tab.hover(button)
+      :tab_to_board => tab_to(tab, css(".board"), key: "shift+tab")
+      :arrow => tab.press(["up", "down", "left", "right"][rng.below(4)])
+      :point_at_cell => tab.hover(square)
+      :tap_cell => tab.tap(square)
+    }
+
+    move: Move = match places(tab, "aim").map(((column, row)) => pictures.plant(column, row)) {
+      _ if approach is :tab_to_button | :point_at_button => :wait
+      [dot] if coat.allows(dot) => dot
+      else => :wait
+    }
+
+    expect_preview(tab, puzzle, coat, coat.after(move))
+    if move == :wait {
+      expect tab.count(css(".timing, .tap-again, .on-time, .mistimed")) == 0
+    }
+
+    if rng.below(3) > 0 { continue }
+
+    match approach {
+      :tab_to_button | :tab_to_board | :arrow => tab.press("enter")
+      :point_at_button => tab.click(button)
+      :point_at_cell => tab.click(square)
+      :tap_cell => tab.tap(square)
+    }
+
+    if move == :wait and approach is :tab_to_board | :arrow {
+      expect_coat(tab, puzzle, coat)
+    } else {
+      expect_coat(tab, puzzle, coat.after(move))
+      tab.press("z")
+    }
+  }
 }
