@@ -20,8 +20,6 @@ The spec doesn't settle these.
 - **Should "right on time" mean that a dot can still win?** It only compares the dot with those
   already planted, so it's often said when an empty space can no longer be filled in time. The hints
   could tell, but the chalk would then solve the puzzle.
-- **Should tabbing to Wait preview the wait?** The preview shows the aimed dot, whichever button has
-  the focus. With a keyboard or a finger, aim at a covered cell to preview a wait.
 
 ## Playing
 
@@ -33,6 +31,12 @@ can turn the chalk off under **Rules**. Once each space has a dot, **Let it grow
 
 On a touch screen, tap to aim and tap again to plant. On a keyboard, aim with the arrows and plant
 with Enter. W waits, G grows, Z undoes, R starts over and H hints.
+
+Tabbing to **Wait** or **Let it grow**, or pointing the mouse at either, previews a wait. The aim
+keeps its place, and its dot is previewed again when you leave the button or go back to the board.
+While a button is previewing its wait, a tap or Enter on the board only brings the dot back, and the
+next one plants it. W and a finger's tap on Wait act at once, so to preview those, aim at a covered
+cell.
 
 Any sign can be played at any time. The browser remembers the hats that she has eaten, your
 settings, and each sign's coat with its undo history, until that coat wins. A visit picks up at the
@@ -77,6 +81,7 @@ These are **only tested**:
 - The preview shows the next step, and the board then shows that step. Both are read back, cell by
   cell, at every turn of each sign's solution and of a random game at each sign, and nothing solid
   is drawn over the preview or a drip. Their colors and sizes aren't checked.
+- A press takes the step that was previewed, in random mixes of Tab, arrows, mouse and finger.
 - A hint is a move toward a win if there is one, and otherwise the shortest way back to one. A
   search that shares only the rules with the hints lists all 382 wins that begin with a dot. The
   hints are compared with it at every turn of every win, after every first dot, one move off each

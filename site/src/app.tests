@@ -1,5 +1,5 @@
 import test_tabs { css, open_blank_tab }
-import ./player { choose, drawn_at, grow, open_game, places, plant }
+import ./player { choose, drawn_at, grow, open_game, places, plant, status, tab_to }
 
 with test_tabs
 
@@ -36,6 +36,38 @@ test "a finger aims with one tap and plants with the next" {
   expect places(tab, "next-patch") == [(2, 4)] and places(tab, "fur").is_empty()
   tab.tap(drawn_at("square", 2, 4))
   expect places(tab, "fur") == [(2, 4)]
+}
+
+test "a finger's tap on Wait acts at once, and leaves the aimed dot ready to plant" {
+  tab = open_game()
+  tab.tap(drawn_at("square", 2, 4))
+  tab.tap("Wait")
+  expect places(tab, "next-patch") == [(2, 4)]
+  tab.tap(drawn_at("square", 2, 4))
+  expect tab.texts(css(".board .dot")) == ["2"]
+}
+
+test "while a wait is previewed, a tap on the aim shows the dot before it plants it" {
+  tab = open_game()
+  tab.tap(drawn_at("square", 2, 4))
+  if each(true, false) { tab_to(tab, "Wait") } else { tab.hover("Wait") }
+  expect places(tab, "next-patch").is_empty()
+  tab.tap(drawn_at("square", 2, 4))
+  expect places(tab, "next-patch") == [(2, 4)] and places(tab, "dot").is_empty()
+  tab.tap(drawn_at("square", 2, 4))
+  expect places(tab, "dot") == [(2, 4)]
+}
+
+test "the mouse previews a dot while Wait still has the focus from a click" {
+  tab = open_game()
+  plant(tab, 2, 4)
+  tab.click("Wait")
+  tab.hover(drawn_at("square", 8, 4))
+  expect tab.is_focused("Wait") and places(tab, "next-patch").has((8, 4))
+  expect tab.texts(css(".timing")) == ["A dot here would be right on time."]
+  plant(tab, 8, 4)
+  grow(tab)
+  expect status(tab).starts_with("A perfect match.") and tab.count(css(".turn")) == 10
 }
 
 test "undo goes back a turn at a time, to the bare hide" {

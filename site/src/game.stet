@@ -21,6 +21,11 @@ pub var history = saved_history(@current_sign)
 // The cell that the player is pointing at.
 pub var aim: Cell? = none
 
+// Whether the focus, or the mouse, has come to Wait or Let it grow since the board was last used,
+// and is still there.
+var wait_has_focus = false
+var wait_has_mouse = false
+
 // These two last only for the present turn.
 pub var hint: Advice? = none
 var refused: Cell? = none
@@ -33,8 +38,11 @@ pub live flaws = @puzzle.flaws(@history.coat)
 pub live tubes_lit = @puzzle.tubes.count(cell => @history.coat.marks[cell] == :seam)
 pub live verdict = @puzzle.judge(@history.coat)
 
-// The preview is of planting at the aim, if a dot can go there, and otherwise of waiting.
+pub live is_poised_to_wait = @wait_has_focus or @wait_has_mouse
+
+// The move that the preview and the chalk are of.
 pub live aimed_move: Move = match @aim {
+  _ if @is_poised_to_wait => :wait
   some(cell) if @verdict == :unfinished and @history.coat.allows(:plant(cell)) => :plant(cell)
   else => :wait
 }
@@ -56,14 +64,27 @@ pub live status = match @refused {
 
 pub fn aim_at(cell: Cell?) { @aim = cell }
 
+pub fn set_wait_has_focus(has_focus: Bool) { @wait_has_focus = has_focus }
+
+pub fn set_wait_has_mouse(has_mouse: Bool) { @wait_has_mouse = has_mouse }
+
+pub fn return_to_board() {
+  @wait_has_focus = false
+  @wait_has_mouse = false
+}
+
 pub fn nudge_aim(direction: Direction) {
+  return_to_board()
   from = @aim else return aim_at(first_aim)
   to = grid.step(from, direction)
   if @history.coat.marks[to] != :outside { @aim = to }
 }
 
+// A dot that isn't being previewed is shown first, and planted by the next press.
 pub fn plant_at_aim() {
-  if @aim is some(cell) { play(:plant(cell)) } else { @aim = first_aim }
+  if @aim is some(cell) and not @is_poised_to_wait { return play(:plant(cell)) }
+  @aim = @aim else first_aim
+  return_to_board()
 }
 
 pub fn play(move: Move) {

@@ -95,3 +95,42 @@ test "tabbing to Wait previews the wait, and that's what grows" {
   expect places(tab, "fur") == [(5, 3), (4, 4), (5, 4), (6, 4), (5, 5)]
   expect places(tab, "flaw") == [(6, 4)]
 }
+
+test "an arrow goes back from Wait to the aim, and Enter then plants there" {
+  tab = open_game()
+  press_all(tab, "right right right enter right right")
+  tab_to(tab, "Wait")
+  tab.press("right")
+  expect places(tab, "aim") == [(8, 4)] and places(tab, "next-patch").has((8, 4))
+  tab.press("enter")
+  expect places(tab, "dot") == [(5, 4), (8, 4)]
+}
+
+test "a mouse that crosses Wait leaves the preview with whatever has the focus" {
+  tab = open_game()
+  press_all(tab, "right right right enter right right")
+  is_on_wait = each(true, false)
+  if is_on_wait { tab_to(tab, "Wait") }
+  tab.hover("Wait")
+  expect places(tab, "next-seam").is_empty() and places(tab, "aim") == [(7, 4)]
+  expect tab.texts(css(".chalk")) == ["5", "4", "3", "2", "2", "3", "4", "5"]
+  tab.hover("Hint")
+  expect places(tab, "next-seam").is_empty() == is_on_wait
+}
+
+test "while the mouse previews a wait, Enter on the board shows the dot before it plants it" {
+  tab = open_game()
+  tab.press("right")
+  tab.hover("Wait")
+  expect places(tab, "next-patch").is_empty()
+  tab.press("enter")
+  expect places(tab, "next-patch") == [(3, 4)] and places(tab, "dot").is_empty()
+  tab.press("enter")
+  expect places(tab, "dot") == [(3, 4)]
+}
+
+test "the rules say how to preview the wait that W takes at once" {
+  tab = open_game()
+  tab.click("Rules")
+  expect tab.has_text(css(".help"), "Aiming at a covered cell previews a wait.")
+}

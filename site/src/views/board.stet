@@ -25,6 +25,7 @@ pub view Board(is_disguised: Bool) {
     aria-label="Her coat"
     id="board"
     tabindex="0"
+    on.focus={game.return_to_board()}
     on.keydown.enter={game.plant_at_aim()}
     on.keydown.space.prevent={game.plant_at_aim()}
   >
@@ -76,10 +77,18 @@ pub view Board(is_disguised: Bool) {
 
 // The squares are for pointers. Keys and screen readers use the board as a whole.
 view Square(cell: Cell) {
+  // This is noted as a finger lifts, since the board then takes the focus before the click comes.
+  var was_poised_to_wait = false
+
+  fn aim_here() {
+    game.aim_at(cell)
+    game.return_to_board()
+  }
+
   // A finger can't hover, so its first tap shows the preview and its second plants the dot.
   fn press(event: PointerEvent) {
-    is_aiming = event.touch and game.aim != cell
-    game.aim_at(cell)
+    is_aiming = event.touch and (game.aim != cell or @was_poised_to_wait)
+    aim_here()
     if not is_aiming { game.play(:plant(cell)) }
   }
 
@@ -93,7 +102,9 @@ view Square(cell: Cell) {
     width="1"
     height="1"
     on.pointerenter={if not event.touch { game.aim_at(cell) }}
+    on.pointermove={if not event.touch { aim_here() }}
     on.pointerleave={if not event.touch and game.aim == cell { game.aim_at(none) }}
+    on.pointerup={@was_poised_to_wait = game.is_poised_to_wait}
     on.click={press(event)}
   />
 }

@@ -16,6 +16,9 @@ pub view Help(on.close) {
       <Rule title="Each turn, plant a dot or wait.">
         "Every older patch spreads one cell up, down, left and right. Small spots show where, and a star shows a seam that's about to light."
       </Rule>
+      <Rule title="Look before you wait.">
+        "Aiming at a covered cell previews a wait. So does tabbing to Wait, or pointing the mouse at it."
+      </Rule>
       <Rule title="Ties become seam.">
         "So does any cell where two patches would touch. Patches that are a turn out of step leave a seam two cells thick."
       </Rule>

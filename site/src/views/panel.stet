@@ -28,17 +28,16 @@ view Buttons() {
   live is_untouched = game.history.turns.is_empty()
 
   <div class="buttons">
-    <button class="large" disabled={game.verdict != :unfinished} on.click={game.play(:wait)}>
+    <WaitButton disabled={game.verdict != :unfinished} on.press={game.play(:wait)}>
       <Icon name={icons.hourglass}/>"Wait"
-    </button>
-    <button
-      class="large"
+    </WaitButton>
+    <WaitButton
       class.primary={@can_grow and game.empty_spaces.is_empty() and game.flaws.is_empty()}
       disabled={not @can_grow}
-      on.click={game.let_it_grow()}
+      on.press={game.let_it_grow()}
     >
       <Icon name={icons.fast_forward}/>"Let it grow"
-    </button>
+    </WaitButton>
     <button disabled={@is_untouched} on.click={game.undo()}>
       <Icon name={icons.undo_2}/>"Undo"
     </button>
@@ -49,6 +48,27 @@ view Buttons() {
       <Icon name={icons.lightbulb}/>"Hint"
     </button>
   </div>
+}
+
+// A button whose first step is a wait, which is previewed on tabbing to it or pointing at it.
+view WaitButton(children: view(), on.press, ...button) {
+  fn press(event: PointerEvent) {
+    // A tap leaves the focus here, but the finger has gone, so the aimed dot stays in the preview.
+    if event.touch { game.return_to_board() }
+    on.press()
+  }
+
+  <button
+    class="large"
+    on.focus={game.set_wait_has_focus(true)}
+    on.blur={game.set_wait_has_focus(false)}
+    on.pointermove={if not event.touch { game.set_wait_has_mouse(true) }}
+    on.pointerleave={if not event.touch { game.set_wait_has_mouse(false) }}
+    on.click={press(event)}
+    ...
+  >
+    children()
+  </button>
 }
 
 view Report() {
