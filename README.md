@@ -12,25 +12,18 @@ been tried only in Chromium.
     stet prove          # proves the claims
     stet release        # writes the site to site/dist
 
-## Questions for the owner
-
-The spec doesn't settle these.
-
-- **Should there be a redo?** Start over, R and the timeline drop turns for good, without asking.
-- **Should "right on time" mean that a dot can still win?** It only compares the dot with those
-  already planted, so it's often said when an empty space can no longer be filled in time. The hints
-  could tell, but the chalk would then solve the puzzle.
-
 ## Playing
 
 Click a cell to plant a dot, or press **Wait**. Either way, every older patch spreads a step. Spots
 and stars preview the next step, and chalk marks on the tubes say whether the dot that you're aiming
 would be early, late or on time for the patches that you've planted. They don't say whether the
-empty spaces can still be filled in time, but a **Hint** does, and it builds on your own dots. You
-can turn the chalk off under **Rules**. Once each space has a dot, **Let it grow**.
+empty spaces can still be filled in time, so a dot is only "on time so far" unless it's in the last
+of them, where it's "right on time". A **Hint** does say, and it builds on your own dots. You can
+turn the chalk off under **Rules**. Once each space has a dot, **Let it grow**.
 
 On a touch screen, tap to aim and tap again to plant. On a keyboard, aim with the arrows and plant
-with Enter. W waits, G grows, Z undoes, R starts over and H hints.
+with Enter. W waits, G grows, Z undoes, Y redoes, R starts over and H hints. Ctrl or Cmd+Z undoes
+too, and with Shift it redoes.
 
 Tabbing to **Wait** or **Let it grow**, or pointing the mouse at either, previews a wait. The aim
 keeps its place, and its dot is previewed again when you leave the button or go back to the board.
@@ -38,10 +31,16 @@ While a button is previewing its wait, a tap or Enter on the board only brings t
 next one plants it. W and a finger's tap on Wait act at once, so to preview those, aim at a covered
 cell.
 
+Every way of going back keeps the turns that it undoes, and the timeline shows them faded. **Redo**
+plays the next one, and pressing a faded turn plays up to and including it. A move that's the same
+as the next undone turn redoes it, even if it's a wait of Let it grow. Any other move drops them all,
+unless it's refused. Hints, chalk and the preview take no notice of undone turns.
+
 Any sign can be played at any time. The browser remembers the hats that she has eaten, your
-settings, and each sign's coat with its undo history, until that coat wins. A visit picks up at the
-coat that you were growing, or else at the first hat that she hasn't eaten. If two tabs play the
-same sign, it's the one that moved last that's remembered.
+settings, and each sign's turns, played and undone. A sign that's left won opens bare, with nothing
+to redo. A visit picks up at the sign that you played last if it has turns of either kind, or else
+at the first hat that she hasn't eaten. If two tabs play the same sign, it's the one that moved last
+that's remembered.
 
 ## The rules, and how they're checked
 
