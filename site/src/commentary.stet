@@ -42,14 +42,16 @@ pub fn place_name(cell: Cell) -> Text {
   "column {grid.column(cell) + 1}, {if row < 0 { "neck row {-row}" } else { "row {row + 1}" }}"
 }
 
-// Sums up how the aimed dot's patch would meet the others, if it would meet any.
-pub fn timing_text(marks: [Chalk]) -> Text? {
+// Sums up how the aimed dot's patch would meet the others, if it would meet any. The dot's own space
+// counts as one of the empty ones.
+pub fn timing_text(marks: [Chalk], empty_spaces: Int) -> Text? {
   meetings = marks.filter(mark => mark is not :turns_left(_))
   first = try meetings.first()
   if meetings.any(mark => mark != first) { return "A dot here would be out of line." }
   match first {
     :early(turns) => "A dot here would be {turns.with_noun("turn", "turns")} early."
     :late(turns) => "A dot here would be {turns.with_noun("turn", "turns")} late."
+    _ if empty_spaces > 1 => "A dot here would be on time so far."
     else => "A dot here would be right on time."
   }
 }

@@ -32,6 +32,25 @@ test "chalk says whether the aimed dot is early, late or on time" {
   expect tab.texts(css(".timing")) == ["A dot here would be right on time."]
 }
 
+test "a dot is only on time so far while another space would lack one, whether or not it can win" {
+  tab = open_game()
+  choose(tab, "Cocktail")
+  plant(tab, 0, 4)
+  tab.hover(drawn_at("square", 11, 4))
+  expect tab.texts(css(".timing")) == ["A dot here would be on time so far."]
+  plant(tab, 11, 4)
+  tab.hover(drawn_at("square", 6, 0))
+  expect tab.texts(css(".timing")) == ["A dot here would be right on time."]
+
+  tab.click("Start over")
+  plant(tab, 3, 7)
+  tab.hover(drawn_at("square", 8, 7))
+  expect tab.texts(css(".timing")) == ["A dot here would be on time so far."]
+  plant(tab, 8, 7)
+  tab.click("Hint")
+  expect tab.is_visible("Go back")
+}
+
 test "a second dot in the same space is never called on time" {
   tab = open_game()
   plant(tab, 2, 1)

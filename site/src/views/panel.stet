@@ -83,7 +83,7 @@ view Report() {
       }
     } else if game.hint is some(:rewind(turn_count)) {
       <button class="primary" on.click={game.rewind(turn_count)}>"Go back"</button>
-    } else if commentary.timing_text(game.chalked.values()) is some(timing) {
+    } else if commentary.timing_text(game.chalked.values(), game.empty_spaces.size) is some(timing) {
       <p class="timing">{timing}</p>
     } else {
       <p class="tally">"{game.tubes_lit} of {game.puzzle.tubes.size} tubes lit"</p>
