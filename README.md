@@ -65,7 +65,9 @@ These are **proved**, for every coat and every move:
 - She's spotted exactly when a flawed coat has stopped growing, even if its seams have walled in
   cells that it never covered. Until then, each wait changes a flawed coat.
 - The history holds every move, and rewinding to any turn, however far back, restores that turn's
-  coat and leaves no trace of the later ones. A refused move changes nothing.
+  coat and keeps every later turn as undone. A refused move changes nothing.
+- Redoing any number of those turns gives exactly the coat that was there, and keeps the rest. A
+  move that's the same as the next undone turn is a redo, and any other that's allowed drops them.
 - The chalk has no mark for a cell that's already covered.
 
 The proofs stop there. They don't cover the signs that go in, the hints, what the chalk says, or

@@ -1,19 +1,30 @@
-// One go at a puzzle, with every turn kept so that undo can go all the way back.
+// One go at a puzzle, with every turn kept so that undo and redo can go all the way.
 import ./coat { Coat, Move }
 
 pub data Turn { move: Move, before: Coat }
 
-pub type Attempt { pub readonly coat: Coat, pub readonly turns: List<Turn> }
+pub type Attempt {
+  pub readonly coat: Coat,
+  pub readonly turns: List<Turn>,
+  // The turns that can be redone, with the next one first.
+  pub readonly undone: List<Turn>,
+}
   // The turns are the true story of the coat: each was allowed, and led to the next.
   claim every index, turn in @turns {
     next = if index + 1 < @turns.size { @turns[index + 1].before } else { @coat }
     turn.before.allows(turn.move) and next == turn.before.after(turn.move)
   }
+  // The undone turns carry that story on from the coat, so none of them can be refused.
+  claim @undone.is_empty() or @undone[0].before == @coat
+  claim every index, turn in @undone {
+    turn.before.allows(turn.move)
+      and (index + 1 == @undone.size or @undone[index + 1].before == turn.before.after(turn.move))
+  }
 
 pub fn Attempt.new(start: Coat) -> Attempt {
-  claim result.coat == start and result.turns.is_empty()
+  claim result.coat == start and result.turns.is_empty() and result.undone.is_empty()
 
-  Attempt { coat: start, turns: [] }
+  Attempt { coat: start, turns: [], undone: [] }
 }
 
 // Returns false if the coat doesn't allow the move.
@@ -22,7 +33,13 @@ pub fn Attempt.play(edit self, move: Move) -> Bool {
   claim if result { @coat == (old @coat).after(move) } else { identical(self, old self) }
   claim if result { @turns == old @turns + [Turn { move, before: old @coat }] }
 
+  // The next undone turn's move redoes it, and any other move drops them all.
+  spec is_redo = old @undone.size > 0 and old @undone[0].move == move
+  claim if is_redo { result and @undone == old @undone[1..] }
+  claim if result and not is_redo { @undone.is_empty() }
+
   if not @coat.allows(move) { return false }
+  if @undone.first()?.move == move { @undone.remove(0) } else { @undone.clear() }
   @turns.push(Turn { move, before: @coat })
   @coat = @coat.after(move)
   true
@@ -41,22 +58,49 @@ pub fn replay(start: Coat, moves: [Move]) -> Attempt {
 // Goes back to how things stood after this many turns.
 pub fn Attempt.rewind(edit self, turn_count: Size) {
   claim if turn_count < old @turns.size {
-    @turns == old @turns[..turn_count] and @coat == old @turns[turn_count].before
+    @turns == old @turns[..turn_count]
+      and @coat == old @turns[turn_count].before
+      and @undone == old @turns[turn_count..] + old @undone
   } else {
     identical(self, old self)
   }
 
   first_undone = @turns.get(turn_count) else return
   @coat = first_undone.before
-  @turns.truncate(turn_count)
+  @undone.replace_range(0, 0, @turns.split_off(turn_count))
 }
 
-// A move leaves no trace once it's undone, however far back the rewind goes.
+// Plays this many of the undone turns again.
+pub fn Attempt.redo(edit self, count: Size) {
+  require count <= @undone.size
+  claim @turns == old @turns + old @undone[..count] and @undone == old @undone[count..]
+
+  last = @undone[..count].last() else return
+  @coat = last.before.after(last.move)
+  later = @undone.split_off(count)
+  @turns.append(replace(edit @undone, later))
+}
+
+// Once a move is undone, the coat and the played turns have no trace of it, however far back the
+// rewind goes.
 pub proof fn undo_is_exact(attempt: Attempt, move: Move, turn_count: Size) {
   require turn_count <= attempt.turns.size
-  claim rewound(played(attempt, move), attempt.turns.size) == attempt
-  claim rewound(played(attempt, move), turn_count) == rewound(attempt, turn_count)
+  claim stand_alike(rewound(played(attempt, move), attempt.turns.size), attempt)
+  claim stand_alike(rewound(played(attempt, move), turn_count), rewound(attempt, turn_count))
 }
+
+// Going back loses nothing: a redo brings back the coat that was there, and all the other turns.
+pub proof fn redo_is_exact(attempt: Attempt, turn_count: Size, count: Size) {
+  require turn_count + count <= attempt.turns.size
+  claim redone(rewound(attempt, turn_count), count) == rewound(attempt, turn_count + count)
+}
+
+pub proof fn the_same_move_is_a_redo(attempt: Attempt) {
+  require not attempt.undone.is_empty()
+  claim played(attempt, attempt.undone[0].move) == redone(attempt, 1)
+}
+
+spec fn stand_alike(a: Attempt, b: Attempt) -> Bool { a.coat == b.coat and a.turns == b.turns }
 
 fn played(take attempt: Attempt, move: Move) -> Attempt {
   _ = attempt.play(move)
@@ -65,5 +109,12 @@ fn played(take attempt: Attempt, move: Move) -> Attempt {
 
 fn rewound(take attempt: Attempt, turn_count: Size) -> Attempt {
   attempt.rewind(turn_count)
+  attempt
+}
+
+fn redone(take attempt: Attempt, count: Size) -> Attempt {
+  require count <= attempt.undone.size
+
+  attempt.redo(count)
   attempt
 }

@@ -17,10 +17,21 @@ test "rewinding puts back the drips that were soaked up" {
   expect picture(attempt.coat) == ["a~....."]
 }
 
-test "undo goes all the way back, even after a long dawdle" {
+test "undo goes all the way back, and redo all the way on, even after a long dawdle" {
   var attempt = Attempt(strip.start)
   for _ in 0..1200 { expect attempt.play(:wait) }
   expect attempt.play(plant(3, 8))
+  grown = copy attempt
   for turn_count in reverse 0..=1200 { attempt.rewind(turn_count) }
-  expect attempt == Attempt(strip.start)
+  expect attempt.coat == strip.start and attempt.turns.is_empty() and attempt.undone == grown.turns
+  for count in [1, 0, 1199, 1] { attempt.redo(count) }
+  expect attempt == grown
+}
+
+test "only a different move that's allowed drops the undone turns" {
+  (move, left) = each((plant(6, 8), 1), (plant(1, 8), 2), (plant(5, 8), 0), (Move.wait, 0))
+  var attempt = replay(strip.start, [plant(0, 8), plant(6, 8), :wait])
+  attempt.rewind(1)
+  _ = attempt.play(move)
+  expect attempt.undone.size == left
 }
