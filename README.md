@@ -92,8 +92,8 @@ These are **only tested**:
   whenever the last dot of a planned solution goes, it's called on time just when it wins. After
   any first dot, filling the other spaces with dots that are called on time always wins.
 - A reload or a change of sign loses no turn, in random sessions.
-- The buttons fit across screens from 320 to 1280 pixels wide, and the keeper's outcry covers no
-  cell, at two of the signs.
+- The buttons fit across screens from 320 to 1280 pixels wide, with their labels inside them, and
+  the keeper's outcry covers no cell, at two of the signs.
 - The rest of the page: the controls, touch, the getaway and saving.
 
 The scenery has only been looked at, and nobody has listened to the sound.

@@ -174,6 +174,9 @@ test "on any screen, the buttons fit across it, and a spotted coat can be seen w
       for box in tab.bounding_boxes(css("button, .speech, .board")) {
         expect box.x >= 0.0 and box.y >= 0.0 and box.x + box.width <= F64(width)
       }
+
+      expect not tab.overflows_horizontally(css(".buttons button"))
+      expect tab.bounding_box("Undo").y == tab.bounding_box("Hint").y
     }
   }
 }

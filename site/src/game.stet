@@ -112,6 +112,19 @@ fn take_turn(move: Move) {
     return
   }
 
+  finish_turn(move, flaws_before, lit_before)
+}
+
+// Plays this many of the undone turns again, if there are that many.
+pub fn redo(count: Size) {
+  last = @history.undone.get(count - 1) else return
+  let_it_grow.stop()
+  (flaws_before, lit_before) = (@flaws.size, @tubes_lit)
+  @history.redo(count)
+  finish_turn(last.move, flaws_before, lit_before)
+}
+
+fn finish_turn(move: Move, flaws_before: Int, lit_before: Int) {
   clear_notices()
   if @verdict == :hidden { progress.record_pass(@current_sign) }
   save_history()

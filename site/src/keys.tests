@@ -30,6 +30,28 @@ test "keys wait, undo and start over" {
   }
 }
 
+test "keys redo, a turn at a time" {
+  redo_key = each("y", "ctrl+shift+z", "meta+shift+z")
+  tab = open_game()
+  press_all(tab, "right enter w w r")
+  for covered in [1, 5, 13, 13] {
+    tab.press(redo_key)
+    expect tab.count(css(".fur")) == covered
+  }
+}
+
+test "with nothing to redo, its keys neither clear a hint nor stop the growth" {
+  redo_key = each("y", "ctrl+shift+z")
+  tab = open_game()
+  plant(tab, 2, 4)
+  plant(tab, 9, 4)
+  press_all(tab, "h {redo_key}")
+  expect status(tab) == "So far, so good. Wait a turn."
+  press_all(tab, "g {redo_key}")
+  wait(3s)
+  expect tab.is_visible("Next sign")
+}
+
 test "Enter on a button doesn't also plant a dot" {
   tab = open_game()
   tab.press("left")

@@ -135,3 +135,17 @@ test "chalk on a wet tube hides neither the drip nor the preview of its soaking"
     expect tab.count(css(".chalk{here} ~ .{class}{here}")) == 1
   }
 }
+
+test "hints, chalk and the preview take no notice of undone turns, and a redo clears a hint" {
+  tab = open_game()
+  plant(tab, 12, 1)
+  tab.click("Hint")
+  guides = (status(tab), tab.texts(css(".chalk")), places(tab, "next-patch"))
+  plant(tab, 2, 4)
+  tab.click("Undo")
+  tab.click("Hint")
+  expect (status(tab), tab.texts(css(".chalk")), places(tab, "next-patch")) == guides
+  expect places(tab, "hint") == [(1, 1)]
+  tab.click("Redo")
+  expect places(tab, "hint").is_empty()
+}

@@ -12,9 +12,9 @@ h2 { margin-block: 0.1rem 0.4rem; font-size: 1.6rem; }
 .address { color: #f0b868; font-size: 0.75rem; letter-spacing: 0.12em; text-transform: uppercase; }
 .tip { color: #d3c9ea; line-height: 1.5; }
 
-.buttons { display: grid; grid-template-columns: repeat(6, minmax(0, 1fr)); gap: 0.45rem; }
-.buttons button { grid-column: span 2; width: 100%; min-height: 2.5rem; padding-inline: 0.3rem; font-size: 0.85rem; }
-.buttons .large { grid-column: span 3; min-height: 3rem; font-size: 1.05rem; }
+.buttons { display: flex; flex-wrap: wrap; gap: 0.45rem 0.3rem; }
+.buttons button { flex: auto; gap: 0.25rem; min-height: 2.5rem; padding-inline: 0; font-size: 0.85rem; }
+.buttons .large { flex-basis: 45%; gap: 0.5rem; min-height: 3rem; font-size: 1.05rem; }
 .buttons button:not(.primary) { background: #2c2149; }
 .buttons button:not(.primary):enabled:hover { background: #3b2d61; }
 
@@ -62,14 +62,16 @@ li { margin: 0; }
 
 @media (orientation: portrait), (max-height: 560px) {
   .panel { gap: 0.6rem; padding: 0.6rem 0.8rem 1.5rem; }
-  .buttons { order: -1; grid-template-columns: repeat(5, minmax(0, 1fr)); gap: 0.3rem; }
+  .buttons { order: -1; gap: 0.2rem; }
 
+  /* They share one row evenly, but a long label keeps the room that it needs. */
   .buttons button, .buttons .large {
-    grid-column: auto;
+    flex: 1;
     flex-direction: column;
     gap: 0.15rem;
+    min-width: max-content;
     height: auto;
-    padding: 0.45rem 0;
+    padding: 0.45rem 0.1rem;
     font-size: 0.8rem;
   }
 

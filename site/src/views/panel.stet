@@ -41,6 +41,9 @@ view Buttons() {
     <button disabled={@is_untouched} on.click={game.undo()}>
       <Icon name={icons.undo_2}/>"Undo"
     </button>
+    <button disabled={game.history.undone.is_empty()} on.click={game.redo(1)}>
+      <Icon name={icons.redo_2}/>"Redo"
+    </button>
     <button disabled={@is_untouched} on.click={game.rewind(0)}>
       <Icon name={icons.rotate_ccw}/>"Start over"
     </button>
@@ -83,7 +86,8 @@ view Report() {
       }
     } else if game.hint is some(:rewind(turn_count)) {
       <button class="primary" on.click={game.rewind(turn_count)}>"Go back"</button>
-    } else if commentary.timing_text(game.chalked.values(), game.empty_spaces.size) is some(timing) {
+    } else if commentary.timing_text(game.chalked.values(), game.empty_spaces.size)
+        is some(timing) {
       <p class="timing">{timing}</p>
     } else {
       <p class="tally">"{game.tubes_lit} of {game.puzzle.tubes.size} tubes lit"</p>

@@ -109,3 +109,27 @@ test "a win at the last sign leads back to the first hat that she hasn't eaten" 
   tab.click("Next sign")
   expect tab.texts(css(".brief h2")) == ["Cocktail"]
 }
+
+test "every way of going back can be redone" {
+  (button, undone) =
+    each(("Undo", 1), ("Go back", 2), ("Undo from turn 2, a dot", 2), ("Start over", 3))
+  tab = open_game()
+  plant(tab, 2, 4)
+  plant(tab, 12, 4)
+  tab.click("Wait")
+  tab.click("Hint")
+  grown = places(tab, "fur")
+  tab.click(button)
+  for _ in 0..undone { tab.click("Redo") }
+  expect places(tab, "fur") == grown and tab.is_disabled("Redo")
+}
+
+test "a redo stops the coat from growing by itself" {
+  tab = open_game()
+  hide_at_lollipop(tab)
+  tab.click("Undo from turn 3, a wait")
+  tab.click("Let it grow")
+  tab.click("Redo")
+  wait(5s)
+  expect tab.texts(css(".tally")) == ["0 of 9 tubes lit"] and tab.is_enabled("Redo")
+}
