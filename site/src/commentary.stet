@@ -42,8 +42,8 @@ pub fn place_name(cell: Cell) -> Text {
   "column {grid.column(cell) + 1}, {if row < 0 { "neck row {-row}" } else { "row {row + 1}" }}"
 }
 
-// Sums up how the aimed dot's patch would meet the others, if it would meet any. The dot's own space
-// counts as one of the empty ones.
+// Sums up how the aimed dot's patch would meet the others, if it would meet any. The dot's own
+// space counts as one of the empty ones.
 pub fn timing_text(marks: [Chalk], empty_spaces: Int) -> Text? {
   meetings = marks.filter(mark => mark is not :turns_left(_))
   first = try meetings.first()

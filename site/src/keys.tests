@@ -26,7 +26,7 @@ test "keys wait, undo and start over" {
     ("z", 0), ("w", 1), ("w", 2), ("w", 3), ("w", 4), ("z", 3), ("ctrl+z", 2), ("r", 0),
   ] {
     tab.press(key)
-    expect tab.count(css(".turn")) == turns
+    expect tab.count(css(".played .turn")) == turns
   }
 }
 

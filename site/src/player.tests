@@ -53,10 +53,15 @@ pub fn press_all(tab: BrowserTab, keys: Str) {
 
 // Presses Tab, or another key, until the target has the focus.
 pub fn tab_to(tab: BrowserTab, target: Str, key: Str = "tab") {
-  for _ in 0..12 {
+  for _ in 0..30 {
     tab.press(key)
     if tab.is_focused(target) { return }
   }
 
   panic("tabbing never reached its target")
+}
+
+// How many turns the timeline shows as played, and how many as undone.
+pub fn turn_counts(tab: BrowserTab) -> (Int, Int) {
+  (tab.count(css(".played .turn")), tab.count(css(".undone .turn")))
 }

@@ -131,7 +131,7 @@ test "only a move, an undo or starting over changes the coat at a sign" {
     }
 
     expected = attempts[Int(sign)]
-    expect tab.count(css(".turn")) == expected.turns.size
+    expect tab.count(css(".played .turn")) == expected.turns.size
     expect tab.count(css(".fur")) == expected.coat.marks.count(mark => mark.is_patch())
   }
 }

@@ -3,6 +3,8 @@ import ./coat { Coat, Move }
 
 pub data Turn { move: Move, before: Coat }
 
+pub fn moves_of(turns: [Turn]) -> List<Move> { turns.map(turn => turn.move) }
+
 pub type Attempt {
   pub readonly coat: Coat,
   pub readonly turns: List<Turn>,

@@ -50,10 +50,11 @@ li { margin: 0; }
 }
 
 .turn.planted { border-color: transparent; background: #e09a45; color: #2d1406; font-weight: 700; }
+.undone .turn { opacity: 0.45; }
 
-/* Pointing at a turn fades all that pressing it would undo. */
+/* Pointing at a turn half fades all that pressing it would undo. */
 @media (hover: hover) {
-  li:hover, li:hover ~ li { opacity: 0.45; }
+  .played:hover, .played:hover ~ .played { opacity: 0.75; }
 }
 
 @media (hover: none) {
@@ -76,5 +77,5 @@ li { margin: 0; }
   }
 
   /* The tip comes first until play begins, and then the report does. */
-  .panel:has(.timeline, .tap-again) .report { order: -1; }
+  .panel:has(.played, .tap-again) .report { order: -1; }
 }

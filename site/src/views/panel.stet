@@ -3,6 +3,7 @@ import icons { Icon }
 import ../commentary
 import ../game
 import ../progress
+import ../rules/attempt { moves_of }
 import ../signs/sign { Sign }
 import ../signs/words
 import ./hat_rack { HatRack }
@@ -97,18 +98,25 @@ view Report() {
 }
 
 view Timeline() {
-  if game.history.turns.is_empty() { return }
+  live played = game.history.turns.size
+  live moves = moves_of(game.history.turns) + moves_of(game.history.undone)
+
+  if @moves.is_empty() { return }
   <div class="timeline">
-    <small>"Press a turn to go back to just before it."</small>
+    <small>"Press a turn to go back to just before it. Press a faded one to redo it."</small>
     <ol aria-label="Turns" tabindex="-1">
-      for index, turn in game.history.turns key index {
-        is_dot = turn.move != :wait
-        <li>
+      for index, move in @moves key index {
+        is_dot = move != :wait
+        is_undone = index >= @played
+        verb = if is_undone { "Redo through" } else { "Undo from" }
+        <li class={if is_undone { "undone" } else { "played" }}>
           <button
             class="plain turn"
             class.planted={is_dot}
-            aria-label="Undo from turn {index + 1}, {if is_dot { "a dot" } else { "a wait" }}"
-            on.click={game.rewind(index)}
+            aria-label="{verb} turn {index + 1}, {if is_dot { "a dot" } else { "a wait" }}"
+            on.click={
+              if index < @played { game.rewind(index) } else { game.redo(index + 1 - @played) }
+            }
           >
             "{index + 1}"
           </button>

@@ -1,5 +1,5 @@
 import test_tabs { css, wait }
-import ../player { choose, grow, hide_at_lollipop, open_game, places, plant, status }
+import ../player { choose, grow, hide_at_lollipop, open_game, places, plant, status, turn_counts }
 
 with test_tabs
 
@@ -67,14 +67,14 @@ test "a refused dot is explained, and costs no turn" {
 }
 
 test "undoing, taking a turn or asking for a hint stops the coat from growing by itself" {
-  (button, turn_count) = each(("Undo", 2), ("Wait", 4), ("Hint", 3))
+  (button, counts) = each(("Undo", (2, 1)), ("Wait", (4, 0)), ("Hint", (3, 0)))
   tab = open_game()
   plant(tab, 0, 4)
   tab.click("Let it grow")
   wait(300ms)
   tab.click(button)
   wait(5s)
-  expect tab.count(css(".turn")) == turn_count
+  expect turn_counts(tab) == counts
 }
 
 test "the timeline goes back to just before a turn" {
@@ -131,5 +131,45 @@ test "a redo stops the coat from growing by itself" {
   tab.click("Let it grow")
   tab.click("Redo")
   wait(5s)
-  expect tab.texts(css(".tally")) == ["0 of 9 tubes lit"] and tab.is_enabled("Redo")
+  expect turn_counts(tab) == (4, 5)
+}
+
+test "undone turns follow the played ones, and pressing one plays up to and including it" {
+  tab = open_game()
+  plant(tab, 0, 4)
+  tab.click("Wait")
+  plant(tab, 9, 4)
+  grown = places(tab, "fur")
+  tab.click("Wait")
+  tab.press_in("Undo from turn 2, a wait", "enter")
+  expect tab.is_focused("Redo through turn 2, a wait")
+  expect tab.texts(css(".played ~ .undone")) == ["2", "3", "4"]
+  tab.click("Redo through turn 3, a dot")
+  expect places(tab, "fur") == grown and turn_counts(tab) == (3, 1)
+}
+
+test "the same move keeps the undone turns, and so does a refused one, but another drops them" {
+  tab = open_game()
+  plant(tab, 2, 4)
+  plant(tab, 9, 4)
+  for button in ["Wait", "Wait", "Start over"] { tab.click(button) }
+  plant(tab, 2, 4)
+  expect turn_counts(tab) == (1, 3)
+  plant(tab, 3, 4)
+  expect turn_counts(tab) == (1, 3)
+  tab.click("Wait")
+  expect turn_counts(tab) == (2, 0) and tab.is_disabled("Redo")
+}
+
+test "Let it grow redoes undone waits, and drops the rest when it comes to a dot" {
+  tab = open_game()
+  plant(tab, 0, 4)
+  for _ in 0..2 { tab.click("Wait") }
+  plant(tab, 9, 4)
+  tab.click("Undo from turn 2, a wait")
+  tab.click("Let it grow")
+  for counts in [(2, 2), (3, 1), (4, 0)] {
+    expect turn_counts(tab) == counts
+    wait(270ms)
+  }
 }
