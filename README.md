@@ -91,7 +91,8 @@ These are **only tested**:
 - In every win, the chalk's counts come true, and no dot is called early or late. Wherever and
   whenever the last dot of a planned solution goes, it's called on time just when it wins. After
   any first dot, filling the other spaces with dots that are called on time always wins.
-- A reload or a change of sign loses no turn, in random sessions.
+- Undo, redo and the timeline go to the right turn, and a reload or a change of sign loses no turn,
+  played or undone. Random sessions on the page are compared with a plain model.
 - The buttons fit across screens from 320 to 1280 pixels wide, with their labels inside them, and
   the keeper's outcry covers no cell, at two of the signs.
 - The rest of the page: the controls, touch, the getaway and saving.
@@ -104,7 +105,7 @@ In site/src:
 
 | | |
 |-|-|
-| rules/ | The grid, growth, judging, undo, chalk and hints, with no vars or views |
+| rules/ | The grid, growth, judging, undo, redo, chalk and hints, with no vars or views |
 | signs/ | Each sign's plan and words |
 | art/ | Paths and poses, as plain functions |
 | views/ | The stage, the board and the controls, each beside its styles |

@@ -1,7 +1,7 @@
 // The state of the game, and the only ways to change it.
 import ./commentary
 import ./progress
-import ./rules/attempt { Attempt, replay }
+import ./rules/attempt { Attempt, moves_of, replay }
 import ./rules/chalk { chalk_marks }
 import ./rules/coat { Move }
 import ./rules/grid { Cell, Direction }
@@ -167,13 +167,16 @@ pub fn open(sign: Sign) {
 }
 
 fn saved_history(sign: Sign) -> Attempt {
-  replay(puzzle_of(sign).start, progress.saved_moves(sign))
+  played = progress.saved_moves(sign)
+  var saved = replay(puzzle_of(sign).start, played + progress.saved_undone(sign))
+  saved.rewind(played.size)
+  saved
 }
 
 // A win is kept as a hat, and leaves its sign bare for another go.
 fn save_history() {
-  moves: List<Move> = if @verdict == :hidden { [] } else { @history.turns.map(turn => turn.move) }
-  progress.save_moves(@current_sign, moves)
+  if @verdict == :hidden { return progress.save_moves(@current_sign, [], []) }
+  progress.save_moves(@current_sign, moves_of(@history.turns), moves_of(@history.undone))
 }
 
 fn clear_notices() {

@@ -8,7 +8,12 @@ data Passed { signs: List<Text> = [] }
 Passed is Json
 
 // The games that haven't been won yet, and the sign that was played last.
-data Games { moves: Map<Text, List<Move>> = Map(), latest: Text = "" }
+data Games {
+  moves: Map<Text, List<Move>> = Map(),
+  undone: Map<Text, List<Move>> = Map(),
+  latest: Text = "",
+}
+
 Games is Json
 
 live passed = storage.slot("passed", Passed {})
@@ -30,17 +35,20 @@ pub fn first_unpassed() -> Sign? { Sign.all.first_where(sign => not has_passed(s
 
 pub fn saved_moves(sign: Sign) -> List<Move> { @games.value.moves.get(sign.name) else [] }
 
-pub fn save_moves(sign: Sign, moves: List<Move>) {
+pub fn saved_undone(sign: Sign) -> List<Move> { @games.value.undone.get(sign.name) else [] }
+
+pub fn save_moves(sign: Sign, moves: List<Move>, undone: List<Move>) {
   @games.change(it => {
     it.moves[sign.name] = moves
+    it.undone[sign.name] = undone
     it.latest = sign.name
   })
 }
 
-// The sign that was played last, unless it was left bare or won.
+// The sign that was played last, if it has any turns, played or undone.
 pub fn sign_to_resume() -> Sign? {
   sign = try Sign.from_name(@games.value.latest)
-  if saved_moves(sign).is_empty() { none } else { sign }
+  if saved_moves(sign).is_empty() and saved_undone(sign).is_empty() { none } else { sign }
 }
 
 pub fn set_chalk(is_on: Bool) { @chalk.set(is_on) }

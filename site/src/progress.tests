@@ -1,7 +1,9 @@
 import random
 import test_tabs { BrowserTab, css, open_blank_tab, open_tab }
-import ./player { choose, grow, hide_at_lollipop, open_game, places, plant, status }
-import ./rules/attempt { Attempt }
+import ./player {
+  choose, grow, hide_at_lollipop, open_game, places, plant, press_all, status, turn_counts,
+}
+import ./rules/coat { Coat }
 import ./rules/pictures
 import ./signs/plans { puzzle_of }
 
@@ -94,31 +96,57 @@ test "a half-grown coat outlasts a reload or a look at another sign, and can sti
   expect places(tab, "fur") == [(0, 4), (0, 5), (1, 5), (0, 6)]
 }
 
-type Step = plant | wait | undo | start_over | change_sign | reload
+type Step = plant | wait | undo | redo | press_turn | start_over | change_sign | reload
 
-test "only a move, an undo or starting over changes the coat at a sign" {
+// A plain model of a sign's timeline: all of its moves, and how many of them are played.
+data Line { moves: List<Move> = [], played: Int = 0 }
+
+fn Line.coat(self, sign: Sign) -> Coat {
+  var grown = puzzle_of(sign).start
+  for move in @moves[..@played] { grown = grown.after(move) }
+  grown
+}
+
+fn Line.play(edit self, sign: Sign, move: Move) {
+  if not @coat(sign).allows(move) or puzzle_of(sign).judge(@coat(sign)) != :unfinished { return }
+  if @moves.get(@played) != move { @moves = @moves[..@played] + [move] }
+  @played += 1
+}
+
+test "only a move, going back or a redo changes a sign's coat and its turns" {
   set_time_limit(180s)
   var rng = random.new(each(0..4)), sign = Sign.lollipop
-  var attempts = Sign.all.map(it => Attempt(puzzle_of(it).start))
+  var lines = Sign.all.map(_ => Line {})
   tab = open_game()
-  for _ in 0..40 {
+  for _ in 0..60 {
+    edit line = lines[Int(sign)]
     match Step.all[rng.below(Step.all.size)] {
       :plant => {
         (x, y) = (1 + rng.below(11), rng.below(9))
         plant(tab, x, y)
-        _ = attempts[Int(sign)].play(pictures.plant(x, y))
+        line.play(sign, pictures.plant(x, y))
       }
       :wait => {
         tab.press("w")
-        _ = attempts[Int(sign)].play(:wait)
+        line.play(sign, :wait)
       }
       :undo => {
         tab.press("z")
-        attempts[Int(sign)].rewind(max(attempts[Int(sign)].turns.size - 1, 0))
+        line.played = max(line.played - 1, 0)
+      }
+      :redo => {
+        tab.press("y")
+        line.played = min(line.played + 1, line.moves.size)
+      }
+      :press_turn => {
+        if line.moves.is_empty() { continue }
+        turn = 1 + rng.below(line.moves.size)
+        tab.click(css(".turn", text: "{turn}"))
+        line.played = if turn > line.played { turn } else { turn - 1 }
       }
       :start_over => {
         tab.press("r")
-        attempts[Int(sign)].rewind(0)
+        line.played = 0
       }
       :change_sign => {
         sign = [Sign.lollipop, Sign.fish, Sign.boot][rng.below(3)]
@@ -130,20 +158,81 @@ test "only a move, an undo or starting over changes the coat at a sign" {
       }
     }
 
-    expected = attempts[Int(sign)]
-    expect tab.count(css(".played .turn")) == expected.turns.size
-    expect tab.count(css(".fur")) == expected.coat.marks.count(mark => mark.is_patch())
+    expected = lines[Int(sign)]
+    expect turn_counts(tab) == (expected.played, expected.moves.size - expected.played)
+    expect tab.count(css(".fur")) == expected.coat(sign).marks.count(mark => mark.is_patch())
   }
 }
 
+test "a coat that's started over outlasts a reload, and can be redone" {
+  tab = open_game()
+  choose(tab, "Fish")
+  plant(tab, 11, 1)
+  tab.click("Wait")
+  plant(tab, 7, 1)
+  grown = places(tab, "fur")
+  tab.press("r")
+  tab.reload()
+  expect tab.texts(css(".brief h2")) == ["Fish"]
+  expect places(tab, "fur").is_empty() and turn_counts(tab) == (0, 3)
+  tab.click("Redo")
+  expect places(tab, "fur") == [(11, 1)]
+  tab.click("Redo through turn 3, a dot")
+  expect places(tab, "fur") == grown and tab.is_disabled("Redo")
+}
+
+test "a win that's redone is one hat, and leaves its sign with no turns of either kind" {
+  tab = open_game()
+  plant(tab, 2, 4)
+  plant(tab, 9, 4)
+  grow(tab)
+  expect status(tab).starts_with("A perfect match.") and turn_counts(tab) == (9, 0)
+  for button in each("Undo;Undo;Redo;Redo", "Start over;Redo through turn 9, a wait").split(';') {
+    tab.click(button)
+  }
+
+  expect status(tab).starts_with("A perfect match.")
+  expect tab.texts(css(".rack small")) == ["1 of 12 hats eaten"]
+  choose(tab, "Cocktail")
+  choose(tab, "Lollipop")
+  expect places(tab, "fur").is_empty() and turn_counts(tab) == (0, 0) and tab.is_disabled("Redo")
+}
+
+test "a save from before there was a redo still opens" {
+  tab = open_game()
+  tab.store(:local, "passed", `{"signs":["lollipop"]}`)
+  tab.store(
+    :local,
+    "games",
+    `{"moves":{"lollipop":[],"cocktail":[{"plant":130},{"plant":141}]},"latest":"cocktail"}`,
+  )
+  tab.reload()
+  expect tab.texts(css(".brief h2, .rack small")) == ["Cocktail", "1 of 12 hats eaten"]
+  expect places(tab, "dot") == [(0, 4), (11, 4)]
+  expect turn_counts(tab) == (2, 0) and tab.is_disabled("Redo")
+}
+
+test "two tabs keep each other's undone turns" {
+  (first, second) = (open_game(), open_game())
+  plant(first, 2, 4)
+  first.press("r")
+  second.press("y")
+  choose(second, "Fish")
+  press_all(second, "w w z")
+  first.reload()
+  expect turn_counts(first) == (1, 1)
+  choose(first, "Lollipop")
+  expect turn_counts(first) == (0, 1)
+}
+
 test "a sign that has been won starts bare again, unless the win is undone" {
-  (key, turn_count) = each(("h", 0), ("z", 8))
+  (key, counts) = each(("h", (0, 0)), ("z", (8, 1)), ("r", (0, 9)))
   tab = open_game()
   hide_at_lollipop(tab)
   tab.press(key)
   choose(tab, "Fish")
   choose(tab, "Lollipop")
-  expect tab.count(css(".turn")) == turn_count
+  expect turn_counts(tab) == counts
 }
 
 test "two tabs keep each other's coats, and neither's board changes under its player" {
@@ -168,4 +257,16 @@ test "a saved game is played only as far as it makes sense" {
   tab.store(:local, "games", text)
   tab.reload()
   expect tab.texts(css(".brief h2")) == ["Lollipop"] and tab.count(css(".turn")) == turn_count
+}
+
+test "saved undone turns are kept only as far as they make sense" {
+  tab = open_game()
+  plant(tab, 2, 4)
+  plant(tab, 9, 4)
+  press_all(tab, "w z z")
+  (cell, counts) = each((pictures.at(2, 4), (0, 0)), (pictures.at(9, 4), (1, 0)))
+  saved = tab.stored(:local, "games") else panic("nothing was saved")
+  tab.store(:local, "games", saved.replace("{cell}", "{pictures.at(0, 0)}"))
+  tab.reload()
+  expect turn_counts(tab) == counts
 }
