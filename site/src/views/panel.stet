@@ -114,9 +114,7 @@ view Timeline() {
             class="plain turn"
             class.planted={is_dot}
             aria-label="{verb} turn {index + 1}, {if is_dot { "a dot" } else { "a wait" }}"
-            on.click={
-              if index < @played { game.rewind(index) } else { game.redo(index + 1 - @played) }
-            }
+            on.click={if is_undone { game.redo(index + 1 - @played) } else { game.rewind(index) }}
           >
             "{index + 1}"
           </button>
