@@ -42,6 +42,29 @@ to redo. A visit picks up at the sign that you played last if it has turns of ei
 at the first hat that she hasn't eaten. If two tabs play the same sign, it's the one that moved last
 that's remembered.
 
+## Making signs
+
+**The shop** opens from **Signs**, on a hide with no tubes. While no turn is played, you can set and
+clear drips, and choose whether her neck is used. Either change drops any undone turns, and giving
+up her neck clears the drips on it. Turns work as at any sign, but a ninth dot is refused, and there
+are no flaws, chalk, hints or keeper. The shop keeps its work, and a visit picks up there if that's
+where you played last.
+
+Once every cell is covered and there's some seam, **Hang it** makes a sign whose tubes are those
+seams, with the drips as they were at the start. You pick its color, and a name of one to eight
+letters, A to Z, in either case. The name is listed as you typed it, and spelled in neon capitals.
+
+**Your street** lists those signs after the twelve, oldest first. Each plays, saves and resumes like
+the twelve, with hints and chalk. A win marks its tile, and doesn't count among the twelve hats.
+Signs with the same tubes, drips and neck are the same sign, so hanging or receiving one again opens
+the one that's there, unchanged. Removing a sign takes its turns and its mark too. If it's open, the
+game goes to where a new visit would. Another tab that has it open can play on, but saves nothing.
+
+**Copy link** copies and shows an address that holds the whole sign. Opening it adds the sign to
+Your street, and a later reload is an ordinary visit. A link that's cut short, or that holds
+anything the shop couldn't have hung, gets "That link isn't a sign." A damaged saved sign is left
+out, and costs no other.
+
 ## The rules, and how they're checked
 
 These are **proved**, for every coat and every move:
