@@ -23,7 +23,7 @@ pub fn situation(puzzle: Puzzle, coat: Coat, empty_spaces: Int) -> Text {
   match puzzle.flaws(coat).filter_map(cell => puzzle.flaw_at(coat, cell)).first() {
     some(:buried_tube) => "A patch has buried a tube. Undo, and try another place or time."
     some(:stray_seam) => "A seam has missed the tubes. Undo, and try another place or time."
-    none if empty_spaces == 0 => "Every space has its dot. Let it grow!"
+    none if empty_spaces == 0 => "Every space has its dot. Let it grow, and see."
     none => "{empty_spaces.with_noun("space needs", "spaces need")} a dot. Plant one, or wait."
   }
 }

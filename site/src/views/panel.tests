@@ -9,7 +9,7 @@ test "the report counts the empty spaces and the lit tubes" {
   plant(tab, 2, 4)
   expect status(tab) == "1 space needs a dot. Plant one, or wait."
   plant(tab, 9, 4)
-  expect status(tab) == "Every space has its dot. Let it grow!"
+  expect status(tab) == "Every space has its dot. Let it grow, and see."
   for lit in [0, 0, 1, 3, 5, 7] {
     tab.click("Wait")
     expect tab.texts(css(".tally")) == ["{lit} of 9 tubes lit"]
