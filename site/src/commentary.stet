@@ -16,7 +16,7 @@ pub fn why_refused(coat: Coat, cell: Cell) -> Text {
 pub fn situation(puzzle: Puzzle, coat: Coat, empty_spaces: Int) -> Text {
   match puzzle.judge(coat) {
     :hidden => return "A perfect match. Nothing here but signs!"
-    :spotted => return "Spotted! The crosses show what gave her away. Undo, or start over."
+    :spotted => return "Spotted! The marks show what gave her away. Undo, or start over."
     :unfinished => {}
   }
 

@@ -2,11 +2,12 @@
 // column and row.
 import ../rules/coat { Coat, Mark }
 import ../rules/grid { Cell, cell_at, column, row }
+import ./broad
 
 const directions = [(-1, -1), (0, -1), (1, -1), (-1, 0), (1, 0), (-1, 1), (0, 1), (1, 1)]
 
 // Joins cells into a line of neon. An end at the edge of her hide runs on for one more cell, to
-// meet the rest of the sign.
+// meet the rest of the sign. The thick parts are left to `broad.middle_line`.
 pub fn line_through(cells: [Cell], coat: Coat) -> Text {
   var path = ""
   for cell in cells {
@@ -15,6 +16,7 @@ pub fn line_through(cells: [Cell], coat: Coat) -> Text {
     if links.is_empty() { path.add("{start}h0") }
 
     for (dx, dy) in links {
+      if beside(cell, dx, dy) is some(other) and broad.joins(cells, cell, other) { continue }
       if beside(cell, dx, dy) != cell_at(column(cell) + dx, row(cell) + dy) {
         // The other half of this link is on the far side of her neck.
         path.add("{start}l{F64(dx) / 2.0} {F64(dy) / 2.0}")
@@ -44,7 +46,7 @@ fn includes(cells: [Cell], place: Cell?) -> Bool { place is some(cell) and cells
 fn beside(cell: Cell, dx: Int, dy: Int) -> Cell? {
   (x, y) = (column(cell) + dx, row(cell) + dy)
   if not grid.is_on_neck(cell) or y >= 0 { return cell_at(x, y) }
-  cell_at(grid.first_neck_column + (x - grid.first_neck_column).floor_mod(grid.neck_columns), y)
+  cell_at(grid.round_neck(x), y)
 }
 
 fn is_off_hide(coat: Coat, place: Cell?) -> Bool {

@@ -1,5 +1,6 @@
 import ../rules/pictures { at }
 import ../signs/plans { puzzle_of }
+import ./broad { points_along }
 
 const hide = puzzle_of(:lighthouse).start
 
@@ -31,7 +32,7 @@ test "two seams that touch are joined once, in any direction" {
   expect path == "M3 3l{dx} {dy}" or path == "M{3 + dx} {3 + dy}l{-dx} {-dy}"
 }
 
-test "a line leaves out no cell of any clump of three by three, even where her neck wraps" {
+test "the tubes leave out no cell of any clump of three by three, even where her neck wraps" {
   (xs, top) = each(([3, 4, 5], 3), ([11, 12, 9], -4), ([11, 12, 9], -2), ([8, 9, 10], -1))
   block = List.filled_by(9, index => at(xs[index % 3], top + index / 3))
   for choice in 0..512 {
@@ -41,11 +42,14 @@ test "a line leaves out no cell of any clump of three by three, even where her n
     }
 
     strokes = line_through(clump, hide).split('M').list()
+    middles = points_along(clump)
     for cell in clump {
       (x, y) = (column(cell), row(cell))
       starts_here = strokes.any(stroke => stroke == "{x} {y}h0" or stroke.starts_with("{x} {y}l"))
       ends_here = directions.any(((dx, dy)) => strokes.has("{x - dx} {y - dy}l{dx} {dy}"))
-      expect starts_here or ends_here
+      is_in_broad_tube =
+        middles.any(it => (it.0 - F64(x)).abs() <= 0.5 and (it.1 - F64(y)).abs() <= 0.5)
+      expect starts_here or ends_here or is_in_broad_tube
     }
   }
 }

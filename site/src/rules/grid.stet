@@ -32,6 +32,11 @@ pub fn cell_at(x: Int, y: Int) -> Cell? {
 
 pub fn is_on_neck(cell: Cell) -> Bool { row(cell) < 0 and column(cell) >= first_neck_column }
 
+// The column that a count across her neck comes to, going round the back as need be.
+pub fn round_neck(x: Int) -> Int {
+  first_neck_column + (x - first_neck_column).floor_mod(neck_columns)
+}
+
 pub type Direction = up | down | left | right
 
 // Takes one step, or stays put at an edge. Her neck is round, so a step off one side of it comes

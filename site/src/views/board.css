@@ -33,8 +33,10 @@ text {
 }
 
 .square.tube { fill: currentColor; fill-opacity: 0.2; }
-.tubes { fill: none; stroke: currentColor; stroke-width: 0.24; opacity: 0.7; }
+.unlit { fill: none; stroke: currentColor; stroke-width: 0.24; opacity: 0.7; }
+.unlit .broad { stroke: color-mix(in srgb, currentColor 70%, #2e1f3a); stroke-width: 1.16; }
 .seam-bed { fill: none; stroke: #2a1430; stroke-width: 0.62; }
+.seam-bed.broad { stroke-width: 1.56; }
 
 .shade-0 { fill: #c9772e; }
 .shade-1 { fill: #a85a24; }
@@ -52,9 +54,6 @@ text {
 .next-seam { fill: #fff; }
 .next-soaked { fill: none; stroke: #f0a850; stroke-width: 0.07; stroke-dasharray: 0.1 0.16; }
 .wrong { fill: var(--wrong); stroke: #fff; stroke-width: 0.05; opacity: 1; }
-
-.flaw { fill: var(--wrong); stroke: #fff; stroke-width: 0.08; }
-.flaw circle { stroke-width: 0.04; }
 
 .aim { fill: none; stroke: #fff; stroke-width: 0.08; }
 .aim.refused { opacity: 0.45; }

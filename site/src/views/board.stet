@@ -1,9 +1,11 @@
 // Her flank: the grid that's played on, and the coat that has grown there.
+import ../art/broad
 import ../art/shapes { centered_on }
 import ../commentary
 import ../game
 import ../rules/coat { Mark }
 import ../rules/grid { Cell }
+import ./flaws { FlawMark }
 import ./guides { ChalkMarks, HintRing }
 import ./neon { Neon }
 
@@ -17,6 +19,7 @@ fn cells_marked(mark: Mark) -> List<Cell> { @hide.filter(cell => @marks[cell] ==
 pub view Board(is_disguised: Bool) {
   live outline = shapes.hide_outline(game.puzzle.uses_neck())
   live seams = shapes.line_through(cells_marked(:seam), game.puzzle.start)
+  live thick_seams = broad.middle_line(cells_marked(:seam))
 
   <svg
     class="board"
@@ -37,9 +40,14 @@ pub view Board(is_disguised: Bool) {
         <Patch dot={dot.cell} turn={dot.turn} shade={index % shade_count}/>
       }
       <path class="seam-bed" d={@seams}/>
+      <path class="seam-bed broad" d={@thick_seams}/>
     </g>
-    <path class="tubes" d={shapes.line_through(game.puzzle.tubes, game.puzzle.start)}/>
+    <g class="unlit">
+      <path class="tubes" d={shapes.line_through(game.puzzle.tubes, game.puzzle.start)}/>
+      <path class="broad" d={broad.middle_line(game.puzzle.tubes)}/>
+    </g>
     <Neon class="seams" path={@seams}/>
+    <Neon class="broad" path={@thick_seams}/>
     <ChalkMarks/>
     for cell in cells_marked(:drip) {
       <g class="drip" class.chalked={game.chalked.has(cell)} transform={centered_on(cell)}>
@@ -50,10 +58,8 @@ pub view Board(is_disguised: Bool) {
     <Preview/>
     <HintRing/>
     for cell in game.flaws {
-      <g class="flaw" transform={centered_on(cell)}>
-        <circle r=".34"/>
-        <path d="M-.14 -.14L.14 .14M.14 -.14L-.14 .14"/>
-      </g>
+      flaw = game.puzzle.flaw_at(game.history.coat, cell) else continue
+      <FlawMark flaw={flaw} transform={centered_on(cell)}/>
     }
     if game.aim is some(cell) and game.verdict == :unfinished {
       <rect

@@ -89,6 +89,7 @@ fn expect_coat(tab: BrowserTab, puzzle: Puzzle, coat: Coat) {
 
   seams = grid.cells.filter(cell => coat.marks[cell] == :seam)
   expect tab.attribute(css(".seams .glass"), "d") == shapes.line_through(seams, coat)
+  expect tab.attribute(css(".board .broad .glass"), "d") == broad.middle_line(seams)
 }
 
 // Plays the moves, and then waits until growth stops, reading the whole board back at each turn. A
@@ -189,4 +190,35 @@ test "however keys, mouse and finger are mixed, the preview is of the step that 
       tab.press("z")
     }
   }
+}
+
+test "buried tubes and stray seams have different shapes, and the page says which is which" {
+  tab = open_game()
+  choose(tab, "Fish")
+  plant(tab, 3, 4)
+  expect tab.count(css(".flaw-key")) == 0
+  plant(tab, 10, 4)
+  expect tab.texts(css(".flaw-key li")) == ["A cross is a buried tube."]
+  for _ in 0..7 { tab.click("Wait") }
+  expect status(tab) == "Spotted! The marks show what gave her away. Undo, or start over."
+
+  // The left patch gets round the top of the drips, so the seam is thin in the first two rows.
+  thick_part = List.filled_by(14, index => (6 + index % 2, 2 + index / 2))
+  expect places(tab, "stray") == [(7, 0), (7, 1)] + thick_part
+  expect places(tab, "buried").filter(((x, _)) => x > 5) == List.filled_by(9, y => (8, Int(y)))
+  expect tab.count(css(".board .stray polygon")) == 16
+  expect tab.count(css(".buried polygon, .stray circle")) == 0
+  expect tab.texts(css(".flaw-key li"))
+    == ["A cross is a buried tube.", "A triangle is a stray seam."]
+}
+
+test "a thick seam is lit as one broad tube, with no rungs" {
+  tab = open_game()
+  choose(tab, "Fish")
+  plant(tab, 3, 4)
+  plant(tab, 10, 4)
+  for _ in 0..7 { tab.click("Wait") }
+  expect tab.attribute(css(".seams .glass"), "d") == "M7 0l0 1M7 0l0 -1M7 1l0 1"
+  middle = tab.attribute(css(".board .broad .glass"), "d") else panic("there's no broad tube")
+  expect middle.contains("M6.5 2.5") and middle.contains("M6.5 7.5")
 }

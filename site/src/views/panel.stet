@@ -4,8 +4,10 @@ import ../commentary
 import ../game
 import ../progress
 import ../rules/attempt { moves_of }
+import ../rules/puzzle { Flaw }
 import ../signs/sign { Sign }
 import ../signs/words
+import ./flaws { FlawKey }
 import ./hat_rack { HatRack }
 
 pub view Panel() {
@@ -76,8 +78,13 @@ view WaitButton(children: view(), on.press, ...button) {
 }
 
 view Report() {
+  live kinds_of_flaw = Flaw.all.filter(flaw => {
+    game.flaws.any(cell => game.puzzle.flaw_at(game.history.coat, cell) == flaw)
+  })
+
   <div class="report" class.flawed={not game.flaws.is_empty()} class.won={game.verdict == :hidden}>
     <p role="status">{game.status}</p>
+    if not game.flaws.is_empty() { <FlawKey flaws={@kinds_of_flaw}/> }
     if game.verdict == :hidden {
       if progress.hats_eaten == Sign.all.size { <p class="finale">{words.finale}</p> }
       if (game.current_sign.next() else progress.first_unpassed()) is some(next) {
