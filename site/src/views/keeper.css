@@ -15,6 +15,7 @@
 .canopy { fill: #d8394b; }
 .stripe { fill: #f7e6df; }
 .startled .umbrella { rotate: 5deg; }
+.inside-out .canopy, .inside-out .stripe { transform-origin: 1.7px -10.4px; scale: 0.8 -1; }
 
 .walking .boot { animation: stride 0.24s ease-in-out infinite alternate; }
 .walking .boot.behind { animation-direction: alternate-reverse; }

@@ -1,13 +1,13 @@
 import ../art/hats { Hat }
 
 // The keeper is drawn facing right, with his feet at the origin. His hat is drawn apart from him.
-pub view Keeper(is_walking: Bool, is_startled: Bool) {
-  <g class="keeper" class.walking={is_walking} class.startled={is_startled}>
+pub view Keeper(is_walking: Bool, is_startled: Bool, is_inside_out: Bool, ...g) {
+  <g class="keeper" class.walking={is_walking} class.startled={is_startled} ...>
     <path class="boot behind" d="M-.6 -2H.1V-.55Q.9 -.5 .9 0H-.6Z"/>
     <path class="boot" d="M-.2 -2H.5V-.55Q1.3 -.5 1.3 0H-.2Z"/>
     <path class="raincoat" d="M-1.5 -1.5Q-1.5 -5.3 0 -5.3T1.5 -1.5Q0 -1.1 -1.5 -1.5"/>
     <path class="fastening" d="M.8 -3V-1.7"/>
-    <g class="umbrella">
+    <g class="umbrella" class.inside-out={is_inside_out}>
       <path class="shaft" d="M1.7 -11.7V-3.3a.3 .3 0 0 0 .6 0"/>
       <path
         class="canopy"

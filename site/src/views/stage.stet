@@ -18,7 +18,7 @@ live is_hidden = game.verdict == :hidden
 live is_upright = game.puzzle.uses_neck()
 
 live now = if @is_hidden {
-  getaway(@is_upright, @seconds_hidden)
+  getaway(game.current_sign.street, @is_upright, @seconds_hidden)
 } else {
   approach(game.puzzle, game.history.coat)
 }
@@ -87,7 +87,12 @@ pub view Stage() {
 
 view Patrol(now: Scene) {
   <g class="patrol" transform="translate({now.keeper_x.to_fixed(2)} {pavement})">
-    <Keeper is_walking={now.is_walking} is_startled={now.is_startled}/>
+    <Keeper
+      is_walking={now.is_walking}
+      is_startled={now.is_startled}
+      is_inside_out={now.is_inside_out}
+      transform="translate(0 {-now.keeper_lift}) rotate({now.keeper_tilt})"
+    />
   </g>
   if now.tongue_tip is some(tip) {
     mouth = now.pose.mouth()
@@ -99,7 +104,7 @@ view Patrol(now: Scene) {
   if now.hat_size > 0.0 {
     <Headgear
       hat={hat_at(game.current_sign)}
-      transform="translate({now.hat.x} {now.hat.y}) scale({now.hat_size})"
+      transform="translate({now.hat.x} {now.hat.y}) rotate({now.hat_spin}) scale({now.hat_size})"
     />
   }
 }

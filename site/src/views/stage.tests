@@ -69,3 +69,22 @@ test "the keeper still comes if seams wall in a drip, which can't take a dot" {
   expect status(tab).starts_with("Spotted!") and tab.is_disabled("Wait")
   expect tab.attribute(css(".patrol"), "transform") == "translate(-5.80 15.3)"
 }
+
+test "he ends up on his back in Drip Alley, and with a ruined umbrella on the Long Stretch" {
+  tab = open_game()
+  tab.set_frame_rate(10)
+  choose(tab, "Palm Tree")
+  for (x, y) in [(11, 3), (1, 5)] { plant(tab, x, y) }
+  tab.press("g")
+  wait(15s)
+  expect tab.attribute(css(".keeper"), "transform") == "translate(0 -1) rotate(-84)"
+  expect tab.count(css(".inside-out")) == 0 and tab.texts(css(".speech")) == ["Hey! My sun hat!"]
+
+  choose(tab, "Lighthouse")
+  for (x, y) in [(11, 5), (2, 1), (2, 8)] { plant(tab, x, y) }
+  for _ in 0..3 { tab.press("w") }
+  plant(tab, 9, -5)
+  tab.press("g")
+  wait(15s)
+  expect tab.count(css(".inside-out")) == 1 and tab.texts(css(".speech")) == ["Hey! My bobble hat!"]
+}
