@@ -5,6 +5,8 @@ pub data Turn { move: Move, before: Coat }
 
 pub fn moves_of(turns: [Turn]) -> List<Move> { turns.map(turn => turn.move) }
 
+pub fn Turn.is_idle(self) -> Bool { @before.idles(@move) }
+
 pub type Attempt {
   pub readonly coat: Coat,
   pub readonly turns: List<Turn>,

@@ -82,6 +82,9 @@ pub fn Coat.allows(self, move: Move) -> Bool {
   }
 }
 
+// A wait while nothing is growing takes a turn, and changes nothing.
+pub fn Coat.idles(self, move: Move) -> Bool { move == :wait and not @is_growing() }
+
 // Whether two different patches are next to this cell.
 spec fn Coat.is_between_patches(self, cell: Cell) -> Bool {
   any a in neighbors(cell) {
@@ -199,6 +202,19 @@ pub fn Coat.after(self, move: Move) -> Coat {
 
   Coat { marks }
 }
+
+// Plays each of the moves in turn. This is none if one is refused, or is an idle wait.
+pub fn Coat.after_all(self, moves: [Move]) -> Coat? {
+  var coat = self
+  for move in moves {
+    if not coat.allows(move) or coat.idles(move) { return none }
+    coat = coat.after(move)
+  }
+
+  coat
+}
+
+pub fn Coat.seams(self) -> List<Cell> { grid.cells.filter(cell => @marks[cell] == :seam) }
 
 // What a cell would hold after this turn, if patches were allowed to touch.
 fn Coat.spread_to(self, cell: Cell, move: Move) -> Mark {
