@@ -2,7 +2,13 @@
 import ./coat { Coat, Mark, Move }
 import ./grid { Cell }
 
-pub data Puzzle { start: Coat, tubes: List<Cell>, solution: List<Move> }
+pub data Puzzle {
+  start: Coat,
+  tubes: List<Cell>,
+  solution: List<Move>,
+  // Whether a win may have patches meet head on. The plans are drawn so that none of theirs does.
+  may_be_thick: Bool = false,
+}
 
 // A flaw can't be grown out, since neither a patch nor a seam ever changes.
 pub type Flaw = buried_tube | stray_seam

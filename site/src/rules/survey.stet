@@ -6,6 +6,8 @@ import ./attempt { Attempt }
 import ./grid { Cell, neighbors }
 import ./puzzle { Puzzle }
 
+part outlook
+
 // A dot, and the turn on which it's planted, counting from 1.
 pub data Planting { cell: Cell, turn: Int }
 
@@ -33,6 +35,20 @@ pub type Survey {
   pub readonly spaces: List<List<Cell>>,
   // The tubes that lie between just two spaces. The rest are junctions, where more meet.
   borders: Set<Cell>,
+  // These have an entry for every cell.
+  surroundings: List<Surroundings>,
+  space_numbers: List<Int?>,
+  // When a dot that's planted on turn 0 reaches each cell. The first index is the dot's cell.
+  journeys: List<List<Arrival?>>,
+}
+
+// What's round a tube. Spaces go by their place in `Survey.spaces`.
+data Surroundings {
+  sides: List<Int>,
+  // The tubes across which a patch could meet another head on.
+  facing: List<Cell>,
+  // The spaces beside this tube or those. No other has any say in whether it lights.
+  nearby: List<Int>,
 }
 
 pub fn Survey.new(puzzle: Puzzle) -> Survey {
@@ -44,7 +60,59 @@ pub fn Survey.new(puzzle: Puzzle) -> Survey {
   }
 
   borders = puzzle.tubes.filter(tube => spaces.count(space => is_beside(space, tube)) == 2)
-  Survey { puzzle, spaces, borders: Set.of(borders) }
+  space_numbers = grid.cells.map(cell => spaces.find_where(space => space.has(cell)))
+  surroundings = grid.cells.map(cell => surroundings_of(puzzle, space_numbers, cell))
+  journeys = grid.cells.map(cell => journey_from(puzzle, space_numbers, cell))
+  Survey { puzzle, spaces, borders: Set.of(borders), surroundings, space_numbers, journeys }
+}
+
+fn surroundings_of(puzzle: Puzzle, space_numbers: [Int?], tube: Cell) -> Surroundings {
+  facing =
+    neighbors(tube).filter(cell => puzzle.may_be_thick and cell != tube and puzzle.tubes.has(cell))
+  nearby = spaces_beside(space_numbers, copy facing + [tube])
+  Surroundings { sides: spaces_beside(space_numbers, [tube]), facing, nearby }
+}
+
+fn spaces_beside(space_numbers: [Int?], tubes: [Cell]) -> List<Int> {
+  var numbers = List<Int>()
+  for tube in tubes {
+    for cell in neighbors(tube) {
+      if space_numbers[cell] is some(number) and not numbers.has(number) { numbers.push(number) }
+    }
+  }
+
+  numbers.sorted()
+}
+
+// When the patch from this dot first reaches each cell of its space, and each tube around it.
+fn journey_from(puzzle: Puzzle, space_numbers: [Int?], dot: Cell) -> List<Arrival?> {
+  var reached: List<Arrival?> = List.filled(grid.cell_count, none)
+  var covered = Heap<(Int, Cell)>()
+  covered.push((0, dot), is_sooner)
+  while covered.pop(is_sooner) is some((turn, source)) {
+    for cell in neighbors(source) {
+      if cell == dot or reached[cell] is not none { continue }
+      (delay, head_start) = (delay_at(puzzle, cell), if source == dot { 1 } else { 0 })
+      reached[cell] = Arrival { turn: turn + 1, grace: delay + head_start }
+      if space_numbers[cell] is not none { covered.push((turn + 1 + delay, cell), is_sooner) }
+    }
+  }
+
+  reached
+}
+
+fn delay_at(puzzle: Puzzle, cell: Cell) -> Int {
+  if puzzle.start.marks[cell] == :drip { 1 } else { 0 }
+}
+
+// When the patch from this dot reaches a tube, if that's beside its space.
+pub fn Survey.arrival_at(self, tube: Cell, dot: Planting) -> Arrival? {
+  journey = try @journeys[dot.cell][tube]
+  Arrival { turn: dot.turn + journey.turn, grace: journey.grace }
+}
+
+pub fn Survey.has_dot(self, space: Int, dots: [Planting]) -> Bool {
+  dots.any(dot => @space_numbers[dot.cell] == space)
 }
 
 fn is_beside(space: [Cell], tube: Cell) -> Bool { neighbors(tube).any(cell => space.has(cell)) }
@@ -69,33 +137,25 @@ fn space_around(puzzle: Puzzle, start: Cell) -> List<Cell> {
 // When the patch from this dot reaches each border of its space.
 pub fn Survey.arrivals(self, dot: Planting) -> Map<Cell, Arrival> {
   var arrivals = Map<Cell, Arrival>()
-  for cell, turn in @turns_reached(dot) {
-    if @borders.has(cell) { arrivals[cell] = @arrival(dot, cell, turn) }
+  for tube in @borders {
+    if @arrival_at(tube, dot) is some(arrival) { arrivals[tube] = arrival }
   }
 
   arrivals
-}
-
-fn Survey.arrival(self, dot: Planting, tube: Cell, turn: Int) -> Arrival {
-  head_start = if neighbors(dot.cell).has(tube) { 1 } else { 0 }
-  Arrival { turn, grace: @delay_at(tube) + head_start }
 }
 
 // A junction lights if any patch meets the first one there, and the others are free to be late.
 // This gives the dot's lateness at each junction that it's the last chance to light, but won't.
 pub fn Survey.missed_junctions(self, others: [Planting], dot: Planting) -> Map<Cell, Int> {
   still_empty = @empty_spaces(others + [dot])
-  journeys = others.map(other => (other, @turns_reached(other)))
 
   var missed = Map<Cell, Int>()
-  for tube, turn in @turns_reached(dot) {
-    if not @puzzle.tubes.has(tube) or @borders.has(tube) { continue }
+  for tube in @puzzle.tubes {
+    arrival = @arrival_at(tube, dot) else continue
+    if @borders.has(tube) { continue }
     if still_empty.any(space => is_beside(space, tube)) { continue }
 
-    rivals = journeys
-      .filter_map(((other, reached)) => @arrival(other, tube, try reached.get(tube)))
-      .sorted_by(rival => rival.turn)
-    arrival = @arrival(dot, tube, turn)
+    rivals = others.filter_map(other => @arrival_at(tube, other)).sorted_by(rival => rival.turn)
     in_order = (rivals + [arrival]).sorted_by(it => it.turn)
     is_lit = in_order[1..].any(later => later.lateness(in_order[0]) == 0)
     if not is_lit { missed[tube] = arrival.lateness(rivals[0]) }
@@ -121,26 +181,4 @@ pub fn Survey.empty_spaces(self, dots: [Planting]) -> List<List<Cell>> {
   @spaces.filter(space => not dots.any(dot => space.has(dot.cell)))
 }
 
-// The turn on which the patch first reaches each cell of its space, and each tube around it.
-fn Survey.turns_reached(self, dot: Planting) -> Map<Cell, Int> {
-  var reached = Map<Cell, Int>(), covered = Heap<(Int, Cell)>()
-  reached[dot.cell] = dot.turn
-  covered.push((dot.turn, dot.cell), is_sooner)
-  while covered.pop(is_sooner) is some((turn, source)) {
-    for cell in neighbors(source) {
-      if reached.has(cell) { continue }
-      reached[cell] = turn + 1
-      if is_in_a_space(@puzzle, cell) {
-        covered.push((turn + 1 + @delay_at(cell), cell), is_sooner)
-      }
-    }
-  }
-
-  reached
-}
-
 fn is_sooner(a: (Int, Cell), b: (Int, Cell)) -> Bool { a.0 < b.0 }
-
-fn Survey.delay_at(self, cell: Cell) -> Int {
-  if @puzzle.start.marks[cell] == :drip { 1 } else { 0 }
-}

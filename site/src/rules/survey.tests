@@ -1,4 +1,6 @@
+import random
 import ../signs/plans { puzzle_of }
+import ../signs/samples { random_sign }
 import ../signs/sign { Sign }
 import ./coat { Coat }
 import ./pictures { at }
@@ -52,4 +54,49 @@ test "two dots are on time exactly when their real seam lands on the tube" {
   [mine] = Survey(strip).arrivals(second).values() else panic("there's one tube")
   [theirs] = Survey(strip).arrivals(first).values() else panic("there's one tube")
   expect (mine.lateness(theirs) == 0) == (strip.judge(attempt.coat) == :hidden)
+}
+
+fn is_win(puzzle: Puzzle, dots: [Planting]) -> Bool {
+  var coat = puzzle.start, turn = 1
+  while coat.is_growing() or dots.any(dot => dot.turn >= turn) {
+    if dots.first_where(dot => dot.turn == turn) is some(dot) {
+      if not coat.allows(:plant(dot.cell)) { return false }
+      coat = coat.after(:plant(dot.cell))
+    } else {
+      coat = coat.after(:wait)
+    }
+
+    turn += 1
+  }
+
+  puzzle.judge(coat) == :hidden
+}
+
+test "at a made sign, every tube's outlook is lit just when the real coat wins" {
+  set_time_limit(120s)
+  var rng = random.new(1)
+  for seed in 0..200 {
+    survey = Survey(random_sign(seed, 8).puzzle)
+    var win = plantings_of(attempt.replay(survey.puzzle.start, survey.puzzle.solution))
+
+    // This wanders from win to win, by moving one dot a little.
+    for _ in 0..40 {
+      var dots = copy win
+      edit moved = dots[rng.below(dots.size)]
+      moved.turn = max(moved.turn + rng.below(3) - 1, 1)
+      next = neighbors(moved.cell)[rng.below(4)]
+      if survey.puzzle.start.allows(:plant(next)) and not survey.puzzle.tubes.has(next) {
+        moved.cell = next
+      }
+
+      if Set.of(dots.map(dot => dot.turn)).size < dots.size { continue }
+
+      is_lit = survey.puzzle.tubes.all(tube => survey.outlook(tube, dots) == :lit)
+      expect is_lit == is_win(survey.puzzle, dots)
+      if is_lit { win = dots }
+
+      some_of_win = win.filter(_ => rng.below(3) > 0)
+      expect not survey.puzzle.tubes.any(tube => survey.outlook(tube, some_of_win) == :lost)
+    }
+  }
 }

@@ -58,7 +58,8 @@ pub fn hang(name: Str, gas: Gas, hide: Hide, moves: [Move]) -> MadeSign? {
   start = hide.bare_coat()
   coat = try start.after_all(moves)
   if obstacle(coat) is not none { return none }
-  MadeSign { name, gas, hide, puzzle: Puzzle { start, tubes: coat.seams(), solution: moves } }
+  puzzle = Puzzle { start, tubes: coat.seams(), solution: moves, may_be_thick: true }
+  MadeSign { name, gas, hide, puzzle }
 }
 
 // The name, the color and the way that it was grown make no difference.
