@@ -57,7 +57,9 @@ fn Search.wins_after(self, moves: List<Move>, covers: List<Cover?>) -> List<List
     wins.append(@wins_after(moves + [:plant(dot)], with_dot))
   }
 
-  if not moves.is_empty() { wins.append(@wins_after(moves + [:wait], covers)) }
+  // A walled-in space could be left for ever, so the waiting ends soon after the growth does.
+  is_growing = covers.any(cover => cover is some(it) and it.turn + 2 >= turn)
+  if is_growing { wins.append(@wins_after(moves + [:wait], covers)) }
   wins
 }
 

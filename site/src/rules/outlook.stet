@@ -68,3 +68,19 @@ fn Survey.may_meet_across(self, covering: Covering, facing: Cell, dots: [Plantin
 fn Survey.has_empty_side(self, tube: Cell, dots: [Planting]) -> Bool {
   @surroundings[tube].sides.any(space => not @has_dot(space, dots))
 }
+
+// The empty spaces whose dots could change a tube's outlook.
+pub fn Survey.helpers(self, tube: Cell, dots: [Planting]) -> List<Int> {
+  @surroundings[tube].nearby.filter(space => not @has_dot(space, dots))
+}
+
+// The tubes whose outlook a dot in this space could change.
+pub fn Survey.tubes_near(self, space: Int) -> List<Cell> {
+  @puzzle.tubes.filter(tube => @surroundings[tube].nearby.has(space))
+}
+
+// The last turn on which a dot here could do anything for a tube that's covered on `turn`.
+pub fn Survey.last_chance(self, cell: Cell, tube: Cell, turn: Int) -> Int {
+  journeys = ([tube] + @surroundings[tube].facing).filter_map(it => @journeys[cell][it]?.turn)
+  turn + 1 - (journeys.min() else panic("the cell isn't in a space near the tube"))
+}

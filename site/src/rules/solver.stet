@@ -3,91 +3,152 @@
 import ./attempt { Attempt }
 import ./coat { Move }
 import ./grid { Cell }
-import ./survey { Arrival, Planting, Survey, plantings_of }
+import ./puzzle { Puzzle }
+import ./survey { Planting, Survey, plantings_in }
+
+// How many dots the search may try from any one turn, before it looks further back.
+const most_tries = 20_000
 
 pub type Advice = play(move: Move) | rewind(turn_count: Size)
 
 // Suggests a move, or else the latest turn from which the search can still find a win.
-pub fn advise(survey: Survey, attempt: Attempt) -> Advice {
-  var earlier = copy attempt
-  loop {
-    if next_move(survey, earlier) is some(move) {
-      is_current = earlier.turns.size == attempt.turns.size
-      return if is_current { :play(move) } else { :rewind(earlier.turns.size) }
-    }
-
-    earlier.rewind(earlier.turns.size - 1)
-  }
-}
-
-fn next_move(survey: Survey, attempt: Attempt) -> Move? {
-  planted = plantings_of(attempt)
-  if planted.is_empty() { return survey.puzzle.solution.first() }
-  if not survey.puzzle.flaws(attempt.coat).is_empty() { return none }
-
-  dots = try complete(survey, attempt, planted)
-  move_on(attempt.turns.size + 1, dots)
-}
-
-// Adds a dot for each empty space, starting with the space that has the fewest choices.
-fn complete(survey: Survey, attempt: Attempt, dots: List<Planting>) -> List<Planting>? {
-  choices =
-    survey.empty_spaces(dots).filter_map(space => fitting_dots(survey, attempt, dots, space))
-  fewest = choices.min_by(options => options.size) else {
-    return if wins(survey, attempt, dots) { dots } else { none }
+//
+// A search that gives up can't send the player round in circles: the win that they were following
+// is found again from the earlier turn, and they're only sent back to where they left it.
+pub fn advise(survey: Survey, attempt: Attempt, limit: Int = most_tries) -> Advice {
+  // Idle waits make no difference to a win, so they're left out, and are never advised.
+  var moves = List<Move>(), turn_counts = List<Size>()
+  for index, turn in attempt.turns {
+    if turn.is_idle() { continue }
+    moves.push(turn.move)
+    turn_counts.push(index)
   }
 
-  for dot in fewest {
-    if complete(survey, attempt, copy dots + [dot]) is some(all_dots) { return all_dots }
+  win = nearest_win(survey, moves, limit)
+  for index, move in moves {
+    if (win.get(index) else :wait) != move { return :rewind(turn_counts[index]) }
+  }
+
+  :play(win.get(moves.size) else :wait)
+}
+
+// The moves of a win that begins with as many of these as the search can keep.
+fn nearest_win(survey: Survey, moves: [Move], limit: Int) -> List<Move> {
+  for played in reverse 1..=moves.size {
+    // Each dot has to have a space to itself.
+    dots = plantings_in(moves[..played])
+    if survey.empty_spaces(dots).size + dots.size != survey.spaces.size { continue }
+
+    var search = Search { survey, played, tries_left: limit }
+    if search.complete(dots) is some(win) { return win }
+  }
+
+  survey.puzzle.solution
+}
+
+type Search { survey: read Survey, played: Int, tries_left: Int }
+
+// Adds a dot for each empty space.
+fn Search.complete(edit self, dots: [Planting]) -> List<Move>? {
+  if dots.size == @survey.spaces.size { return winning_moves(@survey.puzzle, dots) }
+  for dot in @fewest_choices(dots) {
+    if @complete(dots + [dot]) is some(win) { return win }
+    if @tries_left <= 0 { break }
   }
 
   none
 }
 
-// The dots that could yet go in a space, and meet its neighbors' patches on time. This is none if
-// no neighbor has a dot to be timed against.
-fn fitting_dots(
-  survey: Survey,
-  attempt: Attempt,
+// A tube that won't light unless another dot comes by this turn.
+data Need { tube: Cell, turn: Int }
+
+// A short list of dots, such that any win from here has one of them.
+fn Search.fewest_choices(edit self, dots: [Planting]) -> List<Planting> {
+  // Each set of empty spaces has its most urgent need.
+  var needs = Map<List<Int>, Need>()
+  for tube in @survey.puzzle.tubes {
+    match @survey.outlook(tube, dots) {
+      :lost => return []
+      :unlit(turn) => {
+        edit need = needs.get_or_insert(@survey.helpers(tube, dots), Need { tube, turn })
+        if turn < need.turn { need = Need { tube, turn } }
+      }
+      :unreached | :lit => {}
+    }
+  }
+
+  fewest_helpers = needs.keys().map(helpers => helpers.size).min() else return @walled_in(dots)
+  var fewest: List<Planting>? = none
+  for helpers in needs.keys().filter(it => it.size == fewest_helpers).sorted() {
+    need = needs[helpers]
+    survey = @survey
+    choices = @fitting_dots(dots, helpers, cell => survey.last_chance(cell, need.tube, need.turn))
+    if fewest is some(others) and others.size <= choices.size { continue }
+    fewest = choices
+  }
+
+  fewest else []
+}
+
+// When no tube needs a dot, the empty spaces are walled in. The next dot can go in any of them, and
+// there's nothing to gain by leaving it until after the walls have formed.
+fn Search.walled_in(edit self, dots: [Planting]) -> List<Planting> {
+  var last_turn = @played
+  for dot in dots {
+    for tube in @survey.puzzle.tubes {
+      if @survey.arrival_at(tube, dot) is some(it) {
+        last_turn = max(last_turn, it.turn + it.grace)
+      }
+    }
+  }
+
+  empty = List
+    .filled_by(@survey.spaces.size, space => Int(space))
+    .filter(space => not @survey.has_dot(space, dots))
+  @fitting_dots(dots, empty, _ => last_turn + 1).sorted_by(dot => -dot.turn)
+}
+
+// The dots that could yet go in these spaces without losing a tube.
+fn Search.fitting_dots(
+  edit self,
   dots: [Planting],
-  space: [Cell],
-) -> List<Planting>? {
-  rivals = survey.first_arrivals(dots)
-  var fitting = List<Planting>()
-  for cell in space {
-    if attempt.coat.marks[cell] != :bare { continue }
-    for turn in try punctual_turns(survey, cell, rivals) {
-      is_free = turn > attempt.turns.size and not dots.any(dot => dot.turn == turn)
-      if is_free { fitting.push(Planting { cell, turn }) }
+  spaces: [Int],
+  last_turn: fn(Cell) -> Int,
+) -> List<Planting> {
+  var fitting = List<Planting>(), trial: List<Planting> = copy dots
+  for space in spaces {
+    tubes = @survey.tubes_near(space)
+    for cell in @survey.spaces[space] {
+      if @survey.puzzle.start.marks[cell] == :drip { continue }
+      for turn in @played + 1..=last_turn(cell) {
+        if dots.any(dot => dot.turn == turn) { continue }
+        @tries_left -= 1
+        trial.push(Planting { cell, turn })
+        if not tubes.any(tube => @survey.outlook(tube, trial) == :lost) {
+          fitting.push(Planting { cell, turn })
+        }
+
+        trial.truncate(dots.size)
+      }
     }
   }
 
   fitting
 }
 
-// The turns on which a dot here would meet all of its rivals on time, or none if it has no rivals.
-fn punctual_turns(survey: Survey, cell: Cell, rivals: Map<Cell, Arrival>) -> List<Int>? {
-  var earliest = List<Int>(), latest = List<Int>()
-  for tube, journey in survey.arrivals(Planting { cell, turn: 0 }) {
-    rival = rivals.get(tube) else continue
-    earliest.push(rival.turn - journey.turn - rival.grace)
-    latest.push(rival.turn - journey.turn + journey.grace)
-  }
-
-  (first, last) = (try earliest.max(), try latest.min())
-  List.filled_by(max(last - first + 1, 0), offset => first + offset)
-}
-
-fn wins(survey: Survey, attempt: Attempt, dots: [Planting]) -> Bool {
-  var coat = attempt.coat, turn = attempt.turns.size + 1
+// Plays the dots out by the real rules, skipping any idle waits.
+fn winning_moves(puzzle: Puzzle, dots: [Planting]) -> List<Move>? {
+  var coat = puzzle.start, moves = List<Move>(), turn = 1
   while coat.is_growing() or dots.any(dot => dot.turn >= turn) {
     move = move_on(turn, dots)
-    if not coat.allows(move) { return false }
-    coat = coat.after(move)
     turn += 1
+    if not coat.allows(move) { return none }
+    if coat.idles(move) { continue }
+    coat = coat.after(move)
+    moves.push(move)
   }
 
-  survey.puzzle.judge(coat) == :hidden
+  if puzzle.judge(coat) == :hidden { moves } else { none }
 }
 
 fn move_on(turn: Int, dots: [Planting]) -> Move {

@@ -1,9 +1,11 @@
 import random
 import ../signs/plans { puzzle_of }
+import ../signs/samples
 import ../signs/sign { Sign }
 import ./all_wins { wins_of }
 import ./coat { Coat }
 import ./pictures { plant }
+import ./survey { plantings_of }
 
 const lollipop = Survey(puzzle_of(:lollipop))
 
@@ -133,4 +135,73 @@ test "the advice is right for someone who dawdles, sets out on any win, and then
 
     expect_best_advice(survey, all_wins, attempt)
   }
+}
+
+fn without_idle_waits(attempt: Attempt) -> List<Move> {
+  attempt.turns.filter(turn => not turn.is_idle()).map(turn => turn.move)
+}
+
+// Takes a few turns at random, putting any dots in empty spaces.
+fn stray(survey: Survey, edit attempt: Attempt, edit rng: random.Rng) {
+  for _ in 0..rng.below(5) {
+    free = survey.empty_spaces(plantings_of(attempt)).flat_map(space => space)
+    if free.is_empty() or rng.below(3) == 0 {
+      _ = attempt.play(:wait)
+    } else {
+      _ = attempt.play(:plant(free[rng.below(free.size)]))
+    }
+  }
+}
+
+// Only the first hint may be a way back.
+fn follow_hints(survey: Survey, edit attempt: Attempt, limit: Int) {
+  if advise(survey, attempt, limit) is :rewind(turn_count) { attempt.rewind(turn_count) }
+  while not attempt.coat.is_finished() {
+    :play(move) = advise(survey, attempt, limit) else panic("the advice led to a dead end")
+    expect not attempt.coat.idles(move) and attempt.play(move)
+  }
+
+  expect survey.puzzle.judge(attempt.coat) == :hidden
+}
+
+test "at a made sign, following the advice wins, however soon the search gives up" {
+  set_time_limit(180s)
+  limit = each(0, 40, most_tries)
+  var rng = random.new(1)
+  for seed in 0..80 {
+    survey = Survey(samples.random_sign(seed, 8).puzzle)
+    var attempt = Attempt(survey.puzzle.start)
+    stray(survey, edit attempt, edit rng)
+    follow_hints(survey, edit attempt, limit)
+  }
+}
+
+test "at a made sign, the advice keeps every turn that can still win" {
+  set_time_limit(180s)
+  seed = each(0..30)
+  var rng = random.new(seed)
+  survey = Survey(samples.random_sign(seed, 5).puzzle)
+  all_wins = wins_of(survey.puzzle).map(win => without_idle_waits(attempt_at(survey, win)))
+  for _ in 0..40 {
+    win = all_wins[rng.below(all_wins.size)]
+    var attempt = attempt_at(survey, win[..rng.below(win.size + 1)])
+    stray(survey, edit attempt, edit rng)
+    expect_best_advice(survey, all_wins, attempt_at(survey, without_idle_waits(attempt)))
+  }
+}
+
+test "a sign with eight spaces has just one win, and the advice gives it" {
+  set_time_limit(120s)
+  survey = Survey(samples.quilt().puzzle)
+  dots = samples.eight_dots.map(((x, y)) => plant(x, y))
+  expect survey.spaces.size == 8 and wins_of(survey.puzzle) == [dots]
+  for played, dot in dots {
+    expect advise(survey, attempt_at(survey, dots[..played])) == :play(dot)
+  }
+}
+
+test "after a long dawdle beside a walled-in space, the advice is to plant in it" {
+  survey = Survey(samples.pocket().puzzle)
+  attempt = attempt_at(survey, samples.walling_in() + List.filled(2000, Move.wait))
+  expect advise(survey, attempt) == :play(plant(10, 0))
 }

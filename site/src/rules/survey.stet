@@ -2,7 +2,8 @@
 //
 // The tubes cut her hide into spaces, and a matching coat has one patch in each. So the turn on
 // which a patch reaches a tube depends only on its dot, and on the way there through its own space.
-import ./attempt { Attempt }
+import ./attempt { Attempt, moves_of }
+import ./coat { Move }
 import ./grid { Cell, neighbors }
 import ./puzzle { Puzzle }
 
@@ -11,10 +12,12 @@ part outlook
 // A dot, and the turn on which it's planted, counting from 1.
 pub data Planting { cell: Cell, turn: Int }
 
-pub fn plantings_of(attempt: Attempt) -> List<Planting> {
+pub fn plantings_of(attempt: Attempt) -> List<Planting> { plantings_in(moves_of(attempt.turns)) }
+
+pub fn plantings_in(moves: [Move]) -> List<Planting> {
   var plantings = List<Planting>()
-  for index, turn in attempt.turns {
-    if turn.move is :plant(cell) { plantings.push(Planting { cell, turn: index + 1 }) }
+  for index, move in moves {
+    if move is :plant(cell) { plantings.push(Planting { cell, turn: index + 1 }) }
   }
 
   plantings
