@@ -13,27 +13,47 @@ pub fn chalk_marks(survey: Survey, attempt: Attempt, move: Move) -> Map<Cell, Ch
   claim every tube, _ in result { attempt.coat.marks[tube] is :bare | :drip }
 
   played = attempt.turns.size
-  dots = plantings_of(attempt)
-  rivals = survey.first_arrivals(dots)
-
-  var marks = Map<Cell, Chalk>()
-  for tube, arrival in rivals {
-    if arrival.turn > played { marks[tube] = :turns_left(arrival.turn - played) }
-  }
-
-  if move is :plant(cell) and survey.empty_spaces(dots).any(space => space.has(cell)) {
+  rivals = plantings_of(attempt)
+  var marks = counts(survey, rivals, played)
+  if move is :plant(cell)
+      and survey.space_at(cell) is some(space)
+      and not survey.has_dot(space, rivals) {
     dot = Planting { cell, turn: played + 1 }
-    for tube, lateness in survey.missed_junctions(dots, dot) { marks[tube] = timing(lateness) }
-    for tube, arrival in survey.arrivals(dot) {
-      marks[tube] = match rivals.get(tube) {
-        some(rival) => timing(arrival.lateness(rival))
-        none => :turns_left(arrival.turn - played)
-      }
-    }
+    tubes = survey.tubes_near(space).filter(tube => attempt.coat.marks[tube].is_open())
+    marks = counts(survey, copy rivals + [dot], played)
+    for tube, lateness in meetings(survey, tubes, rivals, dot) { marks[tube] = timing(lateness) }
   }
 
   marks.retain((tube, _) => attempt.coat.marks[tube].is_open())
   marks
+}
+
+fn counts(survey: Survey, dots: [Planting], played: Int) -> Map<Cell, Chalk> {
+  var marks = Map<Cell, Chalk>()
+  for tube, arrival in survey.first_arrivals(dots) {
+    if arrival.turn > played { marks[tube] = :turns_left(arrival.turn - played) }
+  }
+
+  marks
+}
+
+// The dot's lateness at each border that it would light, and at each tube that it would lose. A
+// tube that a later dot might save is left out.
+fn meetings(survey: Survey, tubes: [Cell], rivals: [Planting], dot: Planting) -> Map<Cell, Int> {
+  var lateness = Map<Cell, Int>(), has_unmarked_loss = false
+  for tube in tubes {
+    match survey.outlook(tube, rivals + [dot]) {
+      :lit if survey.borders.has(tube) and survey.outlook(tube, rivals) != :lit =>
+        lateness[tube] = 0
+      :lost if survey.lateness(tube, rivals, dot) is some(turns) => lateness[tube] = turns
+      :lost => has_unmarked_loss = true
+      else => {}
+    }
+  }
+
+  // A thick tube can be lost with no dot ever marked early or late, and ticks would hide that.
+  if has_unmarked_loss and survey.puzzle.may_be_thick { lateness.retain((_, turns) => turns != 0) }
+  lateness
 }
 
 fn timing(lateness: Int) -> Chalk {

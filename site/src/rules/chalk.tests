@@ -1,8 +1,12 @@
+import random
 import ../signs/plans { puzzle_of }
+import ../signs/samples { random_sign }
 import ../signs/sign { Sign }
 import ./all_wins { wins_of }
+import ./attempt { replay }
 import ./coat { Coat }
 import ./grid { neighbors }
+import ./pictures { at, plant }
 
 fn played_out(start: Coat, moves: [Move]) -> Attempt {
   var attempt = Attempt(start)
@@ -23,10 +27,11 @@ fn turn_reached(game: Attempt, moves: [Move], tube: Cell) -> Int? {
 
 // The tubes that end up between just two patches.
 fn borders_of(coat: Coat) -> List<Cell> {
-  grid.cells.filter(tube => {
-    patches = neighbors(tube).map(cell => coat.marks[cell]).filter(mark => mark.is_patch())
-    coat.marks[tube] == :seam and Set.of(patches).size == 2
-  })
+  grid.cells.filter(tube => coat.marks[tube] == :seam and patches_beside(coat, tube) == 2)
+}
+
+fn patches_beside(coat: Coat, tube: Cell) -> Int {
+  Set.of(neighbors(tube).map(cell => coat.marks[cell]).filter(mark => mark.is_patch())).size
 }
 
 test "in every win, the chalk counts down to each border, and calls no dot early or late" {
@@ -89,7 +94,7 @@ fn expect_trust_repaid(survey: Survey, take attempt: Attempt, move: Move) {
   if empty_spaces.is_empty() {
     expect survey.puzzle.judge(played_out(attempt.coat, []).coat) == :hidden
   } else if survey.puzzle.flaws(attempt.coat).is_empty() {
-    expect_trust_repaid(survey, attempt, :wait)
+    if attempt.coat.is_growing() { expect_trust_repaid(survey, attempt, :wait) }
     for space in empty_spaces {
       for cell in space {
         if is_called_on_time(survey, attempt, cell) {
@@ -103,6 +108,50 @@ fn expect_trust_repaid(survey: Survey, take attempt: Attempt, move: Move) {
 test "after any first dot, filling the other spaces with dots that are called on time wins" {
   set_time_limit(180s)
   survey = Survey(puzzle_of(Sign.all[each(0..Sign.all.size)]))
+  for cell in grid.cells {
+    expect_trust_repaid(survey, Attempt(survey.puzzle.start), :plant(cell))
+  }
+}
+
+test "a thick tube is counted, and timed on both of its sides" {
+  survey = Survey(samples.thick_pole().puzzle)
+  attempt = replay(survey.puzzle.start, [plant(4, 1)])
+  counted = chalk_marks(survey, attempt, :wait)
+  expect counted.size == 9 and counted.get(at(6, 1)) == :turns_left(2)
+  for (x, mark) in [(8, Chalk.on_time), (9, Chalk.late(1)), (11, Chalk.late(3))] {
+    expect chalk_marks(survey, attempt, plant(x, 1)).values() == List.filled(18, mark)
+  }
+}
+
+test "in wins at made signs, the counts come true, and no dot is called early or late" {
+  set_time_limit(180s)
+  seed = each(0..30)
+  survey = Survey(random_sign(seed, 5).puzzle)
+  var wins = wins_of(survey.puzzle), rng = random.new(seed)
+  rng.shuffle(edit wins)
+  for win in wins[..min(wins.size, 30)] {
+    game = played_out(survey.puzzle.start, win)
+    moves = game.turns.map(turn => turn.move)
+    var attempt = Attempt(survey.puzzle.start)
+    for played, move in moves {
+      marks = chalk_marks(survey, attempt, move)
+      for tube in survey.puzzle.tubes.filter(it => attempt.coat.marks[it].is_open()) {
+        reached = turn_reached(game, moves[..played + 1], tube)
+        match marks.get(tube) {
+          some(:turns_left(turns)) => expect reached == played + turns
+          some(mark) => expect mark == :on_time and move != :wait
+          none => expect (reached else 0) <= played or patches_beside(game.coat, tube) > 2
+        }
+      }
+
+      expect attempt.play(move)
+    }
+  }
+}
+
+test "at made signs too, filling every later space on time wins" {
+  set_time_limit(180s)
+  survey = Survey(random_sign(each(0..30), 5).puzzle)
   for cell in grid.cells {
     expect_trust_repaid(survey, Attempt(survey.puzzle.start), :plant(cell))
   }

@@ -69,6 +69,30 @@ fn Survey.has_empty_side(self, tube: Cell, dots: [Planting]) -> Bool {
   @surroundings[tube].sides.any(space => not @has_dot(space, dots))
 }
 
+// How many turns late a dot is for a tube that's lost, or negative if it's early. It might have met
+// its rivals on the tube or across it, and this prefers the nearest meeting that would light it.
+// It's none if the dot's timing isn't to blame.
+pub fn Survey.lateness(self, tube: Cell, rivals: [Planting], dot: Planting) -> Int? {
+  var gaps = List<Int>()
+  first_rival = rivals.filter_map(rival => @arrival_at(tube, rival)).min_by(it => it.turn)
+  if @arrival_at(tube, dot) is some(arrival) and first_rival is some(rival) {
+    gaps.push(arrival.lateness(rival))
+  }
+
+  for facing in @surroundings[tube].facing {
+    for (near, far) in [(tube, facing), (facing, tube)] {
+      if @covering(near, [dot]) is some(mine) and @covering(far, rivals) is some(theirs) {
+        gaps.push(mine.turn - theirs.turn)
+      }
+    }
+  }
+
+  gaps.filter(gap => gap != 0).min_by(gap => {
+    retimed = Planting { ..dot, turn: dot.turn - gap }
+    (@outlook(tube, rivals + [retimed]) != :lit, gap.abs())
+  })
+}
+
 // The empty spaces whose dots could change a tube's outlook.
 pub fn Survey.helpers(self, tube: Cell, dots: [Planting]) -> List<Int> {
   @surroundings[tube].nearby.filter(space => not @has_dot(space, dots))

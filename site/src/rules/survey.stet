@@ -36,8 +36,9 @@ pub fn Arrival.lateness(self, rival: Arrival) -> Int {
 pub type Survey {
   pub readonly puzzle: Puzzle,
   pub readonly spaces: List<List<Cell>>,
-  // The tubes that lie between just two spaces. The rest are junctions, where more meet.
-  borders: Set<Cell>,
+  // The tubes that lie between two spaces, or beside just one because they're thick. The rest are
+  // junctions, where more meet.
+  pub readonly borders: Set<Cell>,
   // These have an entry for every cell.
   surroundings: List<Surroundings>,
   space_numbers: List<Int?>,
@@ -62,7 +63,7 @@ pub fn Survey.new(puzzle: Puzzle) -> Survey {
     }
   }
 
-  borders = puzzle.tubes.filter(tube => spaces.count(space => is_beside(space, tube)) == 2)
+  borders = puzzle.tubes.filter(tube => spaces.count(space => is_beside(space, tube)) <= 2)
   space_numbers = grid.cells.map(cell => spaces.find_where(space => space.has(cell)))
   surroundings = grid.cells.map(cell => surroundings_of(puzzle, space_numbers, cell))
   journeys = grid.cells.map(cell => journey_from(puzzle, space_numbers, cell))
@@ -114,6 +115,8 @@ pub fn Survey.arrival_at(self, tube: Cell, dot: Planting) -> Arrival? {
   Arrival { turn: dot.turn + journey.turn, grace: journey.grace }
 }
 
+pub fn Survey.space_at(self, cell: Cell) -> Int? { @space_numbers[cell] }
+
 pub fn Survey.has_dot(self, space: Int, dots: [Planting]) -> Bool {
   dots.any(dot => @space_numbers[dot.cell] == space)
 }
@@ -145,26 +148,6 @@ pub fn Survey.arrivals(self, dot: Planting) -> Map<Cell, Arrival> {
   }
 
   arrivals
-}
-
-// A junction lights if any patch meets the first one there, and the others are free to be late.
-// This gives the dot's lateness at each junction that it's the last chance to light, but won't.
-pub fn Survey.missed_junctions(self, others: [Planting], dot: Planting) -> Map<Cell, Int> {
-  still_empty = @empty_spaces(others + [dot])
-
-  var missed = Map<Cell, Int>()
-  for tube in @puzzle.tubes {
-    arrival = @arrival_at(tube, dot) else continue
-    if @borders.has(tube) { continue }
-    if still_empty.any(space => is_beside(space, tube)) { continue }
-
-    rivals = others.filter_map(other => @arrival_at(tube, other)).sorted_by(rival => rival.turn)
-    in_order = (rivals + [arrival]).sorted_by(it => it.turn)
-    is_lit = in_order[1..].any(later => later.lateness(in_order[0]) == 0)
-    if not is_lit { missed[tube] = arrival.lateness(rivals[0]) }
-  }
-
-  missed
 }
 
 // The first of these dots' patches to reach each border.
