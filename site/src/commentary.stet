@@ -4,6 +4,9 @@ import ./rules/coat { Coat }
 import ./rules/grid { Cell }
 import ./rules/puzzle { Puzzle }
 import ./rules/solver { Advice }
+import ./signs/made
+
+pub const out_of_dots = "A sign can have only eight dots."
 
 pub fn why_refused(coat: Coat, cell: Cell) -> Text {
   match coat.marks[cell] {
@@ -25,6 +28,19 @@ pub fn situation(puzzle: Puzzle, coat: Coat, empty_spaces: Int) -> Text {
     some(:stray_seam) => "A seam has missed the tubes. Undo, and try another place or time."
     none if empty_spaces == 0 => "Every space has its dot. Let it grow, and see."
     none => "{empty_spaces.with_noun("space needs", "spaces need")} a dot. Plant one, or wait."
+  }
+}
+
+// Says whether the shop's coat can be hung, or else why not.
+pub fn shop_situation(coat: Coat, is_out_of_dots: Bool) -> Text {
+  is_walled_in = coat.marks.has(:seam) and not coat.is_growing()
+  can_plant = not is_out_of_dots and coat.marks.has(:bare)
+  match made.obstacle(coat) {
+    none => "Every cell is covered, and it's ready to hang."
+    some(:no_seam) => "There's no seam, so it can't be hung. Go back, and plant another dot."
+    _ if not is_walled_in => "It can't be hung until every cell is covered."
+    _ if can_plant => "It can't be hung while any cell is walled in and bare. Plant there, or undo."
+    else => "It can't be hung while any cell is walled in, and no dot can go there. Undo."
   }
 }
 

@@ -8,15 +8,15 @@ import ./rules/grid { Cell, Direction }
 import ./rules/puzzle { Verdict }
 import ./rules/solver { Advice, advise }
 import ./rules/survey { Survey, plantings_of }
-import ./signs/plans { puzzle_of }
-import ./signs/sign { Sign }
+import ./signs/made { max_dots }
+import ./signs/place { Place }
 import ./sound { Cue }
 
 const growth_interval = 260ms
 const first_aim = grid.cell_at(3, 4)
 
-pub var current_sign = progress.sign_to_resume() else progress.first_unpassed() else Sign.lollipop
-pub var history = saved_history(@current_sign)
+pub var here = progress.first_place()
+pub var history = saved_history(@here)
 
 // The cell that the player is pointing at.
 pub var aim: Cell? = none
@@ -30,36 +30,46 @@ var wait_has_mouse = false
 pub var hint: Advice? = none
 var refused: Cell? = none
 
-pub live puzzle = puzzle_of(@current_sign)
+pub live is_in_shop = @here is :shop(_)
+pub live puzzle = @here.puzzle()
 pub live layout = Survey(@puzzle)
 pub live dots = plantings_of(@history)
 pub live empty_spaces = @layout.empty_spaces(@dots)
-pub live flaws = @puzzle.flaws(@history.coat)
 pub live tubes_lit = @puzzle.tubes.count(cell => @history.coat.marks[cell] == :seam)
-pub live verdict = @puzzle.judge(@history.coat)
+
+// The shop has no tubes to match, so nothing is judged there.
+pub live flaws: List<Cell> = if @is_in_shop { [] } else { @puzzle.flaws(@history.coat) }
+pub live verdict: Verdict = if @is_in_shop { :unfinished } else { @puzzle.judge(@history.coat) }
+live is_out_of_dots = @is_in_shop and @dots.size >= max_dots
 
 pub live is_poised_to_wait = @wait_has_focus or @wait_has_mouse
 
 // The move that the preview and the chalk are of.
 pub live aimed_move: Move = match @aim {
   _ if @is_poised_to_wait => :wait
-  some(cell) if @verdict == :unfinished and @history.coat.allows(:plant(cell)) => :plant(cell)
+  some(cell) if allows(:plant(cell)) => :plant(cell)
   else => :wait
 }
 
 pub live preview = @history.coat.after(@aimed_move)
 
 // The counting takes each patch to stay in its own space, so it stops once there's a flaw.
-pub live chalked = if progress.shows_chalk and @flaws.is_empty() {
+pub live chalked = if progress.shows_chalk and @flaws.is_empty() and not @is_in_shop {
   chalk_marks(@layout, @history, @aimed_move)
 } else {
   Map()
 }
 
 pub live status = match @refused {
+  some(cell) if @history.coat.allows(:plant(cell)) => commentary.out_of_dots
   some(cell) => commentary.why_refused(@history.coat, cell)
   none if @hint is some(advice) => commentary.advice_text(advice)
+  none if @is_in_shop => commentary.shop_situation(@history.coat, @is_out_of_dots)
   none => commentary.situation(@puzzle, @history.coat, @empty_spaces.size)
+}
+
+pub fn allows(move: Move) -> Bool {
+  @verdict == :unfinished and @history.coat.allows(move) and (move == :wait or not @is_out_of_dots)
 }
 
 pub fn aim_at(cell: Cell?) { @aim = cell }
@@ -107,7 +117,7 @@ pub action let_it_grow() {
 fn take_turn(move: Move) {
   if @verdict != :unfinished { return }
   (flaws_before, lit_before) = (@flaws.size, @tubes_lit)
-  if not @history.play(move) {
+  if not allows(move) or not @history.play(move) {
     if move is :plant(cell) { @refused = cell }
     return
   }
@@ -126,7 +136,7 @@ pub fn redo(count: Size) {
 
 fn finish_turn(move: Move, flaws_before: Int, lit_before: Int) {
   clear_notices()
-  if @verdict == :hidden { progress.record_pass(@current_sign) }
+  if @verdict == :hidden and @here is :town(sign) { progress.record_pass(sign) }
   save_history()
   sound.play(cue_for(@verdict, @flaws.size > flaws_before, move, @tubes_lit > lit_before))
 }
@@ -153,30 +163,31 @@ pub fn rewind(turn_count: Size) {
 pub fn undo() { rewind(max(@history.turns.size - 1, 0)) }
 
 pub fn ask_for_hint() {
+  if @is_in_shop { return }
   clear_notices()
   let_it_grow.stop()
   if @verdict != :hidden { @hint = advise(@layout, @history) }
 }
 
-pub fn open(sign: Sign) {
+pub fn open(place: Place) {
   let_it_grow.stop()
-  @current_sign = sign
-  @history = saved_history(sign)
+  @here = place
+  @history = saved_history(place)
   @aim = none
   clear_notices()
 }
 
-fn saved_history(sign: Sign) -> Attempt {
-  played = progress.saved_moves(sign)
-  var saved = replay(puzzle_of(sign).start, played + progress.saved_undone(sign))
+fn saved_history(place: Place) -> Attempt {
+  (played, undone) = progress.saved_moves(place)
+  var saved = replay(place.puzzle().start, played + undone)
   saved.rewind(played.size)
   saved
 }
 
 // A win is kept as a hat, and leaves its sign bare for another go.
 fn save_history() {
-  if @verdict == :hidden { return progress.save_moves(@current_sign, [], []) }
-  progress.save_moves(@current_sign, moves_of(@history.turns), moves_of(@history.undone))
+  if @verdict == :hidden { return progress.save_moves(@here, [], []) }
+  progress.save_moves(@here, moves_of(@history.turns), moves_of(@history.undone))
 }
 
 fn clear_notices() {

@@ -65,3 +65,18 @@ pub fn tab_to(tab: BrowserTab, target: Str, key: Str = "tab") {
 pub fn turn_counts(tab: BrowserTab) -> (Int, Int) {
   (tab.count(css(".played .turn")), tab.count(css(".undone .turn")))
 }
+
+pub fn enter_shop(tab: BrowserTab) {
+  tab.click("Signs")
+  tab.click("Open the shop")
+}
+
+pub fn open_shop() -> BrowserTab {
+  tab = open_game()
+  enter_shop(tab)
+  tab
+}
+
+pub fn plant_all(tab: BrowserTab, dots: [(Int, Int)]) {
+  for (x, y) in dots { plant(tab, x, y) }
+}

@@ -2,6 +2,10 @@
 import json { Json }
 import storage
 import ./rules/coat { Move }
+import ./rules/grid { Cell }
+import ./rules/hide { Hide }
+import ./signs/made
+import ./signs/place { Place, shop_id }
 import ./signs/sign { Sign }
 
 data Passed { signs: List<Text> = [] }
@@ -16,8 +20,19 @@ data Games {
 
 Games is Json
 
+// The shop's turns make sense only on its hide, so they're saved together.
+data Work {
+  uses_neck: Bool = false,
+  drips: List<Cell> = [],
+  moves: List<Move> = [],
+  undone: List<Move> = [],
+} where made.dot_count(moves) + made.dot_count(undone) <= made.max_dots
+
+Work is Json
+
 live passed = storage.slot("passed", Passed {})
 live games = storage.slot("games", Games {})
+live work = storage.slot("shop", Work {})
 live chalk = storage.slot("chalk", true)
 live sound = storage.slot("sound", true)
 
@@ -33,22 +48,43 @@ pub fn record_pass(sign: Sign) {
 
 pub fn first_unpassed() -> Sign? { Sign.all.first_where(sign => not has_passed(sign)) }
 
-pub fn saved_moves(sign: Sign) -> List<Move> { @games.value.moves.get(sign.name) else [] }
+// The shop, with the hide that it was left with.
+pub fn shop() -> Place { :shop(Hide(@work.value.uses_neck, @work.value.drips)) }
 
-pub fn saved_undone(sign: Sign) -> List<Move> { @games.value.undone.get(sign.name) else [] }
+// The moves that were played, and those that were undone.
+pub fn saved_moves(place: Place) -> (List<Move>, List<Move>) {
+  match place {
+    :town(sign) => (@games.value.moves.get(sign.name) else [], @games.value.undone.get(sign.name) else [])
+    :shop(_) => (@work.value.moves, @work.value.undone)
+  }
+}
 
-pub fn save_moves(sign: Sign, moves: List<Move>, undone: List<Move>) {
+pub fn save_moves(place: Place, moves: List<Move>, undone: List<Move>) {
+  if place is :shop(hide) {
+    @work.set(Work { uses_neck: hide.uses_neck, drips: hide.drips, moves, undone })
+  }
+
   @games.change(it => {
-    it.moves[sign.name] = moves
-    it.undone[sign.name] = undone
-    it.latest = sign.name
+    it.latest = place.id()
+    if place is :town(sign) {
+      it.moves[sign.name] = moves
+      it.undone[sign.name] = undone
+    }
   })
 }
 
-// The sign that was played last, if it has any turns, played or undone.
-pub fn sign_to_resume() -> Sign? {
-  sign = try Sign.from_name(@games.value.latest)
-  if saved_moves(sign).is_empty() and saved_undone(sign).is_empty() { none } else { sign }
+// Where a visit begins.
+pub fn first_place() -> Place {
+  place_to_resume() else :town(first_unpassed() else Sign.lollipop)
+}
+
+// The place that was played last, if it has any turns, played or undone, or other work.
+fn place_to_resume() -> Place? {
+  latest = @games.value.latest
+  place: Place = if latest == shop_id { shop() } else { :town(try Sign.from_name(latest)) }
+  (moves, undone) = saved_moves(place)
+  is_set_up = place is :shop(hide) and hide != Hide(false, [])
+  if moves.is_empty() and undone.is_empty() and not is_set_up { none } else { place }
 }
 
 pub fn set_chalk(is_on: Bool) { @chalk.set(is_on) }

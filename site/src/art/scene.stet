@@ -1,6 +1,5 @@
 // Where everyone is, and what they're doing.
 import ../rules/coat { Coat }
-import ../rules/puzzle { Puzzle }
 import ../signs/sign { Street }
 import ./pose { Point, Pose }
 
@@ -50,14 +49,13 @@ pub data Scene {
 
 // The keeper edges round the corner as the coat fills in. He never arrives while it's growing, so
 // that a matching coat wins however long it took.
-pub fn approach(puzzle: Puzzle, coat: Coat) -> Scene {
+pub fn approach(is_upright: Bool, coat: Coat, is_spotted: Bool) -> Scene {
   still_open = coat.marks.count(mark => mark.is_open())
   whole = coat.marks.count(mark => mark != :outside)
-  is_spotted = puzzle.judge(coat) == :spotted
   way_to_go = if is_spotted { 0.0 } else { F64(still_open) / F64(whole) }
   keeper_x = between(past_corner, behind_corner, way_to_go)
   Scene {
-    pose: Pose { is_upright: puzzle.uses_neck(), nod: if is_spotted { -12.0 } else { 0.0 } },
+    pose: Pose { is_upright, nod: if is_spotted { -12.0 } else { 0.0 } },
     keeper_x,
     hat: Point { x: keeper_x, y: hat_level },
     is_speaking: is_spotted,

@@ -49,3 +49,5 @@ pub table outcry(sign: Sign) -> Str {
 }
 
 pub const finale = "That was his last hat. Full at last, she strolls home, and is fast asleep when he squelches in at dawn."
+
+pub const shop_tip = "Grow a sign of your own, from up to eight dots. Wherever their patches meet, the seams become its tubes."

@@ -136,7 +136,7 @@ view WrapArrows() {
 
 view Preview() {
   for cell in @hide if game.preview.marks[cell] != @marks[cell] {
-    is_flaw = game.puzzle.flaw_at(game.preview, cell) is not none
+    is_flaw = not game.is_in_shop and game.puzzle.flaw_at(game.preview, cell) is not none
     match game.preview.marks[cell] {
       :patch(dot) => <circle
         class="next-patch"

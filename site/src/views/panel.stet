@@ -5,19 +5,20 @@ import ../game
 import ../progress
 import ../rules/attempt { moves_of }
 import ../rules/puzzle { Flaw }
+import ../signs/made { max_dots }
 import ../signs/sign { Sign }
 import ../signs/words
 import ./flaws { FlawKey }
 import ./hat_rack { HatRack }
 
 pub view Panel() {
+  live brief = game.here.brief()
+
   <section class="panel" aria-label="Controls">
     <div class="brief">
-      <p class="address">
-        "{game.current_sign.street.title} · {game.current_sign.number()} of {Sign.all.size}"
-      </p>
-      <h2>{game.current_sign.title}</h2>
-      <p class="tip">{words.tip(game.current_sign)}</p>
+      <p class="address">{@brief.address}</p>
+      <h2>{@brief.title}</h2>
+      <p class="tip">{@brief.tip}</p>
     </div>
     <Buttons/>
     <Report/>
@@ -31,7 +32,7 @@ view Buttons() {
   live is_untouched = game.history.turns.is_empty()
 
   <div class="buttons">
-    <WaitButton disabled={game.verdict != :unfinished} on.press={game.play(:wait)}>
+    <WaitButton disabled={not game.allows(:wait)} on.press={game.play(:wait)}>
       <Icon name={icons.hourglass}/>"Wait"
     </WaitButton>
     <WaitButton
@@ -50,9 +51,11 @@ view Buttons() {
     <button disabled={@is_untouched} on.click={game.rewind(0)}>
       <Icon name={icons.rotate_ccw}/>"Start over"
     </button>
-    <button disabled={game.verdict == :hidden} on.click={game.ask_for_hint()}>
-      <Icon name={icons.lightbulb}/>"Hint"
-    </button>
+    if not game.is_in_shop {
+      <button disabled={game.verdict == :hidden} on.click={game.ask_for_hint()}>
+        <Icon name={icons.lightbulb}/>"Hint"
+      </button>
+    }
   </div>
 }
 
@@ -85,10 +88,14 @@ view Report() {
   <div class="report" class.flawed={not game.flaws.is_empty()} class.won={game.verdict == :hidden}>
     <p role="status">{game.status}</p>
     if not game.flaws.is_empty() { <FlawKey flaws={@kinds_of_flaw}/> }
-    if game.verdict == :hidden {
+    if game.is_in_shop {
+      <p class="tally">
+        "{game.dots.size} of {max_dots} dots planted{if game.dots.size == max_dots { ", so there's no room for another" } else { "" }}"
+      </p>
+    } else if game.verdict == :hidden and game.here is :town(sign) {
       if progress.hats_eaten == Sign.all.size { <p class="finale">{words.finale}</p> }
-      if (game.current_sign.next() else progress.first_unpassed()) is some(next) {
-        <button class="primary" on.click={game.open(next)}>
+      if (sign.next() else progress.first_unpassed()) is some(next) {
+        <button class="primary" on.click={game.open(:town(next))}>
           "Next sign"<Icon name={icons.arrow_right}/>
         </button>
       }

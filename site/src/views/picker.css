@@ -28,3 +28,5 @@ h3 {
 small { color: var(--muted-foreground); font-size: 0.85em; }
 .thumbnail, .prize { grid-area: 1 / 1; }
 .prize { place-self: end; width: 23%; height: auto; }
+
+.yours { margin-block: 0.9rem 0.5rem; }

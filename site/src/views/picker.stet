@@ -1,17 +1,20 @@
 // The map of the town, from which any sign can be played.
+import icons { Icon }
 import widgets/dialog
 import ../art/hats { hat_at }
 import ../art/shapes
 import ../art/tubing { main_gas, tubes_around }
 import ../game
+import ../progress
+import ../signs/place { Place }
 import ../signs/plans { puzzle_of }
 import ../signs/sign { Sign, Street }
 import ./hat_rack { Trophy }
 import ./neon { Neon }
 
 pub view SignPicker(on.close) {
-  fn choose(sign: Sign) {
-    if sign != game.current_sign { game.open(sign) }
+  fn choose(place: Place) {
+    if place.id() != game.here.id() { game.open(place) }
     on.close()
   }
 
@@ -24,20 +27,32 @@ pub view SignPicker(on.close) {
       <h3>{street.title}</h3>
       <div class="street">
         for sign in Sign.all if sign.street == street {
-          <button
-            class="plain tile"
-            aria-current={if sign == game.current_sign { "true" }}
-            on.click={choose(sign)}
-          >
+          <Tile place={:town(sign)} on.choose={choose(value)}>
             <Thumbnail sign={sign}/>
             {sign.title}
             <small aria-hidden="true">{hat_at(sign).title}</small>
             <Trophy class="prize" sign={sign}/>
-          </button>
+          </Tile>
         }
       </div>
     }
+    <header class="row yours">
+      <h3>"Your street"</h3>
+      <button class="primary end" on.click={choose(progress.shop())}>
+        <Icon name={icons.store}/>"Open the shop"
+      </button>
+    </header>
   </dialog.Dialog>
+}
+
+view Tile(place: Place, children: view(), on.choose: Place) {
+  <button
+    class="plain tile"
+    aria-current={if place.id() == game.here.id() { "true" }}
+    on.click={on.choose(place)}
+  >
+    children()
+  </button>
 }
 
 view Thumbnail(sign: Sign) {

@@ -1,9 +1,7 @@
 // The scene, as a stack of layers, so that what moves doesn't make the rest repaint.
-import ../art/hats { hat_at }
+import ../art/hats { Hat }
 import ../art/scene { Scene, approach, getaway, getaway_seconds, pavement }
-import ../art/tubing { main_gas }
 import ../game
-import ../signs/words
 import ../sound
 import ./board { Board }
 import ./giraffe { Body, Head }
@@ -16,11 +14,12 @@ var seconds_hidden = 0.0
 
 live is_hidden = game.verdict == :hidden
 live is_upright = game.puzzle.uses_neck()
+live encounter = game.here.encounter()
 
-live now = if @is_hidden {
-  getaway(game.current_sign.street, @is_upright, @seconds_hidden)
+live now = if @is_hidden and @encounter is some(encounter) {
+  getaway(encounter.gag, @is_upright, @seconds_hidden)
 } else {
-  approach(game.puzzle, game.history.coat)
+  approach(@is_upright, game.history.coat, game.verdict == :spotted)
 }
 
 task play_getaway {
@@ -51,33 +50,31 @@ task gulp {
 }
 
 pub view Stage() {
-  live sign = game.current_sign
-
-  <div class="stage" style.color={main_gas(@sign).color}>
+  <div class="stage" style.color={game.here.gas().color}>
     <div
       class="world"
       class.ended={game.verdict != :unfinished}
       class.disguised={@now.is_disguised}
-      key={@sign}
+      key={game.here.id()}
     >
       <Layer><Wall/></Layer>
-      <Layer class="tubing"><Tubing sign={@sign}/></Layer>
+      <Layer class="tubing"><Tubing place={game.here}/></Layer>
       <Layer class="runaway">
         <Body is_upright={@is_upright} is_disguised={@now.is_disguised}/>
       </Layer>
       <div class="flank"><Board is_disguised={@now.is_disguised}/></div>
       <Layer class="foreground">
         <Head pose={@now.pose} is_disguised={@now.is_disguised} is_chewing={@now.is_chewing}/>
-        <Patrol now={@now}/>
+        if @encounter is some(encounter) { <Patrol now={@now} hat={encounter.hat}/> }
         <Corner/>
       </Layer>
       <div aria-live="polite">
-        if @now.is_speaking {
+        if @now.is_speaking and @encounter is some(encounter) {
           <q class="speech" class.outcry={not @is_hidden}>
-            {if @is_hidden { words.remark(@sign) } else { words.outcry(@sign) }}
+            {if @is_hidden { encounter.remark } else { encounter.outcry }}
           </q>
-        } else if @now.is_chewing {
-          <q class="speech afterward">"Hey! My {hat_at(@sign).title}!"</q>
+        } else if @now.is_chewing and @encounter is some(encounter) {
+          <q class="speech afterward">"Hey! My {encounter.hat.title}!"</q>
         }
       </div>
     </div>
@@ -85,7 +82,7 @@ pub view Stage() {
   </div>
 }
 
-view Patrol(now: Scene) {
+view Patrol(now: Scene, hat: Hat) {
   <g class="patrol" transform="translate({now.keeper_x.to_fixed(2)} {pavement})">
     <Keeper
       is_walking={now.is_walking}
@@ -103,7 +100,7 @@ view Patrol(now: Scene) {
   }
   if now.hat_size > 0.0 {
     <Headgear
-      hat={hat_at(game.current_sign)}
+      hat={hat}
       transform="translate({now.hat.x} {now.hat.y}) rotate({now.hat_spin}) scale({now.hat_size})"
     />
   }

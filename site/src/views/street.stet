@@ -1,5 +1,6 @@
 // The scenery, which runs well past the stage so that it fills a window of any shape.
 import ../art/tubing { tubes_around }
+import ../signs/place { Place }
 import ../signs/sign { Sign }
 import ./neon { Neon, NeonWord }
 
@@ -23,7 +24,28 @@ pub view Wall() {
   <path class="glint" d="M4.6 15.15h2.6M6 15.45h3M16.4 14.9h2"/>
 }
 
-pub view Tubing(sign: Sign) {
+pub view Tubing(place: Place) {
+  match place {
+    :town(sign) => <TownSign sign={sign}/>
+    :shop(_) => <Marquee word="SHOP"/>
+  }
+}
+
+// A word that hangs over her back, where it's in sight even on a phone.
+view Marquee(word: Str) {
+  live width = F64(word.size) * 6.0 - 2.0
+  live scale = min(7.6 / @width, 0.34)
+
+  <path class="ironwork" d="M.4 -5.4L3.4 -7.6L6.4 -5.4"/>
+  <rect class="backing" x="-1" y="-5.4" width="8.8" height="3.4" rx=".7"/>
+  <NeonWord
+    word={word}
+    across={6.0}
+    transform="translate(3.4 -3.7) scale({@scale}) translate({-@width / 2.0} -3)"
+  />
+}
+
+view TownSign(sign: Sign) {
   <rect
     class="backing"
     x="17.9"

@@ -1,0 +1,61 @@
+// Where she can be, and what's different at each place.
+import ../art/hats { Hat, hat_at }
+import ../art/tubing { Gas, main_gas }
+import ../rules/hide { Hide }
+import ../rules/puzzle { Puzzle }
+import ./plans { puzzle_of }
+import ./sign { Sign, Street }
+import ./words
+
+pub type Place = town(sign: Sign) | shop(hide: Hide)
+
+pub const shop_id = "shop"
+
+pub fn Place.id(self) -> Text {
+  match self {
+    :town(sign) => sign.name
+    :shop(_) => shop_id
+  }
+}
+
+pub fn Place.puzzle(self) -> Puzzle {
+  match self {
+    :town(sign) => puzzle_of(sign)
+    :shop(hide) => Puzzle { start: hide.bare_coat(), tubes: [], solution: [] }
+  }
+}
+
+pub fn Place.gas(self) -> Gas {
+  match self {
+    :town(sign) => main_gas(sign)
+    :shop(_) => :pink
+  }
+}
+
+pub data Brief { address: Text, title: Text, tip: Text }
+
+pub fn Place.brief(self) -> Brief {
+  match self {
+    :town(sign) => Brief {
+      address: "{sign.street.title} · {sign.number()} of {Sign.all.size}",
+      title: sign.title,
+      tip: words.tip(sign),
+    }
+    :shop(_) => Brief { address: "Your street", title: "The shop", tip: words.shop_tip }
+  }
+}
+
+// What the keeper wears and says, and the street whose gag costs him his hat.
+pub data Encounter { hat: Hat, remark: Text, outcry: Text, gag: Street }
+
+pub fn Place.encounter(self) -> Encounter? {
+  match self {
+    :town(sign) => Encounter {
+      hat: hat_at(sign),
+      remark: words.remark(sign),
+      outcry: words.outcry(sign),
+      gag: sign.street,
+    }
+    :shop(_) => none
+  }
+}
