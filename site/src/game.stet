@@ -5,6 +5,7 @@ import ./rules/attempt { Attempt, moves_of, replay }
 import ./rules/chalk { chalk_marks }
 import ./rules/coat { Move }
 import ./rules/grid { Cell, Direction }
+import ./rules/hide { Hide }
 import ./rules/puzzle { Verdict }
 import ./rules/solver { Advice, advise }
 import ./rules/survey { Survey, plantings_of }
@@ -26,6 +27,9 @@ pub var aim: Cell? = none
 var wait_has_focus = false
 var wait_has_mouse = false
 
+// Whether a press on the board sets or clears a drip, in place of planting a dot.
+pub var is_setting_drips = false
+
 // These two last only for the present turn.
 pub var hint: Advice? = none
 var refused: Cell? = none
@@ -42,14 +46,18 @@ pub live flaws: List<Cell> = if @is_in_shop { [] } else { @puzzle.flaws(@history
 pub live verdict: Verdict = if @is_in_shop { :unfinished } else { @puzzle.judge(@history.coat) }
 live is_out_of_dots = @is_in_shop and @dots.size >= max_dots
 
+pub live can_set_up = @is_in_shop and @history.turns.is_empty()
 pub live is_poised_to_wait = @wait_has_focus or @wait_has_mouse
 
 // The move that the preview and the chalk are of.
 pub live aimed_move: Move = match @aim {
-  _ if @is_poised_to_wait => :wait
+  _ if @is_poised_to_wait or @is_setting_drips => :wait
   some(cell) if allows(:plant(cell)) => :plant(cell)
   else => :wait
 }
+
+// The cell whose drip a press would set or clear.
+pub live aimed_drip: Cell? = if @is_setting_drips and not @is_poised_to_wait { @aim } else { none }
 
 pub live preview = @history.coat.after(@aimed_move)
 
@@ -64,6 +72,7 @@ pub live status = match @refused {
   some(cell) if @history.coat.allows(:plant(cell)) => commentary.out_of_dots
   some(cell) => commentary.why_refused(@history.coat, cell)
   none if @hint is some(advice) => commentary.advice_text(advice)
+  none if @is_setting_drips => commentary.setting_drips
   none if @is_in_shop => commentary.shop_situation(@history.coat, @is_out_of_dots)
   none => commentary.situation(@puzzle, @history.coat, @empty_spaces.size)
 }
@@ -91,10 +100,34 @@ pub fn nudge_aim(direction: Direction) {
 }
 
 // A dot that isn't being previewed is shown first, and planted by the next press.
-pub fn plant_at_aim() {
-  if @aim is some(cell) and not @is_poised_to_wait { return play(:plant(cell)) }
+pub fn press_at_aim() {
+  if @aim is some(cell) and not @is_poised_to_wait { return press(cell) }
   @aim = @aim else first_aim
   return_to_board()
+}
+
+pub fn press(cell: Cell) {
+  if @is_setting_drips and @here is :shop(hide) { return set_up(hide.with_drip_toggled(cell)) }
+  play(:plant(cell))
+}
+
+pub fn set_setting_drips(is_on: Bool) {
+  @is_setting_drips = is_on and @can_set_up
+  clear_notices()
+}
+
+pub fn set_uses_neck(uses_neck: Bool) {
+  :shop(hide) = @here else return
+  set_up(Hide(uses_neck, hide.drips))
+  @aim = none
+}
+
+fn set_up(hide: Hide) {
+  if not @can_set_up { return }
+  @here = :shop(hide)
+  @history = Attempt(@puzzle.start)
+  clear_notices()
+  save_history()
 }
 
 pub fn play(move: Move) {
@@ -135,6 +168,7 @@ pub fn redo(count: Size) {
 }
 
 fn finish_turn(move: Move, flaws_before: Int, lit_before: Int) {
+  @is_setting_drips = false
   clear_notices()
   if @verdict == :hidden and @here is :town(sign) { progress.record_pass(sign) }
   save_history()
@@ -173,6 +207,7 @@ pub fn open(place: Place) {
   let_it_grow.stop()
   @here = place
   @history = saved_history(place)
+  @is_setting_drips = false
   @aim = none
   clear_notices()
 }

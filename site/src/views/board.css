@@ -51,6 +51,7 @@ text {
 .wrap { fill: none; stroke: #4a2310; stroke-width: 0.07; }
 
 .next-patch { fill: #f0a850; opacity: 0.85; }
+.next-drip { fill: #7fd4ff; opacity: 0.5; }
 .next-seam { fill: #fff; }
 .next-soaked { fill: none; stroke: #f0a850; stroke-width: 0.07; stroke-dasharray: 0.1 0.16; }
 .wrong { fill: var(--wrong); stroke: #fff; stroke-width: 0.05; opacity: 1; }

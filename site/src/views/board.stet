@@ -10,6 +10,7 @@ import ./guides { ChalkMarks, HintRing }
 import ./neon { Neon }
 
 const shade_count = 4
+const drip_shape = "M0 -.38Q.26 0 .26 .1A.26 .26 0 0 1 -.26 .1Q-.26 0 0 -.38Z"
 
 live marks = game.history.coat.marks
 live hide = grid.cells.filter(cell => game.puzzle.start.marks[cell] != :outside)
@@ -29,8 +30,8 @@ pub view Board(is_disguised: Bool) {
     id="board"
     tabindex="0"
     on.focus={game.return_to_board()}
-    on.keydown.enter={game.plant_at_aim()}
-    on.keydown.space.prevent={game.plant_at_aim()}
+    on.keydown.enter={game.press_at_aim()}
+    on.keydown.space.prevent={game.press_at_aim()}
   >
     <clipPath id="hide"><path d={@outline}/></clipPath>
     <g class="coat" class.disguised={is_disguised} clip-path="url(#hide)">
@@ -51,7 +52,7 @@ pub view Board(is_disguised: Bool) {
     <ChalkMarks/>
     for cell in cells_marked(:drip) {
       <g class="drip" class.chalked={game.chalked.has(cell)} transform={centered_on(cell)}>
-        <path d="M0 -.38Q.26 0 .26 .1A.26 .26 0 0 1 -.26 .1Q-.26 0 0 -.38Z"/>
+        <path d={drip_shape}/>
       </g>
     }
     if game.puzzle.uses_neck() and game.verdict == :unfinished { <WrapArrows/> }
@@ -64,7 +65,7 @@ pub view Board(is_disguised: Bool) {
     if game.aim is some(cell) and game.verdict == :unfinished {
       <rect
         class="aim"
-        class.refused={game.aimed_move == :wait}
+        class.refused={game.aimed_move == :wait and game.aimed_drip is none}
         transform={centered_on(cell)}
         x="-.5"
         y="-.5"
@@ -95,7 +96,7 @@ view Square(cell: Cell) {
   fn press(event: PointerEvent) {
     is_aiming = event.touch and (game.aim != cell or @was_poised_to_wait)
     aim_here()
-    if not is_aiming { game.play(:plant(cell)) }
+    if not is_aiming { game.press(cell) }
   }
 
   <rect
@@ -135,6 +136,9 @@ view WrapArrows() {
 }
 
 view Preview() {
+  if game.aimed_drip is some(cell) and @marks[cell] == :bare {
+    <path class="next-drip" transform={centered_on(cell)} d={drip_shape}/>
+  }
   for cell in @hide if game.preview.marks[cell] != @marks[cell] {
     is_flaw = not game.is_in_shop and game.puzzle.flaw_at(game.preview, cell) is not none
     match game.preview.marks[cell] {

@@ -10,6 +10,7 @@ import ../signs/sign { Sign }
 import ../signs/words
 import ./flaws { FlawKey }
 import ./hat_rack { HatRack }
+import ./shop { HideSetup }
 
 pub view Panel() {
   live brief = game.here.brief()
@@ -21,6 +22,7 @@ pub view Panel() {
       <p class="tip">{@brief.tip}</p>
     </div>
     <Buttons/>
+    if game.is_in_shop { <HideSetup/> }
     <Report/>
     <Timeline/>
     <HatRack/>
@@ -108,6 +110,7 @@ view Report() {
       <p class="tally">"{game.tubes_lit} of {game.puzzle.tubes.size} tubes lit"</p>
     }
     if game.aimed_move != :wait { <p class="tap-again">"Tap the cell again to plant."</p> }
+    if game.aimed_drip is not none { <p class="tap-again">"Tap the cell again to change it."</p> }
   </div>
 }
 
