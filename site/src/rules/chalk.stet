@@ -42,6 +42,11 @@ fn counts(survey: Survey, dots: [Planting], played: Int) -> Map<Cell, Chalk> {
 fn meetings(survey: Survey, tubes: [Cell], rivals: [Planting], dot: Planting) -> Map<Cell, Int> {
   var lateness = Map<Cell, Int>(), has_unmarked_loss = false
   for tube in tubes {
+    if survey.is_plain_border(tube) {
+      if survey.lateness_on(tube, rivals, dot) is some(turns) { lateness[tube] = turns }
+      continue
+    }
+
     match survey.outlook(tube, rivals + [dot]) {
       :lit if survey.borders.has(tube) and survey.outlook(tube, rivals) != :lit =>
         lateness[tube] = 0

@@ -156,3 +156,9 @@ test "at made signs too, filling every later space on time wins" {
     expect_trust_repaid(survey, Attempt(survey.puzzle.start), :plant(cell))
   }
 }
+
+test "two dots in one space don't excuse a third from being late where they'd tie" {
+  survey = Survey(puzzle_of(:lollipop))
+  attempt = replay(survey.puzzle.start, [plant(2, 1), plant(3, 5)])
+  expect chalk_marks(survey, attempt, plant(12, 1)).get(at(6, 3)) == :late(4)
+}

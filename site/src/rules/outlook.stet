@@ -74,11 +74,7 @@ fn Survey.has_empty_side(self, tube: Cell, dots: [Planting]) -> Bool {
 // It's none if the dot's timing isn't to blame.
 pub fn Survey.lateness(self, tube: Cell, rivals: [Planting], dot: Planting) -> Int? {
   var gaps = List<Int>()
-  first_rival = rivals.filter_map(rival => @arrival_at(tube, rival)).min_by(it => it.turn)
-  if @arrival_at(tube, dot) is some(arrival) and first_rival is some(rival) {
-    gaps.push(arrival.lateness(rival))
-  }
-
+  if @lateness_on(tube, rivals, dot) is some(gap) { gaps.push(gap) }
   for facing in @surroundings[tube].facing {
     for (near, far) in [(tube, facing), (facing, tube)] {
       if @covering(near, [dot]) is some(mine) and @covering(far, rivals) is some(theirs) {
@@ -91,6 +87,17 @@ pub fn Survey.lateness(self, tube: Cell, rivals: [Planting], dot: Planting) -> I
     retimed = Planting { ..dot, turn: dot.turn - gap }
     (@outlook(tube, rivals + [retimed]) != :lit, gap.abs())
   })
+}
+
+// How late a dot is for meeting the first of its rivals on the tube itself, if both come there.
+pub fn Survey.lateness_on(self, tube: Cell, rivals: [Planting], dot: Planting) -> Int? {
+  first = try rivals.filter_map(rival => @arrival_at(tube, rival)).min_by(it => it.turn)
+  (try @arrival_at(tube, dot)).lateness(first)
+}
+
+// Whether the only way to light a tube is for its two spaces' patches to meet on it.
+pub fn Survey.is_plain_border(self, tube: Cell) -> Bool {
+  @borders.has(tube) and @surroundings[tube].facing.is_empty()
 }
 
 // The empty spaces whose dots could change a tube's outlook.
