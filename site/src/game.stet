@@ -1,4 +1,5 @@
 // The state of the game, and the only ways to change it.
+import ./art/tubing { Gas }
 import ./commentary
 import ./progress
 import ./rules/attempt { Attempt, moves_of, replay }
@@ -9,9 +10,10 @@ import ./rules/hide { Hide }
 import ./rules/puzzle { Verdict }
 import ./rules/solver { Advice, advise }
 import ./rules/survey { Survey, plantings_of }
-import ./signs/made { max_dots }
+import ./signs/made { MadeSign, max_dots }
 import ./signs/place { Place }
 import ./sound { Cue }
+import ./your_street
 
 const growth_interval = 260ms
 const first_aim = grid.cell_at(3, 4)
@@ -171,6 +173,7 @@ fn finish_turn(move: Move, flaws_before: Int, lit_before: Int) {
   @is_setting_drips = false
   clear_notices()
   if @verdict == :hidden and @here is :town(sign) { progress.record_pass(sign) }
+  if @verdict == :hidden and @here is :made(sign) { your_street.record_win(sign) }
   save_history()
   sound.play(cue_for(@verdict, @flaws.size > flaws_before, move, @tubes_lit > lit_before))
 }
@@ -212,6 +215,17 @@ pub fn open(place: Place) {
   clear_notices()
 }
 
+pub fn add_and_open(sign: MadeSign) { open(:made(your_street.add(sign))) }
+
+// Makes a sign of the shop's coat. Returns false if the coat or the name won't do.
+pub fn hang(name: Str, gas: Gas) -> Bool {
+  :shop(hide) = @here else return false
+  moves = moves_of(@history.turns.filter(turn => not turn.is_idle()))
+  sign = made.hang(name, gas, hide, moves) else return false
+  add_and_open(sign)
+  true
+}
+
 fn saved_history(place: Place) -> Attempt {
   (played, undone) = progress.saved_moves(place)
   var saved = replay(place.puzzle().start, played + undone)
@@ -219,7 +233,7 @@ fn saved_history(place: Place) -> Attempt {
   saved
 }
 
-// A win is kept as a hat, and leaves its sign bare for another go.
+// A win is kept as a hat or a mark, and leaves its sign bare for another go.
 fn save_history() {
   if @verdict == :hidden { return progress.save_moves(@here, [], []) }
   progress.save_moves(@here, moves_of(@history.turns), moves_of(@history.undone))

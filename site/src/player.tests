@@ -80,3 +80,33 @@ pub fn open_shop() -> BrowserTab {
 pub fn plant_all(tab: BrowserTab, dots: [(Int, Int)]) {
   for (x, y) in dots { plant(tab, x, y) }
 }
+
+pub fn hang_as(tab: BrowserTab, name: Str, color: Str = "pink") {
+  tab.click("Hang it")
+  tab.type("Name", name)
+  tab.click(color)
+  tab.click("Hang the sign")
+}
+
+pub fn title(tab: BrowserTab) -> Text { tab.texts(css(".brief h2")).join("") }
+
+// The names in Your street, with a star after each that's marked as won.
+pub fn your_signs(tab: BrowserTab) -> List<Text> {
+  tab.click("Signs")
+  won = tab.texts(css(".made .tile:has(.won)"))
+  names = tab.texts(css(".made .tile")).map(name => if won.has(name) { "{name}*" } else { name })
+  tab.click("Close")
+  names
+}
+
+pub fn follow_hints(tab: BrowserTab) {
+  while tab.is_enabled("Wait") {
+    tab.click("Hint")
+    if status(tab) == "So far, so good. Wait a turn." {
+      tab.click("Wait")
+    } else {
+      place = tab.attribute(css(".hint"), "transform") else panic("the ring has no place")
+      tab.click(css(".square[transform='{place}']"))
+    }
+  }
+}

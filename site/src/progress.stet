@@ -7,6 +7,7 @@ import ./rules/hide { Hide }
 import ./signs/made
 import ./signs/place { Place, shop_id }
 import ./signs/sign { Sign }
+import ./your_street
 
 data Passed { signs: List<Text> = [] }
 Passed is Json
@@ -55,13 +56,18 @@ pub fn shop() -> Place { :shop(Hide(@work.value.uses_neck, @work.value.drips)) }
 pub fn saved_moves(place: Place) -> (List<Move>, List<Move>) {
   match place {
     :town(sign) => (@games.value.moves.get(sign.name) else [], @games.value.undone.get(sign.name) else [])
+    :made(sign) => your_street.saved_moves(sign)
     :shop(_) => (@work.value.moves, @work.value.undone)
   }
 }
 
 pub fn save_moves(place: Place, moves: List<Move>, undone: List<Move>) {
-  if place is :shop(hide) {
-    @work.set(Work { uses_neck: hide.uses_neck, drips: hide.drips, moves, undone })
+  match place {
+    // Another tab has removed it.
+    :made(sign) if not your_street.has(sign) => return
+    :made(sign) => your_street.save_moves(sign, moves, undone)
+    :shop(hide) => @work.set(Work { uses_neck: hide.uses_neck, drips: hide.drips, moves, undone })
+    :town(_) => {}
   }
 
   @games.change(it => {
@@ -80,11 +86,16 @@ pub fn first_place() -> Place {
 
 // The place that was played last, if it has any turns, played or undone, or other work.
 fn place_to_resume() -> Place? {
-  latest = @games.value.latest
-  place: Place = if latest == shop_id { shop() } else { :town(try Sign.from_name(latest)) }
+  place = try place_with_id(@games.value.latest)
   (moves, undone) = saved_moves(place)
   is_set_up = place is :shop(hide) and hide != Hide(false, [])
   if moves.is_empty() and undone.is_empty() and not is_set_up { none } else { place }
+}
+
+fn place_with_id(id: Str) -> Place? {
+  if id == shop_id { return shop() }
+  if Sign.from_name(id) is some(sign) { return :town(sign) }
+  your_street.signs.map(sign => Place.made(sign)).first_where(place => place.id() == id)
 }
 
 pub fn set_chalk(is_on: Bool) { @chalk.set(is_on) }

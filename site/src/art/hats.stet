@@ -15,8 +15,10 @@ pub table Hat | title: Str     | color: Literal | trim_color: Literal {
   fedora      | "fedora"       | "#8494b3"      | "#2b3350"
   stetson     | "cowboy hat"   | "#c08a52"      | "#5c3519"
   cone        | "traffic cone" | "#ff7a2e"      | "#ffffff"
+  paper_hat   | "paper hat"    | "#e9e4d4"      | "#b9b29c"
 }
 
+// The paper hat comes after the twelve, and is for the signs that players make.
 pub fn hat_at(sign: Sign) -> Hat { Hat.all[Int(sign)] }
 
 pub table shape(hat: Hat) -> Str {
@@ -32,6 +34,7 @@ pub table shape(hat: Hat) -> Str {
   :fedora     => "M-1.6 -.35L-.95 -.25L-.75 -1.35Q0 -1 .7 -1.4L.95 -.25L1.7 .05Q-1 .25 -1.6 -.35"
   :stetson    => "M-2 -1Q-1.5 -.3 -.9 -.4L-.7 -1.7Q0 -1.2 .7 -1.7L.9 -.4Q1.5 -.3 2 -1Q1.9 .15 0 .15T-2 -1"
   :cone       => "M-1.3 0V-.3H-.85L-.2 -2.3H.2L.85 -.3H1.3V0Z"
+  :paper_hat  => "M-1.3 -.3L0 -1.9L1.3 -.3Z"
 }
 
 pub table trim(hat: Hat) -> Str {
@@ -45,4 +48,5 @@ pub table trim(hat: Hat) -> Str {
   :sailor_cap          => "M-1.1 -.25L-1.18 -.5H1.18L1.1 -.25Z"
   :bobble_hat          => "M-1.1 .05V-.45H1.1V.05ZM-.38 -1.7a.38 .38 0 1 0 0 -.01Z"
   :cone                => "M-.65 -.9L-.49 -1.4H.49L.65 -.9Z"
+  :paper_hat           => "M-1.3 .05L-1.6 -.45H1.6L1.3 .05Z"
 }

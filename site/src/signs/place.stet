@@ -3,17 +3,20 @@ import ../art/hats { Hat, hat_at }
 import ../art/tubing { Gas, main_gas }
 import ../rules/hide { Hide }
 import ../rules/puzzle { Puzzle }
+import ./code { code_of }
+import ./made { MadeSign }
 import ./plans { puzzle_of }
 import ./sign { Sign, Street }
 import ./words
 
-pub type Place = town(sign: Sign) | shop(hide: Hide)
+pub type Place = town(sign: Sign) | made(sign: MadeSign) | shop(hide: Hide)
 
 pub const shop_id = "shop"
 
 pub fn Place.id(self) -> Text {
   match self {
     :town(sign) => sign.name
+    :made(sign) => code_of(sign)
     :shop(_) => shop_id
   }
 }
@@ -21,6 +24,7 @@ pub fn Place.id(self) -> Text {
 pub fn Place.puzzle(self) -> Puzzle {
   match self {
     :town(sign) => puzzle_of(sign)
+    :made(sign) => sign.puzzle
     :shop(hide) => Puzzle { start: hide.bare_coat(), tubes: [], solution: [] }
   }
 }
@@ -28,6 +32,7 @@ pub fn Place.puzzle(self) -> Puzzle {
 pub fn Place.gas(self) -> Gas {
   match self {
     :town(sign) => main_gas(sign)
+    :made(sign) => sign.gas
     :shop(_) => :pink
   }
 }
@@ -41,6 +46,7 @@ pub fn Place.brief(self) -> Brief {
       title: sign.title,
       tip: words.tip(sign),
     }
+    :made(sign) => Brief { address: "Your street", title: sign.name, tip: words.made_tip }
     :shop(_) => Brief { address: "Your street", title: "The shop", tip: words.shop_tip }
   }
 }
@@ -56,6 +62,16 @@ pub fn Place.encounter(self) -> Encounter? {
       outcry: words.outcry(sign),
       gag: sign.street,
     }
+    :made(sign) => Encounter {
+      hat: :paper_hat,
+      remark: words.made_remark,
+      outcry: words.made_outcry,
+      gag: street_like(sign.hide),
+    }
     :shop(_) => none
   }
+}
+
+fn street_like(hide: Hide) -> Street {
+  if hide.uses_neck { :tall } else if hide.drips.is_empty() { :dry } else { :wet }
 }

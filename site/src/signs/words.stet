@@ -51,3 +51,7 @@ pub table outcry(sign: Sign) -> Str {
 pub const finale = "That was his last hat. Full at last, she strolls home, and is fast asleep when he squelches in at dawn."
 
 pub const shop_tip = "Grow a sign of your own, from up to eight dots. Wherever their patches meet, the seams become its tubes."
+
+pub const made_tip = "This sign was grown in the shop, so it can be grown again. Each space needs one dot. A broad tube lights where two patches meet head on."
+pub const made_remark = "That's new. I do like a homemade sign."
+pub const made_outcry = "Homemade? Home-grown, more like!"

@@ -1,5 +1,5 @@
 import test_tabs { css }
-import ../player { choose, drawn_at, open_game, places, plant, status }
+import ../player { choose, drawn_at, follow_hints, open_game, places, plant, status }
 import ../signs/sign { Sign }
 
 with test_tabs
@@ -83,16 +83,7 @@ test "every sign can be won on the page, by doing as the hints say" {
   set_time_limit(180s)
   tab = open_game()
   choose(tab, Sign.all[each(0..Sign.all.size)].title)
-  while tab.is_enabled("Wait") {
-    tab.click("Hint")
-    if status(tab) == "So far, so good. Wait a turn." {
-      tab.click("Wait")
-    } else {
-      place = tab.attribute(css(".hint"), "transform") else panic("the ring has no place")
-      tab.click(css(".square[transform='{place}']"))
-    }
-  }
-
+  follow_hints(tab)
   expect status(tab) == "A perfect match. Nothing here but signs!"
   expect tab.attribute(css(".seams .glass"), "d") == tab.attribute(css(".tubes"), "d")
 }

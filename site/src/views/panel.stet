@@ -6,11 +6,13 @@ import ../progress
 import ../rules/attempt { moves_of }
 import ../rules/puzzle { Flaw }
 import ../signs/made { max_dots }
+import ../signs/place { Place }
 import ../signs/sign { Sign }
 import ../signs/words
+import ../your_street
 import ./flaws { FlawKey }
 import ./hat_rack { HatRack }
-import ./shop { HideSetup }
+import ./shop { Hanging, HideSetup }
 
 pub view Panel() {
   live brief = game.here.brief()
@@ -30,6 +32,8 @@ pub view Panel() {
 }
 
 view Buttons() {
+  var is_hanging = false
+  live can_hang = made.obstacle(game.history.coat) is none
   live can_grow = game.history.coat.is_growing()
   live is_untouched = game.history.turns.is_empty()
 
@@ -53,12 +57,17 @@ view Buttons() {
     <button disabled={@is_untouched} on.click={game.rewind(0)}>
       <Icon name={icons.rotate_ccw}/>"Start over"
     </button>
-    if not game.is_in_shop {
+    if game.is_in_shop {
+      <button class.primary={@can_hang} disabled={not @can_hang} on.click={@is_hanging = true}>
+        <Icon name={icons.signpost}/>"Hang it"
+      </button>
+    } else {
       <button disabled={game.verdict == :hidden} on.click={game.ask_for_hint()}>
         <Icon name={icons.lightbulb}/>"Hint"
       </button>
     }
   </div>
+  if @is_hanging { <Hanging on.close={@is_hanging = false}/> }
 }
 
 // A button whose first step is a wait, which is previewed on tabbing to it or pointing at it.
@@ -97,10 +106,10 @@ view Report() {
     } else if game.verdict == :hidden and game.here is :town(sign) {
       if progress.hats_eaten == Sign.all.size { <p class="finale">{words.finale}</p> }
       if (sign.next() else progress.first_unpassed()) is some(next) {
-        <button class="primary" on.click={game.open(:town(next))}>
-          "Next sign"<Icon name={icons.arrow_right}/>
-        </button>
+        <NextSign next={:town(next)}/>
       }
+    } else if game.verdict == :hidden and game.here is :made(sign) {
+      if your_street.sign_after(sign) is some(next) { <NextSign next={:made(next)}/> }
     } else if game.hint is some(:rewind(turn_count)) {
       <button class="primary" on.click={game.rewind(turn_count)}>"Go back"</button>
     } else if commentary.timing_text(game.chalked.values(), game.empty_spaces.size)
@@ -112,6 +121,12 @@ view Report() {
     if game.aimed_move != :wait { <p class="tap-again">"Tap the cell again to plant."</p> }
     if game.aimed_drip is not none { <p class="tap-again">"Tap the cell again to change it."</p> }
   </div>
+}
+
+view NextSign(next: Place) {
+  <button class="primary" on.click={game.open(next)}>
+    "Next sign"<Icon name={icons.arrow_right}/>
+  </button>
 }
 
 view Timeline() {

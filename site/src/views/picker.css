@@ -30,3 +30,8 @@ small { color: var(--muted-foreground); font-size: 0.85em; }
 .prize { place-self: end; width: 23%; height: auto; }
 
 .yours { margin-block: 0.9rem 0.5rem; }
+.made p { grid-column: 1 / -1; margin: 0; color: var(--muted-foreground); }
+.lot { display: grid; grid-template-columns: minmax(0, 1fr); grid-template-rows: 1fr; overflow-wrap: anywhere; }
+.silhouette { fill: #2e1f3a; }
+.won circle { fill: var(--right); }
+.won path { fill: none; stroke: #0b2a16; stroke-width: 0.24; stroke-linecap: round; }

@@ -1,14 +1,18 @@
 // The map of the town, from which any sign can be played.
 import icons { Icon }
 import widgets/dialog
+import ../art/broad
 import ../art/hats { hat_at }
 import ../art/shapes
 import ../art/tubing { main_gas, tubes_around }
 import ../game
 import ../progress
+import ../signs/code { code_of }
+import ../signs/made { MadeSign }
 import ../signs/place { Place }
 import ../signs/plans { puzzle_of }
 import ../signs/sign { Sign, Street }
+import ../your_street
 import ./hat_rack { Trophy }
 import ./neon { Neon }
 
@@ -42,7 +46,41 @@ pub view SignPicker(on.close) {
         <Icon name={icons.store}/>"Open the shop"
       </button>
     </header>
+    <YourStreet on.choose={choose(value)}/>
   </dialog.Dialog>
+}
+
+view YourStreet(on.choose: Place) {
+  <div class="street made">
+    if your_street.signs.is_empty() { <p>"Signs that you make, or that friends send, hang here."</p> }
+    for sign in your_street.signs key code_of(sign) {
+      <div class="lot">
+        <Tile place={:made(sign)} on.choose={on.choose(value)}>
+          <TubesPicture sign={sign}/>
+          {sign.name}
+          if your_street.has_won(sign) {
+            <svg class="prize won" viewBox="-1 -1 2 2" role="img" aria-label="Won">
+              <circle r=".9"/>
+              <path d="M-.42 0l.3 .32l.54 -.62"/>
+            </svg>
+          }
+        </Tile>
+      </div>
+    }
+  </div>
+}
+
+view TubesPicture(sign: MadeSign) {
+  <svg
+    class="thumbnail"
+    viewBox={if sign.hide.uses_neck { "-2.5 -7.5 17 17" } else { "-1.5 -3.5 15 15" }}
+    aria-hidden="true"
+    style.color={sign.gas.color}
+  >
+    <path class="silhouette" d={shapes.hide_outline(sign.hide.uses_neck)}/>
+    <Neon path={shapes.line_through(sign.puzzle.tubes, sign.puzzle.start)}/>
+    <Neon class="broad" path={broad.middle_line(sign.puzzle.tubes)}/>
+  </svg>
 }
 
 view Tile(place: Place, children: view(), on.choose: Place) {

@@ -27,6 +27,7 @@ pub view Wall() {
 pub view Tubing(place: Place) {
   match place {
     :town(sign) => <TownSign sign={sign}/>
+    :made(sign) => <Marquee word={sign.name.upper_ascii()}/>
     :shop(_) => <Marquee word="SHOP"/>
   }
 }

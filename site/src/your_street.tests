@@ -1,0 +1,195 @@
+import test_tabs { BrowserTab, css, wait }
+import ./art/alphabet { letter }
+import ./player {
+  choose, drawn_at, enter_shop, follow_hints, grow, hang_as, open_game, open_shop, places, plant,
+  plant_all, press_all, status, title, turn_counts, your_signs,
+}
+import ./signs/samples
+import ./signs/sign { Sign }
+
+with test_tabs
+
+const column_five = List.filled_by(9, y => (4, Int(y)))
+
+fn is_hidden_on(tab: BrowserTab, turn: Int) -> Bool {
+  status(tab).starts_with("A perfect match.") and turn_counts(tab) == (turn, 0)
+}
+
+fn plant_mast(tab: BrowserTab) {
+  plant(tab, 8, 1)
+  tab.click("Wait")
+  plant(tab, 2, 1)
+}
+
+fn open_street(made: [MadeSign]) -> BrowserTab {
+  tab = open_game()
+  tab.store(:local, "street", write_lots(made.map(sign => Lot { code: code_of(sign) })))
+  tab.reload()
+  tab.set_frame_rate(4)
+  tab
+}
+
+test "a hung sign opens bare, with its name in neon, and plays and resumes like the twelve" {
+  set_time_limit(120s)
+  tab = open_shop()
+  tab.set_frame_rate(4)
+  plant_all(tab, [(1, 4), (6, 4)])
+  expect tab.is_disabled("Hang it")
+  grow(tab)
+  expect turn_counts(tab) == (11, 0)
+  for name in ["", "Pole 2", "Telegraph"] {
+    hang_as(tab, name)
+    expect tab.has_text(css(".hanging"), "That name won't do.") and title(tab) == "The shop"
+    tab.click("Cancel")
+  }
+
+  hang_as(tab, "Pole")
+  expect title(tab) == "Pole" and turn_counts(tab) == (0, 0) and places(tab, "tube") == column_five
+  expect tab.count(css(".tubing .glass")) == 4 and your_signs(tab) == ["Pole"]
+  for index, name in "POLE".bytes {
+    expect tab.attribute(css(".tubing .neon:nth-child({index + 1}) .glass"), "d")
+      == letter(Char(name))
+  }
+
+  plant_mast(tab)
+  tab.reload()
+  expect title(tab) == "Pole" and turn_counts(tab) == (3, 0)
+  grow(tab)
+  wait(6s)
+  expect is_hidden_on(tab, 12) and your_signs(tab) == ["Pole*"]
+  expect tab.texts(css(".speech, .rack small")) == ["Hey! My paper hat!", "0 of 12 hats eaten"]
+
+  enter_shop(tab)
+  expect turn_counts(tab) == (11, 0) and tab.is_disabled("Set drips")
+}
+
+test "hanging the same sign again opens the one that's there, but a drip makes it another" {
+  set_time_limit(120s)
+  tab = open_street([samples.pole()])
+  choose(tab, "Pole")
+  plant_mast(tab)
+  grow(tab)
+  enter_shop(tab)
+  plant_mast(tab)
+  grow(tab)
+  hang_as(tab, "Mast")
+  expect title(tab) == "Pole" and your_signs(tab) == ["Pole*"] and turn_counts(tab) == (0, 0)
+
+  enter_shop(tab)
+  for control in ["Start over", "Set drips"] { tab.click(control) }
+  plant(tab, 12, 4)
+  expect turn_counts(tab) == (0, 0)
+  tab.click("Set drips")
+  plant_mast(tab)
+  grow(tab)
+  hang_as(tab, "Mast")
+  expect places(tab, "tube") == column_five and places(tab, "drip") == [(12, 4)]
+  expect title(tab) == "Mast" and your_signs(tab) == ["Pole*", "Mast"]
+}
+
+test "a thick sign has one broad tube, and its hints and chalk work" {
+  set_time_limit(120s)
+  tab = open_shop()
+  tab.set_frame_rate(4)
+  press_all(tab, "w w")
+  plant_all(tab, [(2, 4), (10, 4)])
+  grow(tab)
+  hang_as(tab, "Thick")
+  expect places(tab, "tube") == List.filled_by(18, index => (6 + index % 2, index / 2))
+  expect tab.attribute(css(".tubes"), "d") == ""
+  expect tab.attribute(css(".unlit .broad"), "d") is some(path) and path.contains("L6.5 8")
+  tab.click("Hint")
+  expect status(tab).starts_with("Plant a dot")
+  follow_hints(tab)
+  expect status(tab).starts_with("A perfect match.")
+
+  tab.click("Start over")
+  plant(tab, 4, 1)
+  tab.click("Hint")
+  expect tab.texts(drawn_at("chalk", 6, 1)) == ["2"] and places(tab, "hint") == [(8, 1)]
+  tab.hover(drawn_at("square", 8, 1))
+  expect tab.texts(css(".timing")) == ["A dot here would be right on time."]
+  plant(tab, 8, 1)
+  grow(tab)
+  expect is_hidden_on(tab, 12)
+}
+
+test "a coat with no seam, or with walled-in cells, can't be hung, and the page says why" {
+  set_time_limit(120s)
+  tab = open_shop()
+  plant(tab, 6, 4)
+  grow(tab)
+  expect tab.is_disabled("Hang it") and status(tab).starts_with("There's no seam")
+  tab.click("Start over")
+  plant_all(tab, [(6, 1), (11, 3), (9, 1), (4, 6)])
+  grow(tab)
+  expect tab.is_disabled("Hang it") and turn_counts(tab) == (10, 0)
+  expect status(tab).contains("walled in and bare. Plant there")
+  plant(tab, 11, 0)
+  expect places(tab, "next-patch") == [(10, 0)]
+  tab.click("Wait")
+  hang_as(tab, "Pocket")
+  expect tab.count(css(".tube")) == 21 and status(tab).starts_with("5 spaces need a dot.")
+  follow_hints(tab)
+  expect status(tab).starts_with("A perfect match.")
+}
+
+test "a win at a made sign leads on to the next one, and never to the finale" {
+  tab = open_street([samples.quilt(), samples.scarf()])
+  tab.store(
+    :local,
+    "passed",
+    json.object().texts("signs", Sign.all.map(it => Text(it.name))).finish(),
+  )
+  choose(tab, "Quilt")
+  follow_hints(tab)
+  expect is_hidden_on(tab, 11) and tab.count(css(".finale")) == 0
+  expect tab.texts(css(".rack small")) == ["12 of 12 hats eaten"]
+  tab.click("Next sign")
+  expect title(tab) == "Scarf"
+}
+
+test "a damaged saved sign is left out, and costs no other" {
+  tab = open_street([samples.pole(), samples.scarf(), samples.quilt()])
+  choose(tab, "Quilt")
+  press_all(tab, "w w z")
+  choose(tab, "Scarf")
+  plant(tab, 9, -1)
+  code = code_of(samples.scarf())
+  (whole, damaged) = each<(Text, Text)>(
+    (code, code.first_bytes(code.size - 2)),
+    ("{code}\"", code),
+    (`"plant":74`, `"plant":999`),
+    (code, code_of(samples.pole()).replace("506f6c65", "4d617374")),
+  )
+  saved = tab.stored(:local, "street") else panic("nothing was saved")
+  tab.store(:local, "street", saved.replace(whole, damaged))
+  tab.reload()
+  expect title(tab) == "Lollipop" and your_signs(tab) == ["Pole", "Quilt"]
+  choose(tab, "Quilt")
+  expect turn_counts(tab) == (1, 1)
+}
+
+test "two tabs that hang signs at once keep both, unless they're the same" {
+  (other_dot, expected) = each(((8, 4), "Pole Mast"), ((6, 4), "Pole"))
+  (first, second) = (open_shop(), open_shop())
+  plant_all(first, [(1, 4), (6, 4)])
+  plant_all(second, [(1, 4), other_dot])
+  first.click("Let it grow")
+  grow(second)
+  hang_as(first, "Pole")
+  hang_as(second, "Mast")
+  expect your_signs(first).join(" ") == expected and your_signs(second).join(" ") == expected
+}
+
+test "a sign can be hung by keyboard, and played, even when the browser can't save it" {
+  tab = open_shop()
+  tab.set_storage_full(true)
+  press_all(tab, "right enter right right right enter g")
+  wait(6s)
+  tab.press_in("Hang it", "enter")
+  press_all(tab, "w r y enter")
+  expect title(tab) == "wry" and your_signs(tab) == ["wry"]
+  follow_hints(tab)
+  expect your_signs(tab) == ["wry*"]
+}
