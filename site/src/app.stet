@@ -1,4 +1,5 @@
 import icons { Icon }
+import widgets/dialog
 import ./keys
 import ./progress
 import ./views/help { Help }
@@ -33,6 +34,7 @@ view Page() {
     <Panel/>
     if @overlay == :signs { <SignPicker on.close={@overlay = none}/> }
     if @overlay == :help { <Help on.close={@overlay = none}/> }
+    <dialog.ConfirmDialog/>
   </main>
 }
 

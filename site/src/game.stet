@@ -217,6 +217,11 @@ pub fn open(place: Place) {
 
 pub fn add_and_open(sign: MadeSign) { open(:made(your_street.add(sign))) }
 
+pub fn remove(sign: MadeSign) {
+  your_street.remove(sign)
+  if @here == :made(sign) { open(progress.first_place()) }
+}
+
 // Makes a sign of the shop's coat. Returns false if the coat or the name won't do.
 pub fn hang(name: Str, gas: Gas) -> Bool {
   :shop(hide) = @here else return false

@@ -110,3 +110,10 @@ pub fn follow_hints(tab: BrowserTab) {
     }
   }
 }
+
+pub fn take_down(tab: BrowserTab, name: Str, answer: Str = "Remove") {
+  tab.click("Signs")
+  tab.click("Remove {name}")
+  tab.click(css(".confirm button", text: answer))
+  tab.click("Close")
+}

@@ -43,6 +43,12 @@ pub fn add(sign: MadeSign) -> MadeSign {
   })
 }
 
+pub fn remove(sign: MadeSign) {
+  @lots.change(
+    it => it.retain(lot => not (read_code(lot.code) is some(other) and other.is_same_as(sign)))
+  )
+}
+
 pub fn sign_after(sign: MadeSign) -> MadeSign? { @signs.get(try @signs.find(sign) + 1) }
 
 pub fn has(sign: MadeSign) -> Bool { lot_of(sign) is not none }

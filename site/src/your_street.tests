@@ -2,7 +2,7 @@ import test_tabs { BrowserTab, css, wait }
 import ./art/alphabet { letter }
 import ./player {
   choose, drawn_at, enter_shop, follow_hints, grow, hang_as, open_game, open_shop, places, plant,
-  plant_all, press_all, status, title, turn_counts, your_signs,
+  plant_all, press_all, status, take_down, title, turn_counts, your_signs,
 }
 import ./signs/samples
 import ./signs/sign { Sign }
@@ -85,6 +85,9 @@ test "hanging the same sign again opens the one that's there, but a drip makes i
   hang_as(tab, "Mast")
   expect places(tab, "tube") == column_five and places(tab, "drip") == [(12, 4)]
   expect title(tab) == "Mast" and your_signs(tab) == ["Pole*", "Mast"]
+  take_down(tab, "Pole")
+  tab.reload()
+  expect your_signs(tab) == ["Mast"]
 }
 
 test "a thick sign has one broad tube, and its hints and chalk work" {
@@ -192,4 +195,37 @@ test "a sign can be hung by keyboard, and played, even when the browser can't sa
   expect title(tab) == "wry" and your_signs(tab) == ["wry"]
   follow_hints(tab)
   expect your_signs(tab) == ["wry*"]
+}
+
+test "a sign is removed only once that's confirmed, and takes its turns and its mark along" {
+  set_time_limit(120s)
+  tab = open_street([samples.pole(), samples.scarf()])
+  choose(tab, "Pole")
+  plant_mast(tab)
+  grow(tab)
+  tab.click("Undo")
+  take_down(tab, "Pole", answer: "Cancel")
+  expect your_signs(tab) == ["Pole*", "Scarf"] and turn_counts(tab) == (11, 1)
+  take_down(tab, "Pole")
+  expect your_signs(tab) == ["Scarf"] and title(tab) == "Lollipop"
+
+  enter_shop(tab)
+  plant_all(tab, [(1, 4), (6, 4)])
+  grow(tab)
+  hang_as(tab, "Pole", color: "green")
+  expect your_signs(tab) == ["Scarf", "Pole"] and turn_counts(tab) == (0, 0)
+}
+
+test "a tab that's still playing a removed sign doesn't bring it back" {
+  first = open_street([samples.pole()])
+  second = open_game()
+  choose(first, "Pole")
+  take_down(second, "Pole")
+  choose(second, "Fish")
+  plant(second, 11, 1)
+  plant_mast(first)
+  grow(first)
+  expect is_hidden_on(first, 12)
+  first.reload()
+  expect your_signs(first).is_empty() and title(first) == "Fish"
 }

@@ -35,3 +35,4 @@ small { color: var(--muted-foreground); font-size: 0.85em; }
 .silhouette { fill: #2e1f3a; }
 .won circle { fill: var(--right); }
 .won path { fill: none; stroke: #0b2a16; stroke-width: 0.24; stroke-linecap: round; }
+.remove { padding-inline: 0; color: var(--muted-foreground); font-size: 0.8rem; }

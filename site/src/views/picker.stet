@@ -50,8 +50,17 @@ pub view SignPicker(on.close) {
   </dialog.Dialog>
 }
 
+action ask_to_remove(sign: MadeSign) {
+  skip if running
+
+  detail = "Its turns and its mark go with it."
+  if await dialog.confirm("Remove {sign.name}?", detail, accept: "Remove", is_destructive: true) {
+    game.remove(sign)
+  }
+}
+
 view YourStreet(on.choose: Place) {
-  <div class="street made">
+  <div class="street made" tabindex="-1">
     if your_street.signs.is_empty() { <p>"Signs that you make, or that friends send, hang here."</p> }
     for sign in your_street.signs key code_of(sign) {
       <div class="lot">
@@ -65,6 +74,9 @@ view YourStreet(on.choose: Place) {
             </svg>
           }
         </Tile>
+        <button class="ghost remove" aria-label="Remove {sign.name}" on.click={ask_to_remove(sign)}>
+          "Remove"
+        </button>
       </div>
     }
   </div>
