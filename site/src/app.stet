@@ -6,6 +6,7 @@ import ./views/help { Help }
 import ./views/neon { NeonWord }
 import ./views/panel { Panel }
 import ./views/picker { SignPicker }
+import ./views/sharing { LinkRefusal }
 import ./views/stage { Stage }
 
 type Overlay = signs | help
@@ -15,6 +16,7 @@ view Page() {
 
   <main class="game dark" on.keydown={keys.press(event)}>
     <Stage/>
+    <LinkRefusal/>
     <header class="masthead">
       <Title/>
       <nav class="row">

@@ -12,6 +12,7 @@ import ../signs/words
 import ../your_street
 import ./flaws { FlawKey }
 import ./hat_rack { HatRack }
+import ./sharing { CopyLink }
 import ./shop { Hanging, HideSetup }
 
 pub view Panel() {
@@ -26,6 +27,7 @@ pub view Panel() {
     <Buttons/>
     if game.is_in_shop { <HideSetup/> }
     <Report/>
+    if game.here is :made(sign) { <CopyLink sign={sign} key={game.here.id()}/> }
     <Timeline/>
     <HatRack/>
   </section>
