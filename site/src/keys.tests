@@ -156,3 +156,11 @@ test "the rules say how to preview the wait that W takes at once" {
   tab.click("Rules")
   expect tab.has_text(css(".help"), "Aiming at a covered cell previews a wait.")
 }
+
+test "the rules explain the flaws' shapes, the shop, Your street and links" {
+  tab = open_game()
+  tab.click("Rules")
+  for words in ["A triangle is a stray seam.", "The shop", "Hang it", "Your street", "Copy link"] {
+    expect tab.has_text(css(".help"), words)
+  }
+}

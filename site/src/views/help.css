@@ -5,3 +5,4 @@ p, ul { margin-block: 0.7rem; }
 ul { padding-left: 1.1rem; }
 li { margin-block: 0.35rem; }
 strong { color: #f0b868; }
+h3 { margin-block: 1rem 0; }

@@ -2,6 +2,8 @@ import widgets/dialog
 import widgets/shortcuts
 import ../keys
 import ../progress
+import ../rules/puzzle { Flaw }
+import ./flaws { FlawKey }
 
 pub view Help(on.close) {
   <dialog.Dialog class="help" aria-label="How to play" on.close={on.close()}>
@@ -31,6 +33,22 @@ pub view Help(on.close) {
       </Rule>
       <Rule title="Chalk counts for you.">
         "A number on a tube is the turns until a patch gets there. As you aim, ✓ is on time, +1 is a turn late, and −1 is a turn early."
+      </Rule>
+    </ul>
+    <FlawKey flaws={Flaw.all}/>
+    <h3>"Make your own"</h3>
+    <ul>
+      <Rule title="The shop is under Signs.">
+        "Before the first turn, you can set drips and use her neck. Then grow a coat from up to eight dots."
+      </Rule>
+      <Rule title="Hang it.">
+        "Once every cell is covered and there's some seam, give it a color and a name. Its seams become the tubes of a sign in Your street, where you can play it or remove it. A win there earns a mark, and isn't one of the twelve hats."
+      </Rule>
+      <Rule title="A broad tube is two cells thick.">
+        "It lights when two patches reach its two sides on the same turn."
+      </Rule>
+      <Rule title="Copy link sends a sign to a friend.">
+        "They get the same sign, and aren't shown your dots."
       </Rule>
     </ul>
     <label>
