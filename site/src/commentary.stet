@@ -6,7 +6,9 @@ import ./rules/puzzle { Puzzle }
 import ./rules/solver { Advice }
 import ./signs/made
 
-pub const setting_drips = "Press a cell to set a drip, or to clear one. Then turn off Set drips to plant."
+pub const setting_drips =
+  "Press a cell to set a drip, or to clear one. Then turn off Set drips to plant."
+
 pub const out_of_dots = "A sign can have only eight dots."
 
 pub fn why_refused(coat: Coat, cell: Cell) -> Text {

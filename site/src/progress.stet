@@ -55,7 +55,8 @@ pub fn shop() -> Place { :shop(Hide(@work.value.uses_neck, @work.value.drips)) }
 // The moves that were played, and those that were undone.
 pub fn saved_moves(place: Place) -> (List<Move>, List<Move>) {
   match place {
-    :town(sign) => (@games.value.moves.get(sign.name) else [], @games.value.undone.get(sign.name) else [])
+    :town(sign) =>
+      (@games.value.moves.get(sign.name) else [], @games.value.undone.get(sign.name) else [])
     :made(sign) => your_street.saved_moves(sign)
     :shop(_) => (@work.value.moves, @work.value.undone)
   }

@@ -203,10 +203,21 @@ pub fn Coat.after(self, move: Move) -> Coat {
   Coat { marks }
 }
 
+// The coat that a player gets by making these moves, if each is allowed.
+pub spec fn Coat.grown_by(self, moves: [Move]) -> Coat? {
+  last = moves.last() else return self
+  before = try @grown_by(moves[..moves.size - 1])
+  if before.allows(last) { before.after(last) } else { none }
+}
+
 // Plays each of the moves in turn. This is none if one is refused, or is an idle wait.
 pub fn Coat.after_all(self, moves: [Move]) -> Coat? {
+  claim if result is some(end) { @grown_by(moves) == end }
+
   var coat = self
-  for move in moves {
+  for played, move in moves {
+    invariant @grown_by(moves[..played]) == coat
+
     if not coat.allows(move) or coat.idles(move) { return none }
     coat = coat.after(move)
   }

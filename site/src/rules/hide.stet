@@ -3,6 +3,7 @@ import ./coat { Coat }
 import ./grid { Cell, column, row }
 
 pub type Hide { pub readonly uses_neck: Bool, pub readonly drips: List<Cell> }
+  claim @drips == cells_of(@uses_neck).filter(cell => @drips.has(cell))
 
 // The drips are put in order, and any that would be off her are left out.
 pub fn Hide.new(uses_neck: Bool, drips: [Cell]) -> Hide {

@@ -16,7 +16,13 @@ pub type MadeSign {
   pub readonly puzzle: Puzzle,
 }
   // It can be won.
-  claim @puzzle.start.after_all(@puzzle.solution) is some(coat) and @puzzle.judge(coat) == :hidden
+  claim @puzzle.start.grown_by(@puzzle.solution) is some(coat) and @puzzle.judge(coat) == :hidden
+  // The shop could have hung it.
+  claim is_name(@name) and dot_count(@puzzle.solution) <= 8
+  claim @puzzle.start == @hide.bare_coat() and @puzzle.may_be_thick
+  claim @puzzle.start.after_all(@puzzle.solution) is some(coat)
+    and obstacle(coat) is none
+    and @puzzle.tubes == coat.seams()
 
 pub fn is_name(name: Str) -> Bool {
   1 <= name.size <= max_letters and name.bytes.all(byte => byte is 'A'..='Z' | 'a'..='z')

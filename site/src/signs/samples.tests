@@ -36,7 +36,9 @@ pub fn walling_in() -> List<Move> {
   grown_out(dry_flank, [plant(6, 1), plant(11, 3), plant(9, 1), plant(4, 6)])
 }
 
-pub fn pocket() -> MadeSign { grown_sign("Pocket", dry_flank, walling_in() + [plant(11, 0)]) }
+pub fn pocket() -> MadeSign {
+  grown_sign("Pocket", dry_flank, walling_in() + [plant(11, 0)])
+}
 
 pub const eight_dots = [(1, 0), (11, 0), (1, 8), (11, 8), (6, 0), (6, 8), (4, 4), (8, 4)]
 

@@ -61,7 +61,9 @@ action ask_to_remove(sign: MadeSign) {
 
 view YourStreet(on.choose: Place) {
   <div class="street made" tabindex="-1">
-    if your_street.signs.is_empty() { <p>"Signs that you make, or that friends send, hang here."</p> }
+    if your_street.signs.is_empty() {
+      <p>"Signs that you make, or that friends send, hang here."</p>
+    }
     for sign in your_street.signs key code_of(sign) {
       <div class="lot">
         <Tile place={:made(sign)} on.choose={on.choose(value)}>

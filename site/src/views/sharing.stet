@@ -10,7 +10,11 @@ pub view CopyLink(sign: MadeSign) {
     skip if running
 
     is_copied = await Clipboard.write(@link)
-    @outcome = if is_copied { "Copied." } else { "It couldn't be copied, so copy the address by hand." }
+    @outcome = if is_copied {
+      "Copied."
+    } else {
+      "It couldn't be copied, so copy the address by hand."
+    }
   }
 
   <div class="sharing">
