@@ -28,7 +28,6 @@ pub proof fn a_code_gives_back_its_sign(sign: MadeSign) {
   claim read_code(code_of(sign)) == sign
 
   bytes_give_back_their_sign(sign)
-  codec.hex_round_trip(bytes_of(sign))
 }
 
 proof fn bytes_give_back_their_sign(sign: MadeSign) {
@@ -37,13 +36,8 @@ proof fn bytes_give_back_their_sign(sign: MadeSign) {
   bytes = bytes_of(sign)
   drips_at = 5 + sign.name.size
   moves_at = drips_at + sign.hide.drips.size
-  prove bytes[3] == sign.name.size and bytes[4] == sign.hide.drips.size
-  prove Gas.all.get(bytes[1]) == sign.gas
-  prove bytes[5..drips_at].utf8() == sign.name
   prove bytes[drips_at..moves_at].filter_map(byte => Cell.of(byte)) == sign.hide.drips
   prove bytes[moves_at..].map(move_of) == sign.puzzle.solution
-  prove Hide(sign.hide.uses_neck, sign.hide.drips) == sign.hide
-  prove hang(sign.name, sign.gas, sign.hide, sign.puzzle.solution) == sign
 }
 
 fn bytes_of(sign: MadeSign) -> List<u8> {
