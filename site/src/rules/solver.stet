@@ -6,8 +6,9 @@ import ./grid { Cell }
 import ./puzzle { Puzzle }
 import ./survey { Planting, Survey, plantings_in }
 
-// How many dots the search may try from any one turn, before it looks further back.
-const most_tries = 20_000
+// How many dots the search may try after turn 1. It gets half as many after turn 2, a third after
+// turn 3 and so on, so that a hint is quick even if it has to look back through a long game.
+const most_tries = 50_000
 
 pub type Advice = play(move: Move) | rewind(turn_count: Size)
 
@@ -39,7 +40,7 @@ fn nearest_win(survey: Survey, moves: [Move], limit: Int) -> List<Move> {
     dots = plantings_in(moves[..played])
     if survey.empty_spaces(dots).size + dots.size != survey.spaces.size { continue }
 
-    var search = Search { survey, played, tries_left: limit }
+    var search = Search { survey, played, tries_left: limit / played }
     if search.complete(dots) is some(win) { return win }
   }
 
@@ -53,7 +54,7 @@ fn Search.complete(edit self, dots: [Planting]) -> List<Move>? {
   if dots.size == @survey.spaces.size { return winning_moves(@survey.puzzle, dots) }
   for dot in @fewest_choices(dots) {
     if @complete(dots + [dot]) is some(win) { return win }
-    if @tries_left <= 0 { break }
+    if @tries_left == 0 { break }
   }
 
   none
@@ -108,7 +109,7 @@ fn Search.walled_in(edit self, dots: [Planting]) -> List<Planting> {
   @fitting_dots(dots, empty, _ => last_turn + 1).sorted_by(dot => -dot.turn)
 }
 
-// The dots that could yet go in these spaces without losing a tube.
+// The dots that could yet go in these spaces without losing a tube, as far as the tries last.
 fn Search.fitting_dots(
   edit self,
   dots: [Planting],
@@ -122,6 +123,7 @@ fn Search.fitting_dots(
       if @survey.puzzle.start.marks[cell] == :drip { continue }
       for turn in @played + 1..=last_turn(cell) {
         if dots.any(dot => dot.turn == turn) { continue }
+        if @tries_left == 0 { return fitting }
         @tries_left -= 1
         trial.push(Planting { cell, turn })
         if not tubes.any(tube => @survey.outlook(tube, trial) == :lost) {

@@ -1,4 +1,5 @@
 import random
+import ../signs/code { read_code }
 import ../signs/plans { puzzle_of }
 import ../signs/samples
 import ../signs/sign { Sign }
@@ -166,7 +167,7 @@ fn follow_hints(survey: Survey, edit attempt: Attempt, limit: Int) {
 
 test "at a made sign, following the advice wins, however soon the search gives up" {
   set_time_limit(180s)
-  limit = each(0, 40, most_tries)
+  limit = each(0, 200, most_tries)
   var rng = random.new(1)
   for seed in 0..80 {
     survey = Survey(samples.random_sign(seed, 8).puzzle)
@@ -204,4 +205,15 @@ test "after a long dawdle beside a walled-in space, the advice is to plant in it
   survey = Survey(samples.pocket().puzzle)
   attempt = attempt_at(survey, samples.walling_in() + List.filled(2000, Move.wait))
   expect advise(survey, attempt) == :play(plant(10, 0))
+}
+
+// This sign was bred to make the search slow.
+test "the advice still leads to a win at a sign where the search runs out of tries" {
+  set_time_limit(120s)
+  code = "0100010447486172640a0c17181923242531323d3e404a4c4d4f51535455565758595a5d5e6061636667696b6d6e7071727374767981878a8b8d8e909495989a9e9fa0a3a5a6a7aab1b2b3b4b5bec0c17ec3c3ae939cbfc3c3c3c350c3c3c3c3c3c3"
+  survey = Survey(read_code(code)?.puzzle else panic("that isn't a sign"))
+  var attempt = attempt_at(survey, [plant(11, -6)] + List.filled(30, Move.wait))
+  var search = Search { survey, played: 8, tries_left: most_tries / 8 }
+  expect search.complete(plantings_of(attempt)) is none and search.tries_left == 0
+  follow_hints(survey, edit attempt, most_tries)
 }
