@@ -98,3 +98,13 @@ test "the address that's shown is the open sign's, whether or not it has been co
   choose(tab, "Fish")
   expect not tab.is_visible("Copy link")
 }
+
+test "a link that's pasted in while a sign is being named closes that dialog" {
+  tab = open_shop()
+  plant_all(tab, [(1, 4), (6, 4)])
+  grow(tab)
+  tab.click("Hang it")
+  expect tab.is_visible("Hang the sign")
+  tab.visit("/#{code_of(scarf())}")
+  expect title(tab) == "Scarf" and not tab.is_visible("Hang the sign")
+}

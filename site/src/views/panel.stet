@@ -34,8 +34,6 @@ pub view Panel() {
 }
 
 view Buttons() {
-  var is_hanging = false
-  live can_hang = made.obstacle(game.history.coat) is none
   live can_grow = game.history.coat.is_growing()
   live is_untouched = game.history.turns.is_empty()
 
@@ -60,15 +58,22 @@ view Buttons() {
       <Icon name={icons.rotate_ccw}/>"Start over"
     </button>
     if game.is_in_shop {
-      <button class.primary={@can_hang} disabled={not @can_hang} on.click={@is_hanging = true}>
-        <Icon name={icons.signpost}/>"Hang it"
-      </button>
+      <HangButton/>
     } else {
       <button disabled={game.verdict == :hidden} on.click={game.ask_for_hint()}>
         <Icon name={icons.lightbulb}/>"Hint"
       </button>
     }
   </div>
+}
+
+view HangButton() {
+  var is_hanging = false
+  live can_hang = made.obstacle(game.history.coat) is none
+
+  <button class.primary={@can_hang} disabled={not @can_hang} on.click={@is_hanging = true}>
+    <Icon name={icons.signpost}/>"Hang it"
+  </button>
   if @is_hanging { <Hanging on.close={@is_hanging = false}/> }
 }
 
