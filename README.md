@@ -2,7 +2,8 @@
 
 A giraffe is out on the town, and the keeper's umbrella is coming round the corner. She flattens
 herself against a neon sign, and you grow her a coat whose seams match its tubes. Get it right, and
-he splashes past and she eats his hat. There are twelve signs, and twelve hats.
+he splashes past and she eats his hat. There are twelve signs, and twelve hats, and a shop where you
+can grow signs of your own and send them to friends.
 
 It's a web page of HTML and SVG, written in Stet. Stet's pages are experimental, and this one has
 been tried only in Chromium.
@@ -20,6 +21,10 @@ would be early, late or on time for the patches that you've planted. They don't 
 empty spaces can still be filled in time, so a dot is only "on time so far" unless it's in the last
 of them, where it's "right on time". A **Hint** does say, and it builds on your own dots. You can
 turn the chalk off under **Rules**. Once each space has a dot, **Let it grow**.
+
+A cross marks a buried tube, and a triangle a stray seam. A seam that's two cells thick is drawn as
+one broad tube. Each street has its own getaway: she licks his hat off on Sundae Street, he slips in
+Drip Alley, and a gust lifts him up to her on the Long Stretch.
 
 On a touch screen, tap to aim and tap again to plant. On a keyboard, aim with the arrows and plant
 with Enter. W waits, G grows, Z undoes, Y redoes, R starts over and H hints. Ctrl or Cmd+Z undoes
@@ -59,11 +64,21 @@ the twelve, with hints and chalk. A win marks its tile, and doesn't count among 
 Signs with the same tubes, drips and neck are the same sign, so hanging or receiving one again opens
 the one that's there, unchanged. Removing a sign takes its turns and its mark too. If it's open, the
 game goes to where a new visit would. Another tab that has it open can play on, but saves nothing.
+The keeper wears a paper hat here. The getaway is the Long Stretch's if the sign uses her neck, or
+else Drip Alley's if it has drips, or else Sundae Street's.
+
+**A hint's search has a limit.** It tries up to 50,000 dots after turn 1, and 50,000 / N after turn
+N, not counting waits while nothing grows. If it runs out, it looks from the turn before, and in the
+end falls back on the maker's own moves. So it may go back further than it needs to, but following
+hints still wins. At a sign that was bred to be slow, a hint took 0.6 seconds in Chromium. The chalk
+gives no verdict on a tube that a later dot might still save, or for a space that's walled in.
 
 **Copy link** copies and shows an address that holds the whole sign. Opening it adds the sign to
 Your street, and a later reload is an ordinary visit. A link that's cut short, or that holds
 anything the shop couldn't have hung, gets "That link isn't a sign." A damaged saved sign is left
-out, and costs no other.
+out, and costs no other. A link holds the maker's moves, in hex, since they're what shows that it
+can be won. The page doesn't show them, except as hints, but they're no secret from someone who
+decodes it.
 
 ## The rules, and how they're checked
 
@@ -92,13 +107,18 @@ These are **proved**, for every coat and every move:
 - Redoing any number of those turns gives exactly the coat that was there, and keeps the rest. A
   move that's the same as the next undone turn is a redo, and any other that's allowed drops them.
 - The chalk has no mark for a cell that's already covered.
+- Every made sign can be won, whether it came from the shop, a link or a save. Its tubes are exactly
+  the seams of a coat that's fully covered, has some seam, and grew from no more than eight dots.
+- A sign's code, which is what a link or a save holds, reads back as exactly that sign. That no
+  other text is read as a sign is checked on every call. Putting the code in an address, and taking
+  it out, are only tested.
 
-The proofs stop there. They don't cover the signs that go in, the hints, what the chalk says, or
+The proofs stop there. They don't cover the twelve signs' plans, the hints, what the chalk says, or
 what the page does with the answers, and they say nothing of a call that panics.
 
 These are **only tested**:
 
-- Every sign has a solution. The tests replay the one that's written in each sign's plan, and also
+- Each of the twelve has a solution. The tests replay the one that's written in its plan, and also
   win all twelve on the page by following the hints. Reading a plan is only tested too.
 - Once there's a dot, waiting ends the game, in random games at every sign. The page then takes no
   more turns.
@@ -106,21 +126,30 @@ These are **only tested**:
   cell, at every turn of each sign's solution and of a random game at each sign, and nothing solid
   is drawn over the preview or a drip. Their colors and sizes aren't checked.
 - A press takes the step that was previewed, in random mixes of Tab, arrows, mouse and finger.
-- A hint is a move toward a win if there is one, and otherwise the shortest way back to one. A
-  search that shares only the rules with the hints lists all 382 wins that begin with a dot. The
-  hints are compared with it at every turn of every win, after every first dot, one move off each
-  planned solution, and after random strays. That search isn't proved. It looks for one dot in each
-  space, and a second, separate search found the same number of wins at each sign.
-- In every win, the chalk's counts come true, and no dot is called early or late. Wherever and
+- At the twelve, a hint is a move toward a win if there is one, and otherwise the shortest way back
+  to one. A search that shares only the rules with the hints lists all 382 wins that begin with a
+  dot. The hints are compared with it at every turn of every win, after every first dot, one move
+  off each planned solution, and after random strays. That search isn't proved. It looks for one dot
+  in each space, and a second, separate search found the same number of wins at each sign.
+- In those wins, the chalk's counts come true, and no dot is called early or late. Wherever and
   whenever the last dot of a planned solution goes, it's called on time just when it wins. After
   any first dot, filling the other spaces with dots that are called on time always wins.
+- The twelve have the hints and chalk that they had before the shop. Checksums pin the hints along
+  every win, and the chalk for every aim in random games.
+- At 80 random made signs of up to eight dots, following hints wins after a random start, even if
+  the search is given no tries at all. At 30 of up to five dots, the hints agree with the search for
+  all wins, the chalk's counts come true in a sample of those wins, no dot of theirs is called early
+  or late, and filling every later space on time wins.
+- A code that's cut short anywhere isn't a sign. Which names are allowed, which signs are the same,
+  and what's kept when a save is damaged or two tabs act at once, are tested by examples.
 - Undo, redo and the timeline go to the right turn, and a reload or a change of sign loses no turn,
   played or undone. Random sessions on the page are compared with a plain model.
 - The buttons fit across screens from 320 to 1280 pixels wide, with their labels inside them, and
   the keeper's outcry covers no cell, at two of the signs.
-- The rest of the page: the controls, touch, the getaway and saving.
+- The rest of the page: the controls, touch, the getaways, the shop and saving.
 
-The scenery has only been looked at, and nobody has listened to the sound.
+The scenery has only been looked at, and nobody has listened to the sound. What the page says when
+copying a link fails is untested, since the test browser always copies.
 
 ## The code
 
@@ -129,11 +158,13 @@ In site/src:
 | | |
 |-|-|
 | rules/ | The grid, growth, judging, undo, redo, chalk and hints, with no vars or views |
-| signs/ | Each sign's plan and words |
+| signs/ | The twelve signs' plans and words, and made signs and their codes |
 | art/ | Paths and poses, as plain functions |
 | views/ | The stage, the board and the controls, each beside its styles |
-| game.stet, progress.stet | The state of play, and what's saved |
+| game.stet, links.stet | The state of play, and links that arrive |
+| progress.stet, your_street.stet | What's saved |
 
 The page uses Stet's look, icons, dialogs and shortcuts. It leaves out three parts that might have
 fit. extra/undo forgets steps past a limit, and doesn't list them for the timeline. Toasts would go
-away while a hint or a flaw still applies, and tooltips would cover the cells beside the aim.
+away while a hint or a flaw still applies, or before a bad link's notice was read, and tooltips would
+cover the cells beside the aim.
