@@ -225,7 +225,11 @@ pub fn Coat.after_all(self, moves: [Move]) -> Coat? {
   coat
 }
 
-pub fn Coat.seams(self) -> List<Cell> { grid.cells.filter(cell => @marks[cell] == :seam) }
+pub fn Coat.seams(self) -> List<Cell> {
+  claim every cell: Cell { result.has(cell) == (@marks[cell] == :seam) }
+
+  grid.cells.filter(cell => @marks[cell] == :seam)
+}
 
 // What a cell would hold after this turn, if patches were allowed to touch.
 fn Coat.spread_to(self, cell: Cell, move: Move) -> Mark {
