@@ -23,8 +23,9 @@ of them, where it's "right on time". A **Hint** does say, and it builds on your 
 turn the chalk off under **Rules**. Once each space has a dot, **Let it grow**.
 
 A cross marks a buried tube, and a triangle a stray seam. A seam that's two cells thick is drawn as
-one broad tube. Each street has its own getaway: she licks his hat off on Sundae Street, he slips in
-Drip Alley, and a gust lifts him up to her on the Long Stretch.
+one broad tube, which is clear glass until it's lit, so the grid shows through. Each street has its
+own getaway: she licks his hat off on Sundae Street, he slips in Drip Alley, and a gust lifts him up
+to her on the Long Stretch.
 
 On a touch screen, tap to aim and tap again to plant. On a keyboard, aim with the arrows and plant
 with Enter. W waits, G grows, Z undoes, Y redoes, R starts over and H hints. Ctrl or Cmd+Z undoes
@@ -38,8 +39,19 @@ cell.
 
 Every way of going back keeps the turns that it undoes, and the timeline shows them faded. **Redo**
 plays the next one, and pressing a faded turn plays up to and including it. A move that's the same
-as the next undone turn redoes it, even if it's a wait of Let it grow. Any other move drops them all,
-unless it's refused. Hints, chalk and the preview take no notice of undone turns.
+as the next undone turn redoes it, even if it's a wait of Let it grow. A wait in place of a faded
+dot, or a dot in place of a faded wait, drops them all, and a refused move changes nothing. Hints,
+chalk and the preview take no notice of undone turns.
+
+**To move a dot,** go back until it's the next faded turn, and plant it somewhere else. The new dot
+takes that turn, and the old one is forgotten. The later turns stay faded, each with its own number
+and cell, and a redo plays them on the new coat.
+
+The new coat may have no room for one of them. A redo then plays the turns before it, and stops. It
+never skips or shifts a turn, and the rest stay faded, through a reload too. If a faded dot's cell
+is covered, or about to be, the page says which dot it is, and you can move that one too, or go back
+and make room. If she's hidden or spotted, or the shop's coat is covered, with turns still faded,
+they can't be redone until you go back.
 
 Any sign can be played at any time. The browser remembers the hats that she has eaten, your
 settings, and each sign's turns, played and undone. A sign that's left won opens bare, with nothing
