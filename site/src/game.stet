@@ -2,12 +2,12 @@
 import ./art/tubing { Gas }
 import ./commentary
 import ./progress
-import ./rules/attempt { Attempt, moves_of, replay }
+import ./rules/attempt { Attempt, moves_of, resume }
 import ./rules/chalk { chalk_marks }
 import ./rules/coat { Move }
 import ./rules/grid { Cell, Direction }
 import ./rules/hide { Hide }
-import ./rules/puzzle { Verdict }
+import ./rules/puzzle { Puzzle, Verdict }
 import ./rules/solver { Advice, advise }
 import ./rules/survey { Survey, plantings_of }
 import ./signs/made { MadeSign, max_dots }
@@ -44,6 +44,7 @@ pub live empty_spaces = @layout.empty_spaces(@dots)
 pub live tubes_lit = @puzzle.tubes.count(cell => @history.coat.marks[cell] == :seam)
 
 // The shop has no tubes to match, so nothing is judged there.
+live goal: Puzzle? = if @is_in_shop { none } else { @puzzle }
 pub live flaws: List<Cell> = if @is_in_shop { [] } else { @puzzle.flaws(@history.coat) }
 pub live verdict: Verdict = if @is_in_shop { :unfinished } else { @puzzle.judge(@history.coat) }
 live is_out_of_dots = @is_in_shop and @dots.size >= max_dots
@@ -160,13 +161,15 @@ fn take_turn(move: Move) {
   finish_turn(move, flaws_before, lit_before)
 }
 
-// Plays this many of the undone turns again, if there are that many.
+// Plays this many of the undone turns again, if there are that many, or as far as they'll go.
 pub fn redo(count: Size) {
-  last = @history.undone.get(count - 1) else return
+  if count > @history.undone.size { return }
   let_it_grow.stop()
-  (flaws_before, lit_before) = (@flaws.size, @tubes_lit)
-  @history.redo(count)
-  finish_turn(last.move, flaws_before, lit_before)
+  (turns_before, flaws_before, lit_before) = (@history.turns.size, @flaws.size, @tubes_lit)
+  @history.redo(count, @goal)
+  if @history.turns[turns_before..].last()?.move is some(move) {
+    finish_turn(move, flaws_before, lit_before)
+  }
 }
 
 fn finish_turn(move: Move, flaws_before: Int, lit_before: Int) {
@@ -233,15 +236,13 @@ pub fn hang(name: Str, gas: Gas) -> Bool {
 
 fn saved_history(place: Place) -> Attempt {
   (played, undone) = progress.saved_moves(place)
-  var saved = replay(place.puzzle().start, played + undone)
-  saved.rewind(played.size)
-  saved
+  resume(place.puzzle().start, played, undone)
 }
 
 // A win is kept as a hat or a mark, and leaves its sign bare for another go.
 fn save_history() {
   if @verdict == :hidden { return progress.save_moves(@here, [], []) }
-  progress.save_moves(@here, moves_of(@history.turns), moves_of(@history.undone))
+  progress.save_moves(@here, moves_of(@history.turns), @history.undone)
 }
 
 fn clear_notices() {

@@ -1,5 +1,6 @@
 // One go at a puzzle, with every turn kept so that undo and redo can go all the way.
 import ./coat { Coat, Move }
+import ./puzzle { Puzzle }
 
 pub data Turn { move: Move, before: Coat }
 
@@ -10,19 +11,13 @@ pub fn Turn.is_idle(self) -> Bool { @before.idles(@move) }
 pub type Attempt {
   pub readonly coat: Coat,
   pub readonly turns: List<Turn>,
-  // The turns that can be redone, with the next one first.
-  pub readonly undone: List<Turn>,
+  // The moves of the turns that come after those, with the next one first. The coat may refuse one.
+  pub readonly undone: List<Move>,
 }
   // The turns are the true story of the coat: each was allowed, and led to the next.
   claim every index, turn in @turns {
     next = if index + 1 < @turns.size { @turns[index + 1].before } else { @coat }
     turn.before.allows(turn.move) and next == turn.before.after(turn.move)
-  }
-  // The undone turns carry that story on from the coat, so none of them can be refused.
-  claim @undone.is_empty() or @undone[0].before == @coat
-  claim every index, turn in @undone {
-    turn.before.allows(turn.move)
-      and (index + 1 == @undone.size or @undone[index + 1].before == turn.before.after(turn.move))
   }
 
 pub fn Attempt.new(start: Coat) -> Attempt {
@@ -38,12 +33,12 @@ pub fn Attempt.play(edit self, move: Move) -> Bool {
   claim if result { @turns == old @turns + [Turn { move, before: old @coat }] }
 
   // The next undone turn's move redoes it, and any other move drops them all.
-  spec is_redo = old @undone.size > 0 and old @undone[0].move == move
-  claim if is_redo { result and @undone == old @undone[1..] }
+  spec is_redo = old @undone.size > 0 and old @undone[0] == move
+  claim if result and is_redo { @undone == old @undone[1..] }
   claim if result and not is_redo { @undone.is_empty() }
 
   if not @coat.allows(move) { return false }
-  if @undone.first()?.move == move { @undone.remove(0) } else { @undone.clear() }
+  if @undone.first() == move { @undone.remove(0) } else { @undone.clear() }
   @turns.push(Turn { move, before: @coat })
   @coat = @coat.after(move)
   true
@@ -59,30 +54,42 @@ pub fn replay(start: Coat, moves: [Move]) -> Attempt {
   attempt
 }
 
+// Picks up a saved game. An undone dot is kept even if this coat has no room for it, but the undone
+// turns stop at one that no coat here could take.
+pub fn resume(start: Coat, moves: [Move], undone: [Move]) -> Attempt {
+  var attempt = replay(start, moves)
+  if attempt.turns.size < moves.size { return attempt }
+  attempt.undone = undone[..undone.find_where(move => not start.allows(move)) else undone.size]
+  attempt
+}
+
 // Goes back to how things stood after this many turns.
 pub fn Attempt.rewind(edit self, turn_count: Size) {
   claim if turn_count < old @turns.size {
     @turns == old @turns[..turn_count]
       and @coat == old @turns[turn_count].before
-      and @undone == old @turns[turn_count..] + old @undone
+      and @undone == moves_of(old @turns[turn_count..]) + old @undone
   } else {
     identical(self, old self)
   }
 
   first_undone = @turns.get(turn_count) else return
   @coat = first_undone.before
-  @undone.replace_range(0, 0, @turns.split_off(turn_count))
+  @undone.replace_range(0, 0, moves_of(@turns.split_off(turn_count)))
 }
 
-// Plays this many of the undone turns again.
-pub fn Attempt.redo(edit self, count: Size) {
+// Plays this many of the undone turns again. It stops short at one that the coat refuses, or once
+// she's hidden or spotted at the goal. The shop has no goal.
+pub fn Attempt.redo(edit self, count: Size, goal: Puzzle?) {
   require count <= @undone.size
-  claim @turns == old @turns + old @undone[..count] and @undone == old @undone[count..]
 
-  last = @undone[..count].last() else return
-  @coat = last.before.after(last.move)
-  later = @undone.split_off(count)
-  @turns.append(replace(edit @undone, later))
+  for _ in 0..count {
+    if is_over(@coat, goal) or not @play(@undone[0]) { return }
+  }
+}
+
+fn is_over(coat: Coat, goal: Puzzle?) -> Bool {
+  goal is some(puzzle) and puzzle.judge(coat) != :unfinished
 }
 
 // Once a move is undone, the coat and the played turns have no trace of it, however far back the
@@ -94,14 +101,15 @@ pub proof fn undo_is_exact(attempt: Attempt, move: Move, turn_count: Size) {
 }
 
 // Going back loses nothing: a redo brings back the coat that was there, and all the other turns.
-pub proof fn redo_is_exact(attempt: Attempt, turn_count: Size, count: Size) {
+pub proof fn redo_is_exact(attempt: Attempt, turn_count: Size, count: Size, goal: Puzzle?) {
   require turn_count + count <= attempt.turns.size
-  claim redone(rewound(attempt, turn_count), count) == rewound(attempt, turn_count + count)
+  require every turn in attempt.turns { not is_over(turn.before, goal) }
+  claim redone(rewound(attempt, turn_count), count, goal) == rewound(attempt, turn_count + count)
 }
 
-pub proof fn the_same_move_is_a_redo(attempt: Attempt) {
-  require not attempt.undone.is_empty()
-  claim played(attempt, attempt.undone[0].move) == redone(attempt, 1)
+pub proof fn the_same_move_is_a_redo(attempt: Attempt, goal: Puzzle?) {
+  require not attempt.undone.is_empty() and not is_over(attempt.coat, goal)
+  claim played(attempt, attempt.undone[0]) == redone(attempt, 1, goal)
 }
 
 spec fn stand_alike(a: Attempt, b: Attempt) -> Bool { a.coat == b.coat and a.turns == b.turns }
@@ -116,9 +124,9 @@ fn rewound(take attempt: Attempt, turn_count: Size) -> Attempt {
   attempt
 }
 
-fn redone(take attempt: Attempt, count: Size) -> Attempt {
+fn redone(take attempt: Attempt, count: Size, goal: Puzzle?) -> Attempt {
   require count <= attempt.undone.size
 
-  attempt.redo(count)
+  attempt.redo(count, goal)
   attempt
 }

@@ -1,3 +1,4 @@
+import ../signs/samples
 import ./pictures { picture, plant }
 import ./puzzle
 
@@ -23,8 +24,9 @@ test "undo goes all the way back, and redo all the way on, even after a long daw
   expect attempt.play(plant(3, 8))
   grown = copy attempt
   for turn_count in reverse 0..=1200 { attempt.rewind(turn_count) }
-  expect attempt.coat == strip.start and attempt.turns.is_empty() and attempt.undone == grown.turns
-  for count in [1, 0, 1199, 1] { attempt.redo(count) }
+  expect attempt.coat == strip.start and attempt.turns.is_empty()
+  expect attempt.undone == moves_of(grown.turns)
+  for count in [1, 0, 1199, 1] { attempt.redo(count, none) }
   expect attempt == grown
 }
 
@@ -34,4 +36,28 @@ test "only a different move that's allowed drops the undone turns" {
   attempt.rewind(1)
   _ = attempt.play(move)
   expect attempt.undone.size == left
+}
+
+test "a redo stops at a dot that has no room, and neither skips it nor drops it" {
+  later: List<Move> = [plant(4, 8), plant(0, 8)]
+  var attempt = resume(strip.start, [plant(6, 8)], [Move.wait] + later)
+  for _ in 0..2 {
+    attempt.redo(attempt.undone.size, none)
+    expect picture(attempt.coat) == [".~...aa"] and attempt.undone == later
+  }
+}
+
+test "a redo stops once the coat is covered" {
+  var attempt = resume(strip.start, [plant(4, 8)], List.filled(7, Move.wait))
+  attempt.redo(7, none)
+  expect picture(attempt.coat) == ["aaaaaaa"] and attempt.undone == [:wait, :wait]
+}
+
+test "a redo stops once she's spotted, even if a walled-in cell has room for the next dot" {
+  goal = samples.pole().puzzle
+  var attempt = resume(goal.start, [], samples.walling_in() + [plant(11, 0)])
+  attempt.redo(11, goal)
+  expect goal.judge(attempt.coat) == :spotted and attempt.undone == [plant(11, 0)]
+  attempt.redo(1, none)
+  expect attempt.undone.is_empty()
 }

@@ -138,7 +138,7 @@ view NextSign(next: Place) {
 
 view Timeline() {
   live played = game.history.turns.size
-  live moves = moves_of(game.history.turns) + moves_of(game.history.undone)
+  live moves = moves_of(game.history.turns) + game.history.undone
 
   if @moves.is_empty() { return }
   <div class="timeline">
