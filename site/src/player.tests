@@ -66,6 +66,13 @@ pub fn turn_counts(tab: BrowserTab) -> (Int, Int) {
   (tab.count(css(".played .turn")), tab.count(css(".undone .turn")))
 }
 
+// Presses a turn in the timeline, whether it's played or undone.
+pub fn press_turn(tab: BrowserTab, turn: Int) { tab.click(css(".turn", text: "{turn}")) }
+
+pub fn is_hidden_on(tab: BrowserTab, turn: Int) -> Bool {
+  status(tab).starts_with("A perfect match.") and turn_counts(tab) == (turn, 0)
+}
+
 pub fn enter_shop(tab: BrowserTab) {
   tab.click("Signs")
   tab.click("Open the shop")

@@ -109,8 +109,15 @@ fn Line.coat(self, sign: Sign) -> Coat {
 
 fn Line.play(edit self, sign: Sign, move: Move) {
   if not @coat(sign).allows(move) or puzzle_of(sign).judge(@coat(sign)) != :unfinished { return }
+  if @moves.get(@played) is some(:plant(_)) and move != :wait { @moves[@played] = move }
   if @moves.get(@played) != move { @moves = @moves[..@played] + [move] }
   @played += 1
+}
+
+fn Line.redo_through(edit self, sign: Sign, turn: Int) {
+  for index in @played..min(turn, @moves.size) {
+    if @played == index { @play(sign, copy @moves[index]) }
+  }
 }
 
 test "only a move, going back or a redo changes a sign's coat and its turns" {
@@ -136,13 +143,13 @@ test "only a move, going back or a redo changes a sign's coat and its turns" {
       }
       :redo => {
         tab.press("y")
-        line.played = min(line.played + 1, line.moves.size)
+        line.redo_through(sign, line.played + 1)
       }
       :press_turn => {
         if line.moves.is_empty() { continue }
         turn = 1 + rng.below(line.moves.size)
         tab.click(css(".turn", text: "{turn}"))
-        line.played = if turn > line.played { turn } else { turn - 1 }
+        if turn > line.played { line.redo_through(sign, turn) } else { line.played = turn - 1 }
       }
       :start_over => {
         tab.press("r")

@@ -1,7 +1,7 @@
 import test_tabs { BrowserTab, css, wait }
 import ./art/alphabet { letter }
 import ./player {
-  choose, drawn_at, enter_shop, follow_hints, grow, hang_as, open_game, open_shop, places, plant,
+  choose, drawn_at, enter_shop, follow_hints, grow, hang_as, is_hidden_on, open_game, open_shop, places, plant,
   plant_all, press_all, status, take_down, title, turn_counts, your_signs,
 }
 import ./signs/samples
@@ -10,10 +10,6 @@ import ./signs/sign { Sign }
 with test_tabs
 
 const column_five = List.filled_by(9, y => (4, Int(y)))
-
-fn is_hidden_on(tab: BrowserTab, turn: Int) -> Bool {
-  status(tab).starts_with("A perfect match.") and turn_counts(tab) == (turn, 0)
-}
 
 fn plant_mast(tab: BrowserTab) {
   plant(tab, 8, 1)

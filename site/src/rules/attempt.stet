@@ -32,13 +32,18 @@ pub fn Attempt.play(edit self, move: Move) -> Bool {
   claim if result { @coat == (old @coat).after(move) } else { identical(self, old self) }
   claim if result { @turns == old @turns + [Turn { move, before: old @coat }] }
 
-  // The next undone turn's move redoes it, and any other move drops them all.
-  spec is_redo = old @undone.size > 0 and old @undone[0] == move
-  claim if result and is_redo { @undone == old @undone[1..] }
-  claim if result and not is_redo { @undone.is_empty() }
+  // A wait takes the place of an undone wait, and any dot that of an undone dot. Otherwise they're
+  // all dropped.
+  spec takes_its_place = old @undone.size > 0 and (old @undone[0] == :wait) == (move == :wait)
+  claim if result and takes_its_place { @undone == old @undone[1..] }
+  claim if result and not takes_its_place { @undone.is_empty() }
 
   if not @coat.allows(move) { return false }
-  if @undone.first() == move { @undone.remove(0) } else { @undone.clear() }
+  match (@undone.first(), move) {
+    (some(:wait), :wait) | (some(:plant(_)), :plant(_)) => _ = @undone.remove(0)
+    else => @undone.clear()
+  }
+
   @turns.push(Turn { move, before: @coat })
   @coat = @coat.after(move)
   true

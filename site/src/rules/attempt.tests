@@ -30,8 +30,8 @@ test "undo goes all the way back, and redo all the way on, even after a long daw
   expect attempt == grown
 }
 
-test "only a different move that's allowed drops the undone turns" {
-  (move, left) = each((plant(6, 8), 1), (plant(1, 8), 2), (plant(5, 8), 0), (Move.wait, 0))
+test "an undone dot can be redone or moved, and only a wait in its place drops the later turns" {
+  (move, left) = each((plant(6, 8), 1), (plant(1, 8), 2), (plant(5, 8), 1), (Move.wait, 0))
   var attempt = replay(strip.start, [plant(0, 8), plant(6, 8), :wait])
   attempt.rewind(1)
   _ = attempt.play(move)

@@ -1,0 +1,134 @@
+// Moving a dot, on the page. Places are counted from 0 here, and from 1 in the page's words.
+import test_tabs { css, open_blank_tab }
+import ./player {
+  choose, follow_hints, grow, hang_as, is_hidden_on, open_game, open_shop, places, plant, plant_all,
+  press_all, press_turn, status, turn_counts, your_signs,
+}
+import ./signs/samples
+
+with test_tabs
+
+test "a moved dot takes its turn, and the later dots are redone in their own cells" {
+  tab = open_game()
+  choose(tab, "Cocktail")
+  plant_all(tab, [(1, 4), (11, 4), (6, 0)])
+  tab.click("Start over")
+  plant(tab, 0, 4)
+  expect turn_counts(tab) == (1, 2)
+  for _ in 0..2 { tab.click("Redo") }
+  expect places(tab, "dot") == [(6, 0), (0, 4), (11, 4)]
+  expect tab.texts(css(".dot[transform='translate(6 0)']")) == ["3"]
+  grow(tab)
+  expect is_hidden_on(tab, 11)
+}
+
+test "moving the first dot of a spotted coat lasts through a reload, and wins its hat" {
+  tab = open_game()
+  choose(tab, "Fish")
+  plant(tab, 10, 1)
+  tab.press("w")
+  plant(tab, 7, 1)
+  press_all(tab, "w w")
+  plant(tab, 4, 0)
+  press_all(tab, "w w")
+  plant_all(tab, [(0, 3), (2, 8)])
+  press_all(tab, "w w w")
+  expect status(tab).starts_with("Spotted!") and turn_counts(tab) == (13, 0)
+  press_turn(tab, 1)
+  plant(tab, 11, 1)
+  tab.reload()
+  expect turn_counts(tab) == (1, 12)
+  press_turn(tab, 13)
+  expect is_hidden_on(tab, 13) and tab.texts(css(".rack small")) == ["1 of 12 hats eaten"]
+}
+
+test "a dot can be moved again and again, and its old cell is forgotten" {
+  tab = open_game()
+  choose(tab, "Flamingo")
+  plant_all(tab, [(12, 4), (10, 4)])
+  press_all(tab, "w w")
+  plant_all(tab, [(8, 0), (2, 7), (7, 7)])
+  press_turn(tab, 2)
+  plant(tab, 10, 2)
+  expect turn_counts(tab) == (2, 5)
+  tab.click("Undo")
+  expect turn_counts(tab) == (1, 6)
+  tab.click("Redo")
+  expect places(tab, "dot") == [(10, 2), (12, 4)]
+  tab.click("Undo")
+  plant(tab, 10, 3)
+  press_turn(tab, 7)
+  grow(tab)
+  expect is_hidden_on(tab, 15)
+}
+
+test "a dot that's moved in the shop changes the sign that's hung, and the one that a friend gets" {
+  set_time_limit(120s)
+  maker = open_shop()
+  plant_all(maker, [(1, 4), (6, 4)])
+  grow(maker)
+  expect turn_counts(maker) == (11, 0)
+  maker.click("Start over")
+  plant(maker, 3, 4)
+  expect turn_counts(maker) == (1, 10)
+  press_turn(maker, 11)
+  hang_as(maker, "Post")
+
+  friend = open_blank_tab(browser: "friend")
+  friend.store(:local, "sound", "false")
+  friend.visit("/#{maker.value("This sign's address").cut('#').1 else ""}")
+  for tab in [maker, friend] {
+    expect places(tab, "tube") == List.filled_by(9, y => (5, Int(y)))
+  }
+
+  follow_hints(friend)
+  expect your_signs(friend) == ["Post*"]
+}
+
+test "a dot can be moved in Your street, and a wait then redoes the faded wait" {
+  set_time_limit(120s)
+  tab = open_shop()
+  plant_all(tab, [(1, 4), (6, 4)])
+  grow(tab)
+  hang_as(tab, "Pole")
+  plant(tab, 8, 2)
+  tab.click("Wait")
+  plant(tab, 2, 1)
+  tab.click("Start over")
+  plant(tab, 8, 1)
+  if each(false, true) { tab.reload() }
+  expect turn_counts(tab) == (1, 2)
+  tab.click("Wait")
+  expect turn_counts(tab) == (2, 1)
+  tab.click("Redo")
+  grow(tab)
+  expect is_hidden_on(tab, 12) and your_signs(tab) == ["Pole*"]
+}
+
+test "a refused dot moves nothing, and a wait for a dot or a dot for a wait drops the faded turns" {
+  tab = open_game()
+  choose(tab, "Cocktail")
+  plant_all(tab, [(0, 4), (11, 4), (6, 0)])
+  press_turn(tab, 2)
+  plant(tab, 1, 4)
+  expect status(tab) == "A patch is about to cover that cell." and turn_counts(tab) == (1, 2)
+  tab.click("Wait")
+  expect turn_counts(tab) == (2, 0)
+  plant(tab, 11, 4)
+  press_turn(tab, 2)
+  expect turn_counts(tab) == (1, 2) and tab.texts(css(".undone .planted")) == ["3"]
+  plant(tab, 10, 4)
+  expect turn_counts(tab) == (2, 0)
+}
+
+test "any of the shop's eight dots can be moved, and that makes no room for a ninth" {
+  tab = open_shop()
+  plant_all(tab, samples.eight_dots)
+  press_turn(tab, 7)
+  plant(tab, 4, 5)
+  tab.reload()
+  expect turn_counts(tab) == (7, 1)
+  plant(tab, 8, 5)
+  plant(tab, 6, 4)
+  expect status(tab) == "A sign can have only eight dots." and turn_counts(tab) == (8, 0)
+}
