@@ -19,6 +19,10 @@ pub fn why_refused(coat: Coat, cell: Cell) -> Text {
   }
 }
 
+pub fn why_not_redone(coat: Coat, cell: Cell, turn: Int) -> Text {
+  "Turn {turn}'s dot can't be redone at {place_name(cell)}. {why_refused(coat, cell)} Plant it somewhere else, or undo."
+}
+
 pub fn situation(puzzle: Puzzle, coat: Coat, empty_spaces: Int) -> Text {
   match puzzle.judge(coat) {
     :hidden => return "A perfect match. Nothing here but signs!"

@@ -15,6 +15,9 @@ import ./signs/place { Place }
 import ./sound { Cue }
 import ./your_street
 
+// A dot that had no room, whether it was pressed or was to be redone.
+type Refusal = pressed(cell: Cell) | undone(cell: Cell)
+
 const growth_interval = 260ms
 const first_aim = grid.cell_at(3, 4)
 
@@ -34,7 +37,7 @@ pub var is_setting_drips = false
 
 // These two last only for the present turn.
 pub var hint: Advice? = none
-var refused: Cell? = none
+var refused: Refusal? = none
 
 pub live is_in_shop = @here is :shop(_)
 pub live puzzle = @here.puzzle()
@@ -48,6 +51,9 @@ live goal: Puzzle? = if @is_in_shop { none } else { @puzzle }
 pub live flaws: List<Cell> = if @is_in_shop { [] } else { @puzzle.flaws(@history.coat) }
 pub live verdict: Verdict = if @is_in_shop { :unfinished } else { @puzzle.judge(@history.coat) }
 live is_out_of_dots = @is_in_shop and @dots.size >= max_dots
+
+// A moved dot can end the game, or cover the coat, with turns still undone.
+pub live can_redo = not @history.undone.is_empty() and allows(:wait)
 
 pub live can_set_up = @is_in_shop and @history.turns.is_empty()
 pub live is_poised_to_wait = @wait_has_focus or @wait_has_mouse
@@ -72,8 +78,9 @@ pub live chalked = if progress.shows_chalk and @flaws.is_empty() and not @is_in_
 }
 
 pub live status = match @refused {
-  some(cell) if @history.coat.allows(:plant(cell)) => commentary.out_of_dots
-  some(cell) => commentary.why_refused(@history.coat, cell)
+  some(:pressed(cell)) if @history.coat.allows(:plant(cell)) => commentary.out_of_dots
+  some(:pressed(cell)) => commentary.why_refused(@history.coat, cell)
+  some(:undone(cell)) => commentary.why_not_redone(@history.coat, cell, @history.turns.size + 1)
   none if @hint is some(advice) => commentary.advice_text(advice)
   none if @is_setting_drips => commentary.setting_drips
   none if @is_in_shop => commentary.shop_situation(@history.coat, @is_out_of_dots)
@@ -154,7 +161,7 @@ fn take_turn(move: Move) {
   if @verdict != :unfinished { return }
   (flaws_before, lit_before) = (@flaws.size, @tubes_lit)
   if not allows(move) or not @history.play(move) {
-    if move is :plant(cell) { @refused = cell }
+    if move is :plant(cell) { @refused = :pressed(cell) }
     return
   }
 
@@ -167,8 +174,10 @@ pub fn redo(count: Size) {
   let_it_grow.stop()
   (turns_before, flaws_before, lit_before) = (@history.turns.size, @flaws.size, @tubes_lit)
   @history.redo(count, @goal)
-  if @history.turns[turns_before..].last()?.move is some(move) {
-    finish_turn(move, flaws_before, lit_before)
+  redone = moves_of(@history.turns[turns_before..])
+  if redone.last() is some(move) { finish_turn(move, flaws_before, lit_before) }
+  if redone.size < count and @can_redo and @history.undone.first() is some(:plant(cell)) {
+    @refused = :undone(cell)
   }
 }
 

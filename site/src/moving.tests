@@ -1,5 +1,6 @@
 // Moving a dot, on the page. Places are counted from 0 here, and from 1 in the page's words.
-import test_tabs { css, open_blank_tab }
+import json
+import test_tabs { BrowserTab, css, open_blank_tab }
 import ./player {
   choose, follow_hints, grow, hang_as, is_hidden_on, open_game, open_shop, places, plant, plant_all,
   press_all, press_turn, status, turn_counts, your_signs,
@@ -131,4 +132,82 @@ test "any of the shop's eight dots can be moved, and that makes no room for a ni
   plant(tab, 8, 5)
   plant(tab, 6, 4)
   expect status(tab) == "A sign can have only eight dots." and turn_counts(tab) == (8, 0)
+}
+
+// Turn 3's dot, at (6, 0), has no room once the first dot has moved to this column of the top row.
+fn crowd_third_dot(tab: BrowserTab, x: Int) {
+  plant_all(tab, [(0, 4), (11, 4), (6, 0), (6, 8)])
+  tab.click("Start over")
+  plant(tab, x, 0)
+}
+
+test "a redo stops at a faded dot that has no room, says why, and keeps it through a reload" {
+  tab = if each(true, false) { open_game() } else { open_shop() }
+  (x, reason) =
+    each((4, "A patch is about to cover that cell."), (6, "Something has already grown there."))
+  notice =
+    "Turn 3's dot can't be redone at column 7, row 1. {reason} Plant it somewhere else, or undo."
+  crowd_third_dot(tab, x)
+  tab.reload()
+  expect turn_counts(tab) == (1, 3)
+  press_turn(tab, 4)
+  expect status(tab) == notice and turn_counts(tab) == (2, 2)
+  tab.reload()
+  tab.press("y")
+  expect status(tab) == notice and turn_counts(tab) == (2, 2)
+  expect places(tab, "dot") == [(x, 0), (11, 4)]
+}
+
+test "a faded dot that has no room can be moved too, or be given its room back" {
+  (turn, x, top_row) = each((3, 8, [(4, 0), (8, 0)]), (1, 1, [(1, 0), (6, 0)]))
+  tab = open_shop()
+  crowd_third_dot(tab, 4)
+  tab.click("Redo")
+  expect status(tab) == "It can't be hung until every cell is covered."
+  tab.click("Redo")
+  if turn == 1 { press_turn(tab, 1) }
+  plant(tab, x, 0)
+  press_turn(tab, 4)
+  expect status(tab) == "It can't be hung until every cell is covered."
+  expect places(tab, "dot") == top_row[..] + [(11, 4), (6, 8)]
+}
+
+test "a redo stops at a win that comes sooner, and the turns that are left wait for an undo" {
+  tab = open_game()
+  plant_all(tab, [(12, 1), (9, 4)])
+  for _ in 0..2 { grow(tab) }
+  expect status(tab).starts_with("Spotted!") and turn_counts(tab) == (14, 0)
+  press_turn(tab, 1)
+  plant(tab, 2, 4)
+  tab.press_in("Redo through turn 14, a wait", "enter")
+  expect status(tab).starts_with("A perfect match.") and turn_counts(tab) == (9, 5)
+  expect tab.texts(css(".rack small")) == ["1 of 12 hats eaten"]
+  expect tab.is_disabled("Redo") and tab.is_disabled("Redo through turn 10, a wait")
+  press_all(tab, "y z")
+  expect turn_counts(tab) == (8, 6) and tab.is_enabled("Redo through turn 10, a wait")
+}
+
+test "a redo takes no turn after she's spotted, though a walled-in cell has room for the dot" {
+  tab = open_game()
+  saved = json.encode(samples.pocket().puzzle.solution)
+  tab.store(:local, "games", "\{\"undone\":\{\"lollipop\":{saved}}}")
+  tab.reload()
+  press_turn(tab, 12)
+  tab.press("y")
+  expect status(tab).starts_with("Spotted!") and turn_counts(tab) == (10, 2)
+}
+
+test "a coat that's covered sooner is hung without its faded waits, and the shop keeps them" {
+  set_time_limit(120s)
+  tab = open_shop()
+  plant_all(tab, [(2, 4), (6, 4)])
+  grow(tab)
+  press_turn(tab, 2)
+  plant(tab, 9, 4)
+  press_turn(tab, 11)
+  tab.reload()
+  expect turn_counts(tab) == (9, 2) and tab.is_disabled("Redo")
+  hang_as(tab, "Soon")
+  follow_hints(tab)
+  expect your_signs(tab) == ["Soon*"]
 }

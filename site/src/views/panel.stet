@@ -51,7 +51,7 @@ view Buttons() {
     <button disabled={@is_untouched} on.click={game.undo()}>
       <Icon name={icons.undo_2}/>"Undo"
     </button>
-    <button disabled={game.history.undone.is_empty()} on.click={game.redo(1)}>
+    <button disabled={not game.can_redo} on.click={game.redo(1)}>
       <Icon name={icons.redo_2}/>"Redo"
     </button>
     <button disabled={@is_untouched} on.click={game.rewind(0)}>
@@ -152,6 +152,7 @@ view Timeline() {
           <button
             class="plain turn"
             class.planted={is_dot}
+            disabled={is_undone and not game.can_redo}
             aria-label="{verb} turn {index + 1}, {if is_dot { "a dot" } else { "a wait" }}"
             on.click={if is_undone { game.redo(index + 1 - @played) } else { game.rewind(index) }}
           >
