@@ -211,3 +211,11 @@ test "a coat that's covered sooner is hung without its faded waits, and the shop
   follow_hints(tab)
   expect your_signs(tab) == ["Soon*"]
 }
+
+test "the timeline's caption and Rules say how to move a dot" {
+  tab = open_game()
+  plant(tab, 2, 4)
+  expect tab.has_text(css(".timeline small"), "To move a dot, go back to just before it and plant")
+  tab.click("Rules")
+  expect tab.has_text(css(".help"), "Move a dot, and keep the turns after it. Press its turn")
+}

@@ -21,6 +21,9 @@ pub view Help(on.close) {
       <Rule title="Look before you wait.">
         "Aiming at a covered cell previews a wait. So does tabbing to Wait, or pointing the mouse at it."
       </Rule>
+      <Rule title="Move a dot, and keep the turns after it.">
+        "Press its turn in the timeline, and plant it somewhere else. The later turns stay faded, and Redo plays them on the new coat, stopping at any dot that has no room. A wait in place of a faded dot, or a dot in place of a faded wait, drops them all."
+      </Rule>
       <Rule title="Ties become seam.">
         "So does any cell where two patches would touch. Patches that are a turn out of step leave a seam two cells thick."
       </Rule>

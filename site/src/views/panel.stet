@@ -142,7 +142,9 @@ view Timeline() {
 
   if @moves.is_empty() { return }
   <div class="timeline">
-    <small>"Press a turn to go back to just before it. Press a faded one to redo it."</small>
+    <small>
+      "Press a turn to go back to just before it. Press a faded one to redo it. To move a dot, go back to just before it and plant it somewhere else."
+    </small>
     <ol aria-label="Turns" tabindex="-1">
       for index, move in @moves key index {
         is_dot = move != :wait
