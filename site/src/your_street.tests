@@ -1,8 +1,8 @@
 import test_tabs { BrowserTab, css, wait }
 import ./art/alphabet { letter }
 import ./player {
-  choose, drawn_at, enter_shop, follow_hints, grow, hang_as, is_hidden_on, open_game, open_shop, places, plant,
-  plant_all, press_all, status, take_down, title, turn_counts, your_signs,
+  choose, drawn_at, enter_shop, follow_hints, grow, hang_as, is_hidden_on, open_game, open_shop,
+  places, plant, plant_all, press_all, status, take_down, title, turn_counts, your_signs,
 }
 import ./signs/samples
 import ./signs/sign { Sign }

@@ -34,7 +34,13 @@ text {
 
 .square.tube { fill: currentColor; fill-opacity: 0.2; }
 .unlit { fill: none; stroke: currentColor; stroke-width: 0.24; opacity: 0.7; }
-.unlit .broad { stroke: color-mix(in srgb, currentColor 70%, #2e1f3a); stroke-width: 1.16; }
+.unlit .broad { stroke-width: 1.2; }
+.bore, .glazing { fill: none; stroke-width: 0.9; }
+.bore { stroke: #000; }
+
+/* The glass is a cool tint whatever the gas, since a thin coat of orange would be a patch's brown. */
+.pane { fill: #a9c4ff; fill-opacity: 0.16; stroke: #fff; stroke-opacity: 0.3; stroke-width: 0.05; }
+
 .seam-bed { fill: none; stroke: #2a1430; stroke-width: 0.62; }
 .seam-bed.broad { stroke-width: 1.56; }
 

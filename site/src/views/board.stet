@@ -43,10 +43,7 @@ pub view Board(is_disguised: Bool) {
       <path class="seam-bed" d={@seams}/>
       <path class="seam-bed broad" d={@thick_seams}/>
     </g>
-    <g class="unlit">
-      <path class="tubes" d={shapes.line_through(game.puzzle.tubes, game.puzzle.start)}/>
-      <path class="broad" d={broad.middle_line(game.puzzle.tubes)}/>
-    </g>
+    <UnlitTubes/>
     <Neon class="seams" path={@seams}/>
     <Neon class="broad" path={@thick_seams}/>
     <ChalkMarks/>
@@ -114,6 +111,25 @@ view Square(cell: Cell) {
     on.pointerup={@was_poised_to_wait = game.is_poised_to_wait}
     on.click={press(event)}
   />
+}
+
+// A mask hollows out the broad tubes, so that the grid shows through between their walls, and the
+// thin tubes open into them. The glass would dim the grid, so it's tiled with a pane for each cell.
+view UnlitTubes() {
+  live middle = broad.middle_line(game.puzzle.tubes)
+
+  <mask id="hollow" maskUnits="userSpaceOnUse" x="-2" y="-8" width="16" height="18">
+    <rect x="-2" y="-8" width="16" height="18" fill="#fff"/>
+    <path class="bore" d={@middle}/>
+  </mask>
+  <pattern id="pane" patternUnits="userSpaceOnUse" x=".5" y=".5" width="1" height="1">
+    <rect class="pane" width="1" height="1"/>
+  </pattern>
+  <path class="glazing" d={@middle} stroke="url(#pane)"/>
+  <g class="unlit" mask={if not @middle.is_empty() { "url(#hollow)" }}>
+    <path class="tubes" d={shapes.line_through(game.puzzle.tubes, game.puzzle.start)}/>
+    <path class="broad" d={@middle}/>
+  </g>
 }
 
 view Patch(dot: Cell, turn: Int, shade: Int) {

@@ -5,6 +5,7 @@ import ../rules/coat { Coat, Move }
 import ../rules/pictures
 import ../rules/puzzle { Puzzle }
 import ../signs/plans { puzzle_of }
+import ../signs/samples { eight_dots }
 import ../signs/sign { Sign }
 
 with test_tabs
@@ -221,4 +222,20 @@ test "a thick seam is lit as one broad tube, with no rungs" {
   expect tab.attribute(css(".seams .glass"), "d") == "M7 0l0 1M7 0l0 -1M7 1l0 1"
   middle = tab.attribute(css(".board .broad .glass"), "d") else panic("there's no broad tube")
   expect middle.contains("M6.5 2.5") and middle.contains("M6.5 7.5")
+}
+
+test "an unlit broad tube is hollow, and is glazed with the grid" {
+  tab = player.open_shop()
+  player.plant_all(tab, eight_dots)
+  grow(tab)
+  player.hang_as(tab, "Quilt", color: "orange")
+  player.plant_all(tab, eight_dots[..4])
+  expect places(tab, "tube").filter(((x, y)) => x > 5 and y > 5)
+    == [(7, 6), (8, 6), (7, 7), (8, 7), (7, 8), (8, 8)]
+
+  middle = tab.attribute(css(".unlit .broad"), "d") else panic("there's no broad tube")
+  expect middle.contains("M7.5 6.5") and middle.contains("L7.5 8")
+  expect tab.attribute(css(".unlit"), "mask") == "url(#hollow)"
+  expect tab.attribute(css("#hollow .bore"), "d") == middle
+  expect tab.attribute(css(".glazing[stroke='url(#pane)']"), "d") == middle
 }
