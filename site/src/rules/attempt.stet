@@ -1,5 +1,6 @@
 // One go at a puzzle, with every turn kept so that undo and redo can go all the way.
 import ./coat { Coat, Move }
+import ./grid { Cell }
 import ./puzzle { Puzzle }
 
 pub data Turn { move: Move, before: Coat }
@@ -51,8 +52,12 @@ pub fn Attempt.play(edit self, move: Move) -> Bool {
 
 // Plays saved moves again. If the plan has changed since, it stops at the first that's refused.
 pub fn replay(start: Coat, moves: [Move]) -> Attempt {
+  claim moves.starts_with(moves_of(result.turns)) and result.undone.is_empty()
+
   var attempt = Attempt(start)
-  for move in moves {
+  for index, move in moves {
+    invariant moves_of(attempt.turns) == moves[..index] and attempt.undone.is_empty()
+
     if not attempt.play(move) { break }
   }
 
@@ -62,6 +67,13 @@ pub fn replay(start: Coat, moves: [Move]) -> Attempt {
 // Picks up a saved game. An undone dot is kept even if this coat has no room for it, but the undone
 // turns stop at one that no coat here could take.
 pub fn resume(start: Coat, moves: [Move], undone: [Move]) -> Attempt {
+  // An undone move keeps its turn, or else is left out along with all that follow it.
+  claim result.undone.is_empty() or moves_of(result.turns) == moves
+  claim undone.starts_with(result.undone)
+  claim if moves_of(result.turns) == moves and undone.all(move => start.allows(move)) {
+    result.undone == undone
+  }
+
   var attempt = replay(start, moves)
   if attempt.turns.size < moves.size { return attempt }
   attempt.undone = undone[..undone.find_where(move => not start.allows(move)) else undone.size]
@@ -87,13 +99,36 @@ pub fn Attempt.rewind(edit self, turn_count: Size) {
 // she's hidden or spotted at the goal. The shop has no goal.
 pub fn Attempt.redo(edit self, count: Size, goal: Puzzle?) {
   require count <= @undone.size
+  spec from = old @turns.size
+  spec waiting = old @undone
+  claim from <= @turns.size <= from + count and @undone == waiting[@turns.size - from..]
+  claim @turns[..from] == old @turns and @coat_after(from) == old @coat
 
-  for _ in 0..count {
+  // Each is played on its own turn and in its own cell, and none after the end of the game.
+  claim every index in from..@turns.size {
+    @turns[index].move == waiting[index - from] and not is_over(@turns[index].before, goal)
+  }
+
+  claim @turns.size == from + count or is_over(@coat, goal) or not @coat.allows(@undone[0])
+
+  for step in 0..count {
+    invariant @turns.size == from + step and @undone == waiting[step..]
+    invariant @turns[..from] == old @turns and @coat_after(from) == old @coat
+    invariant every index in from..@turns.size {
+      @turns[index].move == waiting[index - from] and not is_over(@turns[index].before, goal)
+    }
+
     if is_over(@coat, goal) or not @play(@undone[0]) { return }
   }
 }
 
+spec fn Attempt.coat_after(self, turn_count: Int) -> Coat {
+  if 0 <= turn_count < @turns.size { @turns[turn_count].before } else { @coat }
+}
+
 fn is_over(coat: Coat, goal: Puzzle?) -> Bool {
+  claim result == (goal is some(puzzle) and puzzle.judge(coat) is :hidden | :spotted)
+
   goal is some(puzzle) and puzzle.judge(coat) != :unfinished
 }
 
@@ -110,6 +145,41 @@ pub proof fn redo_is_exact(attempt: Attempt, turn_count: Size, count: Size, goal
   require turn_count + count <= attempt.turns.size
   require every turn in attempt.turns { not is_over(turn.before, goal) }
   claim redone(rewound(attempt, turn_count), count, goal) == rewound(attempt, turn_count + count)
+
+  spec again = redone(rewound(attempt, turn_count), count, goal)
+  same_moves_grow_the_same_coats(again, attempt, turn_count, again.turns.size)
+}
+
+proof fn same_moves_grow_the_same_coats(a: Attempt, b: Attempt, from: Int, to: Int) {
+  require 0 <= from <= to <= min(a.turns.size, b.turns.size)
+    and a.coat_after(from) == b.coat_after(from)
+  require every index in from..to { a.turns[index].move == b.turns[index].move }
+  claim a.coat_after(to) == b.coat_after(to)
+    and every index in from..to { a.turns[index] == b.turns[index] }
+
+  if from < to { same_moves_grow_the_same_coats(a, b, from, to - 1) }
+}
+
+// Moving a dot changes that one turn of the timeline, and none before it or after it.
+pub proof fn moving_changes_one_turn(attempt: Attempt, cell: Cell) {
+  require attempt.undone.first() is some(:plant(_)) and attempt.coat.allows(:plant(cell))
+
+  spec moved = played(attempt, :plant(cell))
+  spec turn = attempt.turns.size
+  claim moved.turns[..turn] == attempt.turns and timeline(moved).size == timeline(attempt).size
+  claim every index, move in timeline(moved) {
+    move == if index == turn { :plant(cell) } else { timeline(attempt)[index] }
+  }
+}
+
+// However far a redo gets, no dot is lost, or comes to another turn or another cell.
+pub proof fn redo_keeps_the_timeline(attempt: Attempt, count: Size, goal: Puzzle?) {
+  require count <= attempt.undone.size
+  claim timeline(redone(attempt, count, goal)) == timeline(attempt)
+}
+
+spec fn timeline(attempt: Attempt) -> [Move] {
+  attempt.turns.map(turn => turn.move) + attempt.undone
 }
 
 pub proof fn the_same_move_is_a_redo(attempt: Attempt, goal: Puzzle?) {
