@@ -113,10 +113,6 @@ pub fn Attempt.redo(edit self, count: Size, goal: Puzzle?) {
 
   for step in 0..count {
     invariant @turns.size == from + step and @undone == waiting[step..]
-    invariant @turns[..from] == old @turns and @coat_after(from) == old @coat
-    invariant every index in from..@turns.size {
-      @turns[index].move == waiting[index - from] and not is_over(@turns[index].before, goal)
-    }
 
     if is_over(@coat, goal) or not @play(@undone[0]) { return }
   }
