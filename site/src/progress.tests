@@ -1,11 +1,14 @@
 import random
 import test_tabs { BrowserTab, css, open_blank_tab, open_tab }
 import ./player {
-  choose, grow, hide_at_lollipop, open_game, places, plant, press_all, status, turn_counts,
+  choose, drawn_at, grow, hide_at_lollipop, open_game, places, plant, press_all, status,
+  turn_counts,
 }
 import ./rules/coat { Coat }
 import ./rules/pictures
 import ./signs/plans { puzzle_of }
+import ./signs/code
+import ./signs/samples
 
 with test_tabs
 
@@ -171,6 +174,40 @@ test "only a move, going back or a redo changes a sign's coat and its turns" {
   }
 }
 
+test "however its dots are moved, a sign's turns keep their numbers and cells" {
+  set_time_limit(180s)
+  sign = each(Sign.lollipop, Sign.fish, Sign.boot)
+  var rng = random.new(sign.number()), line = Line {}
+  tab = open_game()
+  choose(tab, sign.title)
+  for (x, y) in [(1, 1), (11, 7), (1, 7), (11, 1), (6, 4)] {
+    plant(tab, x, y)
+    line.play(sign, pictures.plant(x, y))
+  }
+
+  for _ in 0..8 {
+    tab.press("w")
+    line.play(sign, :wait)
+  }
+
+  for _ in 0..15 {
+    line.played = rng.below(min(line.played, line.moves.count(move => move != :wait)))
+    tab.click("Undo from turn {line.played + 1}, a dot")
+    (x, y) = (1 + rng.below(11), rng.below(9))
+    plant(tab, x, y)
+    line.play(sign, pictures.plant(x, y))
+    if rng.below(3) == 0 { tab.reload() }
+    tab.click("Redo through turn {line.moves.size}, a wait")
+    line.redo_through(sign, line.moves.size)
+
+    expect turn_counts(tab) == (line.played, line.moves.size - line.played)
+    for index, move in line.moves[..line.played] {
+      :plant(cell) = move else continue
+      expect tab.texts(drawn_at("dot", grid.column(cell), grid.row(cell))) == ["{index + 1}"]
+    }
+  }
+}
+
 test "a coat that's started over outlasts a reload, and can be redone" {
   tab = open_game()
   choose(tab, "Fish")
@@ -217,6 +254,27 @@ test "a save from before there was a redo still opens" {
   expect tab.texts(css(".brief h2, .rack small")) == ["Cocktail", "1 of 12 hats eaten"]
   expect places(tab, "dot") == [(0, 4), (11, 4)]
   expect turn_counts(tab) == (2, 0) and tab.is_disabled("Redo")
+}
+
+test "saves from before a dot could be moved still open, with their faded turns" {
+  tab = open_game()
+  (played, undone) = (`[{"plant":131}]`, `[{"plant":141},"wait"]`)
+  turns = "\"moves\":{played},\"undone\":{undone}"
+  pole = code.code_of(samples.pole())
+  tab.store(
+    :local,
+    "games",
+    "\{\"moves\":\{\"fish\":{played}},\"undone\":\{\"fish\":{undone}},\"latest\":\"fish\"}",
+  )
+  tab.store(:local, "shop", "\{\"uses_neck\":false,\"drips\":[],{turns}}")
+  tab.store(:local, "street", "\{\"code\":\"{pole}\",\"is_won\":false,{turns}}")
+  tab.reload()
+  for name in ["Fish", "Pole", "The shop"] {
+    if name == "The shop" { player.enter_shop(tab) } else { choose(tab, name) }
+    expect turn_counts(tab) == (1, 2)
+    tab.click("Redo through turn 3, a wait")
+    expect turn_counts(tab) == (3, 0) and places(tab, "dot") == [(1, 4), (11, 4)]
+  }
 }
 
 test "two tabs keep each other's undone turns" {
