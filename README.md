@@ -116,8 +116,14 @@ These are **proved**, for every coat and every move:
   cells that it never covered. Until then, each wait changes a flawed coat.
 - The history holds every move, and rewinding to any turn, however far back, restores that turn's
   coat and keeps every later turn as undone. A refused move changes nothing.
-- Redoing any number of those turns gives exactly the coat that was there, and keeps the rest. A
-  move that's the same as the next undone turn is a redo, and any other that's allowed drops them.
+- If no dot has been moved since, redoing any number of those turns gives exactly the coat that was
+  there, and keeps the rest. A move that's the same as the next undone turn is a redo. A wait in
+  place of an undone dot, or a dot in place of an undone wait, drops them all.
+- Moving a dot changes that one turn. The turns before it keep their moves and their coats, and the
+  ones after it keep their numbers and their cells.
+- A redo plays each undone turn under its own number and in its own cell, and loses none. It stops
+  short only at a turn that the coat refuses, or once she's hidden or spotted, and never plays on
+  past that. Opening a save never shifts an undone turn either. Writing the save is only tested.
 - The chalk has no mark for a cell that's already covered.
 - Every made sign can be won, whether it came from the shop, a link or a save. Its tubes are exactly
   the seams of a coat that's fully covered, has some seam, and grew from no more than eight dots.
@@ -155,13 +161,15 @@ These are **only tested**:
 - A code that's cut short anywhere isn't a sign. Which names are allowed, which signs are the same,
   and what's kept when a save is damaged or two tabs act at once, are tested by examples.
 - Undo, redo and the timeline go to the right turn, and a reload or a change of sign loses no turn,
-  played or undone. Random sessions on the page are compared with a plain model.
+  played or undone, even one that a moved dot has left no room for. Random sessions on the page, and
+  random moves of dots, are compared with a plain model.
 - The buttons fit across screens from 320 to 1280 pixels wide, with their labels inside them, and
   the keeper's outcry covers no cell, at two of the signs.
 - The rest of the page: the controls, touch, the getaways, the shop and saving.
 
-The scenery has only been looked at, and nobody has listened to the sound. What the page says when
-copying a link fails is untested, since the test browser always copies.
+The scenery, and the unlit glass in its six colors, have only been looked at, and nobody has listened
+to the sound. What the page says when copying a link fails is untested, since the test browser always
+copies.
 
 ## The code
 
