@@ -94,45 +94,57 @@ decodes it.
 
 ## The rules, and how they're checked
 
-These are **proved**, for every coat and every move:
+These rules are **proved**, for every coat and every move. "Next to" means sharing a side, and the
+two edges of her neck are joined.
+
+Growing:
 
 - A dot can go on any bare, dry cell that isn't next to a patch, and nowhere else. It starts as a
-  patch of one cell. A coat allows a wait for as long as any cell is uncovered.
-- Each turn, every bare cell next to a patch is covered, and nothing spreads further than that.
-  "Next to" means sharing a side, and the two edges of her neck are joined.
-- A tie always becomes seam. Patches that meet head on, with no cell to tie in, each leave a cell of
-  seam, and a patch leaves one in front of a new dot. Seam forms nowhere else, and two patches never
-  touch.
+  patch of one cell. A wait is allowed for as long as any cell is uncovered.
+- Each turn, every bare, dry cell next to a patch is covered, and nothing spreads further than that.
 - A drip holds growth back for exactly one turn.
+- A cell that two patches reach at once always becomes seam. Patches that meet head on, with no such
+  cell between them, each leave a cell of seam, and a patch leaves one in front of a new dot. Seam
+  forms nowhere else, and two patches never touch.
 - Growth is fully predictable: those rules allow just one next coat, and that's the one that grows.
-- Growth favors no direction and no patch. Mirror, turn or slide a coat and its move, in any way
-  that keeps the same cells next to each other, and the next coat moves with them.
-- Patches and seams never change once they've grown. The flaws are exactly the buried tubes and the
-  stray seams, and none can be grown out.
-- A coat wins exactly when it has seam on every tube and patch on the rest of her hide. How it was
-  grown, and how long that took, play no part. In a winning coat, neighbors that aren't on a tube
-  are always of one patch.
+- Growth favors no direction and no patch. A coat that's mirrored, turned or slid grows the same
+  way, as long as the same cells stay next to each other.
+
+Winning and losing:
+
+- Patches and seams never change once they've grown. The only flaws are buried tubes and stray
+  seams, and none can be grown out.
+- A coat wins exactly when it has seam on every tube and patch on the rest of her hide, however it
+  was grown. Each space between the tubes then holds just one patch.
 - She's spotted exactly when a flawed coat has stopped growing, even if its seams have walled in
-  cells that it never covered. Until then, each wait changes a flawed coat.
-- The history holds every move, and rewinding to any turn, however far back, restores that turn's
-  coat and keeps every later turn as undone. A refused move changes nothing.
-- If no dot has been moved since, redoing any number of those turns gives exactly the coat that was
-  there, and keeps the rest. A move that's the same as the next undone turn is a redo. A wait in
-  place of an undone dot, or a dot in place of an undone wait, drops them all.
+  bare cells. Until then, each wait changes a flawed coat.
+- The chalk never marks a cell that's already covered.
+
+Going back:
+
+- Going back to any turn restores that turn's coat, and keeps every later turn, faded. A refused
+  move changes nothing.
+- If no dot has been moved since, redoing those turns gives exactly the coats that were there.
+  Making the same move as the next faded turn is a redo. A wait in place of a faded dot, or a dot in
+  place of a faded wait, drops them all.
 - Moving a dot changes that one turn. The turns before it keep their moves and their coats, and the
   ones after it keep their numbers and their cells.
-- A redo plays each undone turn under its own number and in its own cell, and loses none. It stops
-  short only at a turn that the coat refuses, or once she's hidden or spotted, and never plays on
-  past that. Opening a save never shifts an undone turn either. Writing the save is only tested.
-- The chalk has no mark for a cell that's already covered.
-- Every made sign can be won, whether it came from the shop, a link or a save. Its tubes are exactly
-  the seams of a coat that's fully covered, has some seam, and grew from no more than eight dots.
-- A sign's code, which is what a link or a save holds, reads back as exactly that sign. That no
-  other text is read as a sign is checked on every call. Putting the code in an address, and taking
-  it out, are only tested.
+- A redo plays each faded turn under its own number and in its own cell, and loses none. It stops
+  early just when the coat refuses a turn, or she's hidden or spotted.
+- Reopening a game never shifts a faded turn to another number or cell. That a reload keeps all your
+  turns is only tested.
 
-The proofs stop there. They don't cover the twelve signs' plans, the hints, what the chalk says, or
-what the page does with the answers, and they say nothing of a call that panics.
+Made signs:
+
+- Every made sign can be won, whether it came from the shop, a link or a save. Its tubes are exactly
+  the seams of a fully covered coat that has some seam. It's only tested that a finished coat can be
+  hung, that its sign has the shop's drips and neck, and that it has no more than eight dots.
+- The code in a link or a save gives back exactly the sign that was made. That no other text passes
+  for a sign is checked each time a code is read.
+
+The proofs stop there. They don't cover the twelve signs' plans, the hints, what the chalk says,
+storing and fetching saves and links, or how the page uses these rules and draws them. Nor do they
+rule out a crash.
 
 These are **only tested**:
 
