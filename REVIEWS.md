@@ -67,3 +67,66 @@ README.md allows each of these, but a player could be hurt by them.
   refusing to hang a good coat, allowing a ninth dot, and leaving the drips off a made sign.
 
 Firefox, Safari, a screen reader and the sound weren't tried.
+
+## 2027-01-08, a second look, at ab5f9e1
+
+Two more bugs, both at made signs and both seen in Chromium. Neither changes which coats win. The
+code is the same as in the review above, so its bug and its questions are still open.
+
+### Bug: at a corner of her flank, the tube stops short, and two patches are drawn touching
+
+In the shop, plant at (10, 7) and (3, 2), let it grow, and hang it. Or open the page with
+`#0100000300476170a55dc3c3c3c3c3c3c3c3c3`.
+
+- **The right answer:** the seam parts the two patches all the way to her outline, and the sign's
+  tube closes off its two spaces. SPEC.md says that where patches meet they leave a glowing seam, and
+  README.md that two patches never touch.
+- **What the page does:** the seam ends at (2, 8). From there to her outline, the two browns lie
+  against each other with nothing between them. At the sign, the tube has an open end with about a
+  cell of hide beyond it, so the picture shows one space while the page says "2 spaces need a dot."
+
+Thin tubes do it too. Plant at (3, 3) and (1, 2), let it grow, and hang it. The sign is one short
+stroke, through (1, 3) and (2, 2), that seems to enclose nothing. The space that needs the second dot
+is the single cell (1, 2), and a friend who's sent the sign has little chance of seeing it.
+
+It's common. 983 of 3,000 random made signs had such a gap at one corner or more. None of the twelve
+has one.
+
+### Bug, rare: a link's sign can be lost while another tab is growing
+
+Open `#0100000400506f73748588c3c3c3c3c3c3c3c3c3`, plant at (1, 2), and press **Let it grow**. While
+it grows, open a link to a new sign in a second window. It depends on timing, so it takes many tries.
+
+- **The right answer:** the new sign is in Your street, and saves its turns. README.md says that
+  opening a link adds it, and nobody removed it.
+- **What the page does:** the sign opens and plays, with no warning, but it isn't in the saved
+  street and its turns aren't saved. After a reload it's gone, and the address no longer holds it.
+
+That happened in 1 of 120 tries in a new tab, and in 3 of 310 with the link pasted into an open one.
+Both tabs counted as visible. It never happened in 120 tries with the first tab at rest.
+
+### For the owner to decide
+
+- **A light high-contrast theme hides the tubes.** With forced colors, the Cocktail's unlit tubes are
+  black on her dark hide, and the timeline's dots differ from its waits by little but bold type.
+  Should the board and the timeline keep their own colors?
+- **The letter keys need a Latin layout.** The W key, sent as a Russian keyboard sends it, did
+  nothing. Should the keys go by their place there?
+
+### What else was tried, and held
+
+- **The chalk and hints, in wins other than the maker's,** by calling the rules directly. In 361,000
+  wins at 23,000 made signs of up to five dots, no dot was called early or late, and no hint went
+  back. At 6,300 signs of up to eight dots, all 128,000 games of dots that were called on time won.
+- **The ticket's moved dots,** in cases 1 to 4 and 6, by mouse and by touch, and case 7's glass.
+- **The drawn tubes** at 1,200 linked signs, against a separate model. The right cells were marked as
+  tubes, and no tube was drawn over the middle of any other cell.
+- **Large saves.** With 500 signs in Your street, or 2,000 turns at a sign, nothing took a second.
+- **The browser.** Back and Forward after a link, going back to the page after another tab has
+  saved, presses during a slow load, a double click on a tile, keys under Signs and Rules,
+  blocked storage, and reduced motion.
+- **Gaps that README.md names.** Copy link works on a plain http address, and says so when it fails.
+  The outcry covers no cell at the twelve or at a made sign, on eleven screens. Notes are sent to the
+  speakers for a dot, growth and a win, and none while muted.
+
+Firefox, Safari and a screen reader weren't tried, and nobody has listened to the sound.
