@@ -1,6 +1,10 @@
 import ../rules/pictures { at }
+import ../rules/puzzle { Puzzle }
 import ../signs/plans { puzzle_of }
+import ../signs/samples { random_sign }
+import ../signs/sign { Sign }
 import ./broad { points_along }
+import ./tracing { fault_in_patches, fault_in_tubes }
 
 const hide = puzzle_of(:lighthouse).start
 
@@ -52,4 +56,42 @@ test "the tubes leave out no cell of any clump of three by three, even where her
       expect starts_here or ends_here or is_in_broad_tube
     }
   }
+}
+
+fn fault_in_sign(puzzle: Puzzle) -> Text? {
+  tubes = puzzle.tubes
+  fault_in_tubes(puzzle, line_through(tubes, puzzle.start), broad.middle_line(tubes))
+}
+
+fn fault_in_coat(coat: Coat) -> Text? {
+  dots = grid.cells.filter(cell => coat.marks[cell] == :patch(cell))
+  fillings = dots.map(dot => (dot, patch_filling(coat, dot)))
+  seams = coat.seams()
+  fault_in_patches(coat, fillings, line_through(seams, coat), broad.middle_line(seams))
+}
+
+// Looks at the bare sign, and then at its coat after each turn of its solution.
+fn expect_drawn_apart(puzzle: Puzzle) {
+  expect fault_in_sign(puzzle) == none
+  var coat = puzzle.start, turn = 0
+  while not coat.is_finished() {
+    coat = coat.after(puzzle.solution.get(turn) else :wait)
+    turn += 1
+    expect fault_in_coat(coat) == none
+  }
+}
+
+test "each of the twelve shows as many spaces as it has, and its patches are drawn apart" {
+  set_time_limit(180s)
+  expect_drawn_apart(puzzle_of(Sign.all[each(0..Sign.all.size)]))
+}
+
+test "so does any made sign" {
+  set_time_limit(180s)
+  expect_drawn_apart(random_sign(each(0..40), 8).puzzle)
+}
+
+test "the picture of any made sign has a region for each space, and no other" {
+  set_time_limit(180s)
+  expect fault_in_sign(random_sign(each(40..400), 8).puzzle) == none
 }
