@@ -23,9 +23,12 @@ of them, where it's "right on time". A **Hint** does say, and it builds on your 
 turn the chalk off under **Rules**. Once each space has a dot, **Let it grow**.
 
 A cross marks a buried tube, and a triangle a stray seam. A seam that's two cells thick is drawn as
-one broad tube, which is clear glass until it's lit, so the grid shows through. Each street has its
-own getaway: she licks his hat off on Sundae Street, he slips in Drip Alley, and a gust lifts him up
-to her on the Long Stretch.
+one broad tube, which is clear glass until it's lit, so the grid shows through. Tubes and seams run
+all the way to her outline, so two patches are never drawn touching, and a sign's picture shows as
+many spaces as the page counts. A scrap of hide at the side of her neck isn't a space of its own.
+
+Each street has its own getaway: she licks his hat off on Sundae Street, he slips in Drip Alley, and
+a gust lifts him up to her on the Long Stretch.
 
 On a touch screen, tap to aim and tap again to plant. On a keyboard, aim with the arrows and plant
 with Enter. W waits, G grows, Z undoes, Y redoes, R starts over and H hints. Ctrl or Cmd+Z undoes
@@ -155,6 +158,10 @@ These are **only tested**:
 - The preview shows the next step, and the board then shows that step. Both are read back, cell by
   cell, at every turn of each sign's solution and of a random game at each sign, and nothing solid
   is drawn over the preview or a drip. Their colors and sizes aren't checked.
+- The pictures of the twelve, and of 1,000 random made signs, have a region for each space and no
+  other, and no tube covers the middle of another cell. At the twelve and 100 of those, no two
+  patches touch on any turn of the solution. The tests paint the paths themselves, with a copy of
+  the style sheet's widths.
 - A press takes the step that was previewed, in random mixes of Tab, arrows, mouse and finger.
 - At the twelve, a hint is a move toward a win if there is one, and otherwise the shortest way back
   to one. A search that shares only the rules with the hints lists all 382 wins that begin with a

@@ -2,7 +2,7 @@
 import ../rules/grid { Cell, cell_at, column, row }
 
 const corners = [(0, 0), (1, 0), (0, 1), (1, 1)]
-const sides = [(0, -1), (-1, 0), (1, 0), (0, 1)]
+pub const sides = [(0, -1), (-1, 0), (1, 0), (0, 1)]
 
 // Four cells that meet at a point. A block shares two of them with the block on each side of it.
 data Block { left: Int, top: Int }
@@ -55,26 +55,47 @@ pub fn joins(seam: [Cell], a: Cell, b: Cell) -> Bool {
 pub fn middle_line(seam: [Cell]) -> Text {
   var path = ""
   for block in Set.of(seam.flat_map(blocks_around)) {
-    if not block.is_thick(seam) { continue }
-    full = block.full_sides(seam)
-    if full is [(x1, y1), (x2, y2)] {
-      path.add("M{block.point(x1, y1)}L{block.point(x2, y2)}")
-      continue
-    }
-
-    links = full.filter(((dx, dy)) => block.beside(dx, dy).is_thick(seam))
-    start = "M{block.point(0, 0)}"
-    if links.is_empty() { path.add("{start}L{block.point(0, 0)}") }
-    for (dx, dy) in links { path.add("{start}L{block.point(dx, dy)}") }
-
-    // An end runs on to its last two cells.
-    if links is [(dx, dy)] { path.add("{start}L{block.point(-dx, -dy)}") }
+    for (from, to) in block.strokes(seam) { path.add("M{from.text()}L{to.text()}") }
   }
 
   path
 }
 
+// The sides of a cell whose midpoints that line comes to.
+pub fn sides_met(seam: [Cell], cell: Cell) -> List<(Int, Int)> {
+  ends =
+    blocks_around(cell).flat_map(block => block.strokes(seam)).flat_map(((from, to)) => [from, to])
+  sides.filter(((dx, dy)) => ends.has(Point { x: 2 * column(cell) + dx, y: 2 * row(cell) + dy }))
+}
+
+// A broad tube only grazes a cell at its outer corner. This is the way from such a cell into it.
+pub fn way_in(seam: [Cell], cell: Cell) -> (Int, Int)? {
+  block = try blocks_around(cell).first_where(it => it.gaps(seam).is_empty())
+  if not sides_met(seam, cell).is_empty() { return none }
+  (2 * (block.left - column(cell)) + 1, 2 * (block.top - row(cell)) + 1)
+}
+
+fn Block.strokes(self, seam: [Cell]) -> List<(Point, Point)> {
+  if not @is_thick(seam) { return [] }
+  full = @full_sides(seam)
+  if full is [(x1, y1), (x2, y2)] { return [(@point(x1, y1), @point(x2, y2))] }
+
+  ends: List<(Int, Int)> = match full.filter(((dx, dy)) => @beside(dx, dy).is_thick(seam)) {
+    [] => [(0, 0)]
+    // An end runs on to its last two cells.
+    [(dx, dy)] => [(dx, dy), (-dx, -dy)]
+    links => links
+  }
+
+  ends.map(((dx, dy)) => (@point(0, 0), @point(dx, dy)))
+}
+
+// A place that's measured in half cells.
+data Point { x: Int, y: Int }
+
+fn Point.text(self) -> Text { "{F64(@x) / 2.0} {F64(@y) / 2.0}" }
+
 // The point that's this many half cells from the block's center.
-fn Block.point(self, dx: Int, dy: Int) -> Text {
-  "{F64(2 * @left + 1 + dx) / 2.0} {F64(2 * @top + 1 + dy) / 2.0}"
+fn Block.point(self, dx: Int, dy: Int) -> Point {
+  Point { x: 2 * @left + 1 + dx, y: 2 * @top + 1 + dy }
 }

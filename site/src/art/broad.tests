@@ -36,7 +36,7 @@ test "a thick seam round the back of her neck shows at both of its edges" {
 
 test "a thin seam still runs into a thick one" {
   seam = [at(7, 1), at(6, 2), at(7, 2), at(6, 3), at(7, 3)]
-  expect points_along(seam) == [(6.5, 2.5)] and line_through(seam, hide) == "M7 1l0 1"
+  expect points_along(seam) == [(6.5, 2.5)] and line_through(seam, hide) == "M7 1l0 1M7 2l-0.5 0.5"
 }
 
 test "none of the twelve signs has a broad tube" {

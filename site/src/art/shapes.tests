@@ -1,5 +1,6 @@
 import ../rules/pictures { at }
 import ../rules/puzzle { Puzzle }
+import ../signs/code { read_code }
 import ../signs/plans { puzzle_of }
 import ../signs/samples { random_sign }
 import ../signs/sign { Sign }
@@ -60,14 +61,14 @@ test "the tubes leave out no cell of any clump of three by three, even where her
 
 fn fault_in_sign(puzzle: Puzzle) -> Text? {
   tubes = puzzle.tubes
-  fault_in_tubes(puzzle, line_through(tubes, puzzle.start), broad.middle_line(tubes))
+  fault_in_tubes(puzzle, line_through(tubes, puzzle.start), broad_line_through(tubes, puzzle.start))
 }
 
 fn fault_in_coat(coat: Coat) -> Text? {
   dots = grid.cells.filter(cell => coat.marks[cell] == :patch(cell))
   fillings = dots.map(dot => (dot, patch_filling(coat, dot)))
   seams = coat.seams()
-  fault_in_patches(coat, fillings, line_through(seams, coat), broad.middle_line(seams))
+  fault_in_patches(coat, fillings, bed_under(seams, coat), broad_line_through(seams, coat))
 }
 
 // Looks at the bare sign, and then at its coat after each turn of its solution.
@@ -88,10 +89,29 @@ test "each of the twelve shows as many spaces as it has, and its patches are dra
 
 test "so does any made sign" {
   set_time_limit(180s)
-  expect_drawn_apart(random_sign(each(0..40), 8).puzzle)
+  expect_drawn_apart(random_sign(each(0..100), 8).puzzle)
 }
 
 test "the picture of any made sign has a region for each space, and no other" {
   set_time_limit(180s)
-  expect fault_in_sign(random_sign(each(40..400), 8).puzzle) == none
+  expect fault_in_sign(random_sign(each(100..1000), 8).puzzle) == none
+}
+
+test "no hide is shut in where broad tubes crowd her outline, or the foot of her neck" {
+  code = each(
+    "010101060752616e646f6d53587a80959ca7a874bca0c3b7c3c35017a9c3c3",
+    "010101060052616e646f6d8751589fc3320cc0c3c3b5",
+    "010101060052616e646f6d7dc332c33d0ac3c3c3c3c3c3c3",
+    "010101060852616e646f6d0b266a858d8eb3b4acc3b5c0c33f4b5d6470c3c3c3",
+    "010101060952616e646f6d1862666a6b7787a5c00bb4c3bd869658c3c3c3c3c3",
+    "010101060052616e646f6d1670546d4bc3c3c3c3c3c3c3c3c3c3",
+  )
+  expect_drawn_apart((read_code(code) else panic("that isn't a sign")).puzzle)
+}
+
+test "a seam that's still growing up the side of her neck doesn't turn off it" {
+  puzzle = puzzle_of(:note)
+  var coat = puzzle.start.after_all(puzzle.solution) else panic("a move was refused")
+  while coat.marks[at(9, -2)] != :seam { coat = coat.after(:wait) }
+  expect not line_through(coat.seams(), coat).contains("M9 -2l-")
 }

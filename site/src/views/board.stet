@@ -1,5 +1,4 @@
 // Her flank: the grid that's played on, and the coat that has grown there.
-import ../art/broad
 import ../art/shapes { centered_on }
 import ../commentary
 import ../game
@@ -19,8 +18,8 @@ fn cells_marked(mark: Mark) -> List<Cell> { @hide.filter(cell => @marks[cell] ==
 
 pub view Board(is_disguised: Bool) {
   live outline = shapes.hide_outline(game.puzzle.uses_neck())
-  live seams = shapes.line_through(cells_marked(:seam), game.puzzle.start)
-  live thick_seams = broad.middle_line(cells_marked(:seam))
+  live seams = shapes.line_through(cells_marked(:seam), game.history.coat)
+  live thick_seams = shapes.broad_line_through(cells_marked(:seam), game.history.coat)
 
   <svg
     class="board"
@@ -40,7 +39,7 @@ pub view Board(is_disguised: Bool) {
       for index, dot in game.dots key dot.cell {
         <Patch dot={dot.cell} turn={dot.turn} shade={index % shade_count}/>
       }
-      <path class="seam-bed" d={@seams}/>
+      <path class="seam-bed" d={shapes.bed_under(cells_marked(:seam), game.history.coat)}/>
       <path class="seam-bed broad" d={@thick_seams}/>
     </g>
     <UnlitTubes/>
@@ -116,7 +115,7 @@ view Square(cell: Cell) {
 // A mask hollows out the broad tubes, so that the grid shows through between their walls, and the
 // thin tubes open into them. The glass would dim the grid, so it's tiled with a pane for each cell.
 view UnlitTubes() {
-  live middle = broad.middle_line(game.puzzle.tubes)
+  live middle = shapes.broad_line_through(game.puzzle.tubes, game.puzzle.start)
 
   <mask id="hollow" maskUnits="userSpaceOnUse" x="-2" y="-8" width="16" height="18">
     <rect x="-2" y="-8" width="16" height="18" fill="#fff"/>

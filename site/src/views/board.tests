@@ -90,7 +90,7 @@ fn expect_coat(tab: BrowserTab, puzzle: Puzzle, coat: Coat) {
 
   seams = grid.cells.filter(cell => coat.marks[cell] == :seam)
   expect tab.attribute(css(".seams .glass"), "d") == shapes.line_through(seams, coat)
-  expect tab.attribute(css(".board .broad .glass"), "d") == broad.middle_line(seams)
+  expect tab.attribute(css(".board .broad .glass"), "d") == shapes.broad_line_through(seams, coat)
 }
 
 // Plays the moves, and then waits until growth stops, reading the whole board back at each turn. A

@@ -1,7 +1,6 @@
 // The map of the town, from which any sign can be played.
 import icons { Icon }
 import widgets/dialog
-import ../art/broad
 import ../art/hats { hat_at }
 import ../art/shapes
 import ../art/tubing { main_gas, tubes_around }
@@ -93,7 +92,7 @@ view TubesPicture(sign: MadeSign) {
   >
     <path class="silhouette" d={shapes.hide_outline(sign.hide.uses_neck)}/>
     <Neon path={shapes.line_through(sign.puzzle.tubes, sign.puzzle.start)}/>
-    <Neon class="broad" path={broad.middle_line(sign.puzzle.tubes)}/>
+    <Neon class="broad" path={shapes.broad_line_through(sign.puzzle.tubes, sign.puzzle.start)}/>
   </svg>
 }
 
