@@ -219,3 +219,24 @@ test "the timeline's caption and Rules say how to move a dot" {
   tab.click("Rules")
   expect tab.has_text(css(".help"), "Move a dot, and keep the turns after it. Press its turn")
 }
+
+fn highlighted(tab: BrowserTab) -> List<Text> { tab.texts(css(".buttons .primary")) }
+
+test "in the shop, Redo is highlighted in place of Let it grow until the faded dots are back" {
+  tab = open_shop()
+  plant_all(tab, [(1, 4), (6, 0), (11, 4), (6, 8)])
+  press_turn(tab, 1)
+  plant(tab, 2, 4)
+  expect highlighted(tab) == ["Redo"]
+  tab.reload()
+  for _ in 0..3 {
+    expect highlighted(tab) == ["Redo"]
+    tab.click("Redo")
+  }
+
+  expect highlighted(tab) == ["Let it grow"]
+  grow(tab)
+  expect turn_counts(tab) == (8, 0) and status(tab).starts_with("Every cell is covered")
+  hang_as(tab, "Four")
+  expect tab.count(css(".tube")) == 25
+}
