@@ -1,5 +1,6 @@
 // Moving a dot, on the page. Places are counted from 0 here, and from 1 in the page's words.
 import json
+import random
 import test_tabs { BrowserTab, css, open_blank_tab }
 import ./player {
   choose, follow_hints, grow, hang_as, is_hidden_on, open_game, open_shop, places, plant, plant_all,
@@ -239,4 +240,29 @@ test "in the shop, Redo is highlighted in place of Let it grow until the faded d
   expect turn_counts(tab) == (8, 0) and status(tab).starts_with("Every cell is covered")
   hang_as(tab, "Four")
   expect tab.count(css(".tube")) == 25
+}
+
+test "in the shop, what's highlighted never costs a dot, and leads back to any that's faded" {
+  set_time_limit(180s)
+  var rng = random.new(each(0..4))
+  tab = open_shop()
+  for _ in 0..40 {
+    match rng.below(8) {
+      0..=2 => plant(tab, 1 + rng.below(11), rng.below(9))
+      3 => tab.press("w")
+      4 | 5 => tab.press("z")
+      6 => tab.press("y")
+      else => tab.press("r")
+    }
+
+    dots = tab.count(css(".turn.planted"))
+    leads_back = tab.count(css(".undone .planted")) > 0 and tab.is_enabled("Redo")
+    expect highlighted(tab).has("Redo") == leads_back
+    if highlighted(tab).has("Let it grow") { expect tab.count(css(".undone .planted")) == 0 }
+
+    if highlighted(tab) is [button] and button != "Hang it" and rng.below(4) == 0 {
+      if button == "Redo" { tab.click(button) } else { grow(tab) }
+      expect tab.count(css(".turn.planted")) == dots
+    }
+  }
 }
