@@ -67,8 +67,9 @@ that's remembered.
 **The shop** opens from **Signs**, on a hide with no tubes. While no turn is played, you can set and
 clear drips, and choose whether her neck is used. Either change drops any undone turns, and giving
 up her neck clears the drips on it. Turns work as at any sign, but a ninth dot is refused, and there
-are no flaws, chalk, hints or keeper. The shop keeps its work, and a visit picks up there if that's
-where you played last.
+are no flaws, chalk, hints or keeper. While any dot is faded, **Let it grow** isn't highlighted, since
+it could drop that dot, and **Redo** is if it can be pressed. The shop keeps its work, and a visit
+picks up there if that's where you played last.
 
 Once every cell is covered and there's some seam, **Hang it** makes a sign whose tubes are those
 seams, with the drips as they were at the start. You pick its color, and a name of one to eight
@@ -182,6 +183,7 @@ These are **only tested**:
 - Undo, redo and the timeline go to the right turn, and a reload or a change of sign loses no turn,
   played or undone, even one that a moved dot has left no room for. Random sessions on the page, and
   random moves of dots, are compared with a plain model.
+- In random sessions in the shop, pressing the highlighted button never costs a dot.
 - The buttons fit across screens from 320 to 1280 pixels wide, with their labels inside them, and
   the keeper's outcry covers no cell, at two of the signs.
 - The rest of the page: the controls, touch, the getaways, the shop and saving.

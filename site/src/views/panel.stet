@@ -37,12 +37,16 @@ view Buttons() {
   live can_grow = game.history.coat.is_growing()
   live is_untouched = game.history.turns.is_empty()
 
+  // At a sign, the spaces say when there are dots enough. In the shop, the faded turns do.
+  live has_dot_to_redo = game.is_in_shop and made.dot_count(game.history.undone) > 0
+  live has_its_dots = game.empty_spaces.is_empty() and not @has_dot_to_redo
+
   <div class="buttons">
     <WaitButton disabled={not game.allows(:wait)} on.press={game.play(:wait)}>
       <Icon name={icons.hourglass}/>"Wait"
     </WaitButton>
     <WaitButton
-      class.primary={@can_grow and game.empty_spaces.is_empty() and game.flaws.is_empty()}
+      class.primary={@can_grow and @has_its_dots and game.flaws.is_empty()}
       disabled={not @can_grow}
       on.press={game.let_it_grow()}
     >
@@ -51,7 +55,11 @@ view Buttons() {
     <button disabled={@is_untouched} on.click={game.undo()}>
       <Icon name={icons.undo_2}/>"Undo"
     </button>
-    <button disabled={not game.can_redo} on.click={game.redo(1)}>
+    <button
+      class.primary={@has_dot_to_redo and game.can_redo}
+      disabled={not game.can_redo}
+      on.click={game.redo(1)}
+    >
       <Icon name={icons.redo_2}/>"Redo"
     </button>
     <button disabled={@is_untouched} on.click={game.rewind(0)}>
