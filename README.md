@@ -83,6 +83,12 @@ game goes to where a new visit would. Another tab that has it open can play on, 
 The keeper wears a paper hat here. The getaway is the Long Stretch's if the sign uses her neck, or
 else Drip Alley's if it has drips, or else Sundae Street's.
 
+A sign stays in Your street until you remove it. Whatever the timing, nothing that's done in one tab
+drops a sign that another has received or hung, or brings back one that it has removed. If the
+browser won't save the street, the page says so, and tries again at the next move there. The twelve
+share one save, so a move at one of them can go unsaved until the next, if another tab moves within
+a few milliseconds. The same goes for two hats that are won at once.
+
 **A hint's search has a limit.** It tries up to 50,000 dots after turn 1, and 50,000 / N after turn
 N, not counting waits while nothing grows. If it runs out, it looks from the turn before, and in the
 end falls back on the maker's own moves. So it may go back further than it needs to, but following
@@ -92,7 +98,7 @@ gives no verdict on a tube that a later dot might still save, or for a space tha
 **Copy link** copies and shows an address that holds the whole sign. Opening it adds the sign to
 Your street, and a later reload is an ordinary visit. A link that's cut short, or that holds
 anything the shop couldn't have hung, gets "That link isn't a sign." A damaged saved sign is left
-out, and costs no other. A link holds the maker's moves, in hex, since they're what shows that it
+out, or opens bare if only its turns are damaged, and costs no other. A link holds the maker's moves, in hex, since they're what shows that it
 can be won. The page doesn't show them, except as hints, but they're no secret from someone who
 decodes it.
 
@@ -179,7 +185,9 @@ These are **only tested**:
   all wins, the chalk's counts come true in a sample of those wins, no dot of theirs is called early
   or late, and filling every later space on time wins.
 - A code that's cut short anywhere isn't a sign. Which names are allowed, which signs are the same,
-  and what's kept when a save is damaged or two tabs act at once, are tested by examples.
+  and what's kept when a save is damaged, or is of an older kind, are tested by examples.
+- Two tabs receive, play and remove signs at random, each before it has heard of the other's save.
+  The street keeps just the right signs, in order and with their turns.
 - Undo, redo and the timeline go to the right turn, and a reload or a change of sign loses no turn,
   played or undone, even one that a moved dot has left no room for. Random sessions on the page, and
   random moves of dots, are compared with a plain model.
@@ -203,9 +211,10 @@ In site/src:
 | art/ | Paths and poses, as plain functions |
 | views/ | The stage, the board and the controls, each beside its styles |
 | game.stet, links.stet | The state of play, and links that arrive |
-| progress.stet, your_street.stet | What's saved |
+| progress.stet, your_street.stet, shelf.stet | What's saved |
 
-The page uses Stet's look, icons, dialogs and shortcuts. It leaves out three parts that might have
-fit. extra/undo forgets steps past a limit, and doesn't list them for the timeline. Toasts would go
+The page uses Stet's look, icons, dialogs and shortcuts. It leaves out four parts that might have
+fit. storage.records loads only after the page opens, and has the browser ask before a quick reload.
+extra/undo forgets steps past a limit, and doesn't list them for the timeline. Toasts would go
 away while a hint or a flaw still applies, or before a bad link's notice was read, and tooltips would
 cover the cells beside the aim.

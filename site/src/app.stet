@@ -6,7 +6,7 @@ import ./views/help { Help }
 import ./views/neon { NeonWord }
 import ./views/panel { Panel }
 import ./views/picker { SignPicker }
-import ./views/sharing { LinkRefusal }
+import ./views/sharing { Warnings }
 import ./views/stage { Stage }
 
 type Overlay = signs | help
@@ -16,7 +16,7 @@ view Page() {
 
   <main class="game dark" on.keydown={keys.press(event)}>
     <Stage/>
-    <LinkRefusal/>
+    <Warnings/>
     <header class="masthead">
       <Title/>
       <nav class="row">

@@ -4,6 +4,7 @@ import ./player {
   choose, drawn_at, enter_shop, follow_hints, grow, hang_as, is_hidden_on, open_game, open_shop,
   places, plant, plant_all, press_all, status, take_down, title, turn_counts, your_signs,
 }
+import ./rules/pictures
 import ./signs/samples
 import ./signs/sign { Sign }
 
@@ -19,7 +20,10 @@ fn plant_mast(tab: BrowserTab) {
 
 fn open_street(made: [MadeSign]) -> BrowserTab {
   tab = open_game()
-  tab.store(:local, "street", write_lots(made.map(sign => Lot { code: code_of(sign) })))
+  for index, sign in made {
+    tab.store(:local, "street/listing/{code_of(sign)}", json.encode(Listing.hung(index + 1)))
+  }
+
   tab.reload()
   tab.set_frame_rate(4)
   tab
@@ -148,25 +152,94 @@ test "a win at a made sign leads on to the next one, and never to the finale" {
   expect title(tab) == "Scarf"
 }
 
-test "a damaged saved sign is left out, and costs no other" {
-  tab = open_street([samples.pole(), samples.scarf(), samples.quilt()])
-  choose(tab, "Quilt")
-  press_all(tab, "w w z")
-  choose(tab, "Scarf")
-  plant(tab, 9, -1)
+test "a damaged lot in an older save is left out, and costs no other" {
   code = code_of(samples.scarf())
+  saved = write_lots([
+    Lot { code: code_of(samples.pole()) },
+    Lot { code, moves: [pictures.plant(9, -1)] },
+    Lot { code: code_of(samples.quilt()), moves: [:wait], undone: [:wait] },
+  ])
+
   (whole, damaged) = each<(Text, Text)>(
     (code, code.first_bytes(code.size - 2)),
     ("{code}\"", code),
     (`"plant":74`, `"plant":999`),
     (code, code_of(samples.pole()).replace("506f6c65", "4d617374")),
   )
-  saved = tab.stored(:local, "street") else panic("nothing was saved")
+  tab = open_game()
+  tab.store(:local, "games", "\{\"latest\":\"{code}\"}")
   tab.store(:local, "street", saved.replace(whole, damaged))
   tab.reload()
   expect title(tab) == "Lollipop" and your_signs(tab) == ["Pole", "Quilt"]
   choose(tab, "Quilt")
   expect turn_counts(tab) == (1, 1)
+}
+
+test "a damaged listing costs no other sign, and damaged turns don't cost their own" {
+  tab = open_street([samples.pole(), samples.scarf(), samples.quilt()])
+  choose(tab, "Quilt")
+  press_all(tab, "w w z")
+  choose(tab, "Scarf")
+  plant(tab, 9, -1)
+  code = code_of(samples.scarf())
+  (key, text, listed) = each<(Text, Text, Text)>(
+    ("listing/{code}", "not json", "Pole Quilt"),
+    ("turns/{code}", `{"moves":[{"plant":999}],"undone":[]}`, "Pole Scarf Quilt"),
+  )
+  tab.store(:local, "street/{key}", text)
+  tab.store(:local, "street/listing/{code.first_bytes(code.size - 2)}", `{"hung":1}`)
+  tab.reload()
+  expect title(tab) == "Lollipop" and your_signs(tab).join(" ") == listed
+  choose(tab, "Quilt")
+  expect turn_counts(tab) == (1, 1)
+}
+
+test "an older save keeps its order, marks and turns, and a sign that's removed from it stays gone" {
+  set_time_limit(120s)
+  (scarf, pole) = (code_of(samples.scarf()), code_of(samples.pole()))
+  turns = `"moves":[{"plant":99}],"undone":["wait","wait"]`
+  tab = open_game()
+  tab.store(
+    :local,
+    "street",
+    "\{\"code\":\"{scarf}\",\"is_won\":false,\"moves\":[],\"undone\":[]}\n\{\"code\":\"{pole}\",\"is_won\":true,{turns}}",
+  )
+  tab.visit("/#{code_of(samples.quilt())}")
+  choose(tab, "Pole")
+  expect places(tab, "dot") == [(8, 1)] and turn_counts(tab) == (1, 2)
+  tab.press("y")
+  tab.reload()
+  expect your_signs(tab) == ["Scarf", "Pole*", "Quilt"] and turn_counts(tab) == (2, 1)
+
+  take_down(tab, "Pole")
+  tab.reload()
+  expect your_signs(tab) == ["Scarf", "Quilt"]
+  tab.visit("/#{pole}")
+  expect your_signs(tab) == ["Scarf", "Quilt", "Pole"] and turn_counts(tab) == (0, 0)
+}
+
+test "the page says when a sign can't be saved, and saves it once there's room" {
+  warning = "Your street couldn't be saved on this device."
+  tab = open_street([samples.pole()])
+  tab.set_storage_full(true)
+  tab.visit("/#{code_of(samples.scarf())}")
+  expect tab.is_visible(warning)
+  tab.set_storage_full(false)
+  plant(tab, 9, -1)
+  expect not tab.is_visible(warning)
+  tab.reload()
+  expect your_signs(tab) == ["Pole", "Scarf"] and turn_counts(tab) == (1, 0)
+}
+
+test "a tab that has missed a removal doesn't bring the sign back, and can receive it afresh" {
+  code = code_of(samples.pole())
+  tab = open_street([samples.pole()])
+  choose(tab, "Pole")
+  tab.store(:local, "street/listing/{code}", none, is_heard: false)
+  plant_mast(tab)
+  expect your_signs(open_game()).is_empty()
+  tab.visit("/#{code}")
+  expect your_signs(open_game()) == ["Pole"] and turn_counts(tab) == (0, 0)
 }
 
 test "two tabs that hang signs at once keep both, unless they're the same" {

@@ -1,5 +1,6 @@
 import icons { Icon }
 import ../links
+import ../shelf
 import ../signs/made { MadeSign }
 
 pub view CopyLink(sign: MadeSign) {
@@ -24,10 +25,20 @@ pub view CopyLink(sign: MadeSign) {
   </div>
 }
 
-pub view LinkRefusal() {
-  if not links.was_refused { return }
+pub view Warnings() {
+  if links.was_refused {
+    <Warning text="That link isn't a sign." on.dismiss={links.dismiss_refusal()}/>
+  } else if shelf.has_failed {
+    <Warning
+      text="Your street couldn't be saved on this device."
+      on.dismiss={shelf.dismiss_failure()}
+    />
+  }
+}
+
+view Warning(text: Str, on.dismiss) {
   <div class="refusal">
-    <p role="alert">"That link isn't a sign."</p>
-    <button on.click={links.dismiss_refusal()}>"OK"</button>
+    <p role="alert">{text}</p>
+    <button on.click={on.dismiss()}>"OK"</button>
   </div>
 }
