@@ -1,5 +1,8 @@
-import test_tabs { css }
-import ../player { choose, drawn_at, follow_hints, open_game, places, plant, status }
+import test_tabs { BrowserTab, css }
+import ../player {
+  choose, drawn_at, follow_hints, grow, hang_as, is_hidden_on, open_game, open_shop, places, plant,
+  plant_all, status,
+}
 import ../signs/sign { Sign }
 
 with test_tabs
@@ -139,4 +142,56 @@ test "hints, chalk and the preview take no notice of undone turns, and a redo cl
   expect places(tab, "hint") == [(1, 1)]
   tab.click("Redo")
   expect places(tab, "hint").is_empty()
+}
+
+// The mouse goes by way of Hint, since it may be on the cell already.
+fn verdict_at(tab: BrowserTab, x: Int, y: Int) -> Text {
+  tab.hover("Hint")
+  tab.hover(drawn_at("square", x, y))
+  expect not tab.texts(css(".chalk")).any(mark => mark.starts_with("+"))
+  tab.texts(css(".timing")).join("").replace("A dot here would be ", "")
+}
+
+// Aims at the last dot's cell on each turn, until it's on time, and then wins with it.
+fn expect_countdown(tab: BrowserTab, x: Int, y: Int, verdicts: [Str], last_turn: Int) {
+  for verdict in verdicts {
+    expect verdict_at(tab, x, y) == verdict
+    tab.click("Wait")
+  }
+
+  expect verdict_at(tab, x, y) == "right on time."
+  plant(tab, x, y)
+  grow(tab)
+  expect is_hidden_on(tab, last_turn)
+}
+
+fn hang_and_replay(dots: [(Int, Int)], waits: Int, last_dot: (Int, Int)) -> BrowserTab {
+  tab = open_shop()
+  tab.set_frame_rate(4)
+  plant_all(tab, dots)
+  for _ in 0..waits { tab.click("Wait") }
+  plant_all(tab, [last_dot])
+  grow(tab)
+  hang_as(tab, "Soon")
+  plant_all(tab, dots)
+  tab
+}
+
+test "a last dot that's two turns early at a sign with a neck isn't called late" {
+  tab = open_game()
+  tab.set_frame_rate(4)
+  tab.visit("/#010001010041ad323d65c3c35ac3c3c3c3")
+  plant_all(tab, [(4, 7), (11, -3), (9, -2), (10, 1)])
+  expect_countdown(tab, 12, 0, ["2 turns early.", "1 turn early."], 11)
+}
+
+test "a last dot that's one turn early isn't called late" {
+  tab = hang_and_replay([(5, 6), (12, 4), (2, 4), (8, 3), (3, 0)], 1, (7, 0))
+  expect_countdown(tab, 7, 0, ["1 turn early."], 9)
+}
+
+test "an early last dot is told all the waits that it needs" {
+  tab = hang_and_replay([(4, 5), (6, 5), (2, 4), (9, 3)], 4, (12, 6))
+  for _ in 0..2 { tab.click("Wait") }
+  expect_countdown(tab, 12, 6, ["2 turns early.", "1 turn early."], 10)
 }
