@@ -7,6 +7,7 @@ import ./attempt { replay }
 import ./coat { Coat }
 import ./grid { neighbors }
 import ./pictures { at, plant }
+import ./survey { plantings_in }
 
 fn played_out(start: Coat, moves: [Move]) -> Attempt {
   var attempt = Attempt(start)
@@ -161,4 +162,34 @@ test "two dots in one space don't excuse a third from being late where they'd ti
   survey = Survey(puzzle_of(:lollipop))
   attempt = replay(survey.puzzle.start, [plant(2, 1), plant(3, 5)])
   expect chalk_marks(survey, attempt, plant(12, 1)).get(at(6, 3)) == :late(4)
+}
+
+test "a last dot that would win after some waits is never late, and is early by just the fewest" {
+  set_time_limit(180s)
+  survey = Survey(random_sign(each(0..300), 8).puzzle)
+  solution = survey.puzzle.solution
+  dots = plantings_in(solution)
+
+  // Every turn from the maker's last dot but one, until the growth stops or makes a flaw.
+  var attempt = replay(survey.puzzle.start, solution[..dots[dots.size - 2].turn])
+  var turns: List<Attempt> = [attempt]
+  while attempt.coat.is_growing() and survey.puzzle.flaws(attempt.coat).is_empty() {
+    expect attempt.play(:wait)
+    turns.push(attempt)
+  }
+
+  for cell in survey.empty_spaces(plantings_of(attempt))[0] {
+    wins = turns.map(it => {
+      it.coat.allows(:plant(cell))
+        and survey.puzzle.judge(played_out(it.coat, [:plant(cell)]).coat) == :hidden
+    })
+
+    for index, now in turns {
+      waits = wins[index..].find(true) else break
+      verdict: Chalk = if waits == 0 { :on_time } else { :early(waits) }
+      for _, mark in chalk_marks(survey, now, :plant(cell)) {
+        if mark is not :turns_left(_) { expect mark == verdict }
+      }
+    }
+  }
 }
