@@ -92,8 +92,12 @@ a few milliseconds. The same goes for two hats that are won at once.
 **A hint's search has a limit.** It tries up to 50,000 dots after turn 1, and 50,000 / N after turn
 N, not counting waits while nothing grows. If it runs out, it looks from the turn before, and in the
 end falls back on the maker's own moves. So it may go back further than it needs to, but following
-hints still wins. At a sign that was bred to be slow, a hint took 0.6 seconds in Chromium. The chalk
-gives no verdict on a tube that a later dot might still save, or for a space that's walled in.
+hints still wins. At a sign that was bred to be slow, a hint took 0.6 seconds in Chromium.
+
+**The chalk has limits too.** A dot in the last empty space that would win in the same cell after
+some waits is never called late. If it's called early, that's by the fewest waits that it needs. Any
+other dot is timed tube by tube, so those numbers don't promise a win. The chalk gives no verdict on
+a tube that a later dot might still save, or for a space that's walled in, or about to be.
 
 **Copy link** copies and shows an address that holds the whole sign. Opening it adds the sign to
 Your street, and a later reload is an ordinary visit. A link that's cut short, or that holds
@@ -184,6 +188,8 @@ These are **only tested**:
   the search is given no tries at all. At 30 of up to five dots, the hints agree with the search for
   all wins, the chalk's counts come true in a sample of those wins, no dot of theirs is called early
   or late, and filling every later space on time wins.
+- At 300 random made signs, after the maker's other dots, the chalk on every last dot that could win
+  by waiting gives the fewest waits, or no verdict.
 - A code that's cut short anywhere isn't a sign. Which names are allowed, which signs are the same,
   and what's kept when a save is damaged, or is of an older kind, are tested by examples.
 - Two tabs receive, play and remove signs at random, each before it has heard of the other's save.

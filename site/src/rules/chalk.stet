@@ -1,7 +1,8 @@
 // Chalk marks on the tubes do the player's counting for them.
 import ./attempt { Attempt }
-import ./coat { Move }
+import ./coat { Coat, Move }
 import ./grid { Cell }
+import ./puzzle { Puzzle }
 import ./survey { Planting, Survey, plantings_of }
 
 pub type Chalk = turns_left(turns: Int) | on_time | early(turns: Int) | late(turns: Int)
@@ -21,7 +22,14 @@ pub fn chalk_marks(survey: Survey, attempt: Attempt, move: Move) -> Map<Cell, Ch
     dot = Planting { cell, turn: played + 1 }
     tubes = survey.tubes_near(space).filter(tube => attempt.coat.marks[tube].is_open())
     marks = counts(survey, copy rivals + [dot], played)
-    for tube, lateness in meetings(survey, tubes, rivals, dot) { marks[tube] = timing(lateness) }
+
+    // A thick tube can be lit at more than one time, so its own timing may not be the dot's. With
+    // no other dot to come, growing the coat settles it.
+    is_last = survey.puzzle.may_be_thick and survey.empty_spaces(rivals).size == 1
+    waits = if is_last { fewest_waits(survey.puzzle, attempt.coat, cell) } else { none }
+    for tube, lateness in meetings(survey, tubes, rivals, dot) {
+      marks[tube] = timing(if waits is some(turns) { -turns } else { lateness })
+    }
   }
 
   marks.retain((tube, _) => attempt.coat.marks[tube].is_open())
@@ -59,6 +67,24 @@ fn meetings(survey: Survey, tubes: [Cell], rivals: [Planting], dot: Planting) ->
   // A thick tube can be lost with no dot ever marked early or late, and ticks would hide that.
   if has_unmarked_loss and survey.puzzle.may_be_thick { lateness.retain((_, turns) => turns != 0) }
   lateness
+}
+
+// How many waits it takes before a last dot in this cell would win, if it ever would.
+fn fewest_waits(puzzle: Puzzle, take coat: Coat, cell: Cell) -> Int? {
+  var waits = 0
+  while coat.allows(:plant(cell)) and puzzle.flaws(coat).is_empty() {
+    if grows_to_win(puzzle, coat.after(:plant(cell))) { return waits }
+    if not coat.is_growing() { break }
+    coat = coat.after(:wait)
+    waits += 1
+  }
+
+  none
+}
+
+fn grows_to_win(puzzle: Puzzle, take coat: Coat) -> Bool {
+  while coat.is_growing() and puzzle.flaws(coat).is_empty() { coat = coat.after(:wait) }
+  puzzle.judge(coat) == :hidden
 }
 
 fn timing(lateness: Int) -> Chalk {

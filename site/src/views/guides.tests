@@ -152,14 +152,13 @@ fn verdict_at(tab: BrowserTab, x: Int, y: Int) -> Text {
   tab.texts(css(".timing")).join("").replace("A dot here would be ", "")
 }
 
-// Aims at the last dot's cell on each turn, until it's on time, and then wins with it.
+// Aims at the last dot's cell on each turn, and wins with it on the turn of the last verdict.
 fn expect_countdown(tab: BrowserTab, x: Int, y: Int, verdicts: [Str], last_turn: Int) {
-  for verdict in verdicts {
+  for waits, verdict in verdicts {
+    if waits > 0 { tab.click("Wait") }
     expect verdict_at(tab, x, y) == verdict
-    tab.click("Wait")
   }
 
-  expect verdict_at(tab, x, y) == "right on time."
   plant(tab, x, y)
   grow(tab)
   expect is_hidden_on(tab, last_turn)
@@ -182,16 +181,18 @@ test "a last dot that's two turns early at a sign with a neck isn't called late"
   tab.set_frame_rate(4)
   tab.visit("/#010001010041ad323d65c3c35ac3c3c3c3")
   plant_all(tab, [(4, 7), (11, -3), (9, -2), (10, 1)])
-  expect_countdown(tab, 12, 0, ["2 turns early.", "1 turn early."], 11)
+  expect_countdown(tab, 12, 0, ["2 turns early.", "1 turn early.", "right on time."], 11)
 }
 
 test "a last dot that's one turn early isn't called late" {
   tab = hang_and_replay([(5, 6), (12, 4), (2, 4), (8, 3), (3, 0)], 1, (7, 0))
-  expect_countdown(tab, 7, 0, ["1 turn early."], 9)
+
+  // After the wait, this space is about to be walled in, so the chalk is silent.
+  expect_countdown(tab, 7, 0, ["1 turn early.", ""], 9)
 }
 
 test "an early last dot is told all the waits that it needs" {
   tab = hang_and_replay([(4, 5), (6, 5), (2, 4), (9, 3)], 4, (12, 6))
   for _ in 0..2 { tab.click("Wait") }
-  expect_countdown(tab, 12, 6, ["2 turns early.", "1 turn early."], 10)
+  expect_countdown(tab, 12, 6, ["2 turns early.", "1 turn early.", "right on time."], 10)
 }
