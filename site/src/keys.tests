@@ -1,6 +1,8 @@
 import test_tabs { css, wait }
 import ./art/hats { hat_at }
-import ./player { choose, drawn_at, open_game, places, plant, press_all, status, tab_to }
+import ./player {
+  choose, drawn_at, open_game, places, plant, press_all, status, tab_to, turn_counts,
+}
 import ./signs/sign { Sign }
 
 with test_tabs
@@ -163,4 +165,36 @@ test "the rules explain the flaws' shapes, the shop, Your street and links" {
   for words in ["A triangle is a stray seam.", "The shop", "Hang it", "Your street", "Copy link"] {
     expect tab.has_text(css(".help"), words)
   }
+}
+
+test "while the mouse previews a dot, a key on Wait or Let it grow shows the wait before it acts" {
+  (button, turns) = each(("Wait", 2), ("Let it grow", 5))
+  key = each("enter", "space")
+  tab = open_game()
+  plant(tab, 2, 4)
+  tab_to(tab, button)
+  tab.hover(drawn_at("square", 9, 4))
+  expect tab.texts(css(".timing")) == ["A dot here would be right on time."]
+  tab.press(key)
+  wait(3s)
+  expect turn_counts(tab) == (1, 0) and tab.count(css(".timing")) == 0
+  expect places(tab, "next-patch") == [(2, 3), (1, 4), (3, 4), (2, 5)]
+  tab.press(key)
+  wait(3s)
+  expect turn_counts(tab) == (turns, 0) and places(tab, "dot") == [(2, 4)]
+}
+
+test "W, G, a click and a tap act at once, even while a dot is previewed" {
+  (button, key) = each(("Wait", "w"), ("Let it grow", "g"))
+  tab = open_game()
+  plant(tab, 2, 4)
+  tab_to(tab, button)
+  tab.hover(drawn_at("square", 9, 4))
+  match each(0..3) {
+    0 => tab.press(key)
+    1 => tab.click(button)
+    else => tab.tap(button)
+  }
+
+  expect turn_counts(tab).0 >= 2 and places(tab, "dot") == [(2, 4)]
 }
