@@ -239,3 +239,31 @@ test "an unlit broad tube is hollow, and is glazed with the grid" {
   expect tab.attribute(css("#hollow .bore"), "d") == middle
   expect tab.attribute(css(".glazing[stroke='url(#pane)']"), "d") == middle
 }
+
+test "wherever the focus and the mouse have been, a key takes only a step that's being previewed" {
+  set_time_limit(180s)
+  var rng = random.new(each(0..4))
+  tab = open_game()
+  plant(tab, 2, 4)
+  for _ in 0..12 {
+    tab.focus([Text("Wait"), Text("Let it grow"), css(".board")][rng.below(3)])
+    for _ in 0..1 + rng.below(2) {
+      square = drawn_at("square", [2, 8, 9][rng.below(3)], 4)
+      tab.hover([square, square, Text("Wait"), Text("Hint")][rng.below(4)])
+    }
+
+    // One press may only bring a preview back, but then the next has to take it.
+    for presses in 1..=2 {
+      previewed = places(tab, "next-patch") + [(2, 4)]
+      was_on_button = not tab.is_focused(css(".board"))
+      tab.press(["enter", "space"][rng.below(2)])
+      if tab.count(css(".played .turn")) > 1 {
+        expect places(tab, "fur").sorted() == previewed.sorted()
+        tab.press("z")
+        break
+      }
+
+      expect presses == 1 or not was_on_button
+    }
+  }
+}
