@@ -37,8 +37,9 @@ too, and with Shift it redoes.
 Tabbing to **Wait** or **Let it grow**, or pointing the mouse at either, previews a wait. The aim
 keeps its place, and its dot is previewed again when you leave the button or go back to the board.
 While a button is previewing its wait, a tap or Enter on the board only brings the dot back, and the
-next one plants it. W and a finger's tap on Wait act at once, so to preview those, aim at a covered
-cell.
+next one plants it. Likewise, while a dot or a drip is previewed, Enter or Space on either button only
+brings the wait back, and the next press acts. W, G, a click and a finger's tap act at once, so to
+preview W, G or a tap, aim at a covered cell.
 
 Every way of going back keeps the turns that it undoes, and the timeline shows them faded. **Redo**
 plays the next one, and pressing a faded turn plays up to and including it. A move that's the same
@@ -173,7 +174,8 @@ These are **only tested**:
   other, and no tube covers the middle of another cell. At the twelve and 100 of those, no two
   patches touch on any turn of the solution. The tests paint the paths themselves, with a copy of
   the style sheet's widths.
-- A press takes the step that was previewed, in random mixes of Tab, arrows, mouse and finger.
+- A press takes the step that was previewed, in random mixes of Tab, arrows, mouse and finger. That
+  includes Enter and Space after the mouse has moved away from the focus.
 - At the twelve, a hint is a move toward a win if there is one, and otherwise the shortest way back
   to one. A search that shares only the rules with the hints lists all 382 wins that begin with a
   dot. The hints are compared with it at every turn of every win, after every first dot, one move

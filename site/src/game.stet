@@ -69,6 +69,7 @@ pub live aimed_move: Move = match @aim {
 pub live aimed_drip: Cell? = if @is_setting_drips and not @is_poised_to_wait { @aim } else { none }
 
 pub live preview = @history.coat.after(@aimed_move)
+pub live previews_wait = @aimed_move == :wait and @aimed_drip is none
 
 // The counting takes each patch to stay in its own space, so it stops once there's a flaw.
 pub live chalked = if progress.shows_chalk and @flaws.is_empty() and not @is_in_shop {

@@ -61,7 +61,7 @@ pub view Board(is_disguised: Bool) {
     if game.aim is some(cell) and game.verdict == :unfinished {
       <rect
         class="aim"
-        class.refused={game.aimed_move == :wait and game.aimed_drip is none}
+        class.refused={game.previews_wait}
         transform={centered_on(cell)}
         x="-.5"
         y="-.5"

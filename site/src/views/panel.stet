@@ -90,6 +90,10 @@ view WaitButton(children: view(), on.press, ...button) {
   fn press(event: PointerEvent) {
     // A tap leaves the focus here, but the finger has gone, so the aimed dot stays in the preview.
     if event.touch { game.return_to_board() }
+
+    // The board may have taken the preview since the focus came here, so a key first takes it back.
+    is_key = event.click_count == 0 and not event.touch
+    if is_key and not game.previews_wait { return game.set_wait_has_focus(true) }
     on.press()
   }
 

@@ -56,6 +56,17 @@ test "a drip can be set by keyboard" {
   expect places(tab, "drip") == [(4, 4)]
 }
 
+test "while the mouse previews a drip, Enter on Wait shows the wait before it acts" {
+  tab = open_shop()
+  tab.click("Set drips")
+  tab.focus("Wait")
+  tab.hover(drawn_at("square", 3, 3))
+  for turns in [0, 1] {
+    tab.press("enter")
+    expect places(tab, "next-drip").is_empty() and turn_counts(tab) == (turns, 0)
+  }
+}
+
 test "a finger aims with one tap and sets a drip with the next" {
   tab = open_shop()
   tab.tap("Set drips")
