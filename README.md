@@ -32,14 +32,15 @@ a gust lifts him up to her on the Long Stretch.
 
 On a touch screen, tap to aim and tap again to plant. On a keyboard, aim with the arrows and plant
 with Enter. W waits, G grows, Z undoes, Y redoes, R starts over and H hints. Ctrl or Cmd+Z undoes
-too, and with Shift it redoes.
+too, and with Shift it redoes. The letter keys need a Latin layout. A light high-contrast theme can
+hide the tubes.
 
 Tabbing to **Wait** or **Let it grow**, or pointing the mouse at either, previews a wait. The aim
 keeps its place, and its dot is previewed again when you leave the button or go back to the board.
 While a button is previewing its wait, a tap or Enter on the board only brings the dot back, and the
-next one plants it. Likewise, while a dot or a drip is previewed, Enter or Space on either button only
-brings the wait back, and the next press acts. W, G, a click and a finger's tap act at once, so to
-preview W, G or a tap, aim at a covered cell.
+next one plants it. Likewise, while a dot or a drip is previewed, Enter or Space on either button
+only brings the wait back, and the next press acts. W, G, a click and a finger's tap act at once, so
+to preview W, G or a tap, aim at a covered cell.
 
 Every way of going back keeps the turns that it undoes, and the timeline shows them faded. **Redo**
 plays the next one, and pressing a faded turn plays up to and including it. A move that's the same
@@ -61,16 +62,16 @@ Any sign can be played at any time. The browser remembers the hats that she has 
 settings, and each sign's turns, played and undone. A sign that's left won opens bare, with nothing
 to redo. A visit picks up at the sign that you played last if it has turns of either kind, or else
 at the first hat that she hasn't eaten. If two tabs play the same sign, it's the one that moved last
-that's remembered.
+that's remembered, and that's so in the shop too.
 
 ## Making signs
 
 **The shop** opens from **Signs**, on a hide with no tubes. While no turn is played, you can set and
 clear drips, and choose whether her neck is used. Either change drops any undone turns, and giving
 up her neck clears the drips on it. Turns work as at any sign, but a ninth dot is refused, and there
-are no flaws, chalk, hints or keeper. While any dot is faded, **Let it grow** isn't highlighted, since
-it could drop that dot, and **Redo** is if it can be pressed. The shop keeps its work, and a visit
-picks up there if that's where you played last.
+are no flaws, chalk, hints or keeper. While any dot is faded, **Let it grow** isn't highlighted,
+since it could drop that dot, and **Redo** is if it can be pressed. The shop keeps its work, and a
+visit picks up there if that's where you played last.
 
 Once every cell is covered and there's some seam, **Hang it** makes a sign whose tubes are those
 seams, with the drips as they were at the start. You pick its color, and a name of one to eight
@@ -103,9 +104,9 @@ a tube that a later dot might still save, or for a space that's walled in, or ab
 **Copy link** copies and shows an address that holds the whole sign. Opening it adds the sign to
 Your street, and a later reload is an ordinary visit. A link that's cut short, or that holds
 anything the shop couldn't have hung, gets "That link isn't a sign." A damaged saved sign is left
-out, or opens bare if only its turns are damaged, and costs no other. A link holds the maker's moves, in hex, since they're what shows that it
-can be won. The page doesn't show them, except as hints, but they're no secret from someone who
-decodes it.
+out, or opens bare if only its turns are damaged, and costs no other. A link holds the maker's
+moves, in hex, since they're what shows that it can be won. The page doesn't show them, except as
+hints, but they're no secret from someone who decodes it.
 
 ## The rules, and how they're checked
 
@@ -223,6 +224,6 @@ In site/src:
 
 The page uses Stet's look, icons, dialogs and shortcuts. It leaves out four parts that might have
 fit. storage.records loads only after the page opens, and has the browser ask before a quick reload.
-extra/undo forgets steps past a limit, and doesn't list them for the timeline. Toasts would go
-away while a hint or a flaw still applies, or before a bad link's notice was read, and tooltips would
+extra/undo forgets steps past a limit, and doesn't list them for the timeline. Toasts would go away
+while a hint or a flaw still applies, or before a bad link's notice was read, and tooltips would
 cover the cells beside the aim.
