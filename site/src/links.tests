@@ -6,7 +6,7 @@ import ./player {
 import ./rules/coat { Move }
 import ./rules/pictures
 import ./signs/code { forged_code }
-import ./signs/samples { dry_flank, grown_out, scarf }
+import ./signs/samples { dry_flank, scarf }
 
 with test_tabs
 
@@ -67,7 +67,7 @@ test "a link that's cut short or forged isn't a sign, and the game opens with no
     "",
     "%zz",
     forged_code("Pole", [], touching),
-    forged_code("Pole", [], grown_out(dry_flank, [pictures.plant(6, 4)])),
+    forged_code("Pole", [], samples.lone_patch()),
   )
   earlier = friend_at("/")
   plant_all(earlier, [(0, 4), (11, 4)])

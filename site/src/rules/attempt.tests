@@ -1,5 +1,6 @@
 import ../signs/samples
 import ./pictures { picture, plant }
+import ./playing { play_all }
 import ./puzzle
 
 const strip = puzzle.from_plan(". ~ . . . . .")
@@ -11,8 +12,7 @@ test "a refused move doesn't take a turn" {
 }
 
 test "rewinding puts back the drips that were soaked up" {
-  var attempt = Attempt(strip.start)
-  for move in [plant(0, 8), plant(6, 8), :wait] { expect attempt.play(move) }
+  var attempt = play_all(strip.start, [plant(0, 8), plant(6, 8), :wait])
   expect picture(attempt.coat) == ["aa...bb"]
   attempt.rewind(1)
   expect picture(attempt.coat) == ["a~....."]

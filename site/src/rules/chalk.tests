@@ -3,18 +3,11 @@ import ../signs/plans { puzzle_of }
 import ../signs/samples { random_sign }
 import ../signs/sign { Sign }
 import ./all_wins { wins_of }
-import ./attempt { replay }
 import ./coat { Coat }
 import ./grid { neighbors }
 import ./pictures { at, plant }
+import ./playing { grow_out, play_all }
 import ./survey { plantings_in }
-
-fn played_out(start: Coat, moves: [Move]) -> Attempt {
-  var attempt = Attempt(start)
-  for move in moves { expect attempt.play(move) }
-  while attempt.coat.is_growing() { expect attempt.play(:wait) }
-  attempt
-}
 
 // The turn on which a patch from one of these moves first reaches the tube, in a whole game.
 fn turn_reached(game: Attempt, moves: [Move], tube: Cell) -> Int? {
@@ -39,7 +32,7 @@ test "in every win, the chalk counts down to each border, and calls no dot early
   set_time_limit(120s)
   survey = Survey(puzzle_of(Sign.all[each(0..Sign.all.size)]))
   for win in wins_of(survey.puzzle) {
-    game = played_out(survey.puzzle.start, win)
+    game = grow_out(survey.puzzle.start, win)
     moves = game.turns.map(turn => turn.move)
     borders = borders_of(game.coat)
     var attempt = Attempt(survey.puzzle.start)
@@ -74,7 +67,7 @@ test "wherever and whenever a solution's last dot goes, it's called on time just
     if survey.empty_spaces(plantings_of(attempt)) is [space] {
       for cell in space {
         if not attempt.coat.allows(:plant(cell)) { continue }
-        verdict = survey.puzzle.judge(played_out(attempt.coat, [:plant(cell)]).coat)
+        verdict = survey.puzzle.judge(grow_out(attempt.coat, [:plant(cell)]).coat)
         expect is_called_on_time(survey, attempt, cell) == (verdict == :hidden)
       }
     }
@@ -93,7 +86,7 @@ fn expect_trust_repaid(survey: Survey, take attempt: Attempt, move: Move) {
   if not attempt.play(move) { return }
   empty_spaces = survey.empty_spaces(plantings_of(attempt))
   if empty_spaces.is_empty() {
-    expect survey.puzzle.judge(played_out(attempt.coat, []).coat) == :hidden
+    expect survey.puzzle.judge(grow_out(attempt.coat, []).coat) == :hidden
   } else if survey.puzzle.flaws(attempt.coat).is_empty() {
     if attempt.coat.is_growing() { expect_trust_repaid(survey, attempt, :wait) }
     for space in empty_spaces {
@@ -116,7 +109,7 @@ test "after any first dot, filling the other spaces with dots that are called on
 
 test "a thick tube is counted, and timed on both of its sides" {
   survey = Survey(samples.thick_pole().puzzle)
-  attempt = replay(survey.puzzle.start, [plant(4, 1)])
+  attempt = play_all(survey.puzzle.start, [plant(4, 1)])
   counted = chalk_marks(survey, attempt, :wait)
   expect counted.size == 9 and counted.get(at(6, 1)) == :turns_left(2)
   for (x, mark) in [(8, Chalk.on_time), (9, Chalk.late(1)), (11, Chalk.late(3))] {
@@ -131,7 +124,7 @@ test "in wins at made signs, the counts come true, and no dot is called early or
   var wins = wins_of(survey.puzzle), rng = random.new(seed)
   rng.shuffle(edit wins)
   for win in wins[..min(wins.size, 30)] {
-    game = played_out(survey.puzzle.start, win)
+    game = grow_out(survey.puzzle.start, win)
     moves = game.turns.map(turn => turn.move)
     var attempt = Attempt(survey.puzzle.start)
     for played, move in moves {
@@ -160,7 +153,7 @@ test "at made signs too, filling every later space on time wins" {
 
 test "two dots in one space don't excuse a third from being late where they'd tie" {
   survey = Survey(puzzle_of(:lollipop))
-  attempt = replay(survey.puzzle.start, [plant(2, 1), plant(3, 5)])
+  attempt = play_all(survey.puzzle.start, [plant(2, 1), plant(3, 5)])
   expect chalk_marks(survey, attempt, plant(12, 1)).get(at(6, 3)) == :late(4)
 }
 
@@ -171,7 +164,7 @@ test "a last dot that would win after some waits is never late, and is early by 
   dots = plantings_in(solution)
 
   // Every turn from the maker's last dot but one, until the growth stops or makes a flaw.
-  var attempt = replay(survey.puzzle.start, solution[..dots[dots.size - 2].turn])
+  var attempt = play_all(survey.puzzle.start, solution[..dots[dots.size - 2].turn])
   var turns: List<Attempt> = [attempt]
   while attempt.coat.is_growing() and survey.puzzle.flaws(attempt.coat).is_empty() {
     expect attempt.play(:wait)
@@ -181,7 +174,7 @@ test "a last dot that would win after some waits is never late, and is early by 
   for cell in survey.empty_spaces(plantings_of(attempt))[0] {
     wins = turns.map(it => {
       it.coat.allows(:plant(cell))
-        and survey.puzzle.judge(played_out(it.coat, [:plant(cell)]).coat) == :hidden
+        and survey.puzzle.judge(grow_out(it.coat, [:plant(cell)]).coat) == :hidden
     })
 
     for index, now in turns {

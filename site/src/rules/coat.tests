@@ -1,56 +1,53 @@
 import random
 import ./pictures { at, picture, plant }
+import ./playing { grow_out, play_all }
 
 // A rectangle of hide at the top left of the flank.
 fn swatch(width: Int, height: Int, drips: [Cell] = []) -> Coat {
   Coat(grid.cells.filter(cell => grid.column(cell) < width and 0 <= grid.row(cell) < height), drips)
 }
 
-fn grown(take coat: Coat, moves: [Move]) -> Coat {
-  for move in moves { coat = coat.after(move) }
-  coat
-}
-
 test "a dot doesn't spread on its own turn, and then grows into a diamond" {
-  expect picture(grown(swatch(5, 3), [plant(2, 1)])) == [".....", "..a..", "....."]
-  expect picture(grown(swatch(5, 3), [plant(2, 1), :wait])) == ["..a..", ".aaa.", "..a.."]
+  expect picture(play_all(swatch(5, 3), [plant(2, 1)]).coat) == [".....", "..a..", "....."]
+  expect picture(play_all(swatch(5, 3), [plant(2, 1), :wait]).coat) == ["..a..", ".aaa.", "..a.."]
 }
 
 test "older patches spread while a dot is planted" {
-  expect picture(grown(swatch(6, 1), [plant(0, 0), plant(5, 0)])) == ["aa...b"]
+  expect picture(play_all(swatch(6, 1), [plant(0, 0), plant(5, 0)]).coat) == ["aa...b"]
 }
 
 test "a tie becomes seam, nearer to the later dot" {
-  expect picture(grown(swatch(6, 1), [plant(0, 0), plant(5, 0), :wait, :wait])) == ["aaa#bb"]
+  expect picture(play_all(swatch(6, 1), [plant(0, 0), plant(5, 0), :wait, :wait]).coat)
+    == ["aaa#bb"]
 }
 
 test "patches that meet head on leave a seam of two cells" {
-  expect picture(grown(swatch(5, 1), [plant(0, 0), plant(4, 0), :wait])) == ["aa##b"]
+  expect picture(play_all(swatch(5, 1), [plant(0, 0), plant(4, 0), :wait]).coat) == ["aa##b"]
 }
 
 test "a patch stops short of a dot that's planted in its way" {
-  expect picture(grown(swatch(3, 1), [plant(0, 0), plant(2, 0)])) == ["a#b"]
+  expect picture(play_all(swatch(3, 1), [plant(0, 0), plant(2, 0)]).coat) == ["a#b"]
 }
 
 test "a drip holds growth back for one turn" {
   wet = swatch(3, 1, drips: [at(1, 0)])
-  expect picture(grown(wet, [plant(0, 0)])) == ["a~."]
-  expect picture(grown(wet, [plant(0, 0), :wait])) == ["a.."]
-  expect picture(grown(wet, [plant(0, 0), :wait, :wait])) == ["aa."]
+  expect picture(play_all(wet, [plant(0, 0)]).coat) == ["a~."]
+  expect picture(play_all(wet, [plant(0, 0), :wait]).coat) == ["a.."]
+  expect picture(play_all(wet, [plant(0, 0), :wait, :wait]).coat) == ["aa."]
 }
 
 test "a patch wraps round the neck" {
   neck = Coat(grid.cells.filter(cell => grid.is_on_neck(cell) and grid.row(cell) >= -2), [])
-  expect picture(grown(neck, [plant(9, -1), :wait])) == ["a...", "aa.a"]
+  expect picture(play_all(neck, [plant(9, -1), :wait]).coat) == ["a...", "aa.a"]
 }
 
 test "a dot needs a dry, bare cell that isn't about to be covered" {
-  coat = grown(swatch(4, 1, drips: [at(3, 0)]), [plant(0, 0)])
+  coat = play_all(swatch(4, 1, drips: [at(3, 0)]), [plant(0, 0)]).coat
   expect [0, 1, 2, 3, 4].filter(x => coat.allows(plant(x, 0))) == [2]
 }
 
 test "a finished coat takes no more turns" {
-  coat = grown(swatch(2, 1), [plant(0, 0)])
+  coat = play_all(swatch(2, 1), [plant(0, 0)]).coat
   expect coat.is_growing() and coat.allows(:wait)
   expect not coat.after(:wait).is_growing() and not coat.after(:wait).allows(:wait)
 }
@@ -60,10 +57,9 @@ test "a lone patch covers everything, and leaves no seam where it meets itself" 
   drips: List<Cell>,
 ) {
   hide = grid.cells.filter(cell => grid.row(cell) >= 0 or grid.is_on_neck(cell))
-  var coat = Coat(hide, drips)
-  if not coat.allows(:plant(dot)) { return }
-  coat = coat.after(:plant(dot))
-  while coat.is_growing() { coat = coat.after(:wait) }
+  start = Coat(hide, drips)
+  if not start.allows(:plant(dot)) { return }
+  coat = grow_out(start, [:plant(dot)]).coat
   expect hide.all(cell => coat.marks[cell] == :patch(dot))
 }
 

@@ -1,13 +1,7 @@
 import ./pictures { at, picture, plant }
+import ./playing { grow_out }
 
 const strip = from_plan("1 . . . # . . 2 .")
-
-fn finished(moves: [Move]) -> Coat {
-  var coat = strip.start
-  for move in moves { coat = coat.after(move) }
-  while coat.is_growing() { coat = coat.after(:wait) }
-  coat
-}
 
 test "a plan gives the hide, the drips, the tubes and a solution" {
   puzzle = from_plan("  1 # ~\n. . % 3")
@@ -18,12 +12,12 @@ test "a plan gives the hide, the drips, the tubes and a solution" {
 }
 
 test "any matching coat wins, and not only the planned one" {
-  expect strip.judge(finished(strip.solution)) == :hidden
-  expect strip.judge(finished([plant(8, 8), :wait, plant(2, 8)])) == :hidden
+  expect strip.judge(grow_out(strip.start, strip.solution).coat) == :hidden
+  expect strip.judge(grow_out(strip.start, [plant(8, 8), :wait, plant(2, 8)]).coat) == :hidden
 }
 
 test "a seam beside the tube is two flaws" {
-  coat = finished([plant(0, 8), plant(5, 8)])
+  coat = grow_out(strip.start, [plant(0, 8), plant(5, 8)]).coat
   expect strip.judge(coat) == :spotted
   expect strip.flaws(coat) == [at(3, 8), at(4, 8)]
   expect strip.flaw_at(coat, at(3, 8)) == :stray_seam
@@ -31,7 +25,7 @@ test "a seam beside the tube is two flaws" {
 }
 
 test "lighting every tube isn't enough, if there's a seam to spare" {
-  coat = finished([plant(2, 8), plant(5, 8), plant(8, 8)])
+  coat = grow_out(strip.start, [plant(2, 8), plant(5, 8), plant(8, 8)]).coat
   expect picture(coat) == ["aaaa#bb#c"]
   expect strip.judge(coat) == :spotted
 }

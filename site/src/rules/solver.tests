@@ -6,45 +6,45 @@ import ../signs/sign { Sign }
 import ./all_wins { wins_of }
 import ./coat { Coat }
 import ./pictures { plant }
+import ./playing { allowed_of, play_all }
 import ./survey { plantings_of }
 
 const lollipop = Survey(puzzle_of(:lollipop))
 
-fn attempt_at(survey: Survey, moves: [Move]) -> Attempt {
-  var attempt = Attempt(survey.puzzle.start)
-  for move in moves { expect attempt.play(move) }
-  attempt
-}
-
 test "advice builds on a first dot that isn't the planned one" {
-  expect advise(lollipop, attempt_at(lollipop, [plant(12, 1)])) == :play(plant(1, 1))
+  expect advise(lollipop, play_all(lollipop.puzzle.start, [plant(12, 1)])) == :play(plant(1, 1))
 }
 
 test "advice goes back to just before the mistake" {
-  expect advise(lollipop, attempt_at(lollipop, [plant(2, 4), plant(10, 4), :wait])) == :rewind(1)
-  expect advise(lollipop, attempt_at(lollipop, [:wait, plant(6, 4)])) == :rewind(1)
+  expect advise(lollipop, play_all(lollipop.puzzle.start, [plant(2, 4), plant(10, 4), :wait]))
+    == :rewind(1)
+  expect advise(lollipop, play_all(lollipop.puzzle.start, [:wait, plant(6, 4)])) == :rewind(1)
 }
 
 test "advice never turns back someone who's following the planned solution" {
   survey = Survey(puzzle_of(Sign.all[each(0..Sign.all.size)]))
   for played in 0..=survey.puzzle.solution.size {
-    expect advise(survey, attempt_at(survey, survey.puzzle.solution[..played])) is :play(_)
+    expect advise(survey, play_all(survey.puzzle.start, survey.puzzle.solution[..played]))
+      is :play(_)
   }
+}
+
+// Only the first hint may be a way back.
+fn follow_hints(survey: Survey, edit attempt: Attempt, limit: Int) {
+  if advise(survey, attempt, limit) is :rewind(turn_count) { attempt.rewind(turn_count) }
+  while not attempt.coat.is_finished() {
+    :play(move) = advise(survey, attempt, limit) else panic("the advice led to a dead end")
+    expect not attempt.coat.idles(move) and attempt.play(move)
+  }
+
+  expect survey.puzzle.judge(attempt.coat) == :hidden
 }
 
 test "following the advice wins, whatever came before" (sign: Sign, opening: [Move; 3]) {
   set_time_limit(120s)
   survey = Survey(puzzle_of(sign))
-  var attempt = Attempt(survey.puzzle.start)
-  for move in opening { _ = attempt.play(move) }
-  if advise(survey, attempt) is :rewind(turn_count) { attempt.rewind(turn_count) }
-
-  while not attempt.coat.is_finished() {
-    :play(move) = advise(survey, attempt) else panic("the advice led to a dead end")
-    expect attempt.play(move)
-  }
-
-  expect survey.puzzle.judge(attempt.coat) == :hidden
+  var attempt = play_all(survey.puzzle.start, allowed_of(survey.puzzle.start, opening))
+  follow_hints(survey, edit attempt, most_tries)
 }
 
 // Tries every cell on every turn for the last dot, using nothing but the rules of growth.
@@ -72,7 +72,7 @@ test "at the signs with two dots, advice gives up on a first dot only if it can'
   survey = Survey(puzzle_of(each(Sign.lollipop, Sign.palm)))
   for cell in grid.cells {
     if not survey.puzzle.start.allows(:plant(cell)) { continue }
-    attempt = attempt_at(survey, [:plant(cell)])
+    attempt = play_all(survey.puzzle.start, [:plant(cell)])
     expect (advise(survey, attempt) is :play(_)) == has_winning_last_dot(survey, attempt.coat)
   }
 }
@@ -113,7 +113,7 @@ test "the advice is right after any first dot, and any one move off the planned 
   survey = Survey(puzzle_of(Sign.all[each(0..Sign.all.size)]))
   all_wins = wins_of(survey.puzzle)
   for played in 0..=survey.puzzle.solution.size {
-    var attempt = attempt_at(survey, survey.puzzle.solution[..played])
+    var attempt = play_all(survey.puzzle.start, survey.puzzle.solution[..played])
     for move in grid.cells.map(cell => Move.plant(cell)) + [:wait] {
       if attempt.play(move) { expect_best_advice(survey, all_wins, attempt) }
       attempt.rewind(played)
@@ -127,8 +127,10 @@ test "the advice is right for someone who dawdles, sets out on any win, and then
   all_wins = wins_of(survey.puzzle)
   var rng = random.new(1)
   for win in all_wins {
-    var attempt =
-      attempt_at(survey, List.filled(1 + rng.below(3), Move.wait) + win[..rng.below(win.size + 1)])
+    var attempt = play_all(
+      survey.puzzle.start,
+      List.filled(1 + rng.below(3), Move.wait) + win[..rng.below(win.size + 1)],
+    )
     expect_best_advice(survey, all_wins, attempt)
     for _ in 0..=rng.below(20) {
       if not attempt.play(:plant(rng.below(grid.cell_count))) { _ = attempt.play(:wait) }
@@ -154,17 +156,6 @@ fn stray(survey: Survey, edit attempt: Attempt, edit rng: random.Rng) {
   }
 }
 
-// Only the first hint may be a way back.
-fn follow_hints(survey: Survey, edit attempt: Attempt, limit: Int) {
-  if advise(survey, attempt, limit) is :rewind(turn_count) { attempt.rewind(turn_count) }
-  while not attempt.coat.is_finished() {
-    :play(move) = advise(survey, attempt, limit) else panic("the advice led to a dead end")
-    expect not attempt.coat.idles(move) and attempt.play(move)
-  }
-
-  expect survey.puzzle.judge(attempt.coat) == :hidden
-}
-
 test "at a made sign, following the advice wins, however soon the search gives up" {
   set_time_limit(180s)
   limit = each(0, 200, most_tries)
@@ -182,12 +173,13 @@ test "at a made sign, the advice keeps every turn that can still win" {
   seed = each(0..30)
   var rng = random.new(seed)
   survey = Survey(samples.random_sign(seed, 5).puzzle)
-  all_wins = wins_of(survey.puzzle).map(win => without_idle_waits(attempt_at(survey, win)))
+  all_wins =
+    wins_of(survey.puzzle).map(win => without_idle_waits(play_all(survey.puzzle.start, win)))
   for _ in 0..40 {
     win = all_wins[rng.below(all_wins.size)]
-    var attempt = attempt_at(survey, win[..rng.below(win.size + 1)])
+    var attempt = play_all(survey.puzzle.start, win[..rng.below(win.size + 1)])
     stray(survey, edit attempt, edit rng)
-    expect_best_advice(survey, all_wins, attempt_at(survey, without_idle_waits(attempt)))
+    expect_best_advice(survey, all_wins, play_all(survey.puzzle.start, without_idle_waits(attempt)))
   }
 }
 
@@ -197,13 +189,13 @@ test "a sign with eight spaces has just one win, and the advice gives it" {
   dots = samples.eight_dots.map(((x, y)) => plant(x, y))
   expect survey.spaces.size == 8 and wins_of(survey.puzzle) == [dots]
   for played, dot in dots {
-    expect advise(survey, attempt_at(survey, dots[..played])) == :play(dot)
+    expect advise(survey, play_all(survey.puzzle.start, dots[..played])) == :play(dot)
   }
 }
 
 test "after a long dawdle beside a walled-in space, the advice is to plant in it" {
   survey = Survey(samples.pocket().puzzle)
-  attempt = attempt_at(survey, samples.walling_in() + List.filled(2000, Move.wait))
+  attempt = play_all(survey.puzzle.start, samples.walling_in() + List.filled(2000, Move.wait))
   expect advise(survey, attempt) == :play(plant(10, 0))
 }
 
@@ -212,7 +204,7 @@ test "the advice still leads to a win at a sign where the search runs out of tri
   set_time_limit(120s)
   code = "0100010447486172640a0c17181923242531323d3e404a4c4d4f51535455565758595a5d5e6061636667696b6d6e7071727374767981878a8b8d8e909495989a9e9fa0a3a5a6a7aab1b2b3b4b5bec0c17ec3c3ae939cbfc3c3c3c350c3c3c3c3c3c3"
   survey = Survey(read_code(code)?.puzzle else panic("that isn't a sign"))
-  var attempt = attempt_at(survey, [plant(11, -6)] + List.filled(30, Move.wait))
+  var attempt = play_all(survey.puzzle.start, [plant(11, -6)] + List.filled(30, Move.wait))
   var search = Search { survey, played: 8, tries_left: most_tries / 8 }
   expect search.complete(plantings_of(attempt)) is none and search.tries_left == 0
   follow_hints(survey, edit attempt, most_tries)

@@ -4,6 +4,7 @@ import ../signs/samples { random_sign }
 import ../signs/sign { Sign }
 import ./coat { Coat }
 import ./pictures { at }
+import ./playing { grow_out, play_all }
 
 test "each sign has a space for every dot of its solution" {
   counts = Sign.all.map(sign => Survey(puzzle_of(sign)).spaces.size)
@@ -45,15 +46,14 @@ test "two dots are on time exactly when their real seam lands on the tube" {
   )
   first = Planting { cell: at(each(0..4), 8), turn: 1 }
   second = Planting { cell: at(each(6..11), 8), turn: each(2..9) }
-  var attempt = Attempt(strip.start)
-  expect attempt.play(:plant(first.cell))
-  for _ in 2..second.turn { expect attempt.play(:wait) }
-  if not attempt.play(:plant(second.cell)) { return }
-  while attempt.coat.is_growing() { expect attempt.play(:wait) }
+  opening = [Move.plant(first.cell)] + List.filled(second.turn - 2, Move.wait)
+  before = play_all(strip.start, opening).coat
+  if not before.allows(:plant(second.cell)) { return }
+  coat = grow_out(before, [:plant(second.cell)]).coat
 
   [mine] = Survey(strip).arrivals(second).values() else panic("there's one tube")
   [theirs] = Survey(strip).arrivals(first).values() else panic("there's one tube")
-  expect (mine.lateness(theirs) == 0) == (strip.judge(attempt.coat) == :hidden)
+  expect (mine.lateness(theirs) == 0) == (strip.judge(coat) == :hidden)
 }
 
 fn is_win(puzzle: Puzzle, dots: [Planting]) -> Bool {
@@ -77,7 +77,7 @@ test "at a made sign, every tube's outlook is lit just when the real coat wins" 
   var rng = random.new(1)
   for seed in 0..200 {
     survey = Survey(random_sign(seed, 8).puzzle)
-    var win = plantings_of(attempt.replay(survey.puzzle.start, survey.puzzle.solution))
+    var win = plantings_of(play_all(survey.puzzle.start, survey.puzzle.solution))
 
     // This wanders from win to win, by moving one dot a little.
     for _ in 0..40 {

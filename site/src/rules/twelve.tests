@@ -4,10 +4,11 @@ import random
 import ../signs/plans { puzzle_of }
 import ../signs/sign { Sign }
 import ./all_wins { wins_of }
-import ./attempt { Attempt, replay }
+import ./attempt { Attempt }
 import ./chalk { chalk_marks }
 import ./coat { Move }
 import ./grid
+import ./playing { play_all }
 import ./solver { advise }
 import ./survey { Survey, plantings_of }
 
@@ -15,7 +16,7 @@ fn hints_along_every_win(survey: Survey) -> Text {
   var hints = ""
   for win in wins_of(survey.puzzle) {
     for played in 0..=win.size {
-      hints.add(match advise(survey, replay(survey.puzzle.start, win[..played])) {
+      hints.add(match advise(survey, play_all(survey.puzzle.start, win[..played])) {
         :play(:plant(cell)) => "{cell} "
         :play(:wait) => "wait "
         :rewind(turn_count) => "back{turn_count} "
@@ -50,7 +51,7 @@ fn chalk_in_random_games(survey: Survey, game_count: Int) -> Text {
   var chalked = "", rng = random.new(1)
   solution = survey.puzzle.solution
   for _ in 0..game_count {
-    var attempt = replay(survey.puzzle.start, solution[..rng.below(solution.size)])
+    var attempt = play_all(survey.puzzle.start, solution[..rng.below(solution.size)])
     while survey.puzzle.flaws(attempt.coat).is_empty() {
       chalked.add(chalk_for_every_aim(survey, attempt))
       free = survey.empty_spaces(plantings_of(attempt)).flat_map(space => space)

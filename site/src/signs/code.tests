@@ -1,7 +1,7 @@
 import random
 import ../rules/attempt { replay }
 import ../rules/pictures { at, plant }
-import ./samples { dry_flank, grown_out, random_sign, scarf }
+import ./samples { random_sign, scarf }
 
 // A pink sign with no neck, written by hand.
 pub fn forged_code(name: Str, drips: [Cell], moves: [Move]) -> Text {
@@ -25,10 +25,9 @@ test "a code gives back its sign, and nothing if it's cut anywhere or added to" 
 }
 
 test "a forged code is read only if the shop could have hung it" {
-  pole = grown_out(dry_flank, [plant(1, 4), plant(6, 4)])
+  pole = samples.pole().puzzle.solution
   expect read_code(forged_code("Pole", [at(0, 4)], pole)) is not none
 
-  nine = samples.eight_dots.map(((x, y)) => plant(x, y)) + [plant(6, 3)]
   for code in [
     forged_code("", [], pole),
     forged_code("Pole 2", [], pole),
@@ -36,8 +35,8 @@ test "a forged code is read only if the shop could have hung it" {
     forged_code("Pole", [at(0, 4), at(0, 4)], pole),
     forged_code("Pole", [at(9, -3)], pole),
     forged_code("Pole", [at(1, 4)], pole),
-    forged_code("Pole", [], grown_out(dry_flank, [plant(6, 4)])),
-    forged_code("Pole", [], grown_out(dry_flank, nine)),
+    forged_code("Pole", [], samples.lone_patch()),
+    forged_code("Pole", [], samples.nine_patches()),
   ] {
     expect read_code(code) is none
   }

@@ -1,6 +1,6 @@
 import ../rules/pictures { at, plant }
 import ./plans { puzzle_of }
-import ./samples { dry_flank, grown_out, grown_sign, pocket, pole, quilt, scarf, walling_in }
+import ./samples { dry_flank, grown_sign, pocket, pole, quilt, scarf, walling_in }
 
 test "the shop's hides are the shapes that the twelve signs use" {
   expect dry_flank.bare_coat() == puzzle_of(:lollipop).start
@@ -21,11 +21,10 @@ test "a name is one to eight letters" {
 }
 
 test "a coat can't be hung with no seam, a walled-in cell, or a ninth dot" {
-  nine = samples.eight_dots.map(((x, y)) => plant(x, y)) + [plant(6, 3)]
   (moves, why) = each<(List<Move>, Obstacle?)>(
-    (grown_out(dry_flank, [plant(6, 4)]), :no_seam),
+    (samples.lone_patch(), :no_seam),
     (walling_in(), :uncovered),
-    (grown_out(dry_flank, nine), none),
+    (samples.nine_patches(), none),
   )
   expect dry_flank.bare_coat().after_all(moves) is some(coat) and obstacle(coat) == why
   expect hang("Pole", :pink, dry_flank, moves) is none

@@ -1,20 +1,11 @@
 import random
-import ../rules/attempt { Attempt }
 import ../rules/coat { Coat, Move }
 import ../rules/grid
-
-fn finished(start: Coat, moves: [Move]) -> Coat {
-  var attempt = Attempt(start)
-  for move in moves { _ = attempt.play(move) }
-  while attempt.coat.is_growing() { _ = attempt.play(:wait) }
-  attempt.coat
-}
+import ../rules/playing { allowed_of, grow_out }
 
 test "every sign's solution is legal, and wins" {
   puzzle = puzzle_of(Sign.all[each(0..Sign.all.size)])
-  var attempt = Attempt(puzzle.start)
-  for move in puzzle.solution { expect attempt.play(move) }
-  expect puzzle.judge(finished(attempt.coat, [])) == :hidden
+  expect puzzle.judge(grow_out(puzzle.start, puzzle.solution).coat) == :hidden
 }
 
 test "once there's a dot, waiting ends any game at any sign" {
@@ -23,7 +14,7 @@ test "once there's a dot, waiting ends any game at any sign" {
   var rng = random.new(1)
   for _ in 0..40 {
     dots = List.filled_by(1 + rng.below(8), _ => Move.plant(dry[rng.below(dry.size)]))
-    expect puzzle.judge(finished(puzzle.start, dots)) != :unfinished
+    expect puzzle.judge(grow_out(puzzle.start, allowed_of(puzzle.start, dots)).coat) != :unfinished
   }
 }
 
@@ -31,7 +22,7 @@ test "the drips in Drip Alley matter, since each solution fails without them" {
   for sign in Sign.all.filter(sign => sign.street == :wet) {
     puzzle = puzzle_of(sign)
     dry = Coat(grid.cells.filter(cell => puzzle.start.marks[cell] != :outside), [])
-    expect puzzle.judge(finished(dry, puzzle.solution)) != :hidden
+    expect puzzle.judge(grow_out(dry, allowed_of(dry, puzzle.solution)).coat) != :hidden
   }
 }
 

@@ -1,26 +1,18 @@
 // Made signs for other tests to play.
 import random
+import ../rules/attempt { moves_of }
 import ../rules/coat { Move }
 import ../rules/grid { Cell }
 import ../rules/hide { Hide }
 import ../rules/pictures { at, plant }
+import ../rules/playing { grow_out }
 import ./made { MadeSign, hang }
 
 pub const dry_flank = Hide(false, [])
 
-// The moves, and then as many waits as it takes for the growth to stop.
-pub fn grown_out(hide: Hide, take moves: List<Move>) -> List<Move> {
-  var coat = hide.bare_coat().after_all(moves) else panic("a move was refused")
-  while coat.is_growing() {
-    coat = coat.after(:wait)
-    moves.push(:wait)
-  }
-
-  moves
-}
-
 pub fn grown_sign(name: Str, hide: Hide, moves: [Move]) -> MadeSign {
-  hang(name, :green, hide, grown_out(hide, moves)) else panic("it can't be hung")
+  grown = grow_out(hide.bare_coat(), moves)
+  hang(name, :green, hide, moves_of(grown.turns)) else panic("it can't be hung")
 }
 
 pub fn pole() -> MadeSign { grown_sign("Pole", dry_flank, [plant(1, 4), plant(6, 4)]) }
@@ -33,7 +25,13 @@ pub fn scarf() -> MadeSign {
 
 // These leave two cells walled in.
 pub fn walling_in() -> List<Move> {
-  grown_out(dry_flank, [plant(6, 1), plant(11, 3), plant(9, 1), plant(4, 6)])
+  dots = [plant(6, 1), plant(11, 3), plant(9, 1), plant(4, 6)]
+  moves_of(grow_out(dry_flank.bare_coat(), dots).turns)
+}
+
+// These cover her with one patch, and so leave no seam.
+pub fn lone_patch() -> List<Move> {
+  moves_of(grow_out(dry_flank.bare_coat(), [plant(6, 4)]).turns)
 }
 
 pub fn pocket() -> MadeSign {
@@ -44,6 +42,12 @@ pub const eight_dots = [(1, 0), (11, 0), (1, 8), (11, 8), (6, 0), (6, 8), (4, 4)
 
 pub fn quilt() -> MadeSign {
   grown_sign("Quilt", dry_flank, eight_dots.map(((x, y)) => plant(x, y)))
+}
+
+// These cover her, but with a dot too many.
+pub fn nine_patches() -> List<Move> {
+  dots = eight_dots.map(((x, y)) => plant(x, y)) + [plant(6, 3)]
+  moves_of(grow_out(dry_flank.bare_coat(), dots).turns)
 }
 
 // Some of these are very wet, and some have their dots in a huddle, which walls cells in.
