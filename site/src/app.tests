@@ -1,11 +1,11 @@
 import test_tabs { css, open_blank_tab }
-import ./player { choose, drawn_at, grow, open_game, places, plant, status, tab_to }
+import ./player { choose, click_cell, drawn_at, grow, open_game, places, status, tab_to }
 
 with test_tabs
 
 test "the next step is previewed, and then happens" {
   tab = open_game()
-  plant(tab, 2, 4)
+  click_cell(tab, 2, 4)
   expect places(tab, "fur") == [(2, 4)]
   expect places(tab, "next-patch") == [(2, 3), (1, 4), (3, 4), (2, 5)]
   tab.click("Wait")
@@ -14,11 +14,11 @@ test "the next step is previewed, and then happens" {
 
 test "the preview includes the seam that the aimed dot would make" {
   tab = open_game()
-  plant(tab, 0, 4)
+  click_cell(tab, 0, 4)
   tab.hover(drawn_at("square", 2, 4))
   expect places(tab, "next-patch") == [(0, 3), (2, 4), (0, 5)]
   expect places(tab, "next-seam.wrong") == [(1, 4)]
-  plant(tab, 2, 4)
+  click_cell(tab, 2, 4)
   expect tab.attribute(css(".seams .glass"), "d") == "M1 4h0"
   expect places(tab, "flaw") == [(1, 4)]
 }
@@ -60,21 +60,21 @@ test "while a wait is previewed, a tap on the aim shows the dot before it plants
 
 test "the mouse previews a dot while Wait still has the focus from a click" {
   tab = open_game()
-  plant(tab, 2, 4)
+  click_cell(tab, 2, 4)
   tab.click("Wait")
   tab.hover(drawn_at("square", 8, 4))
   expect tab.is_focused("Wait") and places(tab, "next-patch").has((8, 4))
   expect tab.texts(css(".timing")) == ["A dot here would be right on time."]
-  plant(tab, 8, 4)
+  click_cell(tab, 8, 4)
   grow(tab)
   expect status(tab).starts_with("A perfect match.") and tab.count(css(".turn")) == 10
 }
 
 test "undo goes back a turn at a time, to the bare hide" {
   tab = open_game()
-  plant(tab, 0, 4)
+  click_cell(tab, 0, 4)
   tab.click("Wait")
-  plant(tab, 9, 4)
+  click_cell(tab, 9, 4)
   expect tab.texts(css(".board .dot")) == ["1", "3"]
   for expected in [4, 1, 0] {
     tab.click("Undo")
@@ -86,7 +86,7 @@ test "undo goes back a turn at a time, to the bare hide" {
 
 test "another sign starts from a bare hide, with its own tubes and drips" {
   tab = open_game()
-  plant(tab, 2, 4)
+  click_cell(tab, 2, 4)
   choose(tab, "Palm Tree")
   expect places(tab, "fur").is_empty() and tab.is_disabled("Undo")
   expect places(tab, "tube")
@@ -97,7 +97,7 @@ test "another sign starts from a bare hide, with its own tubes and drips" {
 
 test "choosing the sign that she's already at keeps her coat" {
   tab = open_game()
-  plant(tab, 2, 4)
+  click_cell(tab, 2, 4)
   choose(tab, "Lollipop")
   expect places(tab, "fur") == [(2, 4)]
 }
@@ -105,7 +105,7 @@ test "choosing the sign that she's already at keeps her coat" {
 test "the preview wraps round the neck" {
   tab = open_game()
   choose(tab, "Lighthouse")
-  plant(tab, 9, -6)
+  click_cell(tab, 9, -6)
   expect places(tab, "next-patch") == [(10, -6), (12, -6), (9, -5)]
 }
 
@@ -131,7 +131,7 @@ test "the page survives someone pressing things at random" {
 test "the preview shows a drip holding growth back" {
   tab = open_game()
   choose(tab, "Palm Tree")
-  plant(tab, 10, 2)
+  click_cell(tab, 10, 2)
   expect places(tab, "next-soaked") == [(9, 2)]
   expect places(tab, "next-patch") == [(10, 1), (11, 2), (10, 3)]
   tab.click("Wait")
@@ -150,7 +150,7 @@ test "on a phone, the keeper's outcry doesn't cover a cross" {
   tab.set_reduced_motion(true)
   tab.resize(360, 740)
   choose(tab, "Cocktail")
-  plant(tab, 6, 2)
+  click_cell(tab, 6, 2)
   grow(tab)
   grow(tab)
   expect not tab.bounding_box(css(".speech")).overlaps(tab.bounding_box(drawn_at("flaw", 2, 0)))
@@ -161,7 +161,7 @@ test "on any screen, the buttons fit across it, and a spotted coat can be seen w
   tab = open_game()
   tab.set_reduced_motion(true)
   choose(tab, each("Cocktail", "Lighthouse"))
-  plant(tab, 6, 2)
+  click_cell(tab, 6, 2)
   grow(tab)
   grow(tab)
   for width in [320, 360, 390, 568, 667, 720, 844, 1280] {

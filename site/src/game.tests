@@ -1,6 +1,7 @@
 import test_tabs { css }
 import ./player {
-  choose, drawn_at, enter_shop, grow, open_shop, places, plant, plant_all, press_all, turn_counts,
+  choose, click_cell, click_cells, drawn_at, enter_shop, grow, open_shop, places, press_all, status,
+  title, turn_counts,
 }
 import ./signs/samples { eight_dots }
 
@@ -8,47 +9,47 @@ with test_tabs
 
 test "the shop has no tubes, flaws, chalk, hints or keeper" {
   tab = open_shop()
-  plant(tab, 0, 4)
+  click_cell(tab, 0, 4)
   tab.hover(drawn_at("square", 2, 4))
   expect places(tab, "next-seam") == [(1, 4)] and places(tab, "wrong").is_empty()
-  plant(tab, 2, 4)
+  click_cell(tab, 2, 4)
   tab.press("h")
-  expect player.status(tab) == "It can't be hung until every cell is covered."
+  expect status(tab) == "It can't be hung until every cell is covered."
   grow(tab)
   expect tab.count(css(".tube, .flaw, .chalk, .hint, .keeper, .speech")) == 0
   expect not tab.is_visible("Hint") and tab.is_disabled("Wait")
-  expect player.status(tab) == "Every cell is covered, and it's ready to hang."
+  expect status(tab) == "Every cell is covered, and it's ready to hang."
 }
 
 test "a ninth dot is neither previewed nor planted in the shop, and the page says why" {
   tab = open_shop()
-  plant_all(tab, eight_dots)
+  click_cells(tab, eight_dots)
   tab.hover(drawn_at("square", 6, 3))
   expect not places(tab, "next-patch").has((6, 3))
   expect tab.texts(css(".tally")) == ["8 of 8 dots planted, so there's no room for another"]
-  plant(tab, 6, 3)
-  expect player.status(tab) == "A sign can have only eight dots." and turn_counts(tab) == (8, 0)
+  click_cell(tab, 6, 3)
+  expect status(tab) == "A sign can have only eight dots." and turn_counts(tab) == (8, 0)
   grow(tab)
   expect turn_counts(tab) == (11, 0)
 
   choose(tab, "Lollipop")
-  plant_all(tab, eight_dots[..] + [(6, 3)])
+  click_cells(tab, eight_dots[..] + [(6, 3)])
   expect places(tab, "dot").size == 9
 }
 
 test "the shop keeps its turns, played and undone, through a reload or a look at a sign" {
   tab = open_shop()
-  plant_all(tab, [(1, 4), (6, 4)])
+  click_cells(tab, [(1, 4), (6, 4)])
   press_all(tab, "w w z")
   if each(true, false) {
     tab.reload()
   } else {
     choose(tab, "Fish")
-    plant(tab, 11, 1)
+    click_cell(tab, 11, 1)
     enter_shop(tab)
   }
 
-  expect tab.texts(css(".brief h2")) == ["The shop"] and places(tab, "dot") == [(1, 4), (6, 4)]
+  expect title(tab) == "The shop" and places(tab, "dot") == [(1, 4), (6, 4)]
   expect turn_counts(tab) == (3, 1)
   tab.click("Redo")
   tab.click("Undo from turn 2, a dot")

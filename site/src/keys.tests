@@ -1,7 +1,7 @@
 import test_tabs { css, wait }
 import ./art/hats { hat_at }
 import ./player {
-  choose, drawn_at, open_game, places, plant, press_all, status, tab_to, turn_counts,
+  choose, click_cell, drawn_at, open_game, places, press_all, status, tab_to, turn_counts,
 }
 import ./signs/sign { Sign }
 
@@ -45,8 +45,8 @@ test "keys redo, a turn at a time" {
 test "with nothing to redo, its keys neither clear a hint nor stop the growth" {
   redo_key = each("y", "ctrl+shift+z")
   tab = open_game()
-  plant(tab, 2, 4)
-  plant(tab, 9, 4)
+  click_cell(tab, 2, 4)
+  click_cell(tab, 9, 4)
   press_all(tab, "h {redo_key}")
   expect status(tab) == "So far, so good. Wait a turn."
   press_all(tab, "g {redo_key}")
@@ -74,20 +74,20 @@ test "the aim stays on her, goes round her neck, and is read out" {
 
 test "keys don't play while the rules are open, where the chalk can be turned off for good" {
   tab = open_game()
-  plant(tab, 2, 4)
+  click_cell(tab, 2, 4)
   tab.click("Rules")
   tab.press("w")
   expect tab.count(css(".turn")) == 1 and tab.count(css(".chalk")) == 9
   tab.click("Show chalk marks")
   tab.reload()
-  plant(tab, 2, 4)
+  click_cell(tab, 2, 4)
   expect tab.count(css(".chalk")) == 0
 }
 
 test "the next step is read out as well as drawn" {
   tab = open_game()
-  plant(tab, 0, 4)
-  plant(tab, 2, 4)
+  click_cell(tab, 0, 4)
+  click_cell(tab, 2, 4)
   for (x, contents) in [(1, "seam"), (2, "patch"), (3, "about to be covered"), (4, "bare")] {
     tab.hover(drawn_at("square", x, 4))
     expect tab.texts(css(".flank .sr-only")) == ["column {x + 1}, row 5: {contents}"]
@@ -102,7 +102,7 @@ test "a hat's name can be read without a mouse" {
 
 test "only the hats have tooltips, and the list of signs names them all" {
   tab = open_game()
-  plant(tab, 2, 4)
+  click_cell(tab, 2, 4)
   tab.press_in("Signs", "enter")
   expect tab.count(css("main title, main [title]")) == tab.count(css(".trophy"))
   expect tab.texts(css(".tile small")) == Sign.all.map(sign => Text(hat_at(sign).title))
@@ -171,7 +171,7 @@ test "while the mouse previews a dot, a key on Wait or Let it grow shows the wai
   (button, turns) = each(("Wait", 2), ("Let it grow", 5))
   key = each("enter", "space")
   tab = open_game()
-  plant(tab, 2, 4)
+  click_cell(tab, 2, 4)
   tab_to(tab, button)
   tab.hover(drawn_at("square", 9, 4))
   expect tab.texts(css(".timing")) == ["A dot here would be right on time."]
@@ -187,7 +187,7 @@ test "while the mouse previews a dot, a key on Wait or Let it grow shows the wai
 test "W, G, a click and a tap act at once, even while a dot is previewed" {
   (button, key) = each(("Wait", "w"), ("Let it grow", "g"))
   tab = open_game()
-  plant(tab, 2, 4)
+  click_cell(tab, 2, 4)
   tab_to(tab, button)
   tab.hover(drawn_at("square", 9, 4))
   match each(0..3) {

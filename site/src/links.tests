@@ -1,10 +1,10 @@
-import test_tabs { BrowserTab, css, open_blank_tab }
+import test_tabs { BrowserTab, css }
 import ./player {
-  choose, grow, hang_as, open_shop, places, plant, plant_all, status, take_down, title, turn_counts,
-  your_signs,
+  choose, click_cell, click_cells, grow, hang_as, muted_tab, open_shop, places, status, take_down,
+  title, turn_counts, your_signs,
 }
 import ./rules/coat { Move }
-import ./rules/pictures
+import ./rules/pictures { plant }
 import ./signs/code { forged_code }
 import ./signs/samples { dry_flank, scarf }
 
@@ -12,8 +12,7 @@ with test_tabs
 
 // Another browser, which has only the Lollipop's hat.
 fn friend_at(address: Str) -> BrowserTab {
-  tab = open_blank_tab(browser: "friend")
-  tab.store(:local, "sound", "false")
+  tab = muted_tab(browser: "friend")
   tab.store(:local, "passed", `{"signs":["lollipop"]}`)
   tab.visit(address)
   tab.set_frame_rate(4)
@@ -24,9 +23,9 @@ test "a link gives a friend the same sign, bare, and just once" {
   set_time_limit(120s)
   maker = open_shop()
   for switch in ["Use her neck", "Set drips"] { maker.click(switch) }
-  plant(maker, 9, -3)
+  click_cell(maker, 9, -3)
   maker.click("Set drips")
-  plant_all(maker, [(9, -1), (11, -5)])
+  click_cells(maker, [(9, -1), (11, -5)])
   grow(maker)
   hang_as(maker, "Scarf", color: "orange")
   maker.click("Copy link")
@@ -45,7 +44,7 @@ test "a link gives a friend the same sign, bare, and just once" {
       and (style.contains("#ff9147") or style.contains("rgb(255, 145, 71)"))
   }
 
-  plant_all(friend, [(9, -1), (11, -5)])
+  click_cells(friend, [(9, -1), (11, -5)])
   grow(friend)
   expect status(friend).starts_with("A perfect match.") and turn_counts(friend) == (18, 0)
   expect friend.texts(css(".rack small")) == ["1 of 12 hats eaten"]
@@ -60,7 +59,7 @@ test "a link gives a friend the same sign, bare, and just once" {
 test "a link that's cut short or forged isn't a sign, and the game opens with nothing lost" {
   set_time_limit(120s)
   whole = code_of(scarf())
-  touching = [pictures.plant(1, 4), pictures.plant(2, 4)] + List.filled(13, Move.wait)
+  touching = [plant(1, 4), plant(2, 4)] + List.filled(13, Move.wait)
   bad = each<Text>(
     whole.first_bytes(whole.size - 1),
     whole.first_bytes(1),
@@ -70,7 +69,7 @@ test "a link that's cut short or forged isn't a sign, and the game opens with no
     forged_code("Pole", [], samples.lone_patch()),
   )
   earlier = friend_at("/")
-  plant_all(earlier, [(0, 4), (11, 4)])
+  click_cells(earlier, [(0, 4), (11, 4)])
   earlier.close()
 
   tab = friend_at("/#{bad}")
@@ -83,8 +82,8 @@ test "a link that's cut short or forged isn't a sign, and the game opens with no
 
 test "receiving a sign again under another name keeps its name and its turns" {
   tab = friend_at("/#{code_of(samples.pole())}")
-  plant(tab, 8, 1)
-  mast = samples.grown_sign("Mast", dry_flank, [pictures.plant(8, 1), :wait, pictures.plant(2, 1)])
+  click_cell(tab, 8, 1)
+  mast = samples.grown_sign("Mast", dry_flank, [plant(8, 1), :wait, plant(2, 1)])
   tab.visit("/#{code_of(mast)}")
   expect title(tab) == "Pole" and turn_counts(tab) == (1, 0) and your_signs(tab) == ["Pole"]
 }
@@ -101,7 +100,7 @@ test "the address that's shown is the open sign's, whether or not it has been co
 
 test "a link that's pasted in while a sign is being named closes that dialog" {
   tab = open_shop()
-  plant_all(tab, [(1, 4), (6, 4)])
+  click_cells(tab, [(1, 4), (6, 4)])
   grow(tab)
   tab.click("Hang it")
   expect tab.is_visible("Hang the sign")

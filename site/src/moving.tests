@@ -1,10 +1,10 @@
-// Moving a dot, on the page. Places are counted from 0 here, and from 1 in the page's words.
+// Moving a dot, on the page.
 import json
 import random
-import test_tabs { BrowserTab, css, open_blank_tab }
+import test_tabs { BrowserTab, css }
 import ./player {
-  choose, follow_hints, grow, hang_as, is_hidden_on, open_game, open_shop, places, plant, plant_all,
-  press_all, press_turn, status, turn_counts, your_signs,
+  choose, click_cell, click_cells, follow_hints, grow, hang_as, is_hidden_on, muted_tab, open_game,
+  open_shop, places, press_all, press_turn, status, turn_counts, your_signs,
 }
 import ./signs/samples
 
@@ -13,9 +13,9 @@ with test_tabs
 test "a moved dot takes its turn, and the later dots are redone in their own cells" {
   tab = open_game()
   choose(tab, "Cocktail")
-  plant_all(tab, [(1, 4), (11, 4), (6, 0)])
+  click_cells(tab, [(1, 4), (11, 4), (6, 0)])
   tab.click("Start over")
-  plant(tab, 0, 4)
+  click_cell(tab, 0, 4)
   expect turn_counts(tab) == (1, 2)
   for _ in 0..2 { tab.click("Redo") }
   expect places(tab, "dot") == [(6, 0), (0, 4), (11, 4)]
@@ -27,17 +27,17 @@ test "a moved dot takes its turn, and the later dots are redone in their own cel
 test "moving the first dot of a spotted coat lasts through a reload, and wins its hat" {
   tab = open_game()
   choose(tab, "Fish")
-  plant(tab, 10, 1)
+  click_cell(tab, 10, 1)
   tab.press("w")
-  plant(tab, 7, 1)
+  click_cell(tab, 7, 1)
   press_all(tab, "w w")
-  plant(tab, 4, 0)
+  click_cell(tab, 4, 0)
   press_all(tab, "w w")
-  plant_all(tab, [(0, 3), (2, 8)])
+  click_cells(tab, [(0, 3), (2, 8)])
   press_all(tab, "w w w")
   expect status(tab).starts_with("Spotted!") and turn_counts(tab) == (13, 0)
   press_turn(tab, 1)
-  plant(tab, 11, 1)
+  click_cell(tab, 11, 1)
   tab.reload()
   expect turn_counts(tab) == (1, 12)
   press_turn(tab, 13)
@@ -47,18 +47,18 @@ test "moving the first dot of a spotted coat lasts through a reload, and wins it
 test "a dot can be moved again and again, and its old cell is forgotten" {
   tab = open_game()
   choose(tab, "Flamingo")
-  plant_all(tab, [(12, 4), (10, 4)])
+  click_cells(tab, [(12, 4), (10, 4)])
   press_all(tab, "w w")
-  plant_all(tab, [(8, 0), (2, 7), (7, 7)])
+  click_cells(tab, [(8, 0), (2, 7), (7, 7)])
   press_turn(tab, 2)
-  plant(tab, 10, 2)
+  click_cell(tab, 10, 2)
   expect turn_counts(tab) == (2, 5)
   tab.click("Undo")
   expect turn_counts(tab) == (1, 6)
   tab.click("Redo")
   expect places(tab, "dot") == [(10, 2), (12, 4)]
   tab.click("Undo")
-  plant(tab, 10, 3)
+  click_cell(tab, 10, 3)
   press_turn(tab, 7)
   grow(tab)
   expect is_hidden_on(tab, 15)
@@ -67,17 +67,16 @@ test "a dot can be moved again and again, and its old cell is forgotten" {
 test "a dot that's moved in the shop changes the sign that's hung, and the one that a friend gets" {
   set_time_limit(120s)
   maker = open_shop()
-  plant_all(maker, [(1, 4), (6, 4)])
+  click_cells(maker, [(1, 4), (6, 4)])
   grow(maker)
   expect turn_counts(maker) == (11, 0)
   maker.click("Start over")
-  plant(maker, 3, 4)
+  click_cell(maker, 3, 4)
   expect turn_counts(maker) == (1, 10)
   press_turn(maker, 11)
   hang_as(maker, "Post")
 
-  friend = open_blank_tab(browser: "friend")
-  friend.store(:local, "sound", "false")
+  friend = muted_tab(browser: "friend")
   friend.visit("/#{maker.value("This sign's address").cut('#').1 else ""}")
   for tab in [maker, friend] {
     expect places(tab, "tube") == List.filled_by(9, y => (5, Int(y)))
@@ -90,14 +89,14 @@ test "a dot that's moved in the shop changes the sign that's hung, and the one t
 test "a dot can be moved in Your street, and a wait then redoes the faded wait" {
   set_time_limit(120s)
   tab = open_shop()
-  plant_all(tab, [(1, 4), (6, 4)])
+  click_cells(tab, [(1, 4), (6, 4)])
   grow(tab)
   hang_as(tab, "Pole")
-  plant(tab, 8, 2)
+  click_cell(tab, 8, 2)
   tab.click("Wait")
-  plant(tab, 2, 1)
+  click_cell(tab, 2, 1)
   tab.click("Start over")
-  plant(tab, 8, 1)
+  click_cell(tab, 8, 1)
   if each(false, true) { tab.reload() }
   expect turn_counts(tab) == (1, 2)
   tab.click("Wait")
@@ -110,36 +109,36 @@ test "a dot can be moved in Your street, and a wait then redoes the faded wait" 
 test "a refused dot moves nothing, and a wait for a dot or a dot for a wait drops the faded turns" {
   tab = open_game()
   choose(tab, "Cocktail")
-  plant_all(tab, [(0, 4), (11, 4), (6, 0)])
+  click_cells(tab, [(0, 4), (11, 4), (6, 0)])
   press_turn(tab, 2)
-  plant(tab, 1, 4)
+  click_cell(tab, 1, 4)
   expect status(tab) == "A patch is about to cover that cell." and turn_counts(tab) == (1, 2)
   tab.click("Wait")
   expect turn_counts(tab) == (2, 0)
-  plant(tab, 11, 4)
+  click_cell(tab, 11, 4)
   press_turn(tab, 2)
   expect turn_counts(tab) == (1, 2) and tab.texts(css(".undone .planted")) == ["3"]
-  plant(tab, 10, 4)
+  click_cell(tab, 10, 4)
   expect turn_counts(tab) == (2, 0)
 }
 
 test "any of the shop's eight dots can be moved, and that makes no room for a ninth" {
   tab = open_shop()
-  plant_all(tab, samples.eight_dots)
+  click_cells(tab, samples.eight_dots)
   press_turn(tab, 7)
-  plant(tab, 4, 5)
+  click_cell(tab, 4, 5)
   tab.reload()
   expect turn_counts(tab) == (7, 1)
-  plant(tab, 8, 5)
-  plant(tab, 6, 4)
+  click_cell(tab, 8, 5)
+  click_cell(tab, 6, 4)
   expect status(tab) == "A sign can have only eight dots." and turn_counts(tab) == (8, 0)
 }
 
 // Turn 3's dot, at (6, 0), has no room once the first dot has moved to this column of the top row.
 fn crowd_third_dot(tab: BrowserTab, x: Int) {
-  plant_all(tab, [(0, 4), (11, 4), (6, 0), (6, 8)])
+  click_cells(tab, [(0, 4), (11, 4), (6, 0), (6, 8)])
   tab.click("Start over")
-  plant(tab, x, 0)
+  click_cell(tab, x, 0)
 }
 
 test "a redo stops at a faded dot that has no room, says why, and keeps it through a reload" {
@@ -167,7 +166,7 @@ test "a faded dot that has no room can be moved too, or be given its room back" 
   expect status(tab) == "It can't be hung until every cell is covered."
   tab.click("Redo")
   if turn == 1 { press_turn(tab, 1) }
-  plant(tab, x, 0)
+  click_cell(tab, x, 0)
   press_turn(tab, 4)
   expect status(tab) == "It can't be hung until every cell is covered."
   expect places(tab, "dot") == top_row[..] + [(11, 4), (6, 8)]
@@ -175,11 +174,11 @@ test "a faded dot that has no room can be moved too, or be given its room back" 
 
 test "a redo stops at a win that comes sooner, and the turns that are left wait for an undo" {
   tab = open_game()
-  plant_all(tab, [(12, 1), (9, 4)])
+  click_cells(tab, [(12, 1), (9, 4)])
   for _ in 0..2 { grow(tab) }
   expect status(tab).starts_with("Spotted!") and turn_counts(tab) == (14, 0)
   press_turn(tab, 1)
-  plant(tab, 2, 4)
+  click_cell(tab, 2, 4)
   tab.press_in("Redo through turn 14, a wait", "enter")
   expect status(tab).starts_with("A perfect match.") and turn_counts(tab) == (9, 5)
   expect tab.texts(css(".rack small")) == ["1 of 12 hats eaten"]
@@ -201,10 +200,10 @@ test "a redo takes no turn after she's spotted, though a walled-in cell has room
 test "a coat that's covered sooner is hung without its faded waits, and the shop keeps them" {
   set_time_limit(120s)
   tab = open_shop()
-  plant_all(tab, [(2, 4), (6, 4)])
+  click_cells(tab, [(2, 4), (6, 4)])
   grow(tab)
   press_turn(tab, 2)
-  plant(tab, 9, 4)
+  click_cell(tab, 9, 4)
   press_turn(tab, 11)
   tab.reload()
   expect turn_counts(tab) == (9, 2) and tab.is_disabled("Redo")
@@ -215,7 +214,7 @@ test "a coat that's covered sooner is hung without its faded waits, and the shop
 
 test "the timeline's caption and Rules say how to move a dot" {
   tab = open_game()
-  plant(tab, 2, 4)
+  click_cell(tab, 2, 4)
   expect tab.has_text(css(".timeline small"), "To move a dot, go back to just before it and plant")
   tab.click("Rules")
   expect tab.has_text(css(".help"), "Move a dot, and keep the turns after it. Press its turn")
@@ -225,9 +224,9 @@ fn highlighted(tab: BrowserTab) -> List<Text> { tab.texts(css(".buttons .primary
 
 test "in the shop, Redo is highlighted in place of Let it grow until the faded dots are back" {
   tab = open_shop()
-  plant_all(tab, [(1, 4), (6, 0), (11, 4), (6, 8)])
+  click_cells(tab, [(1, 4), (6, 0), (11, 4), (6, 8)])
   press_turn(tab, 1)
-  plant(tab, 2, 4)
+  click_cell(tab, 2, 4)
   expect highlighted(tab) == ["Redo"]
   tab.reload()
   for _ in 0..3 {
@@ -248,7 +247,7 @@ test "in the shop, what's highlighted never costs a dot, and leads back to any t
   tab = open_shop()
   for _ in 0..40 {
     match rng.below(8) {
-      0..=2 => plant(tab, 1 + rng.below(11), rng.below(9))
+      0..=2 => click_cell(tab, 1 + rng.below(11), rng.below(9))
       3 => tab.press("w")
       4 | 5 => tab.press("z")
       6 => tab.press("y")

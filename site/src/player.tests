@@ -1,10 +1,16 @@
-// What the page tests do to the board, and read back from it.
+// What the page tests do to the board, and read back from it. Places are counted from 0 in the
+// tests, and from 1 in the page's words.
 import test_tabs { BrowserTab, css, open_blank_tab, wait }
 
 // The game is muted, since sound would move every test from the simulated browser to Chromium.
-pub fn open_game() -> BrowserTab {
-  tab = open_blank_tab()
+pub fn muted_tab(browser: Str = "tab") -> BrowserTab {
+  tab = open_blank_tab(browser: browser)
   tab.store(:local, "sound", "false")
+  tab
+}
+
+pub fn open_game() -> BrowserTab {
+  tab = muted_tab()
   tab.visit("/")
   tab
 }
@@ -14,7 +20,11 @@ pub fn drawn_at(class: Str, x: Int, y: Int) -> Text {
   css(".board .{class}[transform='translate({x} {y})']")
 }
 
-pub fn plant(tab: BrowserTab, x: Int, y: Int) { tab.click(drawn_at("square", x, y)) }
+pub fn click_cell(tab: BrowserTab, x: Int, y: Int) { tab.click(drawn_at("square", x, y)) }
+
+pub fn click_cells(tab: BrowserTab, dots: [(Int, Int)]) {
+  for (x, y) in dots { click_cell(tab, x, y) }
+}
 
 // The columns and rows where something with this class is drawn, in reading order.
 pub fn places(tab: BrowserTab, class: Str) -> List<(Int, Int)> {
@@ -42,8 +52,8 @@ pub fn grow(tab: BrowserTab) {
 }
 
 pub fn hide_at_lollipop(tab: BrowserTab) {
-  plant(tab, 2, 4)
-  plant(tab, 9, 4)
+  click_cell(tab, 2, 4)
+  click_cell(tab, 9, 4)
   for _ in 0..7 { tab.click("Wait") }
 }
 
@@ -82,10 +92,6 @@ pub fn open_shop() -> BrowserTab {
   tab = open_game()
   enter_shop(tab)
   tab
-}
-
-pub fn plant_all(tab: BrowserTab, dots: [(Int, Int)]) {
-  for (x, y) in dots { plant(tab, x, y) }
 }
 
 pub fn hang_as(tab: BrowserTab, name: Str, color: Str = "pink") {

@@ -1,11 +1,11 @@
 import random
 import test_tabs { BrowserTab, css, open_blank_tab, open_tab }
 import ./player {
-  choose, drawn_at, grow, hide_at_lollipop, open_game, places, plant, press_all, status,
-  turn_counts,
+  choose, click_cell, drawn_at, enter_shop, grow, hide_at_lollipop, open_game, places, press_all,
+  status, title, turn_counts,
 }
 import ./rules/coat { Coat }
-import ./rules/pictures
+import ./rules/pictures { plant }
 import ./signs/plans { puzzle_of }
 import ./signs/code
 import ./signs/samples
@@ -28,12 +28,12 @@ test "a hat is eaten once, and a new visit picks up at the next sign" {
   tab.reload()
   expect tab.texts(css(".rack small")) == ["1 of 12 hats eaten"]
   expect tab.name_of(css(".trophy.eaten")) == "The best cap, eaten"
-  expect tab.texts(css(".brief h2")) == ["Cocktail"]
+  expect title(tab) == "Cocktail"
 }
 
 test "being spotted earns no hat" {
   tab = open_game()
-  plant(tab, 6, 4)
+  click_cell(tab, 6, 4)
   grow(tab)
   expect status(tab).starts_with("Spotted!")
   expect tab.texts(css(".rack small")) == ["0 of 12 hats eaten"]
@@ -43,10 +43,10 @@ test "two tabs that play at once keep each other's hats" {
   set_time_limit(120s)
   (first, second) = (open_game(), open_game())
   choose(second, "Palm Tree")
-  plant(first, 2, 4)
-  plant(second, 11, 3)
-  plant(first, 9, 4)
-  plant(second, 1, 5)
+  click_cell(first, 2, 4)
+  click_cell(second, 11, 3)
+  click_cell(first, 9, 4)
+  click_cell(second, 1, 5)
   first.click("Let it grow")
   grow(second)
   expect first.texts(css(".rack small")) == ["2 of 12 hats eaten"]
@@ -83,9 +83,9 @@ test "the game plays with its sound on, and muting is remembered" {
 test "a half-grown coat outlasts a reload or a look at another sign, and can still be undone" {
   tab = open_game()
   choose(tab, "Cocktail")
-  plant(tab, 0, 5)
+  click_cell(tab, 0, 5)
   tab.click("Wait")
-  plant(tab, 10, 5)
+  click_cell(tab, 10, 5)
   if each(true, false) {
     tab.reload()
   } else {
@@ -133,8 +133,8 @@ test "only a move, going back or a redo changes a sign's coat and its turns" {
     match Step.all[rng.below(Step.all.size)] {
       :plant => {
         (x, y) = (1 + rng.below(11), rng.below(9))
-        plant(tab, x, y)
-        line.play(sign, pictures.plant(x, y))
+        click_cell(tab, x, y)
+        line.play(sign, plant(x, y))
       }
       :wait => {
         tab.press("w")
@@ -181,8 +181,8 @@ test "however its dots are moved, a sign's turns keep their numbers and cells" {
   tab = open_game()
   choose(tab, sign.title)
   for (x, y) in [(1, 1), (11, 7), (1, 7), (11, 1), (6, 4)] {
-    plant(tab, x, y)
-    line.play(sign, pictures.plant(x, y))
+    click_cell(tab, x, y)
+    line.play(sign, plant(x, y))
   }
 
   for _ in 0..8 {
@@ -194,8 +194,8 @@ test "however its dots are moved, a sign's turns keep their numbers and cells" {
     line.played = rng.below(min(line.played, line.moves.count(move => move != :wait)))
     tab.click("Undo from turn {line.played + 1}, a dot")
     (x, y) = (1 + rng.below(11), rng.below(9))
-    plant(tab, x, y)
-    line.play(sign, pictures.plant(x, y))
+    click_cell(tab, x, y)
+    line.play(sign, plant(x, y))
     if rng.below(3) == 0 { tab.reload() }
     tab.click("Redo through turn {line.moves.size}, a wait")
     line.redo_through(sign, line.moves.size)
@@ -211,13 +211,13 @@ test "however its dots are moved, a sign's turns keep their numbers and cells" {
 test "a coat that's started over outlasts a reload, and can be redone" {
   tab = open_game()
   choose(tab, "Fish")
-  plant(tab, 11, 1)
+  click_cell(tab, 11, 1)
   tab.click("Wait")
-  plant(tab, 7, 1)
+  click_cell(tab, 7, 1)
   grown = places(tab, "fur")
   tab.press("r")
   tab.reload()
-  expect tab.texts(css(".brief h2")) == ["Fish"]
+  expect title(tab) == "Fish"
   expect places(tab, "fur").is_empty() and turn_counts(tab) == (0, 3)
   tab.click("Redo")
   expect places(tab, "fur") == [(11, 1)]
@@ -227,8 +227,8 @@ test "a coat that's started over outlasts a reload, and can be redone" {
 
 test "a win that's redone is one hat, and leaves its sign with no turns of either kind" {
   tab = open_game()
-  plant(tab, 2, 4)
-  plant(tab, 9, 4)
+  click_cell(tab, 2, 4)
+  click_cell(tab, 9, 4)
   grow(tab)
   expect status(tab).starts_with("A perfect match.") and turn_counts(tab) == (9, 0)
   for button in each("Undo;Undo;Redo;Redo", "Start over;Redo through turn 9, a wait").split(';') {
@@ -270,7 +270,7 @@ test "saves from before a dot could be moved still open, with their faded turns"
   tab.store(:local, "street", "\{\"code\":\"{pole}\",\"is_won\":false,{turns}}")
   tab.reload()
   for name in ["Fish", "Pole", "The shop"] {
-    if name == "The shop" { player.enter_shop(tab) } else { choose(tab, name) }
+    if name == "The shop" { enter_shop(tab) } else { choose(tab, name) }
     expect turn_counts(tab) == (1, 2)
     tab.click("Redo through turn 3, a wait")
     expect turn_counts(tab) == (3, 0) and places(tab, "dot") == [(1, 4), (11, 4)]
@@ -279,7 +279,7 @@ test "saves from before a dot could be moved still open, with their faded turns"
 
 test "two tabs keep each other's undone turns" {
   (first, second) = (open_game(), open_game())
-  plant(first, 2, 4)
+  click_cell(first, 2, 4)
   first.press("r")
   second.press("y")
   choose(second, "Fish")
@@ -302,10 +302,10 @@ test "a sign that has been won starts bare again, unless the win is undone" {
 
 test "two tabs keep each other's coats, and neither's board changes under its player" {
   (first, second) = (open_game(), open_game())
-  plant(first, 2, 4)
+  click_cell(first, 2, 4)
   second.press("r")
   choose(second, "Palm Tree")
-  plant(second, 11, 3)
+  click_cell(second, 11, 3)
   expect places(first, "dot") == [(2, 4)]
   first.reload()
   expect places(first, "dot") == [(11, 3)]
@@ -314,20 +314,20 @@ test "two tabs keep each other's coats, and neither's board changes under its pl
 }
 
 test "a saved game is played only as far as it makes sense" {
-  moves: List<Move> = [pictures.plant(2, 4), pictures.plant(0, 0), :wait]
+  moves: List<Move> = [plant(2, 4), plant(0, 0), :wait]
   stale = json.encode(Games { moves: Map.of([Sign.lollipop], sign => (Text(sign.name), moves)) })
   off_the_grid = stale.replace("{pictures.at(0, 0)}", "999")
   (text, turn_count) = each((stale, 1), (off_the_grid, 0), (Text("not json"), 0))
   tab = open_game()
   tab.store(:local, "games", text)
   tab.reload()
-  expect tab.texts(css(".brief h2")) == ["Lollipop"] and tab.count(css(".turn")) == turn_count
+  expect title(tab) == "Lollipop" and tab.count(css(".turn")) == turn_count
 }
 
 test "saved undone turns are kept only as far as they make sense" {
   tab = open_game()
-  plant(tab, 2, 4)
-  plant(tab, 9, 4)
+  click_cell(tab, 2, 4)
+  click_cell(tab, 9, 4)
   press_all(tab, "w z z")
   (cell, counts) = each((pictures.at(2, 4), (0, 0)), (pictures.at(9, 4), (1, 0)))
   saved = tab.stored(:local, "games") else panic("nothing was saved")

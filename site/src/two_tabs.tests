@@ -1,8 +1,8 @@
 // A tab hears of another's save only after a moment. Test tabs hear at once, so these two are in
 // separate browsers, and the tests carry the saves between them.
 import random
-import test_tabs { BrowserTab, open_blank_tab }
-import ./player { choose, plant, take_down, title, turn_counts, your_signs }
+import test_tabs { BrowserTab }
+import ./player { choose, click_cell, muted_tab, take_down, title, turn_counts, your_signs }
 import ./signs/code { code_of }
 import ./signs/made { MadeSign }
 import ./signs/samples
@@ -14,12 +14,6 @@ const gap = "0100000300476170a55dc3c3c3c3c3c3c3c3c3"
 
 fn saves_of(tab: BrowserTab) -> Map<Text, Text?> {
   Map.of(tab.stored_keys(:local), key => (key, tab.stored(:local, key)))
-}
-
-fn blank_tab(browser: Str) -> BrowserTab {
-  tab = open_blank_tab(browser: browser)
-  tab.store(:local, "sound", "false")
-  tab
 }
 
 // Neither tab knows of what the other does in these steps. Where both save under one key, it's the
@@ -43,10 +37,10 @@ fn at_once(earlier: BrowserTab, later: BrowserTab, steps: fn()) {
 }
 
 test "a sign that's received just as another tab saves a wait is kept, and so is the wait" {
-  (first, second) = (blank_tab("first"), blank_tab("second"))
+  (first, second) = (muted_tab(browser: "first"), muted_tab(browser: "second"))
   at_once(first, second, () => {
     first.visit("/#{post}")
-    plant(first, 0, 1)
+    click_cell(first, 0, 1)
   })
 
   (earlier, later) = each((second, first), (first, second))
@@ -55,7 +49,7 @@ test "a sign that's received just as another tab saves a wait is kept, and so is
     first.press("w")
   })
 
-  plant(second, 9, 6)
+  click_cell(second, 9, 6)
   second.reload()
   expect your_signs(second) == ["Post", "Gap"]
   expect title(second) == "Gap" and turn_counts(second) == (1, 0)
@@ -80,7 +74,7 @@ test "whatever two tabs do at once, a sign stays just until it's removed, in ord
   set_time_limit(180s)
   signs = [samples.pole(), samples.thick_pole(), samples.scarf(), samples.quilt()]
   var rng = random.new(each(0..6))
-  tabs = [blank_tab("first"), blank_tab("second")]
+  tabs = [muted_tab(browser: "first"), muted_tab(browser: "second")]
 
   // Two of the signs begin in a save of the older kind, which had the whole street under one key.
   lots = signs[..2].map(sign => "\{\"code\":\"{code_of(sign)}\",\"moves\":[\"wait\"]}")

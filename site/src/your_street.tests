@@ -1,10 +1,10 @@
 import test_tabs { BrowserTab, css, wait }
 import ./art/alphabet { letter }
 import ./player {
-  choose, drawn_at, enter_shop, follow_hints, grow, hang_as, is_hidden_on, open_game, open_shop,
-  places, plant, plant_all, press_all, status, take_down, title, turn_counts, your_signs,
+  choose, click_cell, click_cells, drawn_at, enter_shop, follow_hints, grow, hang_as, is_hidden_on,
+  open_game, open_shop, places, press_all, status, take_down, title, turn_counts, your_signs,
 }
-import ./rules/pictures
+import ./rules/pictures { plant }
 import ./signs/samples
 import ./signs/sign { Sign }
 
@@ -13,9 +13,9 @@ with test_tabs
 const column_five = List.filled_by(9, y => (4, Int(y)))
 
 fn plant_mast(tab: BrowserTab) {
-  plant(tab, 8, 1)
+  click_cell(tab, 8, 1)
   tab.click("Wait")
-  plant(tab, 2, 1)
+  click_cell(tab, 2, 1)
 }
 
 fn open_street(made: [MadeSign]) -> BrowserTab {
@@ -33,7 +33,7 @@ test "a hung sign opens bare, with its name in neon, and plays and resumes like 
   set_time_limit(120s)
   tab = open_shop()
   tab.set_frame_rate(4)
-  plant_all(tab, [(1, 4), (6, 4)])
+  click_cells(tab, [(1, 4), (6, 4)])
   expect tab.is_disabled("Hang it")
   grow(tab)
   expect turn_counts(tab) == (11, 0)
@@ -77,7 +77,7 @@ test "hanging the same sign again opens the one that's there, but a drip makes i
 
   enter_shop(tab)
   for control in ["Start over", "Set drips"] { tab.click(control) }
-  plant(tab, 12, 4)
+  click_cell(tab, 12, 4)
   expect turn_counts(tab) == (0, 0)
   tab.click("Set drips")
   plant_mast(tab)
@@ -95,7 +95,7 @@ test "a thick sign has one broad tube, and its hints and chalk work" {
   tab = open_shop()
   tab.set_frame_rate(4)
   press_all(tab, "w w")
-  plant_all(tab, [(2, 4), (10, 4)])
+  click_cells(tab, [(2, 4), (10, 4)])
   grow(tab)
   hang_as(tab, "Thick")
   expect places(tab, "tube") == List.filled_by(18, index => (6 + index % 2, index / 2))
@@ -107,12 +107,12 @@ test "a thick sign has one broad tube, and its hints and chalk work" {
   expect status(tab).starts_with("A perfect match.")
 
   tab.click("Start over")
-  plant(tab, 4, 1)
+  click_cell(tab, 4, 1)
   tab.click("Hint")
   expect tab.texts(drawn_at("chalk", 6, 1)) == ["2"] and places(tab, "hint") == [(8, 1)]
   tab.hover(drawn_at("square", 8, 1))
   expect tab.texts(css(".timing")) == ["A dot here would be right on time."]
-  plant(tab, 8, 1)
+  click_cell(tab, 8, 1)
   grow(tab)
   expect is_hidden_on(tab, 12)
 }
@@ -120,15 +120,15 @@ test "a thick sign has one broad tube, and its hints and chalk work" {
 test "a coat with no seam, or with walled-in cells, can't be hung, and the page says why" {
   set_time_limit(120s)
   tab = open_shop()
-  plant(tab, 6, 4)
+  click_cell(tab, 6, 4)
   grow(tab)
   expect tab.is_disabled("Hang it") and status(tab).starts_with("There's no seam")
   tab.click("Start over")
-  plant_all(tab, [(6, 1), (11, 3), (9, 1), (4, 6)])
+  click_cells(tab, [(6, 1), (11, 3), (9, 1), (4, 6)])
   grow(tab)
   expect tab.is_disabled("Hang it") and turn_counts(tab) == (10, 0)
   expect status(tab).contains("walled in and bare. Plant there")
-  plant(tab, 11, 0)
+  click_cell(tab, 11, 0)
   expect places(tab, "next-patch") == [(10, 0)]
   tab.click("Wait")
   hang_as(tab, "Pocket")
@@ -156,7 +156,7 @@ test "a damaged lot in an older save is left out, and costs no other" {
   code = code_of(samples.scarf())
   saved = write_lots([
     Lot { code: code_of(samples.pole()) },
-    Lot { code, moves: [pictures.plant(9, -1)] },
+    Lot { code, moves: [plant(9, -1)] },
     Lot { code: code_of(samples.quilt()), moves: [:wait], undone: [:wait] },
   ])
 
@@ -180,7 +180,7 @@ test "a damaged listing costs no other sign, and damaged turns don't cost their 
   choose(tab, "Quilt")
   press_all(tab, "w w z")
   choose(tab, "Scarf")
-  plant(tab, 9, -1)
+  click_cell(tab, 9, -1)
   code = code_of(samples.scarf())
   (key, text, listed) = each<(Text, Text, Text)>(
     ("listing/{code}", "not json", "Pole Quilt"),
@@ -225,7 +225,7 @@ test "the page says when a sign can't be saved, and saves it once there's room" 
   tab.visit("/#{code_of(samples.scarf())}")
   expect tab.is_visible(warning)
   tab.set_storage_full(false)
-  plant(tab, 9, -1)
+  click_cell(tab, 9, -1)
   expect not tab.is_visible(warning)
   tab.reload()
   expect your_signs(tab) == ["Pole", "Scarf"] and turn_counts(tab) == (1, 0)
@@ -245,8 +245,8 @@ test "a tab that has missed a removal doesn't bring the sign back, and can recei
 test "two tabs that hang signs at once keep both, unless they're the same" {
   (other_dot, expected) = each(((8, 4), "Pole Mast"), ((6, 4), "Pole"))
   (first, second) = (open_shop(), open_shop())
-  plant_all(first, [(1, 4), (6, 4)])
-  plant_all(second, [(1, 4), other_dot])
+  click_cells(first, [(1, 4), (6, 4)])
+  click_cells(second, [(1, 4), other_dot])
   first.click("Let it grow")
   grow(second)
   hang_as(first, "Pole")
@@ -279,7 +279,7 @@ test "a sign is removed only once that's confirmed, and takes its turns and its 
   expect your_signs(tab) == ["Scarf"] and title(tab) == "Lollipop"
 
   enter_shop(tab)
-  plant_all(tab, [(1, 4), (6, 4)])
+  click_cells(tab, [(1, 4), (6, 4)])
   grow(tab)
   hang_as(tab, "Pole", color: "green")
   expect your_signs(tab) == ["Scarf", "Pole"] and turn_counts(tab) == (0, 0)
@@ -291,7 +291,7 @@ test "a tab that's still playing a removed sign doesn't bring it back" {
   choose(first, "Pole")
   take_down(second, "Pole")
   choose(second, "Fish")
-  plant(second, 11, 1)
+  click_cell(second, 11, 1)
   plant_mast(first)
   grow(first)
   expect is_hidden_on(first, 12)

@@ -1,8 +1,11 @@
 import random
 import test_tabs { BrowserTab, css }
-import ../player { choose, drawn_at, grow, open_game, places, plant, status, tab_to }
+import ../player {
+  choose, click_cell, click_cells, drawn_at, grow, hang_as, open_game, open_shop, places, status,
+  tab_to,
+}
 import ../rules/coat { Coat, Move }
-import ../rules/pictures
+import ../rules/pictures { plant }
 import ../rules/puzzle { Puzzle }
 import ../signs/plans { puzzle_of }
 import ../signs/samples { eight_dots }
@@ -12,16 +15,16 @@ with test_tabs
 
 test "the preview shows a tube that's about to light" {
   tab = open_game()
-  plant(tab, 4, 4)
+  click_cell(tab, 4, 4)
   tab.hover(drawn_at("square", 7, 4))
   expect places(tab, "next-seam").is_empty()
-  plant(tab, 7, 4)
+  click_cell(tab, 7, 4)
   expect places(tab, "next-seam") == [(6, 4)] and places(tab, "wrong").is_empty()
 }
 
 test "the preview warns of a tube that's about to be buried" {
   tab = open_game()
-  plant(tab, 5, 4)
+  click_cell(tab, 5, 4)
   expect places(tab, "next-patch") == [(5, 3), (4, 4), (6, 4), (5, 5)]
   expect places(tab, "wrong") == [(6, 4)]
 
@@ -32,11 +35,11 @@ test "the preview warns of a tube that's about to be buried" {
 
 test "a cell that's walled in by seam stays bare, and doesn't hold up the end" {
   tab = open_game()
-  for (x, y) in [(0, 3), (1, 2), (2, 1)] { plant(tab, x, y) }
+  click_cells(tab, [(0, 3), (1, 2), (2, 1)])
   grow(tab)
   expect tab.is_disabled("Let it grow") and places(tab, "next-patch").is_empty()
   expect status(tab).starts_with("Spotted!")
-  plant(tab, 0, 1)
+  click_cell(tab, 0, 1)
   expect not places(tab, "fur").has((0, 1)) and places(tab, "next-patch").is_empty()
 }
 
@@ -144,9 +147,9 @@ test "however keys, mouse and finger are mixed, the preview is of the step that 
   set_time_limit(180s)
   var rng = random.new(each(0..4))
   puzzle = puzzle_of(:lollipop)
-  coat = puzzle.start.after(pictures.plant(5, 4))
+  coat = puzzle.start.after(plant(5, 4))
   tab = open_game()
-  plant(tab, 5, 4)
+  click_cell(tab, 5, 4)
   for _ in 0..25 {
     approach = Approach.all[rng.below(Approach.all.size)]
     button = ["Wait", "Let it grow"][rng.below(2)]
@@ -164,7 +167,7 @@ test "however keys, mouse and finger are mixed, the preview is of the step that 
       :tap_cell => tab.tap(square)
     }
 
-    move: Move = match places(tab, "aim").map(((column, row)) => pictures.plant(column, row)) {
+    move: Move = match places(tab, "aim").map(((column, row)) => plant(column, row)) {
       _ if approach is :tab_to_button | :point_at_button => :wait
       [dot] if coat.allows(dot) => dot
       else => :wait
@@ -196,9 +199,9 @@ test "however keys, mouse and finger are mixed, the preview is of the step that 
 test "buried tubes and stray seams have different shapes, and the page says which is which" {
   tab = open_game()
   choose(tab, "Fish")
-  plant(tab, 3, 4)
+  click_cell(tab, 3, 4)
   expect tab.count(css(".flaw-key")) == 0
-  plant(tab, 10, 4)
+  click_cell(tab, 10, 4)
   expect tab.texts(css(".flaw-key li")) == ["A cross is a buried tube."]
   for _ in 0..7 { tab.click("Wait") }
   expect status(tab) == "Spotted! The marks show what gave her away. Undo, or start over."
@@ -216,8 +219,8 @@ test "buried tubes and stray seams have different shapes, and the page says whic
 test "a thick seam is lit as one broad tube, with no rungs" {
   tab = open_game()
   choose(tab, "Fish")
-  plant(tab, 3, 4)
-  plant(tab, 10, 4)
+  click_cell(tab, 3, 4)
+  click_cell(tab, 10, 4)
   for _ in 0..7 { tab.click("Wait") }
   expect tab.attribute(css(".seams .glass"), "d") == "M7 0l0 1M7 0l0 -1M7 1l0 1"
   middle = tab.attribute(css(".board .broad .glass"), "d") else panic("there's no broad tube")
@@ -225,11 +228,11 @@ test "a thick seam is lit as one broad tube, with no rungs" {
 }
 
 test "an unlit broad tube is hollow, and is glazed with the grid" {
-  tab = player.open_shop()
-  player.plant_all(tab, eight_dots)
+  tab = open_shop()
+  click_cells(tab, eight_dots)
   grow(tab)
-  player.hang_as(tab, "Quilt", color: "orange")
-  player.plant_all(tab, eight_dots[..4])
+  hang_as(tab, "Quilt", color: "orange")
+  click_cells(tab, eight_dots[..4])
   expect places(tab, "tube").filter(((x, y)) => x > 5 and y > 5)
     == [(7, 6), (8, 6), (7, 7), (8, 7), (7, 8), (8, 8)]
 
@@ -244,7 +247,7 @@ test "wherever the focus and the mouse have been, a key takes only a step that's
   set_time_limit(180s)
   var rng = random.new(each(0..4))
   tab = open_game()
-  plant(tab, 2, 4)
+  click_cell(tab, 2, 4)
   for _ in 0..12 {
     tab.focus([Text("Wait"), Text("Let it grow"), css(".board")][rng.below(3)])
     for _ in 0..1 + rng.below(2) {

@@ -1,7 +1,7 @@
 import test_tabs { BrowserTab, css }
 import ../player {
-  choose, drawn_at, follow_hints, grow, hang_as, is_hidden_on, open_game, open_shop, places, plant,
-  plant_all, status,
+  choose, click_cell, click_cells, drawn_at, follow_hints, grow, hang_as, is_hidden_on, open_game,
+  open_shop, places, status,
 }
 import ../signs/sign { Sign }
 
@@ -11,13 +11,13 @@ test "chalk counts down the turns until a patch reaches each tube" {
   tab = open_game()
   tab.hover(drawn_at("square", 2, 1))
   expect tab.texts(css(".chalk")) == ["6", "5", "6", "7", "8", "9", "10", "11", "12"]
-  plant(tab, 2, 1)
+  click_cell(tab, 2, 1)
   expect tab.texts(css(".chalk")) == ["5", "4", "5", "6", "7", "8", "9", "10", "11"]
 }
 
 test "chalk says whether the aimed dot is early, late or on time" {
   tab = open_game()
-  plant(tab, 2, 1)
+  click_cell(tab, 2, 1)
 
   tab.hover(drawn_at("square", 11, 1))
   expect tab.texts(css(".chalk")) == List.filled(9, Text("+2"))
@@ -38,32 +38,32 @@ test "chalk says whether the aimed dot is early, late or on time" {
 test "a dot is only on time so far while another space would lack one, whether or not it can win" {
   tab = open_game()
   choose(tab, "Cocktail")
-  plant(tab, 0, 4)
+  click_cell(tab, 0, 4)
   tab.hover(drawn_at("square", 11, 4))
   expect tab.texts(css(".timing")) == ["A dot here would be on time so far."]
-  plant(tab, 11, 4)
+  click_cell(tab, 11, 4)
   tab.hover(drawn_at("square", 6, 0))
   expect tab.texts(css(".timing")) == ["A dot here would be right on time."]
 
   tab.click("Start over")
-  plant(tab, 3, 7)
+  click_cell(tab, 3, 7)
   tab.hover(drawn_at("square", 8, 7))
   expect tab.texts(css(".timing")) == ["A dot here would be on time so far."]
-  plant(tab, 8, 7)
+  click_cell(tab, 8, 7)
   tab.click("Hint")
   expect tab.is_visible("Go back")
 }
 
 test "a second dot in the same space is never called on time" {
   tab = open_game()
-  plant(tab, 2, 1)
+  click_cell(tab, 2, 1)
   tab.hover(drawn_at("square", 4, 0))
   expect tab.count(css(".chalk.on-time, .timing")) == 0
 }
 
 test "a hint builds on the player's dot, and lasts for one turn" {
   tab = open_game()
-  plant(tab, 12, 1)
+  click_cell(tab, 12, 1)
   tab.click("Hint")
   expect places(tab, "hint") == [(1, 1)]
   expect status(tab) == "Plant a dot in the green ring, at column 2, row 2."
@@ -73,8 +73,8 @@ test "a hint builds on the player's dot, and lasts for one turn" {
 
 test "after a mistake, the hint offers to go back to just before it" {
   tab = open_game()
-  plant(tab, 2, 4)
-  plant(tab, 12, 4)
+  click_cell(tab, 2, 4)
+  click_cell(tab, 12, 4)
   tab.click("Wait")
   tab.click("Hint")
   expect status(tab) == "She can't see a way from here. Go back to before turn 2."
@@ -93,8 +93,8 @@ test "every sign can be won on the page, by doing as the hints say" {
 
 test "the chalk is wiped once there's a flaw, and comes back with an undo" {
   tab = open_game()
-  plant(tab, 0, 4)
-  plant(tab, 2, 4)
+  click_cell(tab, 0, 4)
+  click_cell(tab, 2, 4)
   expect tab.count(css(".chalk")) == 0
   tab.click("Undo")
   expect tab.count(css(".chalk")) == 9
@@ -102,7 +102,7 @@ test "the chalk is wiped once there's a flaw, and comes back with an undo" {
 
 test "a hint goes once its coat has been undone, or left for another sign" {
   tab = open_game()
-  plant(tab, 12, 1)
+  click_cell(tab, 12, 1)
   tab.click("Hint")
   expect places(tab, "hint") == [(1, 1)]
   if each(true, false) { tab.click("Undo") } else { choose(tab, "Palm Tree") }
@@ -113,8 +113,8 @@ test "a hint goes once its coat has been undone, or left for another sign" {
 test "a last dot isn't called on time if the tube where three spaces meet would be buried" {
   tab = open_game()
   choose(tab, "Cocktail")
-  plant(tab, 0, 3)
-  plant(tab, 6, 0)
+  click_cell(tab, 0, 3)
+  click_cell(tab, 6, 0)
   tab.hover(drawn_at("square", 10, 3))
   expect tab.texts(css(".timing")) == ["A dot here would be out of line."]
   expect places(tab, "mistimed") == [(6, 4)] and tab.texts(css(".mistimed")) == ["+2"]
@@ -123,7 +123,7 @@ test "a last dot isn't called on time if the tube where three spaces meet would 
 test "chalk on a wet tube hides neither the drip nor the preview of its soaking" {
   tab = open_game()
   choose(tab, "Flamingo")
-  plant(tab, 0, 1)
+  click_cell(tab, 0, 1)
   here = "[transform='translate(0 2)']"
   for class in ["drip", "next-soaked"] {
     expect tab.count(css(".chalk{here} ~ .{class}{here}")) == 1
@@ -132,10 +132,10 @@ test "chalk on a wet tube hides neither the drip nor the preview of its soaking"
 
 test "hints, chalk and the preview take no notice of undone turns, and a redo clears a hint" {
   tab = open_game()
-  plant(tab, 12, 1)
+  click_cell(tab, 12, 1)
   tab.click("Hint")
   guides = (status(tab), tab.texts(css(".chalk")), places(tab, "next-patch"))
-  plant(tab, 2, 4)
+  click_cell(tab, 2, 4)
   tab.click("Undo")
   tab.click("Hint")
   expect (status(tab), tab.texts(css(".chalk")), places(tab, "next-patch")) == guides
@@ -159,7 +159,7 @@ fn expect_countdown(tab: BrowserTab, x: Int, y: Int, verdicts: [Str], last_turn:
     expect verdict_at(tab, x, y) == verdict
   }
 
-  plant(tab, x, y)
+  click_cell(tab, x, y)
   grow(tab)
   expect is_hidden_on(tab, last_turn)
 }
@@ -167,12 +167,12 @@ fn expect_countdown(tab: BrowserTab, x: Int, y: Int, verdicts: [Str], last_turn:
 fn hang_and_replay(dots: [(Int, Int)], waits: Int, last_dot: (Int, Int)) -> BrowserTab {
   tab = open_shop()
   tab.set_frame_rate(4)
-  plant_all(tab, dots)
+  click_cells(tab, dots)
   for _ in 0..waits { tab.click("Wait") }
-  plant_all(tab, [last_dot])
+  click_cells(tab, [last_dot])
   grow(tab)
   hang_as(tab, "Soon")
-  plant_all(tab, dots)
+  click_cells(tab, dots)
   tab
 }
 
@@ -180,7 +180,7 @@ test "a last dot that's two turns early at a sign with a neck isn't called late"
   tab = open_game()
   tab.set_frame_rate(4)
   tab.visit("/#010001010041ad323d65c3c35ac3c3c3c3")
-  plant_all(tab, [(4, 7), (11, -3), (9, -2), (10, 1)])
+  click_cells(tab, [(4, 7), (11, -3), (9, -2), (10, 1)])
   expect_countdown(tab, 12, 0, ["2 turns early.", "1 turn early.", "right on time."], 11)
 }
 

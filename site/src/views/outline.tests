@@ -1,7 +1,9 @@
-// Seams and tubes where they come to her outline. Places are counted from 0 here.
+// Seams and tubes where they come to her outline.
 import test_tabs { BrowserTab, css }
 import ../art/tracing { fault_in_patches, fault_in_tubes }
-import ../player { grow, hang_as, is_hidden_on, open_shop, places, plant_all, status, turn_counts }
+import ../player {
+  click_cells, grow, hang_as, is_hidden_on, open_shop, places, status, turn_counts,
+}
 import ../rules/pictures { at, plant }
 import ../signs/made { MadeSign }
 import ../signs/samples { dry_flank, grown_sign }
@@ -39,7 +41,7 @@ test "a broad seam reaches her outline at each corner, and so does its tube" {
   dots = each([(9, 6), (2, 1)], [(3, 6), (10, 1)], [(9, 2), (2, 7)], [(3, 2), (10, 7)])
   sign = grown_sign("Gap", dry_flank, dots.map(((x, y)) => plant(x, y)))
   tab = open_shop()
-  plant_all(tab, dots)
+  click_cells(tab, dots)
   grow(tab)
   expect turn_counts(tab) == (11, 0)
   expect_patches_parted(tab, sign, dots)
@@ -54,12 +56,12 @@ test "a thin tube closes off a single cell at her corner" {
   sign = grown_sign("Nook", dry_flank, dots.map(((x, y)) => plant(x, y)))
   tab = open_shop()
   tab.set_frame_rate(4)
-  plant_all(tab, dots)
+  click_cells(tab, dots)
   grow(tab)
   hang_as(tab, "Nook")
   expect places(tab, "tube") == [(1, 1), (0, 2)]
   expect_spaces_parted(tab, sign)
-  plant_all(tab, dots)
+  click_cells(tab, dots)
   grow(tab)
   expect is_hidden_on(tab, 16)
   expect_patches_parted(tab, sign, dots)

@@ -1,14 +1,17 @@
 import test_tabs { css, wait }
-import ../player { choose, grow, hide_at_lollipop, open_game, places, plant, status, turn_counts }
+import ../player {
+  choose, click_cell, click_cells, grow, hide_at_lollipop, open_game, places, status, title,
+  turn_counts,
+}
 
 with test_tabs
 
 test "the report counts the empty spaces and the lit tubes" {
   tab = open_game()
   expect status(tab) == "2 spaces need a dot. Plant one, or wait."
-  plant(tab, 2, 4)
+  click_cell(tab, 2, 4)
   expect status(tab) == "1 space needs a dot. Plant one, or wait."
-  plant(tab, 9, 4)
+  click_cell(tab, 9, 4)
   expect status(tab) == "Every space has its dot. Let it grow, and see."
   for lit in [0, 0, 1, 3, 5, 7] {
     tab.click("Wait")
@@ -18,9 +21,9 @@ test "the report counts the empty spaces and the lit tubes" {
 
 test "a coat that isn't the planned one wins too" {
   tab = open_game()
-  plant(tab, 12, 1)
+  click_cell(tab, 12, 1)
   tab.click("Wait")
-  plant(tab, 2, 1)
+  click_cell(tab, 2, 1)
   grow(tab)
   expect status(tab) == "A perfect match. Nothing here but signs!"
   expect tab.is_disabled("Wait") and tab.is_disabled("Let it grow")
@@ -35,7 +38,7 @@ test "a win leads on to the next sign" {
 
 test "growth stops at the first flaw, and if it goes on she's spotted" {
   tab = open_game()
-  plant(tab, 2, 4)
+  click_cell(tab, 2, 4)
   grow(tab)
   expect places(tab, "flaw") == [(6, 4)]
   expect status(tab).starts_with("A patch has buried a tube.")
@@ -47,21 +50,21 @@ test "growth stops at the first flaw, and if it goes on she's spotted" {
 
 test "a stray seam is named as one" {
   tab = open_game()
-  plant(tab, 0, 4)
-  plant(tab, 2, 4)
+  click_cell(tab, 0, 4)
+  click_cell(tab, 2, 4)
   expect status(tab).starts_with("A seam has missed the tubes.")
 }
 
 test "a refused dot is explained, and costs no turn" {
   tab = open_game()
   choose(tab, "Palm Tree")
-  plant(tab, 9, 1)
+  click_cell(tab, 9, 1)
   expect status(tab) == "That's too wet to plant on."
-  plant(tab, 2, 4)
+  click_cell(tab, 2, 4)
   expect status(tab) == "1 space needs a dot. Plant one, or wait."
-  plant(tab, 3, 4)
+  click_cell(tab, 3, 4)
   expect status(tab) == "A patch is about to cover that cell."
-  plant(tab, 2, 4)
+  click_cell(tab, 2, 4)
   expect status(tab) == "Something has already grown there."
   expect tab.texts(css(".turn")) == ["1"]
 }
@@ -69,7 +72,7 @@ test "a refused dot is explained, and costs no turn" {
 test "undoing, taking a turn or asking for a hint stops the coat from growing by itself" {
   (button, counts) = each(("Undo", (2, 1)), ("Wait", (4, 0)), ("Hint", (3, 0)))
   tab = open_game()
-  plant(tab, 0, 4)
+  click_cell(tab, 0, 4)
   tab.click("Let it grow")
   wait(300ms)
   tab.click(button)
@@ -79,9 +82,9 @@ test "undoing, taking a turn or asking for a hint stops the coat from growing by
 
 test "the timeline goes back to just before a turn" {
   tab = open_game()
-  plant(tab, 0, 4)
+  click_cell(tab, 0, 4)
   tab.click("Wait")
-  plant(tab, 9, 4)
+  click_cell(tab, 9, 4)
   tab.click("Wait")
   expect tab.texts(css(".turn.planted")) == ["1", "3"]
   tab.click("Undo from turn 3, a dot")
@@ -90,10 +93,10 @@ test "the timeline goes back to just before a turn" {
 
 test "a coat that's growing by itself doesn't go on at the next sign" {
   tab = open_game()
-  plant(tab, 0, 4)
+  click_cell(tab, 0, 4)
   tab.click("Let it grow")
   choose(tab, "Cocktail")
-  plant(tab, 0, 4)
+  click_cell(tab, 0, 4)
   wait(5s)
   expect tab.count(css(".turn")) == 1
 }
@@ -102,20 +105,20 @@ test "a win at the last sign leads back to the first hat that she hasn't eaten" 
   tab = open_game()
   hide_at_lollipop(tab)
   choose(tab, "Flamingo")
-  for (x, y) in [(12, 4), (10, 3)] { plant(tab, x, y) }
+  click_cells(tab, [(12, 4), (10, 3)])
   for _ in 0..2 { tab.click("Wait") }
-  for (x, y) in [(8, 0), (2, 7), (7, 7)] { plant(tab, x, y) }
+  click_cells(tab, [(8, 0), (2, 7), (7, 7)])
   grow(tab)
   tab.click("Next sign")
-  expect tab.texts(css(".brief h2")) == ["Cocktail"]
+  expect title(tab) == "Cocktail"
 }
 
 test "every way of going back can be redone" {
   (button, undone) =
     each(("Undo", 1), ("Go back", 2), ("Undo from turn 2, a dot", 2), ("Start over", 3))
   tab = open_game()
-  plant(tab, 2, 4)
-  plant(tab, 12, 4)
+  click_cell(tab, 2, 4)
+  click_cell(tab, 12, 4)
   tab.click("Wait")
   tab.click("Hint")
   grown = places(tab, "fur")
@@ -136,9 +139,9 @@ test "a redo stops the coat from growing by itself" {
 
 test "undone turns follow the played ones, and pressing one plays up to and including it" {
   tab = open_game()
-  plant(tab, 0, 4)
+  click_cell(tab, 0, 4)
   tab.click("Wait")
-  plant(tab, 9, 4)
+  click_cell(tab, 9, 4)
   grown = places(tab, "fur")
   tab.click("Wait")
   tab.press_in("Undo from turn 2, a wait", "enter")
@@ -150,12 +153,12 @@ test "undone turns follow the played ones, and pressing one plays up to and incl
 
 test "the same move keeps the undone turns, and so does a refused one, but another drops them" {
   tab = open_game()
-  plant(tab, 2, 4)
-  plant(tab, 9, 4)
+  click_cell(tab, 2, 4)
+  click_cell(tab, 9, 4)
   for button in ["Wait", "Wait", "Start over"] { tab.click(button) }
-  plant(tab, 2, 4)
+  click_cell(tab, 2, 4)
   expect turn_counts(tab) == (1, 3)
-  plant(tab, 3, 4)
+  click_cell(tab, 3, 4)
   expect turn_counts(tab) == (1, 3)
   tab.click("Wait")
   expect turn_counts(tab) == (2, 0) and tab.is_disabled("Redo")
@@ -163,9 +166,9 @@ test "the same move keeps the undone turns, and so does a refused one, but anoth
 
 test "Let it grow redoes undone waits, and drops the rest when it comes to a dot" {
   tab = open_game()
-  plant(tab, 0, 4)
+  click_cell(tab, 0, 4)
   for _ in 0..2 { tab.click("Wait") }
-  plant(tab, 9, 4)
+  click_cell(tab, 9, 4)
   tab.click("Undo from turn 2, a wait")
   tab.click("Let it grow")
   for counts in [(2, 2), (3, 1), (4, 0)] {

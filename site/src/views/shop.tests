@@ -1,5 +1,7 @@
 import test_tabs { BrowserTab, css }
-import ../player { choose, drawn_at, open_shop, places, plant, plant_all, press_all, turn_counts }
+import ../player {
+  choose, click_cell, click_cells, drawn_at, grow, open_shop, places, press_all, title, turn_counts,
+}
 
 with test_tabs
 
@@ -8,7 +10,7 @@ test "drips can be set and cleared, and outlast a reload" {
   tab.click("Set drips")
   tab.hover(drawn_at("square", 3, 3))
   expect places(tab, "next-drip") == [(3, 3)] and places(tab, "next-patch").is_empty()
-  plant_all(tab, [(3, 3), (12, 4), (5, 5), (3, 3)])
+  click_cells(tab, [(3, 3), (12, 4), (5, 5), (3, 3)])
   tab.reload()
   expect places(tab, "drip") == [(12, 4), (5, 5)] and turn_counts(tab) == (0, 0)
 }
@@ -16,7 +18,7 @@ test "drips can be set and cleared, and outlast a reload" {
 test "giving up her neck clears the drips on it" {
   tab = open_shop()
   for switch in ["Use her neck", "Set drips"] { tab.click(switch) }
-  plant_all(tab, [(9, -3), (5, 5)])
+  click_cells(tab, [(9, -3), (5, 5)])
   expect tab.count(css(".square")) == 138
   tab.click("Use her neck")
   expect tab.count(css(".square")) == 113
@@ -29,16 +31,16 @@ test "her hide can change only while no turn is played, and a change drops the u
   tab.click("Set drips")
   tab.click("Wait")
   expect tab.is_disabled("Set drips") and tab.is_disabled("Use her neck")
-  plant(tab, 3, 3)
+  click_cell(tab, 3, 3)
   expect places(tab, "dot") == [(3, 3)] and places(tab, "drip").is_empty()
 
   tab.click("Start over")
   tab.click("Set drips")
   expect turn_counts(tab) == (0, 2)
-  if each(true, false) { plant(tab, 12, 4) } else { tab.click("Use her neck") }
+  if each(true, false) { click_cell(tab, 12, 4) } else { tab.click("Use her neck") }
   expect turn_counts(tab) == (0, 0)
   tab.reload()
-  expect tab.texts(css(".brief h2")) == ["The shop"] and turn_counts(tab) == (0, 0)
+  expect title(tab) == "The shop" and turn_counts(tab) == (0, 0)
 }
 
 test "setting drips doesn't follow her out of the shop" {
@@ -97,8 +99,8 @@ test "the shop, naming a sign, playing it and Your street all fit across any scr
   tab.set_reduced_motion(true)
   tab.click("Use her neck")
   expect_fit_on_any_screen(tab)
-  plant_all(tab, [(2, 4), (10, 4)])
-  player.grow(tab)
+  click_cells(tab, [(2, 4), (10, 4)])
+  grow(tab)
   tab.tap("Hang it")
   expect_fit_on_any_screen(tab)
   tab.type("Name", "WWWWWWWW")
@@ -111,7 +113,7 @@ test "the shop, naming a sign, playing it and Your street all fit across any scr
 test "the shop survives someone pressing things at random" {
   set_time_limit(120s)
   tab = open_shop()
-  plant_all(tab, [(2, 4), (10, 4)])
-  player.grow(tab)
+  click_cells(tab, [(2, 4), (10, 4)])
+  grow(tab)
   tab.run_random_steps(60)
 }

@@ -1,11 +1,11 @@
 import test_tabs { css, wait }
-import ../player { choose, hide_at_lollipop, open_game, places, plant, status }
+import ../player { choose, click_cell, click_cells, hide_at_lollipop, open_game, places, status }
 
 with test_tabs
 
 test "the keeper comes round the corner as the coat fills in, and backs off with an undo" {
   tab = open_game()
-  plant(tab, 6, 4)
+  click_cell(tab, 6, 4)
   for _ in 0..9 { tab.click("Wait") }
   expect tab.attribute(css(".patrol"), "transform") == "translate(-5.80 15.3)"
   tab.click("Start over")
@@ -43,7 +43,7 @@ test "undoing during the getaway calls it off, and it starts afresh at the next 
 
 test "a coat that doesn't match fools nobody, and he keeps his hat" {
   tab = open_game()
-  plant(tab, 6, 4)
+  click_cell(tab, 6, 4)
   for _ in 0..9 { tab.click("Wait") }
   wait(10s)
   expect tab.texts(css(".speech")) == ["Hang on. Lollipops don't have knees!"]
@@ -63,7 +63,7 @@ test "with reduced motion, the getaway is two still pictures" {
 test "the keeper still comes if seams wall in a drip, which can't take a dot" {
   tab = open_game()
   choose(tab, "Palm Tree")
-  for (x, y) in [(4, 5), (12, 6), (11, 2), (7, 3)] { plant(tab, x, y) }
+  click_cells(tab, [(4, 5), (12, 6), (11, 2), (7, 3)])
   for _ in 0..20 { tab.press("w") }
   expect places(tab, "drip") == [(9, 4)]
   expect status(tab).starts_with("Spotted!") and tab.is_disabled("Wait")
@@ -74,16 +74,16 @@ test "he ends up on his back in Drip Alley, and with a ruined umbrella on the Lo
   tab = open_game()
   tab.set_frame_rate(10)
   choose(tab, "Palm Tree")
-  for (x, y) in [(11, 3), (1, 5)] { plant(tab, x, y) }
+  click_cells(tab, [(11, 3), (1, 5)])
   tab.press("g")
   wait(15s)
   expect tab.attribute(css(".keeper"), "transform") == "translate(0 -1) rotate(-84)"
   expect tab.count(css(".inside-out")) == 0 and tab.texts(css(".speech")) == ["Hey! My sun hat!"]
 
   choose(tab, "Lighthouse")
-  for (x, y) in [(11, 5), (2, 1), (2, 8)] { plant(tab, x, y) }
+  click_cells(tab, [(11, 5), (2, 1), (2, 8)])
   for _ in 0..3 { tab.press("w") }
-  plant(tab, 9, -5)
+  click_cell(tab, 9, -5)
   tab.press("g")
   wait(15s)
   expect tab.count(css(".inside-out")) == 1 and tab.texts(css(".speech")) == ["Hey! My bobble hat!"]
