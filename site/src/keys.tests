@@ -1,8 +1,6 @@
 import test_tabs { css, wait }
 import ./art/hats { hat_at }
-import ./player {
-  choose, click_cell, drawn_at, open_game, places, press_all, status, tab_to, turn_counts,
-}
+import ./player { choose, click_cell, drawn_at, open_game, places, press_all, status, tab_to, turn_counts }
 import ./signs/sign { Sign }
 
 with test_tabs

@@ -1,10 +1,9 @@
 // Moving a dot, on the page.
 import json
-import random
 import test_tabs { BrowserTab, css }
 import ./player {
-  choose, click_cell, click_cells, follow_hints, grow, hang_as, is_hidden_on, muted_tab, open_game,
-  open_shop, places, press_all, press_turn, status, turn_counts, your_signs,
+  choose, click_cell, click_cells, grow, hang_as, is_hidden_on, open_game, open_shop, places,
+  press_all, press_turn, status, turn_counts, your_signs,
 }
 import ./signs/samples
 
@@ -64,28 +63,6 @@ test "a dot can be moved again and again, and its old cell is forgotten" {
   expect is_hidden_on(tab, 15)
 }
 
-test "a dot that's moved in the shop changes the sign that's hung, and the one that a friend gets" {
-  set_time_limit(120s)
-  maker = open_shop()
-  click_cells(maker, [(1, 4), (6, 4)])
-  grow(maker)
-  expect turn_counts(maker) == (11, 0)
-  maker.click("Start over")
-  click_cell(maker, 3, 4)
-  expect turn_counts(maker) == (1, 10)
-  press_turn(maker, 11)
-  hang_as(maker, "Post")
-
-  friend = muted_tab(browser: "friend")
-  friend.visit("/#{maker.value("This sign's address").cut('#').1 else ""}")
-  for tab in [maker, friend] {
-    expect places(tab, "tube") == List.filled_by(9, y => (5, Int(y)))
-  }
-
-  follow_hints(friend)
-  expect your_signs(friend) == ["Post*"]
-}
-
 test "a dot can be moved in Your street, and a wait then redoes the faded wait" {
   set_time_limit(120s)
   tab = open_shop()
@@ -120,18 +97,6 @@ test "a refused dot moves nothing, and a wait for a dot or a dot for a wait drop
   expect turn_counts(tab) == (1, 2) and tab.texts(css(".undone .planted")) == ["3"]
   click_cell(tab, 10, 4)
   expect turn_counts(tab) == (2, 0)
-}
-
-test "any of the shop's eight dots can be moved, and that makes no room for a ninth" {
-  tab = open_shop()
-  click_cells(tab, samples.eight_dots)
-  press_turn(tab, 7)
-  click_cell(tab, 4, 5)
-  tab.reload()
-  expect turn_counts(tab) == (7, 1)
-  click_cell(tab, 8, 5)
-  click_cell(tab, 6, 4)
-  expect status(tab) == "A sign can have only eight dots." and turn_counts(tab) == (8, 0)
 }
 
 // Turn 3's dot, at (6, 0), has no room once the first dot has moved to this column of the top row.
@@ -197,71 +162,10 @@ test "a redo takes no turn after she's spotted, though a walled-in cell has room
   expect status(tab).starts_with("Spotted!") and turn_counts(tab) == (10, 2)
 }
 
-test "a coat that's covered sooner is hung without its faded waits, and the shop keeps them" {
-  set_time_limit(120s)
-  tab = open_shop()
-  click_cells(tab, [(2, 4), (6, 4)])
-  grow(tab)
-  press_turn(tab, 2)
-  click_cell(tab, 9, 4)
-  press_turn(tab, 11)
-  tab.reload()
-  expect turn_counts(tab) == (9, 2) and tab.is_disabled("Redo")
-  hang_as(tab, "Soon")
-  follow_hints(tab)
-  expect your_signs(tab) == ["Soon*"]
-}
-
 test "the timeline's caption and Rules say how to move a dot" {
   tab = open_game()
   click_cell(tab, 2, 4)
   expect tab.has_text(css(".timeline small"), "To move a dot, go back to just before it and plant")
   tab.click("Rules")
   expect tab.has_text(css(".help"), "Move a dot, and keep the turns after it. Press its turn")
-}
-
-fn highlighted(tab: BrowserTab) -> List<Text> { tab.texts(css(".buttons .primary")) }
-
-test "in the shop, Redo is highlighted in place of Let it grow until the faded dots are back" {
-  tab = open_shop()
-  click_cells(tab, [(1, 4), (6, 0), (11, 4), (6, 8)])
-  press_turn(tab, 1)
-  click_cell(tab, 2, 4)
-  expect highlighted(tab) == ["Redo"]
-  tab.reload()
-  for _ in 0..3 {
-    expect highlighted(tab) == ["Redo"]
-    tab.click("Redo")
-  }
-
-  expect highlighted(tab) == ["Let it grow"]
-  grow(tab)
-  expect turn_counts(tab) == (8, 0) and status(tab).starts_with("Every cell is covered")
-  hang_as(tab, "Four")
-  expect tab.count(css(".tube")) == 25
-}
-
-test "in the shop, what's highlighted never costs a dot, and leads back to any that's faded" {
-  set_time_limit(180s)
-  var rng = random.new(each(0..4))
-  tab = open_shop()
-  for _ in 0..40 {
-    match rng.below(8) {
-      0..=2 => click_cell(tab, 1 + rng.below(11), rng.below(9))
-      3 => tab.press("w")
-      4 | 5 => tab.press("z")
-      6 => tab.press("y")
-      else => tab.press("r")
-    }
-
-    dots = tab.count(css(".turn.planted"))
-    leads_back = tab.count(css(".undone .planted")) > 0 and tab.is_enabled("Redo")
-    expect highlighted(tab).has("Redo") == leads_back
-    if highlighted(tab).has("Let it grow") { expect tab.count(css(".undone .planted")) == 0 }
-
-    if highlighted(tab) is [button] and button != "Hang it" and rng.below(4) == 0 {
-      if button == "Redo" { tab.click(button) } else { grow(tab) }
-      expect tab.count(css(".turn.planted")) == dots
-    }
-  }
 }

@@ -130,3 +130,10 @@ pub fn take_down(tab: BrowserTab, name: Str, answer: Str = "Remove") {
   tab.click(css(".confirm button", text: answer))
   tab.click("Close")
 }
+
+// Another way to grow the Pole's tubes.
+pub fn plant_mast(tab: BrowserTab) {
+  click_cell(tab, 8, 1)
+  tab.click("Wait")
+  click_cell(tab, 2, 1)
+}

@@ -1,9 +1,6 @@
 import random
 import test_tabs { BrowserTab, css, open_blank_tab, open_tab }
-import ./player {
-  choose, click_cell, drawn_at, enter_shop, grow, hide_at_lollipop, open_game, places, press_all,
-  status, title, turn_counts,
-}
+import ./player { choose, click_cell, drawn_at, enter_shop, grow, hide_at_lollipop, open_game, places, press_all, status, title, turn_counts }
 import ./rules/coat { Coat }
 import ./rules/pictures { plant }
 import ./signs/plans { puzzle_of }

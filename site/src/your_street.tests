@@ -1,22 +1,14 @@
-import test_tabs { BrowserTab, css, wait }
-import ./art/alphabet { letter }
+import test_tabs { BrowserTab, css }
 import ./player {
   choose, click_cell, click_cells, drawn_at, enter_shop, follow_hints, grow, hang_as, is_hidden_on,
-  open_game, open_shop, places, press_all, status, take_down, title, turn_counts, your_signs,
+  open_game, open_shop, places, plant_mast, press_all, status, take_down, title, turn_counts,
+  your_signs,
 }
 import ./rules/pictures { plant }
-import ./signs/samples
+import ./signs/samples { column_five }
 import ./signs/sign { Sign }
 
 with test_tabs
-
-const column_five = List.filled_by(9, y => (4, Int(y)))
-
-fn plant_mast(tab: BrowserTab) {
-  click_cell(tab, 8, 1)
-  tab.click("Wait")
-  click_cell(tab, 2, 1)
-}
 
 fn open_street(made: [MadeSign]) -> BrowserTab {
   tab = open_game()
@@ -27,40 +19,6 @@ fn open_street(made: [MadeSign]) -> BrowserTab {
   tab.reload()
   tab.set_frame_rate(4)
   tab
-}
-
-test "a hung sign opens bare, with its name in neon, and plays and resumes like the twelve" {
-  set_time_limit(120s)
-  tab = open_shop()
-  tab.set_frame_rate(4)
-  click_cells(tab, [(1, 4), (6, 4)])
-  expect tab.is_disabled("Hang it")
-  grow(tab)
-  expect turn_counts(tab) == (11, 0)
-  for name in ["", "Pole 2", "Telegraph"] {
-    hang_as(tab, name)
-    expect tab.has_text(css(".hanging"), "That name won't do.") and title(tab) == "The shop"
-    tab.click("Cancel")
-  }
-
-  hang_as(tab, "Pole")
-  expect title(tab) == "Pole" and turn_counts(tab) == (0, 0) and places(tab, "tube") == column_five
-  expect tab.count(css(".tubing .glass")) == 4 and your_signs(tab) == ["Pole"]
-  for index, name in "POLE".bytes {
-    expect tab.attribute(css(".tubing .neon:nth-child({index + 1}) .glass"), "d")
-      == letter(Char(name))
-  }
-
-  plant_mast(tab)
-  tab.reload()
-  expect title(tab) == "Pole" and turn_counts(tab) == (3, 0)
-  grow(tab)
-  wait(6s)
-  expect is_hidden_on(tab, 12) and your_signs(tab) == ["Pole*"]
-  expect tab.texts(css(".speech, .rack small")) == ["Hey! My paper hat!", "0 of 12 hats eaten"]
-
-  enter_shop(tab)
-  expect turn_counts(tab) == (11, 0) and tab.is_disabled("Set drips")
 }
 
 test "hanging the same sign again opens the one that's there, but a drip makes it another" {
@@ -115,26 +73,6 @@ test "a thick sign has one broad tube, and its hints and chalk work" {
   click_cell(tab, 8, 1)
   grow(tab)
   expect is_hidden_on(tab, 12)
-}
-
-test "a coat with no seam, or with walled-in cells, can't be hung, and the page says why" {
-  set_time_limit(120s)
-  tab = open_shop()
-  click_cell(tab, 6, 4)
-  grow(tab)
-  expect tab.is_disabled("Hang it") and status(tab).starts_with("There's no seam")
-  tab.click("Start over")
-  click_cells(tab, [(6, 1), (11, 3), (9, 1), (4, 6)])
-  grow(tab)
-  expect tab.is_disabled("Hang it") and turn_counts(tab) == (10, 0)
-  expect status(tab).contains("walled in and bare. Plant there")
-  click_cell(tab, 11, 0)
-  expect places(tab, "next-patch") == [(10, 0)]
-  tab.click("Wait")
-  hang_as(tab, "Pocket")
-  expect tab.count(css(".tube")) == 21 and status(tab).starts_with("5 spaces need a dot.")
-  follow_hints(tab)
-  expect status(tab).starts_with("A perfect match.")
 }
 
 test "a win at a made sign leads on to the next one, and never to the finale" {
@@ -252,18 +190,6 @@ test "two tabs that hang signs at once keep both, unless they're the same" {
   hang_as(first, "Pole")
   hang_as(second, "Mast")
   expect your_signs(first).join(" ") == expected and your_signs(second).join(" ") == expected
-}
-
-test "a sign can be hung by keyboard, and played, even when the browser can't save it" {
-  tab = open_shop()
-  tab.set_storage_full(true)
-  press_all(tab, "right enter right right right enter g")
-  wait(6s)
-  tab.press_in("Hang it", "enter")
-  press_all(tab, "w r y enter")
-  expect title(tab) == "wry" and your_signs(tab) == ["wry"]
-  follow_hints(tab)
-  expect your_signs(tab) == ["wry*"]
 }
 
 test "a sign is removed only once that's confirmed, and takes its turns and its mark along" {

@@ -17,6 +17,9 @@ pub fn grown_sign(name: Str, hide: Hide, moves: [Move]) -> MadeSign {
 
 pub fn pole() -> MadeSign { grown_sign("Pole", dry_flank, [plant(1, 4), plant(6, 4)]) }
 
+// Where its tubes are.
+pub const column_five = List.filled_by(9, y => (4, Int(y)))
+
 pub fn thick_pole() -> MadeSign { grown_sign("Thick", dry_flank, [plant(2, 4), plant(10, 4)]) }
 
 pub fn scarf() -> MadeSign {

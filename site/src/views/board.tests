@@ -1,9 +1,6 @@
 import random
 import test_tabs { BrowserTab, css }
-import ../player {
-  choose, click_cell, click_cells, drawn_at, grow, hang_as, open_game, open_shop, places, status,
-  tab_to,
-}
+import ../player { choose, click_cell, click_cells, drawn_at, grow, hang_as, open_game, open_shop, places, status, tab_to }
 import ../rules/coat { Coat, Move }
 import ../rules/pictures { plant }
 import ../rules/puzzle { Puzzle }

@@ -1,8 +1,5 @@
 import test_tabs { BrowserTab, css }
-import ../player {
-  choose, click_cell, click_cells, drawn_at, follow_hints, grow, hang_as, is_hidden_on, open_game,
-  open_shop, places, status,
-}
+import ../player { choose, click_cell, click_cells, drawn_at, follow_hints, grow, hang_as, is_hidden_on, open_game, open_shop, places, status }
 import ../signs/sign { Sign }
 
 with test_tabs
