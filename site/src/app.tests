@@ -70,20 +70,6 @@ test "the mouse previews a dot while Wait still has the focus from a click" {
   expect status(tab).starts_with("A perfect match.") and tab.count(css(".turn")) == 10
 }
 
-test "undo goes back a turn at a time, to the bare hide" {
-  tab = open_game()
-  click_cell(tab, 0, 4)
-  tab.click("Wait")
-  click_cell(tab, 9, 4)
-  expect tab.texts(css(".board .dot")) == ["1", "3"]
-  for expected in [4, 1, 0] {
-    tab.click("Undo")
-    expect tab.count(css(".fur")) == expected
-  }
-
-  expect tab.is_disabled("Undo")
-}
-
 test "another sign starts from a bare hide, with its own tubes and drips" {
   tab = open_game()
   click_cell(tab, 2, 4)

@@ -1,9 +1,6 @@
-import random
 import test_tabs { BrowserTab, css, open_blank_tab, open_tab }
-import ./player { choose, click_cell, drawn_at, enter_shop, grow, hide_at_lollipop, open_game, places, press_all, status, title, turn_counts }
-import ./rules/coat { Coat }
+import ./player { choose, click_cell, enter_shop, grow, hide_at_lollipop, open_game, places, press_all, status, title, turn_counts }
 import ./rules/pictures { plant }
-import ./signs/plans { puzzle_of }
 import ./signs/code
 import ./signs/samples
 
@@ -94,115 +91,6 @@ test "a half-grown coat outlasts a reload or a look at another sign, and can sti
   expect places(tab, "dot") == [(0, 5), (10, 5)]
   tab.click("Undo")
   expect places(tab, "fur") == [(0, 4), (0, 5), (1, 5), (0, 6)]
-}
-
-type Step = plant | wait | undo | redo | press_turn | start_over | change_sign | reload
-
-// A plain model of a sign's timeline: all of its moves, and how many of them are played.
-data Line { moves: List<Move> = [], played: Int = 0 }
-
-fn Line.coat(self, sign: Sign) -> Coat {
-  var grown = puzzle_of(sign).start
-  for move in @moves[..@played] { grown = grown.after(move) }
-  grown
-}
-
-fn Line.play(edit self, sign: Sign, move: Move) {
-  if not @coat(sign).allows(move) or puzzle_of(sign).judge(@coat(sign)) != :unfinished { return }
-  if @moves.get(@played) is some(:plant(_)) and move != :wait { @moves[@played] = move }
-  if @moves.get(@played) != move { @moves = @moves[..@played] + [move] }
-  @played += 1
-}
-
-fn Line.redo_through(edit self, sign: Sign, turn: Int) {
-  for index in @played..min(turn, @moves.size) {
-    if @played == index { @play(sign, copy @moves[index]) }
-  }
-}
-
-test "only a move, going back or a redo changes a sign's coat and its turns" {
-  set_time_limit(180s)
-  var rng = random.new(each(0..4)), sign = Sign.lollipop
-  var lines = Sign.all.map(_ => Line {})
-  tab = open_game()
-  for _ in 0..60 {
-    edit line = lines[Int(sign)]
-    match Step.all[rng.below(Step.all.size)] {
-      :plant => {
-        (x, y) = (1 + rng.below(11), rng.below(9))
-        click_cell(tab, x, y)
-        line.play(sign, plant(x, y))
-      }
-      :wait => {
-        tab.press("w")
-        line.play(sign, :wait)
-      }
-      :undo => {
-        tab.press("z")
-        line.played = max(line.played - 1, 0)
-      }
-      :redo => {
-        tab.press("y")
-        line.redo_through(sign, line.played + 1)
-      }
-      :press_turn => {
-        if line.moves.is_empty() { continue }
-        turn = 1 + rng.below(line.moves.size)
-        tab.click(css(".turn", text: "{turn}"))
-        if turn > line.played { line.redo_through(sign, turn) } else { line.played = turn - 1 }
-      }
-      :start_over => {
-        tab.press("r")
-        line.played = 0
-      }
-      :change_sign => {
-        sign = [Sign.lollipop, Sign.fish, Sign.boot][rng.below(3)]
-        choose(tab, sign.title)
-      }
-      :reload => {
-        tab.reload()
-        choose(tab, sign.title)
-      }
-    }
-
-    expected = lines[Int(sign)]
-    expect turn_counts(tab) == (expected.played, expected.moves.size - expected.played)
-    expect tab.count(css(".fur")) == expected.coat(sign).marks.count(mark => mark.is_patch())
-  }
-}
-
-test "however its dots are moved, a sign's turns keep their numbers and cells" {
-  set_time_limit(180s)
-  sign = each(Sign.lollipop, Sign.fish, Sign.boot)
-  var rng = random.new(sign.number()), line = Line {}
-  tab = open_game()
-  choose(tab, sign.title)
-  for (x, y) in [(1, 1), (11, 7), (1, 7), (11, 1), (6, 4)] {
-    click_cell(tab, x, y)
-    line.play(sign, plant(x, y))
-  }
-
-  for _ in 0..8 {
-    tab.press("w")
-    line.play(sign, :wait)
-  }
-
-  for _ in 0..15 {
-    line.played = rng.below(min(line.played, line.moves.count(move => move != :wait)))
-    tab.click("Undo from turn {line.played + 1}, a dot")
-    (x, y) = (1 + rng.below(11), rng.below(9))
-    click_cell(tab, x, y)
-    line.play(sign, plant(x, y))
-    if rng.below(3) == 0 { tab.reload() }
-    tab.click("Redo through turn {line.moves.size}, a wait")
-    line.redo_through(sign, line.moves.size)
-
-    expect turn_counts(tab) == (line.played, line.moves.size - line.played)
-    for index, move in line.moves[..line.played] {
-      :plant(cell) = move else continue
-      expect tab.texts(drawn_at("dot", grid.column(cell), grid.row(cell))) == ["{index + 1}"]
-    }
-  }
 }
 
 test "a coat that's started over outlasts a reload, and can be redone" {

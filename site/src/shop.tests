@@ -2,11 +2,7 @@
 import random
 import test_tabs { BrowserTab, css, wait }
 import ./art/alphabet { letter }
-import ./player {
-  choose, click_cell, click_cells, drawn_at, enter_shop, follow_hints, grow, hang_as, is_hidden_on,
-  muted_tab, open_shop, places, plant_mast, press_all, press_turn, status, title, turn_counts,
-  your_signs,
-}
+import ./player { choose, click_cell, click_cells, drawn_at, enter_shop, follow_hints, grow, hang_as, is_hidden_on, muted_tab, open_shop, places, plant_mast, press_all, press_turn, status, title, turn_counts, your_signs }
 import ./signs/samples { column_five, eight_dots }
 
 with test_tabs

@@ -1,9 +1,5 @@
 import test_tabs { BrowserTab, css }
-import ./player {
-  choose, click_cell, click_cells, drawn_at, enter_shop, follow_hints, grow, hang_as, is_hidden_on,
-  open_game, open_shop, places, plant_mast, press_all, status, take_down, title, turn_counts,
-  your_signs,
-}
+import ./player { choose, click_cell, click_cells, drawn_at, enter_shop, follow_hints, grow, hang_as, is_hidden_on, open_game, open_shop, places, plant_mast, press_all, status, take_down, title, turn_counts, your_signs }
 import ./rules/pictures { plant }
 import ./signs/samples { column_five }
 import ./signs/sign { Sign }

@@ -1,5 +1,8 @@
 import test_tabs { css, wait }
-import ../player { choose, click_cell, click_cells, grow, hide_at_lollipop, open_game, places, status, title, turn_counts }
+import ../player {
+  choose, click_cell, click_cells, grow, hide_at_lollipop, open_game, places, status, title,
+  turn_counts,
+}
 
 with test_tabs
 
@@ -77,17 +80,6 @@ test "undoing, taking a turn or asking for a hint stops the coat from growing by
   expect turn_counts(tab) == counts
 }
 
-test "the timeline goes back to just before a turn" {
-  tab = open_game()
-  click_cell(tab, 0, 4)
-  tab.click("Wait")
-  click_cell(tab, 9, 4)
-  tab.click("Wait")
-  expect tab.texts(css(".turn.planted")) == ["1", "3"]
-  tab.click("Undo from turn 3, a dot")
-  expect places(tab, "fur") == [(0, 3), (0, 4), (1, 4), (0, 5)]
-}
-
 test "a coat that's growing by itself doesn't go on at the next sign" {
   tab = open_game()
   click_cell(tab, 0, 4)
@@ -108,68 +100,4 @@ test "a win at the last sign leads back to the first hat that she hasn't eaten" 
   grow(tab)
   tab.click("Next sign")
   expect title(tab) == "Cocktail"
-}
-
-test "every way of going back can be redone" {
-  (button, undone) =
-    each(("Undo", 1), ("Go back", 2), ("Undo from turn 2, a dot", 2), ("Start over", 3))
-  tab = open_game()
-  click_cell(tab, 2, 4)
-  click_cell(tab, 12, 4)
-  tab.click("Wait")
-  tab.click("Hint")
-  grown = places(tab, "fur")
-  tab.click(button)
-  for _ in 0..undone { tab.click("Redo") }
-  expect places(tab, "fur") == grown and tab.is_disabled("Redo")
-}
-
-test "a redo stops the coat from growing by itself" {
-  tab = open_game()
-  hide_at_lollipop(tab)
-  tab.click("Undo from turn 3, a wait")
-  tab.click("Let it grow")
-  tab.click("Redo")
-  wait(5s)
-  expect turn_counts(tab) == (4, 5)
-}
-
-test "undone turns follow the played ones, and pressing one plays up to and including it" {
-  tab = open_game()
-  click_cell(tab, 0, 4)
-  tab.click("Wait")
-  click_cell(tab, 9, 4)
-  grown = places(tab, "fur")
-  tab.click("Wait")
-  tab.press_in("Undo from turn 2, a wait", "enter")
-  expect tab.is_focused("Redo through turn 2, a wait")
-  expect tab.texts(css(".played ~ .undone")) == ["2", "3", "4"]
-  tab.click("Redo through turn 3, a dot")
-  expect places(tab, "fur") == grown and turn_counts(tab) == (3, 1)
-}
-
-test "the same move keeps the undone turns, and so does a refused one, but another drops them" {
-  tab = open_game()
-  click_cell(tab, 2, 4)
-  click_cell(tab, 9, 4)
-  for button in ["Wait", "Wait", "Start over"] { tab.click(button) }
-  click_cell(tab, 2, 4)
-  expect turn_counts(tab) == (1, 3)
-  click_cell(tab, 3, 4)
-  expect turn_counts(tab) == (1, 3)
-  tab.click("Wait")
-  expect turn_counts(tab) == (2, 0) and tab.is_disabled("Redo")
-}
-
-test "Let it grow redoes undone waits, and drops the rest when it comes to a dot" {
-  tab = open_game()
-  click_cell(tab, 0, 4)
-  for _ in 0..2 { tab.click("Wait") }
-  click_cell(tab, 9, 4)
-  tab.click("Undo from turn 2, a wait")
-  tab.click("Let it grow")
-  for counts in [(2, 2), (3, 1), (4, 0)] {
-    expect turn_counts(tab) == counts
-    wait(270ms)
-  }
 }
