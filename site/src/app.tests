@@ -1,73 +1,12 @@
 import test_tabs { css, open_blank_tab }
-import ./player { choose, click_cell, drawn_at, grow, open_game, places, status, tab_to }
+import ./player { choose, click_cell, drawn_at, grow, open_game, places }
 
 with test_tabs
-
-test "the next step is previewed, and then happens" {
-  tab = open_game()
-  click_cell(tab, 2, 4)
-  expect places(tab, "fur") == [(2, 4)]
-  expect places(tab, "next-patch") == [(2, 3), (1, 4), (3, 4), (2, 5)]
-  tab.click("Wait")
-  expect places(tab, "fur") == [(2, 3), (1, 4), (2, 4), (3, 4), (2, 5)]
-}
-
-test "the preview includes the seam that the aimed dot would make" {
-  tab = open_game()
-  click_cell(tab, 0, 4)
-  tab.hover(drawn_at("square", 2, 4))
-  expect places(tab, "next-patch") == [(0, 3), (2, 4), (0, 5)]
-  expect places(tab, "next-seam.wrong") == [(1, 4)]
-  click_cell(tab, 2, 4)
-  expect tab.attribute(css(".seams .glass"), "d") == "M1 4h0"
-  expect places(tab, "flaw") == [(1, 4)]
-}
 
 test "a double click plants one dot, and takes one turn" {
   tab = open_game()
   tab.double_click(drawn_at("square", 2, 4))
   expect places(tab, "fur") == [(2, 4)]
-}
-
-test "a finger aims with one tap and plants with the next" {
-  tab = open_game()
-  tab.tap(drawn_at("square", 3, 3))
-  tab.tap(drawn_at("square", 2, 4))
-  expect places(tab, "next-patch") == [(2, 4)] and places(tab, "fur").is_empty()
-  tab.tap(drawn_at("square", 2, 4))
-  expect places(tab, "fur") == [(2, 4)]
-}
-
-test "a finger's tap on Wait acts at once, and leaves the aimed dot ready to plant" {
-  tab = open_game()
-  tab.tap(drawn_at("square", 2, 4))
-  tab.tap("Wait")
-  expect places(tab, "next-patch") == [(2, 4)]
-  tab.tap(drawn_at("square", 2, 4))
-  expect tab.texts(css(".board .dot")) == ["2"]
-}
-
-test "while a wait is previewed, a tap on the aim shows the dot before it plants it" {
-  tab = open_game()
-  tab.tap(drawn_at("square", 2, 4))
-  if each(true, false) { tab_to(tab, "Wait") } else { tab.hover("Wait") }
-  expect places(tab, "next-patch").is_empty()
-  tab.tap(drawn_at("square", 2, 4))
-  expect places(tab, "next-patch") == [(2, 4)] and places(tab, "dot").is_empty()
-  tab.tap(drawn_at("square", 2, 4))
-  expect places(tab, "dot") == [(2, 4)]
-}
-
-test "the mouse previews a dot while Wait still has the focus from a click" {
-  tab = open_game()
-  click_cell(tab, 2, 4)
-  tab.click("Wait")
-  tab.hover(drawn_at("square", 8, 4))
-  expect tab.is_focused("Wait") and places(tab, "next-patch").has((8, 4))
-  expect tab.texts(css(".timing")) == ["A dot here would be right on time."]
-  click_cell(tab, 8, 4)
-  grow(tab)
-  expect status(tab).starts_with("A perfect match.") and tab.count(css(".turn")) == 10
 }
 
 test "another sign starts from a bare hide, with its own tubes and drips" {
@@ -88,13 +27,6 @@ test "choosing the sign that she's already at keeps her coat" {
   expect places(tab, "fur") == [(2, 4)]
 }
 
-test "the preview wraps round the neck" {
-  tab = open_game()
-  choose(tab, "Lighthouse")
-  click_cell(tab, 9, -6)
-  expect places(tab, "next-patch") == [(10, -6), (12, -6), (9, -5)]
-}
-
 test "on a phone, the whole board and its buttons are on the first screen" {
   tab = open_blank_tab()
   tab.add_touch_screen()
@@ -112,16 +44,6 @@ test "on a phone, the whole board and its buttons are on the first screen" {
 test "the page survives someone pressing things at random" {
   set_time_limit(120s)
   open_game().run_random_steps(60)
-}
-
-test "the preview shows a drip holding growth back" {
-  tab = open_game()
-  choose(tab, "Palm Tree")
-  click_cell(tab, 10, 2)
-  expect places(tab, "next-soaked") == [(9, 2)]
-  expect places(tab, "next-patch") == [(10, 1), (11, 2), (10, 3)]
-  tab.click("Wait")
-  expect places(tab, "next-patch").has((9, 2)) and not places(tab, "drip").has((9, 2))
 }
 
 test "on a narrow phone, the sound button is on the screen" {

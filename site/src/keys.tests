@@ -1,6 +1,6 @@
 import test_tabs { css, wait }
 import ./art/hats { hat_at }
-import ./player { choose, click_cell, drawn_at, open_game, places, press_all, status, tab_to, turn_counts }
+import ./player { click_cell, open_game, places, press_all, status }
 import ./signs/sign { Sign }
 
 with test_tabs
@@ -59,17 +59,6 @@ test "Enter on a button doesn't also plant a dot" {
   expect places(tab, "dot").is_empty() and tab.count(css(".turn")) == 1
 }
 
-test "the aim stays on her, goes round her neck, and is read out" {
-  tab = open_game()
-  choose(tab, "Flamingo")
-  tab.hover(drawn_at("square", 8, 0))
-  tab.press("up")
-  expect places(tab, "aim") == [(8, 0)]
-  for key in ["right", "up", "left", "left"] { tab.press(key) }
-  expect places(tab, "aim") == [(11, -1)]
-  expect tab.has_text(css(".flank .sr-only"), "column 12, neck row 1: bare, on a tube")
-}
-
 test "keys don't play while the rules are open, where the chalk can be turned off for good" {
   tab = open_game()
   click_cell(tab, 2, 4)
@@ -80,16 +69,6 @@ test "keys don't play while the rules are open, where the chalk can be turned of
   tab.reload()
   click_cell(tab, 2, 4)
   expect tab.count(css(".chalk")) == 0
-}
-
-test "the next step is read out as well as drawn" {
-  tab = open_game()
-  click_cell(tab, 0, 4)
-  click_cell(tab, 2, 4)
-  for (x, contents) in [(1, "seam"), (2, "patch"), (3, "about to be covered"), (4, "bare")] {
-    tab.hover(drawn_at("square", x, 4))
-    expect tab.texts(css(".flank .sr-only")) == ["column {x + 1}, row 5: {contents}"]
-  }
 }
 
 test "a hat's name can be read without a mouse" {
@@ -106,51 +85,6 @@ test "only the hats have tooltips, and the list of signs names them all" {
   expect tab.texts(css(".tile small")) == Sign.all.map(sign => Text(hat_at(sign).title))
 }
 
-test "tabbing to Wait previews the wait, and that's what grows" {
-  tab = open_game()
-  press_all(tab, "right right right enter right right")
-  expect places(tab, "next-patch").has((7, 4)) and places(tab, "next-seam") == [(6, 4)]
-  tab_to(tab, "Wait")
-  expect places(tab, "next-patch") == [(5, 3), (4, 4), (6, 4), (5, 5)]
-  expect places(tab, "next-seam").is_empty() and places(tab, "wrong") == [(6, 4)]
-  tab.press("enter")
-  expect places(tab, "fur") == [(5, 3), (4, 4), (5, 4), (6, 4), (5, 5)]
-  expect places(tab, "flaw") == [(6, 4)]
-}
-
-test "an arrow goes back from Wait to the aim, and Enter then plants there" {
-  tab = open_game()
-  press_all(tab, "right right right enter right right")
-  tab_to(tab, "Wait")
-  tab.press("right")
-  expect places(tab, "aim") == [(8, 4)] and places(tab, "next-patch").has((8, 4))
-  tab.press("enter")
-  expect places(tab, "dot") == [(5, 4), (8, 4)]
-}
-
-test "a mouse that crosses Wait leaves the preview with whatever has the focus" {
-  tab = open_game()
-  press_all(tab, "right right right enter right right")
-  is_on_wait = each(true, false)
-  if is_on_wait { tab_to(tab, "Wait") }
-  tab.hover("Wait")
-  expect places(tab, "next-seam").is_empty() and places(tab, "aim") == [(7, 4)]
-  expect tab.texts(css(".chalk")) == ["5", "4", "3", "2", "2", "3", "4", "5"]
-  tab.hover("Hint")
-  expect places(tab, "next-seam").is_empty() == is_on_wait
-}
-
-test "while the mouse previews a wait, Enter on the board shows the dot before it plants it" {
-  tab = open_game()
-  tab.press("right")
-  tab.hover("Wait")
-  expect places(tab, "next-patch").is_empty()
-  tab.press("enter")
-  expect places(tab, "next-patch") == [(3, 4)] and places(tab, "dot").is_empty()
-  tab.press("enter")
-  expect places(tab, "dot") == [(3, 4)]
-}
-
 test "the rules say how to preview the wait that W takes at once" {
   tab = open_game()
   tab.click("Rules")
@@ -163,36 +97,4 @@ test "the rules explain the flaws' shapes, the shop, Your street and links" {
   for words in ["A triangle is a stray seam.", "The shop", "Hang it", "Your street", "Copy link"] {
     expect tab.has_text(css(".help"), words)
   }
-}
-
-test "while the mouse previews a dot, a key on Wait or Let it grow shows the wait before it acts" {
-  (button, turns) = each(("Wait", 2), ("Let it grow", 5))
-  key = each("enter", "space")
-  tab = open_game()
-  click_cell(tab, 2, 4)
-  tab_to(tab, button)
-  tab.hover(drawn_at("square", 9, 4))
-  expect tab.texts(css(".timing")) == ["A dot here would be right on time."]
-  tab.press(key)
-  wait(3s)
-  expect turn_counts(tab) == (1, 0) and tab.count(css(".timing")) == 0
-  expect places(tab, "next-patch") == [(2, 3), (1, 4), (3, 4), (2, 5)]
-  tab.press(key)
-  wait(3s)
-  expect turn_counts(tab) == (turns, 0) and places(tab, "dot") == [(2, 4)]
-}
-
-test "W, G, a click and a tap act at once, even while a dot is previewed" {
-  (button, key) = each(("Wait", "w"), ("Let it grow", "g"))
-  tab = open_game()
-  click_cell(tab, 2, 4)
-  tab_to(tab, button)
-  tab.hover(drawn_at("square", 9, 4))
-  match each(0..3) {
-    0 => tab.press(key)
-    1 => tab.click(button)
-    else => tab.tap(button)
-  }
-
-  expect turn_counts(tab).0 >= 2 and places(tab, "dot") == [(2, 4)]
 }

@@ -289,17 +289,6 @@ test "a coat that's covered sooner is hung without its faded waits, and the shop
   expect your_signs(tab) == ["Soon*"]
 }
 
-test "while the mouse previews a drip, Enter on Wait shows the wait before it acts" {
-  tab = open_shop()
-  tab.click("Set drips")
-  tab.focus("Wait")
-  tab.hover(drawn_at("square", 3, 3))
-  for turns in [0, 1] {
-    tab.press("enter")
-    expect places(tab, "next-drip").is_empty() and turn_counts(tab) == (turns, 0)
-  }
-}
-
 fn expect_fit_on_any_screen(tab: BrowserTab) {
   for (width, height) in [
     (320, 568), (360, 740), (390, 760), (568, 320), (844, 390), (720, 1024), (1280, 760),

@@ -1,8 +1,5 @@
 import test_tabs { css, wait }
-import ../player {
-  choose, click_cell, click_cells, grow, hide_at_lollipop, open_game, places, status, title,
-  turn_counts,
-}
+import ../player { choose, click_cell, click_cells, grow, hide_at_lollipop, open_game, places, status, title, turn_counts }
 
 with test_tabs
 
