@@ -1,6 +1,8 @@
 // What the page tests do to the board, and read back from it. Places are counted from 0 in the
 // tests, and from 1 in the page's words.
 import test_tabs { BrowserTab, css, open_blank_tab, wait }
+import ./signs/code { code_of }
+import ./signs/made { MadeSign }
 
 // The game is muted, since sound would move every test from the simulated browser to Chromium.
 pub fn muted_tab(browser: Str = "tab") -> BrowserTab {
@@ -136,4 +138,16 @@ pub fn plant_mast(tab: BrowserTab) {
   click_cell(tab, 8, 1)
   tab.click("Wait")
   click_cell(tab, 2, 1)
+}
+
+// Opens the game with these signs saved in Your street.
+pub fn open_street(made: [MadeSign]) -> BrowserTab {
+  tab = open_game()
+  for index, sign in made {
+    tab.store(:local, "street/listing/{code_of(sign)}", "\{\"hung\":{index + 1}}")
+  }
+
+  tab.reload()
+  tab.set_frame_rate(4)
+  tab
 }

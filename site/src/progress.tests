@@ -1,5 +1,8 @@
 import test_tabs { BrowserTab, css, open_blank_tab, open_tab }
-import ./player { choose, click_cell, enter_shop, grow, hide_at_lollipop, open_game, places, press_all, status, title, turn_counts }
+import ./player {
+  choose, click_cell, enter_shop, grow, hide_at_lollipop, open_game, places, press_all, status,
+  title, turn_counts,
+}
 import ./rules/pictures { plant }
 import ./signs/code
 import ./signs/samples
@@ -31,20 +34,6 @@ test "being spotted earns no hat" {
   grow(tab)
   expect status(tab).starts_with("Spotted!")
   expect tab.texts(css(".rack small")) == ["0 of 12 hats eaten"]
-}
-
-test "two tabs that play at once keep each other's hats" {
-  set_time_limit(120s)
-  (first, second) = (open_game(), open_game())
-  choose(second, "Palm Tree")
-  click_cell(first, 2, 4)
-  click_cell(second, 11, 3)
-  click_cell(first, 9, 4)
-  click_cell(second, 1, 5)
-  first.click("Let it grow")
-  grow(second)
-  expect first.texts(css(".rack small")) == ["2 of 12 hats eaten"]
-  expect second.texts(css(".brief h2")) == ["Palm Tree"]
 }
 
 test "the twelfth hat ends the night, whichever sign it's at" {
@@ -162,19 +151,6 @@ test "saves from before a dot could be moved still open, with their faded turns"
   }
 }
 
-test "two tabs keep each other's undone turns" {
-  (first, second) = (open_game(), open_game())
-  click_cell(first, 2, 4)
-  first.press("r")
-  second.press("y")
-  choose(second, "Fish")
-  press_all(second, "w w z")
-  first.reload()
-  expect turn_counts(first) == (1, 1)
-  choose(first, "Lollipop")
-  expect turn_counts(first) == (0, 1)
-}
-
 test "a sign that has been won starts bare again, unless the win is undone" {
   (key, counts) = each(("h", (0, 0)), ("z", (8, 1)), ("r", (0, 9)))
   tab = open_game()
@@ -183,19 +159,6 @@ test "a sign that has been won starts bare again, unless the win is undone" {
   choose(tab, "Fish")
   choose(tab, "Lollipop")
   expect turn_counts(tab) == counts
-}
-
-test "two tabs keep each other's coats, and neither's board changes under its player" {
-  (first, second) = (open_game(), open_game())
-  click_cell(first, 2, 4)
-  second.press("r")
-  choose(second, "Palm Tree")
-  click_cell(second, 11, 3)
-  expect places(first, "dot") == [(2, 4)]
-  first.reload()
-  expect places(first, "dot") == [(11, 3)]
-  choose(first, "Lollipop")
-  expect places(first, "dot") == [(2, 4)]
 }
 
 test "a saved game is played only as far as it makes sense" {

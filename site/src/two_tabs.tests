@@ -1,13 +1,95 @@
-// A tab hears of another's save only after a moment. Test tabs hear at once, so these two are in
-// separate browsers, and the tests carry the saves between them.
+// Two tabs that share one browser's saves.
 import random
-import test_tabs { BrowserTab }
-import ./player { choose, click_cell, muted_tab, take_down, title, turn_counts, your_signs }
+import test_tabs { BrowserTab, css }
+import ./player {
+  choose, click_cell, click_cells, grow, hang_as, is_hidden_on, muted_tab, open_game, open_shop,
+  open_street, places, plant_mast, press_all, take_down, title, turn_counts, your_signs,
+}
 import ./signs/code { code_of }
 import ./signs/made { MadeSign }
 import ./signs/samples
 
 with test_tabs
+
+test "two tabs that play at once keep each other's hats" {
+  set_time_limit(120s)
+  (first, second) = (open_game(), open_game())
+  choose(second, "Palm Tree")
+  click_cell(first, 2, 4)
+  click_cell(second, 11, 3)
+  click_cell(first, 9, 4)
+  click_cell(second, 1, 5)
+  first.click("Let it grow")
+  grow(second)
+  expect first.texts(css(".rack small")) == ["2 of 12 hats eaten"]
+  expect second.texts(css(".brief h2")) == ["Palm Tree"]
+}
+
+test "two tabs keep each other's coats, and neither's board changes under its player" {
+  (first, second) = (open_game(), open_game())
+  click_cell(first, 2, 4)
+  second.press("r")
+  choose(second, "Palm Tree")
+  click_cell(second, 11, 3)
+  expect places(first, "dot") == [(2, 4)]
+  first.reload()
+  expect places(first, "dot") == [(11, 3)]
+  choose(first, "Lollipop")
+  expect places(first, "dot") == [(2, 4)]
+}
+
+test "two tabs keep each other's undone turns" {
+  (first, second) = (open_game(), open_game())
+  click_cell(first, 2, 4)
+  first.press("r")
+  second.press("y")
+  choose(second, "Fish")
+  press_all(second, "w w z")
+  first.reload()
+  expect turn_counts(first) == (1, 1)
+  choose(first, "Lollipop")
+  expect turn_counts(first) == (0, 1)
+}
+
+test "two tabs that hang signs at once keep both, unless they're the same" {
+  (other_dot, expected) = each(((8, 4), "Pole Mast"), ((6, 4), "Pole"))
+  (first, second) = (open_shop(), open_shop())
+  click_cells(first, [(1, 4), (6, 4)])
+  click_cells(second, [(1, 4), other_dot])
+  first.click("Let it grow")
+  grow(second)
+  hang_as(first, "Pole")
+  hang_as(second, "Mast")
+  expect your_signs(first).join(" ") == expected and your_signs(second).join(" ") == expected
+}
+
+test "a tab that's still playing a removed sign doesn't bring it back" {
+  first = open_street([samples.pole()])
+  second = open_game()
+  choose(first, "Pole")
+  take_down(second, "Pole")
+  choose(second, "Fish")
+  click_cell(second, 11, 1)
+  plant_mast(first)
+  grow(first)
+  expect is_hidden_on(first, 12)
+  first.reload()
+  expect your_signs(first).is_empty() and title(first) == "Fish"
+}
+
+test "a tab that has missed a removal doesn't bring the sign back, and can receive it afresh" {
+  code = code_of(samples.pole())
+  tab = open_street([samples.pole()])
+  choose(tab, "Pole")
+  tab.store(:local, "street/listing/{code}", none, is_heard: false)
+  plant_mast(tab)
+  expect your_signs(open_game()).is_empty()
+  tab.visit("/#{code}")
+  expect your_signs(open_game()) == ["Pole"] and turn_counts(tab) == (0, 0)
+}
+
+// A tab hears of another's save only after a moment. Test tabs hear at once, so the tests below
+// use separate browsers, and carry the saves between them.
 
 const post = "0100000400506f73748588c3c3c3c3c3c3c3c3c3"
 const gap = "0100000300476170a55dc3c3c3c3c3c3c3c3c3"

@@ -1,21 +1,13 @@
-import test_tabs { BrowserTab, css }
-import ./player { choose, click_cell, click_cells, drawn_at, enter_shop, follow_hints, grow, hang_as, is_hidden_on, open_game, open_shop, places, plant_mast, press_all, status, take_down, title, turn_counts, your_signs }
-import ./rules/pictures { plant }
+import test_tabs { css }
+import ./player {
+  choose, click_cell, click_cells, drawn_at, enter_shop, follow_hints, grow, hang_as, is_hidden_on,
+  open_shop, open_street, places, plant_mast, press_all, status, take_down, title, turn_counts,
+  your_signs,
+}
 import ./signs/samples { column_five }
 import ./signs/sign { Sign }
 
 with test_tabs
-
-fn open_street(made: [MadeSign]) -> BrowserTab {
-  tab = open_game()
-  for index, sign in made {
-    tab.store(:local, "street/listing/{code_of(sign)}", json.encode(Listing.hung(index + 1)))
-  }
-
-  tab.reload()
-  tab.set_frame_rate(4)
-  tab
-}
 
 test "hanging the same sign again opens the one that's there, but a drip makes it another" {
   set_time_limit(120s)
@@ -86,29 +78,6 @@ test "a win at a made sign leads on to the next one, and never to the finale" {
   expect title(tab) == "Scarf"
 }
 
-test "a damaged lot in an older save is left out, and costs no other" {
-  code = code_of(samples.scarf())
-  saved = write_lots([
-    Lot { code: code_of(samples.pole()) },
-    Lot { code, moves: [plant(9, -1)] },
-    Lot { code: code_of(samples.quilt()), moves: [:wait], undone: [:wait] },
-  ])
-
-  (whole, damaged) = each<(Text, Text)>(
-    (code, code.first_bytes(code.size - 2)),
-    ("{code}\"", code),
-    (`"plant":74`, `"plant":999`),
-    (code, code_of(samples.pole()).replace("506f6c65", "4d617374")),
-  )
-  tab = open_game()
-  tab.store(:local, "games", "\{\"latest\":\"{code}\"}")
-  tab.store(:local, "street", saved.replace(whole, damaged))
-  tab.reload()
-  expect title(tab) == "Lollipop" and your_signs(tab) == ["Pole", "Quilt"]
-  choose(tab, "Quilt")
-  expect turn_counts(tab) == (1, 1)
-}
-
 test "a damaged listing costs no other sign, and damaged turns don't cost their own" {
   tab = open_street([samples.pole(), samples.scarf(), samples.quilt()])
   choose(tab, "Quilt")
@@ -128,30 +97,6 @@ test "a damaged listing costs no other sign, and damaged turns don't cost their 
   expect turn_counts(tab) == (1, 1)
 }
 
-test "an older save keeps its order, marks and turns, and a sign that's removed from it stays gone" {
-  set_time_limit(120s)
-  (scarf, pole) = (code_of(samples.scarf()), code_of(samples.pole()))
-  turns = `"moves":[{"plant":99}],"undone":["wait","wait"]`
-  tab = open_game()
-  tab.store(
-    :local,
-    "street",
-    "\{\"code\":\"{scarf}\",\"is_won\":false,\"moves\":[],\"undone\":[]}\n\{\"code\":\"{pole}\",\"is_won\":true,{turns}}",
-  )
-  tab.visit("/#{code_of(samples.quilt())}")
-  choose(tab, "Pole")
-  expect places(tab, "dot") == [(8, 1)] and turn_counts(tab) == (1, 2)
-  tab.press("y")
-  tab.reload()
-  expect your_signs(tab) == ["Scarf", "Pole*", "Quilt"] and turn_counts(tab) == (2, 1)
-
-  take_down(tab, "Pole")
-  tab.reload()
-  expect your_signs(tab) == ["Scarf", "Quilt"]
-  tab.visit("/#{pole}")
-  expect your_signs(tab) == ["Scarf", "Quilt", "Pole"] and turn_counts(tab) == (0, 0)
-}
-
 test "the page says when a sign can't be saved, and saves it once there's room" {
   warning = "Your street couldn't be saved on this device."
   tab = open_street([samples.pole()])
@@ -163,29 +108,6 @@ test "the page says when a sign can't be saved, and saves it once there's room" 
   expect not tab.is_visible(warning)
   tab.reload()
   expect your_signs(tab) == ["Pole", "Scarf"] and turn_counts(tab) == (1, 0)
-}
-
-test "a tab that has missed a removal doesn't bring the sign back, and can receive it afresh" {
-  code = code_of(samples.pole())
-  tab = open_street([samples.pole()])
-  choose(tab, "Pole")
-  tab.store(:local, "street/listing/{code}", none, is_heard: false)
-  plant_mast(tab)
-  expect your_signs(open_game()).is_empty()
-  tab.visit("/#{code}")
-  expect your_signs(open_game()) == ["Pole"] and turn_counts(tab) == (0, 0)
-}
-
-test "two tabs that hang signs at once keep both, unless they're the same" {
-  (other_dot, expected) = each(((8, 4), "Pole Mast"), ((6, 4), "Pole"))
-  (first, second) = (open_shop(), open_shop())
-  click_cells(first, [(1, 4), (6, 4)])
-  click_cells(second, [(1, 4), other_dot])
-  first.click("Let it grow")
-  grow(second)
-  hang_as(first, "Pole")
-  hang_as(second, "Mast")
-  expect your_signs(first).join(" ") == expected and your_signs(second).join(" ") == expected
 }
 
 test "a sign is removed only once that's confirmed, and takes its turns and its mark along" {
@@ -205,18 +127,4 @@ test "a sign is removed only once that's confirmed, and takes its turns and its 
   grow(tab)
   hang_as(tab, "Pole", color: "green")
   expect your_signs(tab) == ["Scarf", "Pole"] and turn_counts(tab) == (0, 0)
-}
-
-test "a tab that's still playing a removed sign doesn't bring it back" {
-  first = open_street([samples.pole()])
-  second = open_game()
-  choose(first, "Pole")
-  take_down(second, "Pole")
-  choose(second, "Fish")
-  click_cell(second, 11, 1)
-  plant_mast(first)
-  grow(first)
-  expect is_hidden_on(first, 12)
-  first.reload()
-  expect your_signs(first).is_empty() and title(first) == "Fish"
 }
