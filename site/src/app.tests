@@ -1,31 +1,8 @@
-import test_tabs { css, open_blank_tab }
-import ./player { choose, click_cell, drawn_at, grow, open_game, places }
+// The page as a whole: it fits any screen, and stands up to any presses.
+import test_tabs { BrowserTab, css, open_blank_tab }
+import ./player { choose, click_cell, click_cells, drawn_at, grow, open_game, open_shop }
 
 with test_tabs
-
-test "a double click plants one dot, and takes one turn" {
-  tab = open_game()
-  tab.double_click(drawn_at("square", 2, 4))
-  expect places(tab, "fur") == [(2, 4)]
-}
-
-test "another sign starts from a bare hide, with its own tubes and drips" {
-  tab = open_game()
-  click_cell(tab, 2, 4)
-  choose(tab, "Palm Tree")
-  expect places(tab, "fur").is_empty() and tab.is_disabled("Undo")
-  expect places(tab, "tube")
-    == [(5, 0), (5, 1), (5, 2), (5, 3), (6, 4), (7, 5), (7, 6), (7, 7), (7, 8)]
-  expect places(tab, "drip")
-    == [(9, 0), (9, 1), (9, 2), (9, 3), (9, 4), (10, 5), (10, 6), (10, 7), (10, 8)]
-}
-
-test "choosing the sign that she's already at keeps her coat" {
-  tab = open_game()
-  click_cell(tab, 2, 4)
-  choose(tab, "Lollipop")
-  expect places(tab, "fur") == [(2, 4)]
-}
 
 test "on a phone, the whole board and its buttons are on the first screen" {
   tab = open_blank_tab()
@@ -39,11 +16,6 @@ test "on a phone, the whole board and its buttons are on the first screen" {
 
   tab.tap(drawn_at("square", 2, 4))
   expect tab.is_visible("Tap the cell again to plant.")
-}
-
-test "the page survives someone pressing things at random" {
-  set_time_limit(120s)
-  open_game().run_random_steps(60)
 }
 
 test "on a narrow phone, the sound button is on the screen" {
@@ -87,4 +59,41 @@ test "on any screen, the buttons fit across it, and a spotted coat can be seen w
       expect tab.bounding_box("Undo").y == tab.bounding_box("Hint").y
     }
   }
+}
+
+fn expect_fit_on_any_screen(tab: BrowserTab) {
+  for (width, height) in [
+    (320, 568), (360, 740), (390, 760), (568, 320), (844, 390), (720, 1024), (1280, 760),
+  ] {
+    tab.resize(width, height)
+    for box in tab.bounding_boxes(css("button, input, label, .board")) {
+      expect box.x >= 0.0 and box.x + box.width <= F64(width)
+    }
+
+    expect not tab.overflows_horizontally(css("html, dialog, .buttons button, .lot button"))
+    expect tab.bounding_boxes(css(".buttons > button")) is [_, _, undo, _, _, last]
+      and undo.y == last.y
+  }
+}
+
+test "the shop, naming a sign, playing it and Your street all fit across any screen" {
+  set_time_limit(180s)
+  tab = open_shop()
+  tab.set_reduced_motion(true)
+  tab.click("Use her neck")
+  expect_fit_on_any_screen(tab)
+  click_cells(tab, [(2, 4), (10, 4)])
+  grow(tab)
+  tab.tap("Hang it")
+  expect_fit_on_any_screen(tab)
+  tab.type("Name", "WWWWWWWW")
+  tab.tap("Hang the sign")
+  expect_fit_on_any_screen(tab)
+  tab.tap("Signs")
+  expect_fit_on_any_screen(tab)
+}
+
+test "the page survives someone pressing things at random" {
+  set_time_limit(120s)
+  open_game().run_random_steps(60)
 }

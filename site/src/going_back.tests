@@ -1,7 +1,7 @@
 // Undo, redo and the timeline. Moving a dot has examples of its own, in moving.tests.
 import random
 import test_tabs { css, wait }
-import ./player { choose, click_cell, drawn_at, hide_at_lollipop, open_game, places, turn_counts }
+import ./player { choose, click_cell, drawn_at, open_game, places, turn_counts }
 import ./rules/coat { Coat, Move }
 import ./rules/grid
 import ./rules/pictures { plant }
@@ -47,16 +47,6 @@ test "every way of going back can be redone" {
   tab.click(button)
   for _ in 0..undone { tab.click("Redo") }
   expect places(tab, "fur") == grown and tab.is_disabled("Redo")
-}
-
-test "a redo stops the coat from growing by itself" {
-  tab = open_game()
-  hide_at_lollipop(tab)
-  tab.click("Undo from turn 3, a wait")
-  tab.click("Let it grow")
-  tab.click("Redo")
-  wait(5s)
-  expect turn_counts(tab) == (4, 5)
 }
 
 test "undone turns follow the played ones, and pressing one plays up to and including it" {

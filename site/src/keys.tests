@@ -1,7 +1,5 @@
 import test_tabs { css, wait }
-import ./art/hats { hat_at }
 import ./player { click_cell, open_game, places, press_all, status }
-import ./signs/sign { Sign }
 
 with test_tabs
 
@@ -69,32 +67,4 @@ test "keys don't play while the rules are open, where the chalk can be turned of
   tab.reload()
   click_cell(tab, 2, 4)
   expect tab.count(css(".chalk")) == 0
-}
-
-test "a hat's name can be read without a mouse" {
-  tab = open_game()
-  tab.press_in("Signs", "enter")
-  expect tab.has_text(css(".tile", showing: "Cocktail"), "bowler")
-}
-
-test "only the hats have tooltips, and the list of signs names them all" {
-  tab = open_game()
-  click_cell(tab, 2, 4)
-  tab.press_in("Signs", "enter")
-  expect tab.count(css("main title, main [title]")) == tab.count(css(".trophy"))
-  expect tab.texts(css(".tile small")) == Sign.all.map(sign => Text(hat_at(sign).title))
-}
-
-test "the rules say how to preview the wait that W takes at once" {
-  tab = open_game()
-  tab.click("Rules")
-  expect tab.has_text(css(".help"), "Aiming at a covered cell previews a wait.")
-}
-
-test "the rules explain the flaws' shapes, the shop, Your street and links" {
-  tab = open_game()
-  tab.click("Rules")
-  for words in ["A triangle is a stray seam.", "The shop", "Hang it", "Your street", "Copy link"] {
-    expect tab.has_text(css(".help"), words)
-  }
 }

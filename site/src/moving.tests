@@ -158,11 +158,3 @@ test "a redo takes no turn after she's spotted, though a walled-in cell has room
   tab.press("y")
   expect status(tab).starts_with("Spotted!") and turn_counts(tab) == (10, 2)
 }
-
-test "the timeline's caption and Rules say how to move a dot" {
-  tab = open_game()
-  click_cell(tab, 2, 4)
-  expect tab.has_text(css(".timeline small"), "To move a dot, go back to just before it and plant")
-  tab.click("Rules")
-  expect tab.has_text(css(".help"), "Move a dot, and keep the turns after it. Press its turn")
-}

@@ -1,8 +1,5 @@
 import test_tabs { BrowserTab, css, open_blank_tab, open_tab }
-import ./player {
-  choose, click_cell, enter_shop, grow, hide_at_lollipop, open_game, places, press_all, status,
-  title, turn_counts,
-}
+import ./player { choose, click_cell, enter_shop, grow, hide_at_lollipop, open_game, places, press_all, status, title, turn_counts }
 import ./rules/pictures { plant }
 import ./signs/code
 import ./signs/samples

@@ -289,38 +289,6 @@ test "a coat that's covered sooner is hung without its faded waits, and the shop
   expect your_signs(tab) == ["Soon*"]
 }
 
-fn expect_fit_on_any_screen(tab: BrowserTab) {
-  for (width, height) in [
-    (320, 568), (360, 740), (390, 760), (568, 320), (844, 390), (720, 1024), (1280, 760),
-  ] {
-    tab.resize(width, height)
-    for box in tab.bounding_boxes(css("button, input, label, .board")) {
-      expect box.x >= 0.0 and box.x + box.width <= F64(width)
-    }
-
-    expect not tab.overflows_horizontally(css("html, dialog, .buttons button, .lot button"))
-    expect tab.bounding_boxes(css(".buttons > button")) is [_, _, undo, _, _, last]
-      and undo.y == last.y
-  }
-}
-
-test "the shop, naming a sign, playing it and Your street all fit across any screen" {
-  set_time_limit(180s)
-  tab = open_shop()
-  tab.set_reduced_motion(true)
-  tab.click("Use her neck")
-  expect_fit_on_any_screen(tab)
-  click_cells(tab, [(2, 4), (10, 4)])
-  grow(tab)
-  tab.tap("Hang it")
-  expect_fit_on_any_screen(tab)
-  tab.type("Name", "WWWWWWWW")
-  tab.tap("Hang the sign")
-  expect_fit_on_any_screen(tab)
-  tab.tap("Signs")
-  expect_fit_on_any_screen(tab)
-}
-
 test "the shop survives someone pressing things at random" {
   set_time_limit(120s)
   tab = open_shop()

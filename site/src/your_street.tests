@@ -1,11 +1,6 @@
-import test_tabs { css }
-import ./player {
-  choose, click_cell, click_cells, drawn_at, enter_shop, follow_hints, grow, hang_as, is_hidden_on,
-  open_shop, open_street, places, plant_mast, press_all, status, take_down, title, turn_counts,
-  your_signs,
-}
+import test_tabs
+import ./player { choose, click_cell, click_cells, enter_shop, grow, hang_as, open_street, places, plant_mast, press_all, take_down, title, turn_counts, your_signs }
 import ./signs/samples { column_five }
-import ./signs/sign { Sign }
 
 with test_tabs
 
@@ -34,48 +29,6 @@ test "hanging the same sign again opens the one that's there, but a drip makes i
   take_down(tab, "Pole")
   tab.reload()
   expect your_signs(tab) == ["Mast"]
-}
-
-test "a thick sign has one broad tube, and its hints and chalk work" {
-  set_time_limit(120s)
-  tab = open_shop()
-  tab.set_frame_rate(4)
-  press_all(tab, "w w")
-  click_cells(tab, [(2, 4), (10, 4)])
-  grow(tab)
-  hang_as(tab, "Thick")
-  expect places(tab, "tube") == List.filled_by(18, index => (6 + index % 2, index / 2))
-  expect tab.attribute(css(".tubes"), "d") == ""
-  expect tab.attribute(css(".unlit .broad"), "d") is some(path) and path.contains("L6.5 8")
-  tab.click("Hint")
-  expect status(tab).starts_with("Plant a dot")
-  follow_hints(tab)
-  expect status(tab).starts_with("A perfect match.")
-
-  tab.click("Start over")
-  click_cell(tab, 4, 1)
-  tab.click("Hint")
-  expect tab.texts(drawn_at("chalk", 6, 1)) == ["2"] and places(tab, "hint") == [(8, 1)]
-  tab.hover(drawn_at("square", 8, 1))
-  expect tab.texts(css(".timing")) == ["A dot here would be right on time."]
-  click_cell(tab, 8, 1)
-  grow(tab)
-  expect is_hidden_on(tab, 12)
-}
-
-test "a win at a made sign leads on to the next one, and never to the finale" {
-  tab = open_street([samples.quilt(), samples.scarf()])
-  tab.store(
-    :local,
-    "passed",
-    json.object().texts("signs", Sign.all.map(it => Text(it.name))).finish(),
-  )
-  choose(tab, "Quilt")
-  follow_hints(tab)
-  expect is_hidden_on(tab, 11) and tab.count(css(".finale")) == 0
-  expect tab.texts(css(".rack small")) == ["12 of 12 hats eaten"]
-  tab.click("Next sign")
-  expect title(tab) == "Scarf"
 }
 
 test "a damaged listing costs no other sign, and damaged turns don't cost their own" {

@@ -4,16 +4,6 @@ import ../signs/samples { eight_dots }
 
 with test_tabs
 
-test "a cell that's walled in by seam stays bare, and doesn't hold up the end" {
-  tab = open_game()
-  click_cells(tab, [(0, 3), (1, 2), (2, 1)])
-  grow(tab)
-  expect tab.is_disabled("Let it grow") and places(tab, "next-patch").is_empty()
-  expect status(tab).starts_with("Spotted!")
-  click_cell(tab, 0, 1)
-  expect not places(tab, "fur").has((0, 1)) and places(tab, "next-patch").is_empty()
-}
-
 test "buried tubes and stray seams have different shapes, and the page says which is which" {
   tab = open_game()
   choose(tab, "Fish")

@@ -1,5 +1,5 @@
 import test_tabs { BrowserTab, css }
-import ../player { choose, click_cell, click_cells, drawn_at, follow_hints, grow, hang_as, is_hidden_on, open_game, open_shop, places, status }
+import ../player { choose, click_cell, click_cells, drawn_at, follow_hints, grow, hang_as, is_hidden_on, open_game, open_shop, places, press_all, status }
 import ../signs/sign { Sign }
 
 with test_tabs
@@ -192,4 +192,31 @@ test "an early last dot is told all the waits that it needs" {
   tab = hang_and_replay([(4, 5), (6, 5), (2, 4), (9, 3)], 4, (12, 6))
   for _ in 0..2 { tab.click("Wait") }
   expect_countdown(tab, 12, 6, ["2 turns early.", "1 turn early.", "right on time."], 10)
+}
+
+test "a thick sign has one broad tube, and its hints and chalk work" {
+  set_time_limit(120s)
+  tab = open_shop()
+  tab.set_frame_rate(4)
+  press_all(tab, "w w")
+  click_cells(tab, [(2, 4), (10, 4)])
+  grow(tab)
+  hang_as(tab, "Thick")
+  expect places(tab, "tube") == List.filled_by(18, index => (6 + index % 2, index / 2))
+  expect tab.attribute(css(".tubes"), "d") == ""
+  expect tab.attribute(css(".unlit .broad"), "d") is some(path) and path.contains("L6.5 8")
+  tab.click("Hint")
+  expect status(tab).starts_with("Plant a dot")
+  follow_hints(tab)
+  expect status(tab).starts_with("A perfect match.")
+
+  tab.click("Start over")
+  click_cell(tab, 4, 1)
+  tab.click("Hint")
+  expect tab.texts(drawn_at("chalk", 6, 1)) == ["2"] and places(tab, "hint") == [(8, 1)]
+  tab.hover(drawn_at("square", 8, 1))
+  expect tab.texts(css(".timing")) == ["A dot here would be right on time."]
+  click_cell(tab, 8, 1)
+  grow(tab)
+  expect is_hidden_on(tab, 12)
 }
