@@ -1,5 +1,8 @@
 import test_tabs { BrowserTab, css }
-import ./player { choose, click_cell, click_cells, grow, hang_as, muted_tab, open_shop, places, status, take_down, title, turn_counts, your_signs }
+import ./player {
+  choose, click_cell, click_cells, grow, hang_as, muted_tab, open_shop, places, status, take_down,
+  title, turn_counts, your_signs,
+}
 import ./rules/coat { Move }
 import ./rules/pictures { plant }
 import ./signs/code { forged_code }

@@ -1,7 +1,10 @@
 // Moving a dot, on the page.
 import json
 import test_tabs { BrowserTab, css }
-import ./player { choose, click_cell, click_cells, grow, hang_as, is_hidden_on, open_game, open_shop, places, press_all, press_turn, status, turn_counts, your_signs }
+import ./player {
+  choose, click_cell, click_cells, grow, hang_as, is_hidden_on, open_game, open_shop, places,
+  press_all, press_turn, status, turn_counts, your_signs,
+}
 import ./signs/samples
 
 with test_tabs

@@ -1,8 +1,11 @@
 // Saves that have the whole street in one slot.
 import test_tabs
-import ./player { choose, open_game, places, take_down, title, turn_counts, your_signs }
+import ./player {
+  choose, click_cell, grow, is_hidden_on, open_game, places, take_down, title, turn_counts,
+  your_signs,
+}
 import ./signs/code { code_of }
-import ./signs/samples
+import ./signs/samples { pole_code }
 
 with test_tabs
 
@@ -55,4 +58,19 @@ test "a damaged lot in an older save is left out, and costs no other" {
   expect title(tab) == "Lollipop" and your_signs(tab) == ["Pole", "Quilt"]
   choose(tab, "Quilt")
   expect turn_counts(tab) == (1, 1)
+}
+
+test "a sign that's won from an older save is marked, and doesn't get its old turns back" {
+  tab = open_game()
+  tab.store(:local, "street", lot_text(pole_code, false, `"moves":[{"plant":131}],"undone":[]`))
+  tab.reload()
+  choose(tab, "Pole")
+  expect places(tab, "dot") == [(1, 4)]
+  click_cell(tab, 6, 4)
+  grow(tab)
+  expect is_hidden_on(tab, 11)
+  tab.reload()
+  expect title(tab) == "Lollipop" and your_signs(tab) == ["Pole*"]
+  choose(tab, "Pole")
+  expect turn_counts(tab) == (0, 0)
 }

@@ -11,9 +11,9 @@ pub fn muted_tab(browser: Str = "tab") -> BrowserTab {
   tab
 }
 
-pub fn open_game() -> BrowserTab {
+pub fn open_game(address: Str = "/") -> BrowserTab {
   tab = muted_tab()
-  tab.visit("/")
+  tab.visit(address)
   tab
 }
 

@@ -2,7 +2,10 @@
 import random
 import test_tabs { BrowserTab, css, wait }
 import ./art/shapes
-import ./player { choose, click_cell, drawn_at, grow, open_game, open_shop, places, press_all, status, tab_to, turn_counts }
+import ./player {
+  choose, click_cell, drawn_at, grow, open_game, open_shop, places, press_all, status, tab_to,
+  turn_counts,
+}
 import ./rules/coat { Coat, Move }
 import ./rules/grid { Cell }
 import ./rules/pictures { plant }

@@ -1,5 +1,8 @@
 import test_tabs { BrowserTab, css, open_blank_tab, open_tab }
-import ./player { choose, click_cell, enter_shop, grow, hide_at_lollipop, open_game, places, press_all, status, title, turn_counts }
+import ./player {
+  choose, click_cell, enter_shop, grow, hide_at_lollipop, open_game, places, press_all, status,
+  title, turn_counts,
+}
 import ./rules/pictures { plant }
 import ./signs/code
 import ./signs/samples
@@ -179,4 +182,24 @@ test "saved undone turns are kept only as far as they make sense" {
   tab.store(:local, "games", saved.replace("{cell}", "{pictures.at(0, 0)}"))
   tab.reload()
   expect turn_counts(tab) == counts
+}
+
+test "turns are saved under these keys, and in these words" {
+  pole = samples.pole_code
+  tab = open_game(address: "/#{pole}")
+  for name in ["Pole", "The shop", "Fish"] {
+    if name == "The shop" { enter_shop(tab) } else { choose(tab, name) }
+    click_cell(tab, 1, 4)
+    press_all(tab, "w z")
+  }
+
+  turns = `"moves":[{"plant":131}],"undone":["wait"]`
+  saves = tab.stored_keys(:local).map(key => "{key} {tab.stored(:local, key) else ""}")
+  expect saves == [
+    `games {"moves":{"fish":[{"plant":131}]},"undone":{"fish":["wait"]},"latest":"fish"}`,
+    "shop \{\"uses_neck\":false,\"drips\":[],{turns}}",
+    "sound false",
+    "street/listing/{pole} \{\"hung\":1}",
+    "street/turns/{pole} \{{turns}}",
+  ]
 }

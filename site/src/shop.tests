@@ -2,7 +2,11 @@
 import random
 import test_tabs { BrowserTab, css, wait }
 import ./art/alphabet { letter }
-import ./player { choose, click_cell, click_cells, drawn_at, enter_shop, follow_hints, grow, hang_as, is_hidden_on, muted_tab, open_shop, places, plant_mast, press_all, press_turn, status, title, turn_counts, your_signs }
+import ./player {
+  choose, click_cell, click_cells, drawn_at, enter_shop, follow_hints, grow, hang_as, is_hidden_on,
+  muted_tab, open_shop, places, plant_mast, press_all, press_turn, status, title, turn_counts,
+  your_signs,
+}
 import ./signs/samples { column_five, eight_dots }
 
 with test_tabs
@@ -161,6 +165,18 @@ test "in the shop, Redo is highlighted in place of Let it grow until the faded d
   expect tab.count(css(".tube")) == 25
 }
 
+test "faded waits leave Let it grow highlighted, and the switches say what a change would take" {
+  tab = open_shop()
+  click_cells(tab, [(1, 4), (6, 4)])
+  expect tab.texts(css(".setup small")) == ["Start over to change these."]
+  grow(tab)
+  press_turn(tab, 3)
+  expect turn_counts(tab) == (2, 9) and highlighted(tab) == ["Let it grow"]
+  tab.click("Start over")
+  expect highlighted(tab) == ["Redo"]
+  expect tab.texts(css(".setup small")) == ["Changing a drip or her neck drops the faded turns."]
+}
+
 test "in the shop, what's highlighted never costs a dot, and leads back to any that's faded" {
   set_time_limit(180s)
   var rng = random.new(each(0..4))
@@ -204,6 +220,21 @@ test "a coat with no seam, or with walled-in cells, can't be hung, and the page 
   expect tab.count(css(".tube")) == 21 and status(tab).starts_with("5 spaces need a dot.")
   follow_hints(tab)
   expect status(tab).starts_with("A perfect match.")
+}
+
+test "a coat that has walled in a drip can't be hung, and nothing is highlighted" {
+  tab = open_shop()
+  tab.click("Set drips")
+  expect status(tab)
+    == "Press a cell to set a drip, or to clear one. Then turn off Set drips to plant."
+  click_cell(tab, 4, 4)
+  expect tab.texts(css(".flank .sr-only")) == ["column 5, row 5: drip"]
+  tab.click("Set drips")
+  click_cells(tab, [(10, 4), (1, 1), (1, 5), (5, 7)])
+  grow(tab)
+  expect status(tab)
+    == "It can't be hung while any cell is walled in, and no dot can go there. Undo."
+  expect turn_counts(tab) == (8, 0) and tab.is_disabled("Hang it") and highlighted(tab).is_empty()
 }
 
 test "a hung sign opens bare, with its name in neon, and plays and resumes like the twelve" {

@@ -1,7 +1,10 @@
 // Two tabs that share one browser's saves.
 import random
 import test_tabs { BrowserTab, css }
-import ./player { choose, click_cell, click_cells, grow, hang_as, is_hidden_on, muted_tab, open_game, open_shop, open_street, places, plant_mast, press_all, take_down, title, turn_counts, your_signs }
+import ./player {
+  choose, click_cell, click_cells, grow, hang_as, is_hidden_on, muted_tab, open_game, open_shop,
+  open_street, places, plant_mast, press_all, take_down, title, turn_counts, your_signs,
+}
 import ./signs/code { code_of }
 import ./signs/made { MadeSign }
 import ./signs/samples

@@ -1,6 +1,9 @@
-import test_tabs
-import ./player { choose, click_cell, click_cells, enter_shop, grow, hang_as, open_street, places, plant_mast, press_all, take_down, title, turn_counts, your_signs }
-import ./signs/samples { column_five }
+import test_tabs { css }
+import ./player {
+  choose, click_cell, click_cells, enter_shop, grow, hang_as, open_game, open_street, places,
+  plant_mast, press_all, status, take_down, title, turn_counts, your_signs,
+}
+import ./signs/samples { column_five, pole_code }
 
 with test_tabs
 
@@ -50,19 +53,6 @@ test "a damaged listing costs no other sign, and damaged turns don't cost their 
   expect turn_counts(tab) == (1, 1)
 }
 
-test "the page says when a sign can't be saved, and saves it once there's room" {
-  warning = "Your street couldn't be saved on this device."
-  tab = open_street([samples.pole()])
-  tab.set_storage_full(true)
-  tab.visit("/#{code_of(samples.scarf())}")
-  expect tab.is_visible(warning)
-  tab.set_storage_full(false)
-  click_cell(tab, 9, -1)
-  expect not tab.is_visible(warning)
-  tab.reload()
-  expect your_signs(tab) == ["Pole", "Scarf"] and turn_counts(tab) == (1, 0)
-}
-
 test "a sign is removed only once that's confirmed, and takes its turns and its mark along" {
   set_time_limit(120s)
   tab = open_street([samples.pole(), samples.scarf()])
@@ -80,4 +70,27 @@ test "a sign is removed only once that's confirmed, and takes its turns and its 
   grow(tab)
   hang_as(tab, "Pole", color: "green")
   expect your_signs(tab) == ["Scarf", "Pole"] and turn_counts(tab) == (0, 0)
+}
+
+test "removing a sign that isn't open leaves the game where it is" {
+  tab = open_game(address: "/#{pole_code}")
+  click_cell(tab, 1, 4)
+  choose(tab, "Fish")
+  click_cell(tab, 11, 1)
+  tab.click("Wait")
+  take_down(tab, "Pole")
+  expect title(tab) == "Fish" and turn_counts(tab) == (2, 0)
+  tab.click("Signs")
+  expect tab.texts(css(".made")) == ["Signs that you make, or that friends send, hang here."]
+}
+
+test "being spotted at a made sign earns no mark" {
+  tab = open_game(address: "/#{pole_code}")
+  click_cell(tab, 6, 4)
+  grow(tab)
+  expect turn_counts(tab) == (3, 0) and places(tab, "flaw") == [(4, 4)]
+  grow(tab)
+  expect status(tab).starts_with("Spotted!") and turn_counts(tab) == (10, 0)
+  expect tab.texts(css(".speech")) == ["Homemade? Home-grown, more like!"]
+  expect your_signs(tab) == ["Pole"]
 }

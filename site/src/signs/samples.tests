@@ -17,6 +17,9 @@ pub fn grown_sign(name: Str, hide: Hide, moves: [Move]) -> MadeSign {
 
 pub fn pole() -> MadeSign { grown_sign("Pole", dry_flank, [plant(1, 4), plant(6, 4)]) }
 
+// The same sign in pink, as a link holds it.
+pub const pole_code = "0100000400506f6c658388c3c3c3c3c3c3c3c3c3"
+
 // Where its tubes are.
 pub const column_five = List.filled_by(9, y => (4, Int(y)))
 

@@ -1,5 +1,7 @@
 import test_tabs { css }
-import ../player { choose, click_cell, click_cells, grow, hang_as, open_game, open_shop, places, status }
+import ../player {
+  choose, click_cell, click_cells, grow, hang_as, open_game, open_shop, places, status,
+}
 import ../signs/samples { eight_dots }
 
 with test_tabs

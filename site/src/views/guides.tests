@@ -1,5 +1,8 @@
 import test_tabs { BrowserTab, css }
-import ../player { choose, click_cell, click_cells, drawn_at, follow_hints, grow, hang_as, is_hidden_on, open_game, open_shop, places, press_all, status }
+import ../player {
+  choose, click_cell, click_cells, drawn_at, follow_hints, grow, hang_as, is_hidden_on, open_game,
+  open_shop, places, press_all, status,
+}
 import ../signs/sign { Sign }
 
 with test_tabs
@@ -174,9 +177,8 @@ fn hang_and_replay(dots: [(Int, Int)], waits: Int, last_dot: (Int, Int)) -> Brow
 }
 
 test "a last dot that's two turns early at a sign with a neck isn't called late" {
-  tab = open_game()
+  tab = open_game(address: "/#010001010041ad323d65c3c35ac3c3c3c3")
   tab.set_frame_rate(4)
-  tab.visit("/#010001010041ad323d65c3c35ac3c3c3c3")
   click_cells(tab, [(4, 7), (11, -3), (9, -2), (10, 1)])
   expect_countdown(tab, 12, 0, ["2 turns early.", "1 turn early.", "right on time."], 11)
 }

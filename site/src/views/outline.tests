@@ -1,7 +1,9 @@
 // Seams and tubes where they come to her outline.
 import test_tabs { BrowserTab, css }
 import ../art/tracing { fault_in_patches, fault_in_tubes }
-import ../player { click_cells, grow, hang_as, is_hidden_on, open_shop, places, status, turn_counts }
+import ../player {
+  click_cells, grow, hang_as, is_hidden_on, open_shop, places, status, turn_counts,
+}
 import ../rules/pictures { at, plant }
 import ../signs/made { MadeSign }
 import ../signs/samples { dry_flank, grown_sign }

@@ -1,5 +1,7 @@
 import test_tabs { css, wait }
-import ../player { choose, click_cell, click_cells, hide_at_lollipop, open_game, places, status }
+import ../player {
+  choose, click_cell, click_cells, grow, hide_at_lollipop, is_hidden_on, open_game, places, status,
+}
 
 with test_tabs
 
@@ -87,4 +89,20 @@ test "he ends up on his back in Drip Alley, and with a ruined umbrella on the Lo
   tab.press("g")
   wait(15s)
   expect tab.count(css(".inside-out")) == 1 and tab.texts(css(".speech")) == ["Hey! My bobble hat!"]
+}
+
+test "a made sign with a drip has Drip Alley's getaway, and one with her neck the Long Stretch's" {
+  (code, turn, stance, ruined_umbrellas) = each(
+    ("0100000401506f6c658e8388c3c3c3c3c3c3c3c3c3", 11, "translate(0 -1) rotate(-84)", 0),
+    ("0100010401506f6c658e8388c3c3c3c3c3c3c3c3c3c3c3c3c3c3c3", 17, "translate(0 0) rotate(0)", 1),
+  )
+  tab = open_game(address: "/#{code}")
+  tab.set_frame_rate(4)
+  click_cells(tab, [(1, 4), (6, 4)])
+  grow(tab)
+  wait(10s)
+  expect is_hidden_on(tab, turn) and not tab.is_visible("Next sign")
+  expect tab.attribute(css(".keeper"), "transform") == stance
+  expect tab.count(css(".inside-out")) == ruined_umbrellas
+  expect tab.texts(css(".speech")) == ["Hey! My paper hat!"]
 }
