@@ -13,6 +13,7 @@ import ./rules/survey { Survey, plantings_of }
 import ./signs/made { MadeSign, max_dots }
 import ./signs/place { Place }
 import ./sound { Cue }
+import ./turns { Turns, no_turns }
 import ./your_street
 
 // A dot that had no room, whether it was pressed or was to be redone.
@@ -245,14 +246,14 @@ pub fn hang(name: Str, gas: Gas) -> Bool {
 }
 
 fn saved_history(place: Place) -> Attempt {
-  (played, undone) = progress.saved_moves(place)
-  resume(place.puzzle().start, played, undone)
+  saved = progress.saved_turns(place)
+  resume(place.puzzle().start, saved.moves, saved.undone)
 }
 
 // A win is kept as a hat or a mark, and leaves its sign bare for another go.
 fn save_history() {
-  if @verdict == :hidden { return progress.save_moves(@here, [], []) }
-  progress.save_moves(@here, moves_of(@history.turns), @history.undone)
+  if @verdict == :hidden { return progress.save_turns(@here, no_turns) }
+  progress.save_turns(@here, Turns { moves: moves_of(@history.turns), undone: @history.undone })
 }
 
 fn clear_notices() {

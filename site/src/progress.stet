@@ -7,6 +7,7 @@ import ./rules/hide { Hide }
 import ./signs/made
 import ./signs/place { Place, shop_id }
 import ./signs/sign { Sign }
+import ./turns { Turns, no_turns }
 import ./your_street
 
 data Passed { signs: List<Text> = [] }
@@ -21,6 +22,16 @@ data Games {
 
 Games is Json
 
+fn Games.turns_at(self, sign: Sign) -> Turns {
+  Turns { moves: @moves.get(sign.name) else [], undone: @undone.get(sign.name) else [] }
+}
+
+fn Games.record(edit self, sign: Sign, turns: Turns) {
+  @moves[sign.name] = turns.moves
+  @undone[sign.name] = turns.undone
+  @latest = sign.name
+}
+
 // The shop's turns make sense only on its hide, so they're saved together.
 data Work {
   uses_neck: Bool = false,
@@ -30,6 +41,12 @@ data Work {
 } where made.dot_count(moves) + made.dot_count(undone) <= made.max_dots
 
 Work is Json
+
+fn Work.new(hide: Hide, turns: Turns) -> Work {
+  Work { uses_neck: hide.uses_neck, drips: hide.drips, moves: turns.moves, undone: turns.undone }
+}
+
+fn Work.turns(self) -> Turns { Turns { moves: @moves, undone: @undone } }
 
 live passed = storage.slot("passed", Passed {})
 live games = storage.slot("games", Games {})
@@ -52,33 +69,33 @@ pub fn first_unpassed() -> Sign? { Sign.all.first_where(sign => not has_passed(s
 // The shop, with the hide that it was left with.
 pub fn shop() -> Place { :shop(Hide(@work.value.uses_neck, @work.value.drips)) }
 
-// The moves that were played, and those that were undone.
-pub fn saved_moves(place: Place) -> (List<Move>, List<Move>) {
+pub fn saved_turns(place: Place) -> Turns {
   match place {
-    :town(sign) =>
-      (@games.value.moves.get(sign.name) else [], @games.value.undone.get(sign.name) else [])
-    :made(sign) => your_street.saved_moves(sign)
-    :shop(_) => (@work.value.moves, @work.value.undone)
+    :town(sign) => @games.value.turns_at(sign)
+    :made(sign) => your_street.saved_turns(sign)
+    :shop(_) => @work.value.turns()
   }
 }
 
-pub fn save_moves(place: Place, moves: List<Move>, undone: List<Move>) {
+// The place also becomes the one that was played last.
+pub fn save_turns(place: Place, turns: Turns) {
   match place {
+    :town(sign) => @games.change(it => it.record(sign, turns))
+
     // Another tab has removed it.
-    :made(sign) if not your_street.has(sign) => return
-    :made(sign) => your_street.save_moves(sign, moves, undone)
-    :shop(hide) => @work.set(Work { uses_neck: hide.uses_neck, drips: hide.drips, moves, undone })
-    :town(_) => {}
-  }
-
-  @games.change(it => {
-    it.latest = place.id()
-    if place is :town(sign) {
-      it.moves[sign.name] = moves
-      it.undone[sign.name] = undone
+    :made(sign) if not your_street.has(sign) => {}
+    :made(sign) => {
+      your_street.save_turns(sign, turns)
+      set_latest(place)
     }
-  })
+    :shop(hide) => {
+      @work.set(Work(hide, turns))
+      set_latest(place)
+    }
+  }
 }
+
+fn set_latest(place: Place) { @games.change(it => it.latest = place.id()) }
 
 // Where a visit begins.
 pub fn first_place() -> Place {
@@ -88,9 +105,8 @@ pub fn first_place() -> Place {
 // The place that was played last, if it has any turns, played or undone, or other work.
 fn place_to_resume() -> Place? {
   place = try place_with_id(@games.value.latest)
-  (moves, undone) = saved_moves(place)
   is_set_up = place is :shop(hide) and hide != Hide(false, [])
-  if moves.is_empty() and undone.is_empty() and not is_set_up { none } else { place }
+  if saved_turns(place) == no_turns and not is_set_up { none } else { place }
 }
 
 fn place_with_id(id: Str) -> Place? {

@@ -8,6 +8,7 @@ import ./rules/coat { Move }
 import ./shelf
 import ./signs/code { code_of, read_code }
 import ./signs/made { MadeSign }
+import ./turns { Turns, no_turns }
 
 const listing_key = "listing/"
 const turns_key = "turns/"
@@ -16,9 +17,6 @@ const mark_key = "won/"
 // Signs are numbered as they're added. Two that are added at once may share a number.
 type Listing = hung(number: Int) | removed
 Listing is Json { is_saved = true }
-
-data Turns { moves: List<Move>, undone: List<Move> }
-Turns is Json { is_saved = true }
 
 // Older saves have the whole street in one slot. A lot there counts until its sign has a listing.
 data Lot { code: Text, is_won: Bool = false, moves: List<Move> = [], undone: List<Move> = [] }
@@ -108,18 +106,17 @@ pub fn record_win(sign: MadeSign) {
   if has(sign) { shelf.set(mark_key + code_of(sign), "true") }
 }
 
-pub fn saved_moves(sign: MadeSign) -> (List<Move>, List<Move>) {
+pub fn saved_turns(sign: MadeSign) -> Turns {
   if shelf.texts.get(turns_key + code_of(sign)) is some(text) {
-    turns = json.try_decode<Turns>(text) else return ([], [])
-    return (turns.moves, turns.undone)
+    return json.try_decode<Turns>(text) else no_turns
   }
 
-  lot = lot_of(sign) else return ([], [])
-  (lot.moves, lot.undone)
+  lot = lot_of(sign) else return no_turns
+  Turns { moves: lot.moves, undone: lot.undone }
 }
 
-pub fn save_moves(sign: MadeSign, moves: List<Move>, undone: List<Move>) {
-  shelf.set(turns_key + code_of(sign), json.encode(Turns { moves, undone }))
+pub fn save_turns(sign: MadeSign, turns: Turns) {
+  shelf.set(turns_key + code_of(sign), json.encode(turns))
 }
 
 fn lot_of(sign: MadeSign) -> Lot? {
