@@ -1,4 +1,3 @@
-// Saves that have the whole street in one slot.
 import test_tabs
 import ./player {
   choose, click_cell, grow, is_hidden_on, open_game, places, take_down, title, turn_counts,
@@ -39,7 +38,7 @@ test "an older save keeps its order, marks and turns, and a sign that's removed 
 
 test "a damaged lot in an older save is left out, and costs no other" {
   code = code_of(samples.scarf())
-  lots = [
+  lines = [
     lot_text(code_of(samples.pole()), false, `"moves":[],"undone":[]`),
     lot_text(code, false, `"moves":[{"plant":74}],"undone":[]`),
     lot_text(code_of(samples.quilt()), false, `"moves":["wait"],"undone":["wait"]`),
@@ -53,7 +52,7 @@ test "a damaged lot in an older save is left out, and costs no other" {
   )
   tab = open_game()
   tab.store(:local, "games", "\{\"latest\":\"{code}\"}")
-  tab.store(:local, "street", lots.join("\n").replace(whole, damaged))
+  tab.store(:local, "street", lines.join("\n").replace(whole, damaged))
   tab.reload()
   expect title(tab) == "Lollipop" and your_signs(tab) == ["Pole", "Quilt"]
   choose(tab, "Quilt")
