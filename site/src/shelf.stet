@@ -33,11 +33,13 @@ pub fn read_again() {
 }
 
 pub fn set(key: Str, text: Str) {
-  // A key is reported once, and not after every move. `save` takes this back if all goes well.
-  if not @unsaved.has(key) { @has_failed = true }
+  was_unsaved = @unsaved.has(key)
   @texts[key] = text
   @unsaved[key] = Storage.get(:local, prefix + key)
   save()
+
+  // While anything is refused, the player is told once for each key, and not after every move.
+  if not @unsaved.is_empty() and not was_unsaved { @has_failed = true }
 }
 
 pub fn remove(key: Str) {
@@ -47,7 +49,8 @@ pub fn remove(key: Str) {
   save()
 }
 
-// What was refused before is tried again, since there may be room now.
+// What was refused before is tried again, since there may be room now. If it all fits, there's
+// nothing left to tell the player.
 fn save() {
   for key in @unsaved.keys() {
     if Storage.set(:local, prefix + key, @texts[key]) { _ = @unsaved.swap_remove(key) }
