@@ -1,16 +1,15 @@
 // The state of the game, and the only ways to change it.
-import ./art/tubing { Gas }
 import ./commentary
 import ./progress
 import ./rules/attempt { Attempt, moves_of, resume }
 import ./rules/chalk { chalk_marks }
-import ./rules/coat { Move }
+import ./rules/coat { Coat, Move }
 import ./rules/grid { Cell, Direction }
-import ./rules/hide { Hide }
-import ./rules/puzzle { Puzzle, Verdict }
+import ./rules/puzzle { Flaw, Verdict }
 import ./rules/solver { Advice, advise }
 import ./rules/survey { Survey, plantings_of }
-import ./signs/made { MadeSign, max_dots }
+import ./shop
+import ./signs/made { MadeSign }
 import ./signs/place { Place }
 import ./sound { Cue }
 import ./turns { Turns, no_turns }
@@ -33,61 +32,60 @@ pub var aim: Cell? = none
 var wait_has_focus = false
 var wait_has_mouse = false
 
-// Whether a press on the board sets or clears a drip, in place of planting a dot.
-pub var is_setting_drips = false
-
 // These two last only for the present turn.
 pub var hint: Advice? = none
 var refused: Refusal? = none
 
-pub live is_in_shop = @here is :shop(_)
 pub live puzzle = @here.puzzle()
 pub live layout = Survey(@puzzle)
 pub live dots = plantings_of(@history)
 pub live empty_spaces = @layout.empty_spaces(@dots)
 pub live tubes_lit = @puzzle.tubes.count(cell => @history.coat.marks[cell] == :seam)
 
-// The shop has no tubes to match, so nothing is judged there.
-live goal: Puzzle? = if @is_in_shop { none } else { @puzzle }
-pub live flaws: List<Cell> = if @is_in_shop { [] } else { @puzzle.flaws(@history.coat) }
-pub live verdict: Verdict = if @is_in_shop { :unfinished } else { @puzzle.judge(@history.coat) }
-live is_out_of_dots = @is_in_shop and @dots.size >= max_dots
+// Every judgment is made against this, so without it a coat has no flaws and is never finished.
+live goal = if @here.is_judged() { @puzzle } else { none }
+pub live flaws: List<Cell> = @goal?.flaws(@history.coat) else []
+pub live verdict: Verdict = @goal?.judge(@history.coat) else :unfinished
+pub live is_out_of_dots = @here.dot_limit() is some(limit) and @dots.size >= limit
 
 // A moved dot can end the game, or cover the coat, with turns still undone.
 pub live can_redo = not @history.undone.is_empty() and allows(:wait)
 
-pub live can_set_up = @is_in_shop and @history.turns.is_empty()
 pub live is_poised_to_wait = @wait_has_focus or @wait_has_mouse
 
 // The move that the preview and the chalk are of.
 pub live aimed_move: Move = match @aim {
-  _ if @is_poised_to_wait or @is_setting_drips => :wait
+  _ if @is_poised_to_wait or shop.is_setting_drips => :wait
   some(cell) if allows(:plant(cell)) => :plant(cell)
   else => :wait
 }
 
 // The cell whose drip a press would set or clear.
-pub live aimed_drip: Cell? = if @is_setting_drips and not @is_poised_to_wait { @aim } else { none }
+pub live aimed_drip: Cell? = if shop.is_setting_drips and not @is_poised_to_wait {
+  @aim
+} else {
+  none
+}
 
 pub live preview = @history.coat.after(@aimed_move)
 pub live previews_wait = @aimed_move == :wait and @aimed_drip is none
 
 // The counting takes each patch to stay in its own space, so it stops once there's a flaw.
-pub live chalked = if progress.shows_chalk and @flaws.is_empty() and not @is_in_shop {
+pub live chalked = if progress.shows_chalk and @flaws.is_empty() {
   chalk_marks(@layout, @history, @aimed_move)
 } else {
   Map()
 }
 
-pub live status = match @refused {
+// Why a dot was just refused, or else the hint that was just asked for.
+pub live notice: Text? = match @refused {
   some(:pressed(cell)) if @history.coat.allows(:plant(cell)) => commentary.out_of_dots
   some(:pressed(cell)) => commentary.why_refused(@history.coat, cell)
   some(:undone(cell)) => commentary.why_not_redone(@history.coat, cell, @history.turns.size + 1)
-  none if @hint is some(advice) => commentary.advice_text(advice)
-  none if @is_setting_drips => commentary.setting_drips
-  none if @is_in_shop => commentary.shop_situation(@history.coat, @is_out_of_dots)
-  none => commentary.situation(@puzzle, @history.coat, @empty_spaces.size)
+  none => @hint.map(advice => commentary.advice_text(advice))
 }
+
+pub fn flaw_at(coat: Coat, cell: Cell) -> Flaw? { @goal?.flaw_at(coat, cell) }
 
 pub fn allows(move: Move) -> Bool {
   @verdict == :unfinished and @history.coat.allows(move) and (move == :wait or not @is_out_of_dots)
@@ -119,27 +117,8 @@ pub fn press_at_aim() {
 }
 
 pub fn press(cell: Cell) {
-  if @is_setting_drips and @here is :shop(hide) { return set_up(hide.with_drip_toggled(cell)) }
+  if shop.is_setting_drips { return shop.toggle_drip(cell) }
   play(:plant(cell))
-}
-
-pub fn set_setting_drips(is_on: Bool) {
-  @is_setting_drips = is_on and @can_set_up
-  clear_notices()
-}
-
-pub fn set_uses_neck(uses_neck: Bool) {
-  :shop(hide) = @here else return
-  set_up(Hide(uses_neck, hide.drips))
-  @aim = none
-}
-
-fn set_up(hide: Hide) {
-  if not @can_set_up { return }
-  @here = :shop(hide)
-  @history = Attempt(@puzzle.start)
-  clear_notices()
-  save_history()
 }
 
 pub fn play(move: Move) {
@@ -184,7 +163,7 @@ pub fn redo(count: Size) {
 }
 
 fn finish_turn(move: Move, flaws_before: Int, lit_before: Int) {
-  @is_setting_drips = false
+  shop.stop_setting_drips()
   clear_notices()
   if @verdict == :hidden and @here is :town(sign) { progress.record_pass(sign) }
   if @verdict == :hidden and @here is :made(sign) { your_street.record_win(sign) }
@@ -214,7 +193,7 @@ pub fn rewind(turn_count: Size) {
 pub fn undo() { rewind(max(@history.turns.size - 1, 0)) }
 
 pub fn ask_for_hint() {
-  if @is_in_shop { return }
+  if @goal is none { return }
   clear_notices()
   let_it_grow.stop()
   if @verdict != :hidden { @hint = advise(@layout, @history) }
@@ -224,9 +203,17 @@ pub fn open(place: Place) {
   let_it_grow.stop()
   @here = place
   @history = saved_history(place)
-  @is_setting_drips = false
+  shop.stop_setting_drips()
   @aim = none
   clear_notices()
+}
+
+// Moves to a place's bare coat, and saves that over whatever turns it had.
+pub fn begin_afresh(place: Place) {
+  @here = place
+  @history = Attempt(@puzzle.start)
+  clear_notices()
+  save_history()
 }
 
 pub fn add_and_open(sign: MadeSign) { open(:made(your_street.add(sign))) }
@@ -234,15 +221,6 @@ pub fn add_and_open(sign: MadeSign) { open(:made(your_street.add(sign))) }
 pub fn remove(sign: MadeSign) {
   your_street.remove(sign)
   if @here == :made(sign) { open(progress.first_place()) }
-}
-
-// Makes a sign of the shop's coat. Returns false if the coat or the name won't do.
-pub fn hang(name: Str, gas: Gas) -> Bool {
-  :shop(hide) = @here else return false
-  moves = moves_of(@history.turns.filter(turn => not turn.is_idle()))
-  sign = made.hang(name, gas, hide, moves) else return false
-  add_and_open(sign)
-  true
 }
 
 fn saved_history(place: Place) -> Attempt {
@@ -256,7 +234,7 @@ fn save_history() {
   progress.save_turns(@here, Turns { moves: moves_of(@history.turns), undone: @history.undone })
 }
 
-fn clear_notices() {
+pub fn clear_notices() {
   @hint = none
   @refused = none
 }

@@ -4,7 +4,7 @@ import ../art/tubing { Gas, main_gas }
 import ../rules/hide { Hide }
 import ../rules/puzzle { Puzzle }
 import ./code { code_of }
-import ./made { MadeSign }
+import ./made { MadeSign, max_dots }
 import ./plans { puzzle_of }
 import ./sign { Sign, Street }
 import ./words
@@ -27,6 +27,13 @@ pub fn Place.puzzle(self) -> Puzzle {
     :made(sign) => sign.puzzle
     :shop(hide) => Puzzle { start: hide.bare_coat(), tubes: [], solution: [] }
   }
+}
+
+// The shop has no tubes to match, so nothing is judged there.
+pub fn Place.is_judged(self) -> Bool { self is not :shop(_) }
+
+pub fn Place.dot_limit(self) -> Int? {
+  if self is :shop(_) { max_dots } else { none }
 }
 
 pub fn Place.gas(self) -> Gas {

@@ -55,7 +55,7 @@ pub view Board(is_disguised: Bool) {
     <Preview/>
     <HintRing/>
     for cell in game.flaws {
-      flaw = game.puzzle.flaw_at(game.history.coat, cell) else continue
+      flaw = game.flaw_at(game.history.coat, cell) else continue
       <FlawMark flaw={flaw} transform={centered_on(cell)}/>
     }
     if game.aim is some(cell) and game.verdict == :unfinished {
@@ -155,7 +155,7 @@ view Preview() {
     <path class="next-drip" transform={centered_on(cell)} d={drip_shape}/>
   }
   for cell in @hide if game.preview.marks[cell] != @marks[cell] {
-    is_flaw = not game.is_in_shop and game.puzzle.flaw_at(game.preview, cell) is not none
+    is_flaw = game.flaw_at(game.preview, cell) is not none
     match game.preview.marks[cell] {
       :patch(dot) => <circle
         class="next-patch"

@@ -5,6 +5,7 @@ import ../game
 import ../progress
 import ../rules/attempt { moves_of }
 import ../rules/puzzle { Flaw }
+import ../shop
 import ../signs/made { max_dots }
 import ../signs/place { Place }
 import ../signs/sign { Sign }
@@ -13,7 +14,7 @@ import ../your_street
 import ./flaws { FlawKey }
 import ./hat_rack { HatRack }
 import ./sharing { CopyLink }
-import ./shop { Hanging, HideSetup }
+import ./shop_controls { Hanging, HideSetup }
 
 pub view Panel() {
   live brief = game.here.brief()
@@ -25,7 +26,7 @@ pub view Panel() {
       <p class="tip">{@brief.tip}</p>
     </div>
     <Buttons/>
-    if game.is_in_shop { <HideSetup/> }
+    if shop.is_open { <HideSetup/> }
     <Report/>
     if game.here is :made(sign) { <CopyLink sign={sign} key={game.here.id()}/> }
     <Timeline/>
@@ -38,8 +39,7 @@ view Buttons() {
   live is_untouched = game.history.turns.is_empty()
 
   // At a sign, the spaces say when there are dots enough. In the shop, the faded turns do.
-  live has_dot_to_redo = game.is_in_shop and made.dot_count(game.history.undone) > 0
-  live has_its_dots = game.empty_spaces.is_empty() and not @has_dot_to_redo
+  live has_its_dots = game.empty_spaces.is_empty() and not shop.has_dot_to_redo
 
   <div class="buttons">
     <WaitButton disabled={not game.allows(:wait)} on.press={game.play(:wait)}>
@@ -56,7 +56,7 @@ view Buttons() {
       <Icon name={icons.undo_2}/>"Undo"
     </button>
     <button
-      class.primary={@has_dot_to_redo and game.can_redo}
+      class.primary={shop.has_dot_to_redo and game.can_redo}
       disabled={not game.can_redo}
       on.click={game.redo(1)}
     >
@@ -65,7 +65,7 @@ view Buttons() {
     <button disabled={@is_untouched} on.click={game.rewind(0)}>
       <Icon name={icons.rotate_ccw}/>"Start over"
     </button>
-    if game.is_in_shop {
+    if shop.is_open {
       <HangButton/>
     } else {
       <button disabled={game.verdict == :hidden} on.click={game.ask_for_hint()}>
@@ -77,9 +77,8 @@ view Buttons() {
 
 view HangButton() {
   var is_hanging = false
-  live can_hang = made.obstacle(game.history.coat) is none
 
-  <button class.primary={@can_hang} disabled={not @can_hang} on.click={@is_hanging = true}>
+  <button class.primary={shop.can_hang} disabled={not shop.can_hang} on.click={@is_hanging = true}>
     <Icon name={icons.signpost}/>"Hang it"
   </button>
   if @is_hanging { <Hanging on.close={@is_hanging = false}/> }
@@ -111,14 +110,20 @@ view WaitButton(children: view(), on.press, ...button) {
 }
 
 view Report() {
+  live situation = if shop.is_open {
+    shop.situation
+  } else {
+    commentary.situation(game.puzzle, game.history.coat, game.empty_spaces.size)
+  }
+
   live kinds_of_flaw = Flaw.all.filter(flaw => {
-    game.flaws.any(cell => game.puzzle.flaw_at(game.history.coat, cell) == flaw)
+    game.flaws.any(cell => game.flaw_at(game.history.coat, cell) == flaw)
   })
 
   <div class="report" class.flawed={not game.flaws.is_empty()} class.won={game.verdict == :hidden}>
-    <p role="status">{game.status}</p>
+    <p role="status">{game.notice else @situation}</p>
     if not game.flaws.is_empty() { <FlawKey flaws={@kinds_of_flaw}/> }
-    if game.is_in_shop {
+    if shop.is_open {
       <p class="tally">
         "{game.dots.size} of {max_dots} dots planted{if game.dots.size == max_dots { ", so there's no room for another" } else { "" }}"
       </p>

@@ -2,15 +2,16 @@
 import widgets/dialog
 import ../art/tubing { Gas }
 import ../game
+import ../shop
 
 pub view HideSetup() {
-  <fieldset class="setup" aria-label="Her hide" disabled={not game.can_set_up}>
+  <fieldset class="setup" aria-label="Her hide" disabled={not shop.can_set_up}>
     <label>
       <input
         type="checkbox"
         role="switch"
-        checked={game.is_setting_drips}
-        on.change={game.set_setting_drips(checked)}
+        checked={shop.is_setting_drips}
+        on.change={shop.set_setting_drips(checked)}
       />
       "Set drips"
     </label>
@@ -19,11 +20,11 @@ pub view HideSetup() {
         type="checkbox"
         role="switch"
         checked={game.puzzle.uses_neck()}
-        on.change={game.set_uses_neck(checked)}
+        on.change={shop.set_uses_neck(checked)}
       />
       "Use her neck"
     </label>
-    if not game.can_set_up {
+    if not shop.can_set_up {
       <small>"Start over to change these."</small>
     } else if not game.history.undone.is_empty() {
       <small>"Changing a drip or her neck drops the faded turns."</small>
@@ -37,7 +38,7 @@ pub view Hanging(on.close) {
   var is_refused = false
 
   fn submit() {
-    if game.hang(@name, @gas) { on.close() } else { @is_refused = true }
+    if shop.hang(@name, @gas) { on.close() } else { @is_refused = true }
   }
 
   <dialog.Dialog class="hanging" aria-label="Hang your sign" on.close={on.close()}>
