@@ -1,10 +1,10 @@
-// The state of the game, and the only ways to change it.
+// Where she is and the turns that she has taken there, and the only ways to change them.
 import ./commentary
+import ./preview
 import ./progress
 import ./rules/attempt { Attempt, moves_of, resume }
-import ./rules/chalk { chalk_marks }
 import ./rules/coat { Coat, Move }
-import ./rules/grid { Cell, Direction }
+import ./rules/grid { Cell }
 import ./rules/puzzle { Flaw, Verdict }
 import ./rules/solver { Advice, advise }
 import ./rules/survey { Survey, plantings_of }
@@ -19,18 +19,9 @@ import ./your_street
 type Refusal = pressed(cell: Cell) | undone(cell: Cell)
 
 const growth_interval = 260ms
-const first_aim = grid.cell_at(3, 4)
 
 pub var here = progress.first_place()
 pub var history = saved_history(@here)
-
-// The cell that the player is pointing at.
-pub var aim: Cell? = none
-
-// Whether the focus, or the mouse, has come to Wait or Let it grow since the board was last used,
-// and is still there.
-var wait_has_focus = false
-var wait_has_mouse = false
 
 // These two last only for the present turn.
 pub var hint: Advice? = none
@@ -51,32 +42,6 @@ pub live is_out_of_dots = @here.dot_limit() is some(limit) and @dots.size >= lim
 // A moved dot can end the game, or cover the coat, with turns still undone.
 pub live can_redo = not @history.undone.is_empty() and allows(:wait)
 
-pub live is_poised_to_wait = @wait_has_focus or @wait_has_mouse
-
-// The move that the preview and the chalk are of.
-pub live aimed_move: Move = match @aim {
-  _ if @is_poised_to_wait or shop.is_setting_drips => :wait
-  some(cell) if allows(:plant(cell)) => :plant(cell)
-  else => :wait
-}
-
-// The cell whose drip a press would set or clear.
-pub live aimed_drip: Cell? = if shop.is_setting_drips and not @is_poised_to_wait {
-  @aim
-} else {
-  none
-}
-
-pub live preview = @history.coat.after(@aimed_move)
-pub live previews_wait = @aimed_move == :wait and @aimed_drip is none
-
-// The counting takes each patch to stay in its own space, so it stops once there's a flaw.
-pub live chalked = if progress.shows_chalk and @flaws.is_empty() {
-  chalk_marks(@layout, @history, @aimed_move)
-} else {
-  Map()
-}
-
 // Why a dot was just refused, or else the hint that was just asked for.
 pub live notice: Text? = match @refused {
   some(:pressed(cell)) if @history.coat.allows(:plant(cell)) => commentary.out_of_dots
@@ -89,36 +54,6 @@ pub fn flaw_at(coat: Coat, cell: Cell) -> Flaw? { @goal?.flaw_at(coat, cell) }
 
 pub fn allows(move: Move) -> Bool {
   @verdict == :unfinished and @history.coat.allows(move) and (move == :wait or not @is_out_of_dots)
-}
-
-pub fn aim_at(cell: Cell?) { @aim = cell }
-
-pub fn set_wait_has_focus(has_focus: Bool) { @wait_has_focus = has_focus }
-
-pub fn set_wait_has_mouse(has_mouse: Bool) { @wait_has_mouse = has_mouse }
-
-pub fn return_to_board() {
-  @wait_has_focus = false
-  @wait_has_mouse = false
-}
-
-pub fn nudge_aim(direction: Direction) {
-  return_to_board()
-  from = @aim else return aim_at(first_aim)
-  to = grid.step(from, direction)
-  if @history.coat.marks[to] != :outside { @aim = to }
-}
-
-// A dot that isn't being previewed is shown first, and planted by the next press.
-pub fn press_at_aim() {
-  if @aim is some(cell) and not @is_poised_to_wait { return press(cell) }
-  @aim = @aim else first_aim
-  return_to_board()
-}
-
-pub fn press(cell: Cell) {
-  if shop.is_setting_drips { return shop.toggle_drip(cell) }
-  play(:plant(cell))
 }
 
 pub fn play(move: Move) {
@@ -204,7 +139,7 @@ pub fn open(place: Place) {
   @here = place
   @history = saved_history(place)
   shop.stop_setting_drips()
-  @aim = none
+  preview.aim_at(none)
   clear_notices()
 }
 

@@ -1,5 +1,6 @@
 import widgets/shortcuts { Command }
 import ./game
+import ./preview
 import ./rules/grid { Direction }
 
 pub type Shortcut = aim(direction: Direction) | wait | grow | undo | redo | start_over | hint
@@ -29,7 +30,7 @@ pub fn press(event: KeyEvent) {
   shortcut = @listener.press(event, turn_keys + familiar_keys) else return
   match shortcut {
     :aim(direction) => {
-      game.nudge_aim(direction)
+      preview.nudge_aim(direction)
       Window.focus("board")
     }
     :wait => game.play(:wait)

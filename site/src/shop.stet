@@ -3,6 +3,7 @@
 import ./art/tubing { Gas }
 import ./commentary
 import ./game
+import ./preview
 import ./rules/attempt { moves_of }
 import ./rules/grid { Cell }
 import ./rules/hide { Hide }
@@ -36,7 +37,7 @@ pub fn toggle_drip(cell: Cell) {
 pub fn set_uses_neck(uses_neck: Bool) {
   :shop(hide) = game.here else return
   set_up(Hide(uses_neck, hide.drips))
-  game.aim_at(none)
+  preview.aim_at(none)
 }
 
 fn set_up(hide: Hide) {

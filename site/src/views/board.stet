@@ -2,6 +2,7 @@
 import ../art/shapes { centered_on }
 import ../commentary
 import ../game
+import ../preview
 import ../rules/coat { Mark }
 import ../rules/grid { Cell }
 import ./flaws { FlawMark }
@@ -28,9 +29,9 @@ pub view Board(is_disguised: Bool) {
     aria-label="Her coat"
     id="board"
     tabindex="0"
-    on.focus={game.return_to_board()}
-    on.keydown.enter={game.press_at_aim()}
-    on.keydown.space.prevent={game.press_at_aim()}
+    on.focus={preview.return_to_board()}
+    on.keydown.enter={preview.press_key_on_board()}
+    on.keydown.space.prevent={preview.press_key_on_board()}
   >
     <clipPath id="hide"><path d={@outline}/></clipPath>
     <g class="coat" class.disguised={is_disguised} clip-path="url(#hide)">
@@ -47,7 +48,7 @@ pub view Board(is_disguised: Bool) {
     <Neon class="broad" path={@thick_seams}/>
     <ChalkMarks/>
     for cell in cells_marked(:drip) {
-      <g class="drip" class.chalked={game.chalked.has(cell)} transform={centered_on(cell)}>
+      <g class="drip" class.chalked={preview.chalked.has(cell)} transform={centered_on(cell)}>
         <path d={drip_shape}/>
       </g>
     }
@@ -58,10 +59,10 @@ pub view Board(is_disguised: Bool) {
       flaw = game.flaw_at(game.history.coat, cell) else continue
       <FlawMark flaw={flaw} transform={centered_on(cell)}/>
     }
-    if game.aim is some(cell) and game.verdict == :unfinished {
+    if preview.aim is some(cell) and game.verdict == :unfinished {
       <rect
         class="aim"
-        class.refused={game.previews_wait}
+        class.refused={preview.step == :wait}
         transform={centered_on(cell)}
         x="-.5"
         y="-.5"
@@ -72,7 +73,7 @@ pub view Board(is_disguised: Bool) {
     }
   </svg>
   <p class="sr-only" aria-live="polite">
-    if game.aim is some(cell) {
+    if preview.aim is some(cell) {
       {commentary.cell_text(game.puzzle, game.history.coat, cell)}
     }
   </p>
@@ -80,21 +81,6 @@ pub view Board(is_disguised: Bool) {
 
 // The squares are for pointers. Keys and screen readers use the board as a whole.
 view Square(cell: Cell) {
-  // This is noted as a finger lifts, since the board then takes the focus before the click comes.
-  var was_poised_to_wait = false
-
-  fn aim_here() {
-    game.aim_at(cell)
-    game.return_to_board()
-  }
-
-  // A finger can't hover, so its first tap shows the preview and its second plants the dot.
-  fn press(event: PointerEvent) {
-    is_aiming = event.touch and (game.aim != cell or @was_poised_to_wait)
-    aim_here()
-    if not is_aiming { game.press(cell) }
-  }
-
   <rect
     class="square"
     role="presentation"
@@ -104,11 +90,11 @@ view Square(cell: Cell) {
     y="-.5"
     width="1"
     height="1"
-    on.pointerenter={if not event.touch { game.aim_at(cell) }}
-    on.pointermove={if not event.touch { aim_here() }}
-    on.pointerleave={if not event.touch and game.aim == cell { game.aim_at(none) }}
-    on.pointerup={@was_poised_to_wait = game.is_poised_to_wait}
-    on.click={press(event)}
+    on.pointerenter={if not event.touch { preview.aim_at(cell) }}
+    on.pointermove={if not event.touch { preview.point_at(cell) }}
+    on.pointerleave={if not event.touch { preview.aim_away_from(cell) }}
+    on.pointerup={preview.lift_finger()}
+    on.click={preview.click_on(cell, event)}
   />
 }
 
@@ -151,12 +137,12 @@ view WrapArrows() {
 }
 
 view Preview() {
-  if game.aimed_drip is some(cell) and @marks[cell] == :bare {
+  if preview.step is :drip(cell) and @marks[cell] == :bare {
     <path class="next-drip" transform={centered_on(cell)} d={drip_shape}/>
   }
-  for cell in @hide if game.preview.marks[cell] != @marks[cell] {
-    is_flaw = game.flaw_at(game.preview, cell) is not none
-    match game.preview.marks[cell] {
+  for cell in @hide if preview.next_coat.marks[cell] != @marks[cell] {
+    is_flaw = game.flaw_at(preview.next_coat, cell) is not none
+    match preview.next_coat.marks[cell] {
       :patch(dot) => <circle
         class="next-patch"
         class.wrong={is_flaw}

@@ -1,13 +1,14 @@
 // What's drawn over the coat to help with the next move.
 import ../art/shapes { centered_on }
 import ../game
+import ../preview
 
 pub view ChalkMarks() {
   for tube in game.puzzle.tubes {
-    mark = game.chalked.get(tube) else continue
+    mark = preview.chalked.get(tube) else continue
 
     // The preview has the tubes that are about to be covered.
-    if not game.preview.marks[tube].is_open() { continue }
+    if not preview.next_coat.marks[tube].is_open() { continue }
     <g
       class="chalk"
       class.on-time={mark == :on_time}

@@ -2,6 +2,7 @@
 import icons { Icon }
 import ../commentary
 import ../game
+import ../preview
 import ../progress
 import ../rules/attempt { moves_of }
 import ../rules/puzzle { Flaw }
@@ -86,23 +87,13 @@ view HangButton() {
 
 // A button whose first step is a wait, which is previewed on tabbing to it or pointing at it.
 view WaitButton(children: view(), on.press, ...button) {
-  fn press(event: PointerEvent) {
-    // A tap leaves the focus here, but the finger has gone, so the aimed dot stays in the preview.
-    if event.touch { game.return_to_board() }
-
-    // The board may have taken the preview since the focus came here, so a key first takes it back.
-    is_key = event.click_count == 0 and not event.touch
-    if is_key and not game.previews_wait { return game.set_wait_has_focus(true) }
-    on.press()
-  }
-
   <button
     class="large"
-    on.focus={game.set_wait_has_focus(true)}
-    on.blur={game.set_wait_has_focus(false)}
-    on.pointermove={if not event.touch { game.set_wait_has_mouse(true) }}
-    on.pointerleave={if not event.touch { game.set_wait_has_mouse(false) }}
-    on.click={press(event)}
+    on.focus={preview.ask_for_wait(:keyboard)}
+    on.blur={preview.stop_asking_for_wait(:keyboard)}
+    on.pointermove={if not event.touch { preview.ask_for_wait(:mouse) }}
+    on.pointerleave={if not event.touch { preview.stop_asking_for_wait(:mouse) }}
+    on.click={if preview.confirm_wait(event) { on.press() }}
     ...
   >
     children()
@@ -136,14 +127,14 @@ view Report() {
       if your_street.sign_after(sign) is some(next) { <NextSign next={:made(next)}/> }
     } else if game.hint is some(:rewind(turn_count)) {
       <button class="primary" on.click={game.rewind(turn_count)}>"Go back"</button>
-    } else if commentary.timing_text(game.chalked.values(), game.empty_spaces.size)
+    } else if commentary.timing_text(preview.chalked.values(), game.empty_spaces.size)
         is some(timing) {
       <p class="timing">{timing}</p>
     } else {
       <p class="tally">"{game.tubes_lit} of {game.puzzle.tubes.size} tubes lit"</p>
     }
-    if game.aimed_move != :wait { <p class="tap-again">"Tap the cell again to plant."</p> }
-    if game.aimed_drip is not none { <p class="tap-again">"Tap the cell again to change it."</p> }
+    if preview.step is :dot(_) { <p class="tap-again">"Tap the cell again to plant."</p> }
+    if preview.step is :drip(_) { <p class="tap-again">"Tap the cell again to change it."</p> }
   </div>
 }
 
