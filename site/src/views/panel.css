@@ -18,21 +18,7 @@ h2 { margin-block: 0.1rem 0.4rem; font-size: 1.6rem; }
 .buttons button:not(.primary) { background: #2c2149; }
 .buttons button:not(.primary):enabled:hover { background: #3b2d61; }
 
-.report {
-  display: grid;
-  gap: 0.5rem;
-  padding: 0.8rem 1rem;
-  border: 1px solid #382b55;
-  border-radius: var(--radius);
-  background: #1b1331;
-}
-
-.report.flawed { border-color: var(--wrong); }
-.report.won { border-color: var(--right); }
-.tap-again { display: none; font-size: 0.85rem; }
-.finale { color: #f0b868; }
-.timing { color: #f0b868; font-size: 0.85rem; }
-.tally, small { color: #a99dc7; font-size: 0.85rem; }
+small { color: #a99dc7; font-size: 0.85rem; }
 
 ol { display: flex; flex-wrap: wrap; gap: 0.3rem; margin: 0.4rem 0 0; padding: 0; list-style: none; }
 li { margin: 0; }
@@ -57,10 +43,6 @@ li { margin: 0; }
   .played:hover, .played:hover ~ .played { opacity: 0.75; }
 }
 
-@media (hover: none) {
-  .tap-again { display: block; }
-}
-
 @media (orientation: portrait), (max-height: 560px) {
   .panel { gap: 0.6rem; padding: 0.6rem 0.8rem 1.5rem; }
   .buttons { order: -1; gap: 0.2rem; }
@@ -77,5 +59,5 @@ li { margin: 0; }
   }
 
   /* The tip comes first until play begins, and then the report does. */
-  .panel:has(.played, .tap-again) .report { order: -1; }
+  .panel:has(.played, :global(.tap-again)) :global(.report) { order: -1; }
 }

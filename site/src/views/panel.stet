@@ -1,19 +1,11 @@
 // The controls, and how things stand.
 import icons { Icon }
-import ../commentary
 import ../game
 import ../preview
-import ../progress
 import ../rules/attempt { moves_of }
-import ../rules/puzzle { Flaw }
 import ../shop
-import ../signs/made { max_dots }
-import ../signs/place { Place }
-import ../signs/sign { Sign }
-import ../signs/words
-import ../your_street
-import ./flaws { FlawKey }
 import ./hat_rack { HatRack }
+import ./report { Report }
 import ./sharing { CopyLink }
 import ./shop_controls { Hanging, HideSetup }
 
@@ -97,50 +89,6 @@ view WaitButton(children: view(), on.press, ...button) {
     ...
   >
     children()
-  </button>
-}
-
-view Report() {
-  live situation = if shop.is_open {
-    shop.situation
-  } else {
-    commentary.situation(game.puzzle, game.history.coat, game.empty_spaces.size)
-  }
-
-  live kinds_of_flaw = Flaw.all.filter(flaw => {
-    game.flaws.any(cell => game.flaw_at(game.history.coat, cell) == flaw)
-  })
-
-  <div class="report" class.flawed={not game.flaws.is_empty()} class.won={game.verdict == :hidden}>
-    <p role="status">{game.notice else @situation}</p>
-    if not game.flaws.is_empty() { <FlawKey flaws={@kinds_of_flaw}/> }
-    if shop.is_open {
-      <p class="tally">
-        "{game.dots.size} of {max_dots} dots planted{if game.dots.size == max_dots { ", so there's no room for another" } else { "" }}"
-      </p>
-    } else if game.verdict == :hidden and game.here is :town(sign) {
-      if progress.hats_eaten == Sign.all.size { <p class="finale">{words.finale}</p> }
-      if (sign.next() else progress.first_unpassed()) is some(next) {
-        <NextSign next={:town(next)}/>
-      }
-    } else if game.verdict == :hidden and game.here is :made(sign) {
-      if your_street.sign_after(sign) is some(next) { <NextSign next={:made(next)}/> }
-    } else if game.hint is some(:rewind(turn_count)) {
-      <button class="primary" on.click={game.rewind(turn_count)}>"Go back"</button>
-    } else if commentary.timing_text(preview.chalked.values(), game.empty_spaces.size)
-        is some(timing) {
-      <p class="timing">{timing}</p>
-    } else {
-      <p class="tally">"{game.tubes_lit} of {game.puzzle.tubes.size} tubes lit"</p>
-    }
-    if preview.step is :dot(_) { <p class="tap-again">"Tap the cell again to plant."</p> }
-    if preview.step is :drip(_) { <p class="tap-again">"Tap the cell again to change it."</p> }
-  </div>
-}
-
-view NextSign(next: Place) {
-  <button class="primary" on.click={game.open(next)}>
-    "Next sign"<Icon name={icons.arrow_right}/>
   </button>
 }
 
