@@ -1,7 +1,7 @@
 // The next step is previewed, and a press takes the step that was previewed.
 import random
 import test_tabs { BrowserTab, css, wait }
-import ./art/shapes
+import ./art/seams { line_through }
 import ./player {
   choose, click_cell, drawn_at, grow, open_game, open_shop, places, press_all, status, tab_to,
   turn_counts,
@@ -270,9 +270,9 @@ fn expect_coat(tab: BrowserTab, puzzle: Puzzle, coat: Coat) {
   expect_shown(tab, "drip", cell => coat.marks[cell] == :drip)
   expect_shown(tab, "flaw", cell => is_mismatch(puzzle, coat, cell))
 
-  seams = grid.cells.filter(cell => coat.marks[cell] == :seam)
-  expect tab.attribute(css(".seams .glass"), "d") == shapes.line_through(seams, coat)
-  expect tab.attribute(css(".board .broad .glass"), "d") == shapes.broad_line_through(seams, coat)
+  line = line_through(grid.cells.filter(cell => coat.marks[cell] == :seam), coat)
+  expect tab.attribute(css(".seams .glass"), "d") == line.thin
+  expect tab.attribute(css(".board .broad .glass"), "d") == line.broad
 }
 
 // Plays the moves, and then waits until growth stops, reading the whole board back at each turn. A

@@ -1,6 +1,5 @@
 // How she holds her head.
-
-pub data Point { x: F64, y: F64 }
+import ./point { Point }
 
 // `facing` runs from -1, where she looks left, to 1. `nod` is in degrees, downward.
 pub data Pose { is_upright: Bool, facing: F64 = -1.0, nod: F64 = 0.0 }

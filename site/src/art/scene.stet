@@ -1,7 +1,8 @@
 // Where everyone is, and what they're doing.
 import ../rules/coat { Coat }
 import ../signs/sign { Street }
-import ./pose { Point, Pose }
+import ./point { Point }
+import ./pose { Pose }
 
 pub const pavement = 15.3
 const hat_level = pavement - 6.8

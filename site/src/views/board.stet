@@ -1,5 +1,8 @@
 // Her flank: the grid that's played on, and the coat that has grown there.
-import ../art/shapes { centered_on }
+import ../art/outline { hide_outline }
+import ../art/patches { patch_filling }
+import ../art/point { centered_on }
+import ../art/seams { Paths, bed_under, line_through }
 import ../commentary
 import ../game
 import ../preview
@@ -7,7 +10,7 @@ import ../rules/coat { Mark }
 import ../rules/grid { Cell }
 import ./flaws { FlawMark }
 import ./guides { ChalkMarks, HintRing }
-import ./neon { Neon }
+import ./neon { NeonLine }
 
 const shade_count = 4
 const drip_shape = "M0 -.38Q.26 0 .26 .1A.26 .26 0 0 1 -.26 .1Q-.26 0 0 -.38Z"
@@ -18,9 +21,9 @@ live hide = grid.cells.filter(cell => game.puzzle.start.marks[cell] != :outside)
 fn cells_marked(mark: Mark) -> List<Cell> { @hide.filter(cell => @marks[cell] == mark) }
 
 pub view Board(is_disguised: Bool) {
-  live outline = shapes.hide_outline(game.puzzle.uses_neck())
-  live seams = shapes.line_through(cells_marked(:seam), game.history.coat)
-  live thick_seams = shapes.broad_line_through(cells_marked(:seam), game.history.coat)
+  live outline = hide_outline(game.puzzle.uses_neck())
+  live tubes = line_through(game.puzzle.tubes, game.puzzle.start)
+  live seams = line_through(cells_marked(:seam), game.history.coat)
 
   <svg
     class="board"
@@ -40,12 +43,10 @@ pub view Board(is_disguised: Bool) {
       for index, dot in game.dots key dot.cell {
         <Patch dot={dot.cell} turn={dot.turn} shade={index % shade_count}/>
       }
-      <path class="seam-bed" d={shapes.bed_under(cells_marked(:seam), game.history.coat)}/>
-      <path class="seam-bed broad" d={@thick_seams}/>
+      <SeamBed paths={bed_under(@seams, game.history.coat)}/>
     </g>
-    <UnlitTubes/>
-    <Neon class="seams" path={@seams}/>
-    <Neon class="broad" path={@thick_seams}/>
+    <UnlitTubes paths={@tubes}/>
+    <NeonLine class="seams" paths={@seams}/>
     <ChalkMarks/>
     for cell in cells_marked(:drip) {
       <g class="drip" class.chalked={preview.chalked.has(cell)} transform={centered_on(cell)}>
@@ -98,28 +99,31 @@ view Square(cell: Cell) {
   />
 }
 
+view SeamBed(paths: Paths) {
+  <path class="seam-bed" d={paths.thin}/>
+  <path class="seam-bed broad" d={paths.broad}/>
+}
+
 // A mask hollows out the broad tubes, so that the grid shows through between their walls, and the
 // thin tubes open into them. The glass would dim the grid, so it's tiled with a pane for each cell.
-view UnlitTubes() {
-  live middle = shapes.broad_line_through(game.puzzle.tubes, game.puzzle.start)
-
+view UnlitTubes(paths: Paths) {
   <mask id="hollow" maskUnits="userSpaceOnUse" x="-2" y="-8" width="16" height="18">
     <rect x="-2" y="-8" width="16" height="18" fill="#fff"/>
-    <path class="bore" d={@middle}/>
+    <path class="bore" d={paths.broad}/>
   </mask>
   <pattern id="pane" patternUnits="userSpaceOnUse" x=".5" y=".5" width="1" height="1">
     <rect class="pane" width="1" height="1"/>
   </pattern>
-  <path class="glazing" d={@middle} stroke="url(#pane)"/>
-  <g class="unlit" mask={if not @middle.is_empty() { "url(#hollow)" }}>
-    <path class="tubes" d={shapes.line_through(game.puzzle.tubes, game.puzzle.start)}/>
-    <path class="broad" d={@middle}/>
+  <path class="glazing" d={paths.broad} stroke="url(#pane)"/>
+  <g class="unlit" mask={if not paths.broad.is_empty() { "url(#hollow)" }}>
+    <path class="tubes" d={paths.thin}/>
+    <path class="broad" d={paths.broad}/>
   </g>
 }
 
 view Patch(dot: Cell, turn: Int, shade: Int) {
   <g class="patch shade-{shade}">
-    <path d={shapes.patch_filling(game.history.coat, dot)}/>
+    <path d={patch_filling(game.history.coat, dot)}/>
     for cell in cells_marked(:patch(dot)) {
       <g class="fur" transform={centered_on(cell)}>
         <rect x="-.54" y="-.54" width="1.08" height="1.08" rx=".3"/>

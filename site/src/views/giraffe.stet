@@ -1,6 +1,6 @@
 // All of her but the flank, which is the board.
 import ../art/pose { Pose }
-import ../art/shapes { hide_outline }
+import ../art/outline { hide_outline }
 
 pub view Body(is_upright: Bool, is_disguised: Bool) {
   <g class="giraffe" class.disguised={is_disguised}>

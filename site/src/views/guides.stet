@@ -1,5 +1,5 @@
 // What's drawn over the coat to help with the next move.
-import ../art/shapes { centered_on }
+import ../art/point { centered_on }
 import ../game
 import ../preview
 

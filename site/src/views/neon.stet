@@ -1,4 +1,5 @@
 import ../art/alphabet { letter }
+import ../art/seams { Paths }
 
 // A glass tube, which glows in the current CSS color. The glow is layers of strokes, since a blur
 // would be slow to repaint.
@@ -9,6 +10,12 @@ pub view Neon(path: Str, ...g) {
     <path class="glass" d={path}/>
     <path class="core" d={path}/>
   </g>
+}
+
+// A line of neon through cells. Any attributes go to its thin part.
+pub view NeonLine(paths: Paths, ...g) {
+  <Neon path={paths.thin} .../>
+  <Neon class="broad" path={paths.broad}/>
 }
 
 // A word in neon, with this step across and down from each letter to the next.

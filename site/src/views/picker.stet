@@ -2,7 +2,8 @@
 import icons { Icon }
 import widgets/dialog
 import ../art/hats { hat_at }
-import ../art/shapes
+import ../art/outline { hide_outline }
+import ../art/seams { line_through }
 import ../art/tubing { main_gas, tubes_around }
 import ../game
 import ../progress
@@ -13,7 +14,7 @@ import ../signs/plans { puzzle_of }
 import ../signs/sign { Sign, Street }
 import ../your_street
 import ./hat_rack { Trophy }
-import ./neon { Neon }
+import ./neon { Neon, NeonLine }
 
 pub view SignPicker(on.close) {
   fn choose(place: Place) {
@@ -90,9 +91,8 @@ view TubesPicture(sign: MadeSign) {
     aria-hidden="true"
     style.color={sign.gas.color}
   >
-    <path class="silhouette" d={shapes.hide_outline(sign.hide.uses_neck)}/>
-    <Neon path={shapes.line_through(sign.puzzle.tubes, sign.puzzle.start)}/>
-    <Neon class="broad" path={shapes.broad_line_through(sign.puzzle.tubes, sign.puzzle.start)}/>
+    <path class="silhouette" d={hide_outline(sign.hide.uses_neck)}/>
+    <NeonLine paths={line_through(sign.puzzle.tubes, sign.puzzle.start)}/>
   </svg>
 }
 
@@ -106,6 +106,7 @@ view Tile(place: Place, children: view(), on.choose: Place) {
   </button>
 }
 
+// None of the twelve has a broad tube.
 view Thumbnail(sign: Sign) {
   live puzzle = puzzle_of(sign)
 
@@ -115,7 +116,7 @@ view Thumbnail(sign: Sign) {
     aria-hidden="true"
     style.color={main_gas(sign).color}
   >
-    <Neon path={shapes.line_through(@puzzle.tubes, @puzzle.start)}/>
+    <Neon path={line_through(@puzzle.tubes, @puzzle.start).thin}/>
     for index, (gas, path) in tubes_around(sign) key index {
       <Neon path={path} style.color={gas.color}/>
     }

@@ -5,35 +5,29 @@ import ../signs/plans { puzzle_of }
 import ../signs/samples { random_sign }
 import ../signs/sign { Sign }
 import ./broad { points_along }
+import ./patches { patch_filling }
 import ./tracing { fault_in_patches, fault_in_tubes }
 
 const hide = puzzle_of(:lighthouse).start
 
-test "a lone seam is a spot" { expect line_through([at(3, 3)], hide) == "M3 3h0" }
+test "a lone seam is a spot" { expect line_through([at(3, 3)], hide).thin == "M3 3h0" }
 
 test "a line goes round a corner without also cutting it" {
-  expect line_through([at(3, 3), at(4, 3), at(4, 4)], hide) == "M3 3l1 0M4 3l0 1"
+  expect line_through([at(3, 3), at(4, 3), at(4, 4)], hide).thin == "M3 3l1 0M4 3l0 1"
 }
 
 test "a line runs off the edge the way that it was going" {
-  expect line_through([at(3, 0), at(4, 1)], hide) == "M3 0l1 1M3 0l-1 -1"
+  expect line_through([at(3, 0), at(4, 1)], hide).thin == "M3 0l1 1M3 0l-1 -1"
 }
 
 test "a line round the back of the neck isn't drawn across the front" {
-  expect line_through([at(12, -3), at(9, -2)], hide) == "M12 -3l0.5 0.5M9 -2l-0.5 -0.5"
-}
-
-test "a patch is filled between its own cells, and not toward bare ones" {
-  dot = hide.after(:plant(at(3, 3)))
-  expect patch_filling(dot, at(3, 3)) == ""
-  expect patch_filling(dot.after(:wait), at(3, 3))
-    == "M3 2L3 3L2 3ZM3 2L4 3L3 3ZM2 3L3 3L3 4ZM3 3L4 3L3 4Z"
+  expect line_through([at(12, -3), at(9, -2)], hide).thin == "M12 -3l0.5 0.5M9 -2l-0.5 -0.5"
 }
 
 test "two seams that touch are joined once, in any direction" {
   (dx, dy) = (each(-1, 0, 1), each(-1, 0, 1))
   if (dx, dy) == (0, 0) { return }
-  path = line_through([at(3, 3), at(3 + dx, 3 + dy)], hide)
+  path = line_through([at(3, 3), at(3 + dx, 3 + dy)], hide).thin
   expect path == "M3 3l{dx} {dy}" or path == "M{3 + dx} {3 + dy}l{-dx} {-dy}"
 }
 
@@ -46,12 +40,12 @@ test "the tubes leave out no cell of any clump of three by three, even where her
       if ((choice >> index) & 1) == 1 and hide.marks[cell] != :outside { clump.push(cell) }
     }
 
-    strokes = line_through(clump, hide).split('M').list()
+    strokes = line_through(clump, hide).thin.split('M').list()
     middles = points_along(clump)
     for cell in clump {
       (x, y) = (column(cell), row(cell))
       starts_here = strokes.any(stroke => stroke == "{x} {y}h0" or stroke.starts_with("{x} {y}l"))
-      ends_here = directions.any(((dx, dy)) => strokes.has("{x - dx} {y - dy}l{dx} {dy}"))
+      ends_here = directions.any(it => strokes.has("{x - it.dx} {y - it.dy}l{it.dx} {it.dy}"))
       is_in_broad_tube =
         middles.any(it => (it.0 - F64(x)).abs() <= 0.5 and (it.1 - F64(y)).abs() <= 0.5)
       expect starts_here or ends_here or is_in_broad_tube
@@ -60,15 +54,15 @@ test "the tubes leave out no cell of any clump of three by three, even where her
 }
 
 fn fault_in_sign(puzzle: Puzzle) -> Text? {
-  tubes = puzzle.tubes
-  fault_in_tubes(puzzle, line_through(tubes, puzzle.start), broad_line_through(tubes, puzzle.start))
+  line = line_through(puzzle.tubes, puzzle.start)
+  fault_in_tubes(puzzle, line.thin, line.broad)
 }
 
 fn fault_in_coat(coat: Coat) -> Text? {
   dots = grid.cells.filter(cell => coat.marks[cell] == :patch(cell))
   fillings = dots.map(dot => (dot, patch_filling(coat, dot)))
-  seams = coat.seams()
-  fault_in_patches(coat, fillings, bed_under(seams, coat), broad_line_through(seams, coat))
+  bed = bed_under(line_through(coat.seams(), coat), coat)
+  fault_in_patches(coat, fillings, bed.thin, bed.broad)
 }
 
 // Looks at the bare sign, and then at its coat after each turn of its solution.
@@ -113,5 +107,5 @@ test "a seam that's still growing up the side of her neck doesn't turn off it" {
   puzzle = puzzle_of(:note)
   var coat = puzzle.start.after_all(puzzle.solution) else panic("a move was refused")
   while coat.marks[at(9, -2)] != :seam { coat = coat.after(:wait) }
-  expect not line_through(coat.seams(), coat).contains("M9 -2l-")
+  expect not line_through(coat.seams(), coat).thin.contains("M9 -2l-")
 }
