@@ -28,9 +28,9 @@ pub var hint: Advice? = none
 var refused: Refusal? = none
 
 pub live puzzle = @here.puzzle()
-pub live layout = Survey(@puzzle)
+pub live survey = Survey(@puzzle)
 pub live dots = plantings_of(@history)
-pub live empty_spaces = @layout.empty_spaces(@dots)
+pub live empty_spaces = @survey.empty_spaces(@dots)
 pub live tubes_lit = @puzzle.tubes.count(cell => @history.coat.marks[cell] == :seam)
 
 // Every judgment is made against this, so without it a coat has no flaws and is never finished.
@@ -131,7 +131,7 @@ pub fn ask_for_hint() {
   if @goal is none { return }
   clear_notices()
   let_it_grow.stop()
-  if @verdict != :hidden { @hint = advise(@layout, @history) }
+  if @verdict != :hidden { @hint = advise(@survey, @history) }
 }
 
 pub fn open(place: Place) {

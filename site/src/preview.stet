@@ -36,7 +36,7 @@ pub live next_coat = game.history.coat.after(@next_move)
 
 // The counting takes each patch to stay in its own space, so it stops once there's a flaw.
 pub live chalked = if progress.shows_chalk and game.flaws.is_empty() {
-  chalk_marks(game.layout, game.history, @next_move)
+  chalk_marks(game.survey, game.history, @next_move)
 } else {
   Map()
 }

@@ -65,7 +65,7 @@ test "wherever and whenever a solution's last dot goes, it's called on time just
   var attempt = Attempt(survey.puzzle.start)
   while survey.puzzle.flaws(attempt.coat).is_empty() {
     if survey.empty_spaces(plantings_of(attempt)) is [space] {
-      for cell in space {
+      for cell in survey.cells_in(space) {
         if not attempt.coat.allows(:plant(cell)) { continue }
         verdict = survey.puzzle.judge(grow_out(attempt.coat, [:plant(cell)]).coat)
         expect is_called_on_time(survey, attempt, cell) == (verdict == :hidden)
@@ -90,7 +90,7 @@ fn expect_trust_repaid(survey: Survey, take attempt: Attempt, move: Move) {
   } else if survey.puzzle.flaws(attempt.coat).is_empty() {
     if attempt.coat.is_growing() { expect_trust_repaid(survey, attempt, :wait) }
     for space in empty_spaces {
-      for cell in space {
+      for cell in survey.cells_in(space) {
         if is_called_on_time(survey, attempt, cell) {
           expect_trust_repaid(survey, attempt, :plant(cell))
         }
@@ -171,7 +171,7 @@ test "a last dot that would win after some waits is never late, and is early by 
     turns.push(attempt)
   }
 
-  for cell in survey.empty_spaces(plantings_of(attempt))[0] {
+  for cell in survey.cells_in(survey.empty_spaces(plantings_of(attempt))[0]) {
     wins = turns.map(it => {
       it.coat.allows(:plant(cell))
         and survey.puzzle.judge(grow_out(it.coat, [:plant(cell)]).coat) == :hidden

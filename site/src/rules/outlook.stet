@@ -101,12 +101,12 @@ pub fn Survey.is_plain_border(self, tube: Cell) -> Bool {
 }
 
 // The empty spaces whose dots could change a tube's outlook.
-pub fn Survey.helpers(self, tube: Cell, dots: [Planting]) -> List<Int> {
+pub fn Survey.helpers(self, tube: Cell, dots: [Planting]) -> List<Space> {
   @surroundings[tube].nearby.filter(space => not @has_dot(space, dots))
 }
 
 // The tubes whose outlook a dot in this space could change.
-pub fn Survey.tubes_near(self, space: Int) -> List<Cell> {
+pub fn Survey.tubes_near(self, space: Space) -> List<Cell> {
   @puzzle.tubes.filter(tube => @surroundings[tube].nearby.has(space))
 }
 

@@ -4,7 +4,7 @@ import ./attempt { Attempt }
 import ./coat { Move }
 import ./grid { Cell }
 import ./puzzle { Puzzle }
-import ./survey { Planting, Survey, plantings_in }
+import ./survey { Planting, Space, Survey, plantings_in }
 
 // How many dots the search may try after turn 1. It gets half as many after turn 2, a third after
 // turn 3 and so on, so that a hint is quick even if it has to look back through a long game.
@@ -66,7 +66,7 @@ data Need { tube: Cell, turn: Int }
 // A short list of dots, such that any win from here has one of them.
 fn Search.fewest_choices(edit self, dots: [Planting]) -> List<Planting> {
   // Each set of empty spaces has its most urgent need.
-  var needs = Map<List<Int>, Need>()
+  var needs = Map<List<Space>, Need>()
   for tube in @survey.puzzle.tubes {
     match @survey.outlook(tube, dots) {
       :lost => return []
@@ -103,9 +103,7 @@ fn Search.walled_in(edit self, dots: [Planting]) -> List<Planting> {
     }
   }
 
-  empty = List
-    .filled_by(@survey.spaces.size, space => Int(space))
-    .filter(space => not @survey.has_dot(space, dots))
+  empty = @survey.empty_spaces(dots)
   @fitting_dots(dots, empty, _ => last_turn + 1).sorted_by(dot => -dot.turn)
 }
 
@@ -113,13 +111,13 @@ fn Search.walled_in(edit self, dots: [Planting]) -> List<Planting> {
 fn Search.fitting_dots(
   edit self,
   dots: [Planting],
-  spaces: [Int],
+  spaces: [Space],
   last_turn: fn(Cell) -> Int,
 ) -> List<Planting> {
   var fitting = List<Planting>(), trial: List<Planting> = copy dots
   for space in spaces {
     tubes = @survey.tubes_near(space)
-    for cell in @survey.spaces[space] {
+    for cell in @survey.cells_in(space) {
       if @survey.puzzle.start.marks[cell] == :drip { continue }
       for turn in @played + 1..=last_turn(cell) {
         if dots.any(dot => dot.turn == turn) { continue }

@@ -147,7 +147,7 @@ fn without_idle_waits(attempt: Attempt) -> List<Move> {
 // Takes a few turns at random, putting any dots in empty spaces.
 fn stray(survey: Survey, edit attempt: Attempt, edit rng: random.Rng) {
   for _ in 0..rng.below(5) {
-    free = survey.empty_spaces(plantings_of(attempt)).flat_map(space => space)
+    free = survey.empty_spaces(plantings_of(attempt)).flat_map(space => survey.cells_in(space))
     if free.is_empty() or rng.below(3) == 0 {
       _ = attempt.play(:wait)
     } else {

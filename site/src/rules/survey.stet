@@ -33,52 +33,57 @@ pub fn Arrival.lateness(self, rival: Arrival) -> Int {
   if gap > 0 { max(gap - @grace, 0) } else { min(gap + rival.grace, 0) }
 }
 
+// Spaces are numbered from 0, in the reading order of their first cells.
+pub type Space = Int
+
 pub type Survey {
   pub readonly puzzle: Puzzle,
-  pub readonly spaces: List<List<Cell>>,
+  pub readonly spaces: List<Space>,
+  space_cells: List<List<Cell>>,
   // The tubes that lie between two spaces, or beside just one because they're thick. The rest are
   // junctions, where more meet.
   pub readonly borders: Set<Cell>,
   // These have an entry for every cell.
   surroundings: List<Surroundings>,
-  space_numbers: List<Int?>,
+  space_numbers: List<Space?>,
   // When a dot that's planted on turn 0 reaches each cell. The first index is the dot's cell.
   journeys: List<List<Arrival?>>,
 }
 
-// What's round a tube. Spaces go by their place in `Survey.spaces`.
+// What's round a tube.
 data Surroundings {
-  sides: List<Int>,
+  sides: List<Space>,
   // The tubes across which a patch could meet another head on.
   facing: List<Cell>,
   // The spaces beside this tube or those. No other has any say in whether it lights.
-  nearby: List<Int>,
+  nearby: List<Space>,
 }
 
 pub fn Survey.new(puzzle: Puzzle) -> Survey {
-  var spaces = List<List<Cell>>()
+  var space_cells = List<List<Cell>>()
   for cell in grid.cells {
-    if is_in_a_space(puzzle, cell) and not spaces.any(space => space.has(cell)) {
-      spaces.push(space_around(puzzle, cell))
+    if is_in_a_space(puzzle, cell) and not space_cells.any(cells => cells.has(cell)) {
+      space_cells.push(cells_joined_to(puzzle, cell))
     }
   }
 
-  borders = puzzle.tubes.filter(tube => spaces.count(space => is_beside(space, tube)) <= 2)
-  space_numbers = grid.cells.map(cell => spaces.find_where(space => space.has(cell)))
+  spaces = List.filled_by(space_cells.size, number => Int(number))
+  space_numbers = grid.cells.map(cell => space_cells.find_where(cells => cells.has(cell)))
   surroundings = grid.cells.map(cell => surroundings_of(puzzle, space_numbers, cell))
+  borders = Set.of(puzzle.tubes.filter(tube => surroundings[tube].sides.size <= 2))
   journeys = grid.cells.map(cell => journey_from(puzzle, space_numbers, cell))
-  Survey { puzzle, spaces, borders: Set.of(borders), surroundings, space_numbers, journeys }
+  Survey { puzzle, spaces, space_cells, borders, surroundings, space_numbers, journeys }
 }
 
-fn surroundings_of(puzzle: Puzzle, space_numbers: [Int?], tube: Cell) -> Surroundings {
+fn surroundings_of(puzzle: Puzzle, space_numbers: [Space?], tube: Cell) -> Surroundings {
   facing =
     neighbors(tube).filter(cell => puzzle.may_be_thick and cell != tube and puzzle.tubes.has(cell))
   nearby = spaces_beside(space_numbers, copy facing + [tube])
   Surroundings { sides: spaces_beside(space_numbers, [tube]), facing, nearby }
 }
 
-fn spaces_beside(space_numbers: [Int?], tubes: [Cell]) -> List<Int> {
-  var numbers = List<Int>()
+fn spaces_beside(space_numbers: [Space?], tubes: [Cell]) -> List<Space> {
+  var numbers = List<Space>()
   for tube in tubes {
     for cell in neighbors(tube) {
       if space_numbers[cell] is some(number) and not numbers.has(number) { numbers.push(number) }
@@ -89,7 +94,7 @@ fn spaces_beside(space_numbers: [Int?], tubes: [Cell]) -> List<Int> {
 }
 
 // When the patch from this dot first reaches each cell of its space, and each tube around it.
-fn journey_from(puzzle: Puzzle, space_numbers: [Int?], dot: Cell) -> List<Arrival?> {
+fn journey_from(puzzle: Puzzle, space_numbers: [Space?], dot: Cell) -> List<Arrival?> {
   var reached: List<Arrival?> = List.filled(grid.cell_count, none)
   var covered = Heap<(Int, Cell)>()
   covered.push((0, dot), is_sooner)
@@ -115,29 +120,33 @@ pub fn Survey.arrival_at(self, tube: Cell, dot: Planting) -> Arrival? {
   Arrival { turn: dot.turn + journey.turn, grace: journey.grace }
 }
 
-pub fn Survey.space_at(self, cell: Cell) -> Int? { @space_numbers[cell] }
+pub fn Survey.space_at(self, cell: Cell) -> Space? { @space_numbers[cell] }
 
-pub fn Survey.has_dot(self, space: Int, dots: [Planting]) -> Bool {
+pub fn Survey.cells_in(self, space: Space) -> [Cell] { @space_cells[space] }
+
+pub fn Survey.has_dot(self, space: Space, dots: [Planting]) -> Bool {
   dots.any(dot => @space_numbers[dot.cell] == space)
 }
 
-fn is_beside(space: [Cell], tube: Cell) -> Bool { neighbors(tube).any(cell => space.has(cell)) }
+pub fn Survey.empty_spaces(self, dots: [Planting]) -> List<Space> {
+  @spaces.filter(space => not @has_dot(space, dots))
+}
 
 fn is_in_a_space(puzzle: Puzzle, cell: Cell) -> Bool {
   puzzle.start.marks[cell] != :outside and not puzzle.tubes.has(cell)
 }
 
-fn space_around(puzzle: Puzzle, start: Cell) -> List<Cell> {
-  var space: List<Cell> = [start], explored = 0
-  while explored < space.size {
-    for cell in neighbors(space[explored]) {
-      if not space.has(cell) and is_in_a_space(puzzle, cell) { space.push(cell) }
+fn cells_joined_to(puzzle: Puzzle, start: Cell) -> List<Cell> {
+  var cells: List<Cell> = [start], explored = 0
+  while explored < cells.size {
+    for cell in neighbors(cells[explored]) {
+      if not cells.has(cell) and is_in_a_space(puzzle, cell) { cells.push(cell) }
     }
 
     explored += 1
   }
 
-  space
+  cells
 }
 
 // When the patch from this dot reaches each border of its space.
@@ -161,10 +170,6 @@ pub fn Survey.first_arrivals(self, dots: [Planting]) -> Map<Cell, Arrival> {
   }
 
   firsts
-}
-
-pub fn Survey.empty_spaces(self, dots: [Planting]) -> List<List<Cell>> {
-  @spaces.filter(space => not dots.any(dot => space.has(dot.cell)))
 }
 
 fn is_sooner(a: (Int, Cell), b: (Int, Cell)) -> Bool { a.0 < b.0 }

@@ -14,7 +14,8 @@ test "each sign has a space for every dot of its solution" {
 test "every tube has at least two spaces beside it, so a patch always has a rival there" {
   survey = Survey(puzzle_of(Sign.all[each(0..Sign.all.size)]))
   for tube in survey.puzzle.tubes {
-    expect survey.spaces.count(space => is_beside(space, tube)) >= 2
+    expect survey.spaces.count(space => neighbors(tube).any(it => survey.cells_in(space).has(it)))
+      >= 2
   }
 }
 
@@ -28,9 +29,10 @@ test "an arrival is the turn on which the real patch reaches the tube" (sign: Si
   survey = Survey(puzzle_of(sign))
   drips = grid.cells.filter(cell => survey.puzzle.start.marks[cell] == :drip)
   for space in survey.spaces {
-    dry = space.filter(cell => not drips.has(cell))
+    cells = survey.cells_in(space)
+    dry = cells.filter(cell => not drips.has(cell))
     dot = dry[Int(pick) % dry.size]
-    var coats: List<Coat> = [Coat(space, drips).after(:plant(dot))]
+    var coats: List<Coat> = [Coat(cells, drips).after(:plant(dot))]
     while coats.last() is some(last) and last.is_growing() { coats.push(last.after(:wait)) }
 
     for tube, arrival in survey.arrivals(Planting { cell: dot, turn: 0 }) {

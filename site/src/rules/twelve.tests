@@ -54,7 +54,7 @@ fn chalk_in_random_games(survey: Survey, game_count: Int) -> Text {
     var attempt = play_all(survey.puzzle.start, solution[..rng.below(solution.size)])
     while survey.puzzle.flaws(attempt.coat).is_empty() {
       chalked.add(chalk_for_every_aim(survey, attempt))
-      free = survey.empty_spaces(plantings_of(attempt)).flat_map(space => space)
+      free = survey.empty_spaces(plantings_of(attempt)).flat_map(space => survey.cells_in(space))
       if free.is_empty() { break }
       if rng.below(4) == 0 or not attempt.play(:plant(free[rng.below(free.size)])) {
         expect attempt.play(:wait)
