@@ -3,7 +3,7 @@ import ./attempt { Attempt }
 import ./coat { Coat, Move }
 import ./grid { Cell }
 import ./puzzle { Puzzle }
-import ./survey { Planting, Survey, plantings_of }
+import ./survey { Planting, Space, Survey, plantings_of }
 
 pub type Chalk = turns_left(turns: Int) | on_time | early(turns: Int) | late(turns: Int)
 
@@ -13,25 +13,18 @@ pub fn chalk_marks(survey: Survey, attempt: Attempt, move: Move) -> Map<Cell, Ch
   // Nothing is chalked over a patch or a seam.
   claim every tube, _ in result { attempt.coat.marks[tube] is :bare | :drip }
 
-  played = attempt.turns.size
-  rivals = plantings_of(attempt)
-  var marks = counts(survey, rivals, played)
+  var dots = plantings_of(attempt)
+  var timings = Map<Cell, Chalk>()
   if move is :plant(cell)
       and survey.space_at(cell) is some(space)
-      and not survey.has_dot(space, rivals) {
-    dot = Planting { cell, turn: played + 1 }
-    tubes = survey.tubes_near(space).filter(tube => attempt.coat.marks[tube].is_open())
-    marks = counts(survey, copy rivals + [dot], played)
-
-    // A thick tube can be lit at more than one time, so its own timing may not be the dot's. With
-    // no other dot to come, growing the coat settles it.
-    is_last = survey.puzzle.may_be_thick and survey.empty_spaces(rivals).size == 1
-    waits = if is_last { fewest_waits(survey.puzzle, attempt.coat, cell) } else { none }
-    for tube, lateness in meetings(survey, tubes, rivals, dot) {
-      marks[tube] = timing(if waits is some(turns) { -turns } else { lateness })
-    }
+      and not survey.has_dot(space, dots) {
+    dot = Planting { cell, turn: attempt.turns.size + 1 }
+    timings = timings_of(survey, attempt.coat, space, dots, dot)
+    dots.push(dot)
   }
 
+  var marks = counts(survey, dots, attempt.turns.size)
+  for tube, mark in timings { marks[tube] = mark }
   marks.retain((tube, _) => attempt.coat.marks[tube].is_open())
   marks
 }
@@ -45,28 +38,68 @@ fn counts(survey: Survey, dots: [Planting], played: Int) -> Map<Cell, Chalk> {
   marks
 }
 
-// The dot's lateness at each border that it would light, and at each tube that it would lose. A
-// tube that a later dot might save is left out.
-fn meetings(survey: Survey, tubes: [Cell], rivals: [Planting], dot: Planting) -> Map<Cell, Int> {
-  var lateness = Map<Cell, Int>(), has_unmarked_loss = false
+// How a dot in an empty space is timed, at each tube where it would meet its rivals or should have.
+fn timings_of(
+  survey: Survey,
+  coat: Coat,
+  space: Space,
+  rivals: [Planting],
+  dot: Planting,
+) -> Map<Cell, Chalk> {
+  tubes = survey.tubes_near(space).filter(tube => coat.marks[tube].is_open())
+  found = meetings(survey, tubes, rivals, dot)
+
+  // A thick tube can be lit at more than one time, so its own timing may not be the dot's. With no
+  // other dot to come, growing the coat settles it.
+  is_last = survey.puzzle.may_be_thick and survey.empty_spaces(rivals).size == 1
+  if is_last and fewest_waits(survey.puzzle, coat, dot.cell) is some(waits) {
+    return Map.of(found.keys(), tube => (tube, timing(-waits)))
+  }
+
+  var timings = Map<Cell, Chalk>()
+  for tube, meeting in found {
+    timings[tube] = match meeting {
+      :timed(lateness) => timing(lateness)
+      :lost(misses) => timing(survey.nearest_miss(tube, rivals, dot, misses))
+    }
+  }
+
+  timings
+}
+
+// A tube has just one lateness, unless it's lost and the dot could have met a rival in several
+// ways.
+type Meeting = timed(lateness: Int) | lost(misses: List<Int>)
+
+// The borders that a dot would light, and the tubes that it would lose by its timing. A tube that a
+// later dot might save is left out.
+fn meetings(
+  survey: Survey,
+  tubes: [Cell],
+  rivals: [Planting],
+  dot: Planting,
+) -> Map<Cell, Meeting> {
+  var found = Map<Cell, Meeting>(), has_unmarked_loss = false
   for tube in tubes {
     if survey.is_plain_border(tube) {
-      if survey.lateness_on(tube, rivals, dot) is some(turns) { lateness[tube] = turns }
+      if survey.lateness_on_tube(tube, rivals, dot) is some(turns) { found[tube] = :timed(turns) }
       continue
     }
 
     match survey.outlook(tube, rivals + [dot]) {
       :lit if survey.borders.has(tube) and survey.outlook(tube, rivals) != :lit =>
-        lateness[tube] = 0
-      :lost if survey.lateness(tube, rivals, dot) is some(turns) => lateness[tube] = turns
-      :lost => has_unmarked_loss = true
+        found[tube] = :timed(0)
+      :lost => {
+        misses = survey.misses(tube, rivals, dot)
+        if misses.is_empty() { has_unmarked_loss = true } else { found[tube] = :lost(misses) }
+      }
       else => {}
     }
   }
 
   // A thick tube can be lost with no dot ever marked early or late, and ticks would hide that.
-  if has_unmarked_loss and survey.puzzle.may_be_thick { lateness.retain((_, turns) => turns != 0) }
-  lateness
+  if has_unmarked_loss and survey.puzzle.may_be_thick { found.retain((_, it) => it != :timed(0)) }
+  found
 }
 
 // How many waits it takes before a last dot in this cell would win, if it ever would.

@@ -69,12 +69,18 @@ fn Survey.has_empty_side(self, tube: Cell, dots: [Planting]) -> Bool {
   @surroundings[tube].sides.any(space => not @has_dot(space, dots))
 }
 
-// How many turns late a dot is for a tube that's lost, or negative if it's early. It might have met
-// its rivals on the tube or across it, and this prefers the nearest meeting that would light it.
-// It's none if the dot's timing isn't to blame.
-pub fn Survey.lateness(self, tube: Cell, rivals: [Planting], dot: Planting) -> Int? {
+// How many turns late a dot is for meeting the first of its rivals on the tube itself, if both come
+// there. It's negative if the dot is early.
+pub fn Survey.lateness_on_tube(self, tube: Cell, rivals: [Planting], dot: Planting) -> Int? {
+  first = try rivals.filter_map(rival => @arrival_at(tube, rival)).min_by(it => it.turn)
+  (try @arrival_at(tube, dot)).turns_behind(first)
+}
+
+// A dot might have met its rivals on a tube, or head on across it. This is its lateness for each of
+// those meetings that it misses, so there are none if its timing isn't to blame for a lost tube.
+pub fn Survey.misses(self, tube: Cell, rivals: [Planting], dot: Planting) -> List<Int> {
   var gaps = List<Int>()
-  if @lateness_on(tube, rivals, dot) is some(gap) { gaps.push(gap) }
+  if @lateness_on_tube(tube, rivals, dot) is some(gap) { gaps.push(gap) }
   for facing in @surroundings[tube].facing {
     for (near, far) in [(tube, facing), (facing, tube)] {
       if @covering(near, [dot]) is some(mine) and @covering(far, rivals) is some(theirs) {
@@ -83,16 +89,23 @@ pub fn Survey.lateness(self, tube: Cell, rivals: [Planting], dot: Planting) -> I
     }
   }
 
-  gaps.filter(gap => gap != 0).min_by(gap => {
+  gaps.filter(gap => gap != 0)
+}
+
+// The smallest of those misses, preferring one that would light the tube if it were made up.
+pub fn Survey.nearest_miss(
+  self,
+  tube: Cell,
+  rivals: [Planting],
+  dot: Planting,
+  misses: [Int],
+) -> Int {
+  nearest = misses.min_by(gap => {
     retimed = Planting { ..dot, turn: dot.turn - gap }
     (@outlook(tube, rivals + [retimed]) != :lit, gap.abs())
   })
-}
 
-// How late a dot is for meeting the first of its rivals on the tube itself, if both come there.
-pub fn Survey.lateness_on(self, tube: Cell, rivals: [Planting], dot: Planting) -> Int? {
-  first = try rivals.filter_map(rival => @arrival_at(tube, rival)).min_by(it => it.turn)
-  (try @arrival_at(tube, dot)).lateness(first)
+  nearest else panic("the dot misses no meeting")
 }
 
 // Whether the only way to light a tube is for its two spaces' patches to meet on it.

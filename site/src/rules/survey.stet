@@ -27,8 +27,9 @@ pub fn plantings_in(moves: [Move]) -> List<Planting> {
 // if the tube has a drip on it, and one if its dot is right beside the tube.
 pub data Arrival { turn: Int, grace: Int }
 
-// How many turns late this is for meeting a rival on the tube. It's negative if it's early.
-pub fn Arrival.lateness(self, rival: Arrival) -> Int {
+// How many turns this is behind a rival at the same tube, beyond any grace. It's negative if it's
+// ahead, and 0 if they'd meet there.
+pub fn Arrival.turns_behind(self, rival: Arrival) -> Int {
   gap = @turn - rival.turn
   if gap > 0 { max(gap - @grace, 0) } else { min(gap + rival.grace, 0) }
 }

@@ -55,7 +55,7 @@ test "two dots are on time exactly when their real seam lands on the tube" {
 
   [mine] = Survey(strip).arrivals(second).values() else panic("there's one tube")
   [theirs] = Survey(strip).arrivals(first).values() else panic("there's one tube")
-  expect (mine.lateness(theirs) == 0) == (strip.judge(coat) == :hidden)
+  expect (mine.turns_behind(theirs) == 0) == (strip.judge(coat) == :hidden)
 }
 
 fn is_win(puzzle: Puzzle, dots: [Planting]) -> Bool {
