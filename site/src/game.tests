@@ -2,10 +2,22 @@
 import test_tabs { css, wait }
 import ./player {
   choose, click_cell, click_cells, drawn_at, grow, hide_at_lollipop, open_game, places, status,
-  turn_counts,
+  title, turn_counts,
 }
 
 with test_tabs
+
+test "the first sign is won as README.md shows" {
+  tab = open_game()
+  expect title(tab) == "Lollipop" and places(tab, "tube") == List.filled_by(9, y => (6, Int(y)))
+  for (x, name) in [(2, "column 3, row 5"), (9, "column 10, row 5")] {
+    click_cell(tab, x, 4)
+    expect tab.texts(css(".flank .sr-only")) == ["{name}: patch"]
+  }
+
+  grow(tab)
+  expect status(tab) == "A perfect match. Nothing here but signs!" and turn_counts(tab) == (9, 0)
+}
 
 test "a double click plants one dot, and takes one turn" {
   tab = open_game()
